@@ -1,0 +1,25 @@
+// The board's RAM is divided into pages, which are what the agent tracks and the host mirrors.
+
+pub const ram_size = 1 << 20
+
+// A page is small because a changed page is sent whole, and 64 bytes take 67 ms at 9,600 baud.
+pub const page_size = 64
+pub const page_count = ram_size / page_size
+
+// Only RAM has page numbers, so nothing that works in pages can reach a device register.
+pub type Page = Int where 0 <= it < page_count
+
+// A group is the 64 pages whose bits share a word.
+pub const group_count = page_count / 64
+
+pub type Group = Int where 0 <= it < group_count
+
+pub fn is_in_ram(address: Int, size: Size) -> Bool { 0 <= address <= ram_size - size }
+
+pub data PageSet { groups: [u64; group_count] = [0; group_count] }
+
+pub fn PageSet.has(self, page: Page) -> Bool { (@groups[page / 64] & bit_of(page)) != 0 }
+
+pub fn PageSet.add(edit self, page: Page) { @groups[page / 64] |= bit_of(page) }
+
+fn bit_of(page: Page) -> u64 { u64(1) << (page % 64) }

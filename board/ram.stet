@@ -1,0 +1,42 @@
+// RAM that records which pages have been written. Its bytes can't be changed from another module,
+// so no write can skip the record.
+import ./pages { PageSet, is_in_ram, page_size, ram_size }
+
+pub type Ram { pub readonly bytes: List<u8>, pub readonly changed: PageSet }
+  where bytes.size == ram_size
+
+// The image goes at address 0, and the rest is zeros.
+pub fn Ram.new(image: [u8]) -> Ram {
+  require image.size <= ram_size
+
+  var bytes = copy image
+  bytes.grow_to(ram_size, 0)
+  Ram { bytes, changed: PageSet {} }
+}
+
+pub fn Ram.store_byte(edit self, address: Int, byte: u8) {
+  require is_in_ram(address, 1)
+
+  @changed.add(address / page_size)
+  @bytes[address] = byte
+}
+
+pub fn Ram.store_word(edit self, address: Int, word: u32) {
+  require is_in_ram(address, 4)
+
+  @changed.add(address / page_size)
+  @changed.add((address + 3) / page_size)
+  @bytes.store_le32(address, word)
+}
+
+pub fn Ram.store(edit self, address: Int, bytes: [u8]) {
+  require is_in_ram(address, bytes.size)
+
+  if bytes.is_empty() { return }
+  end = address + bytes.size
+  for page in address / page_size..(end - 1) / page_size + 1 { @changed.add(page) }
+  @bytes[address..end].copy_from(bytes)
+}
+
+// Returns the pages that were written since the last call, and starts a new record.
+pub fn Ram.take_changes(edit self) -> PageSet { replace(edit @changed, PageSet {}) }
