@@ -5,7 +5,7 @@
 // Nothing here uses the heap, since the agent shares it.
 import crc
 
-const checksum_size = 4
+pub const checksum_size = 4
 
 // A block is a count, and then one byte fewer than that. A zero follows, unless it's this long.
 const longest_block = 255
@@ -47,8 +47,6 @@ pub type Receiver<capacity> {
   owes_zero: Bool = false,
   has_overflowed: Bool = false,
 } where size <= capacity
-
-pub fn capacity_for(message_size: Size) -> Int { message_size + checksum_size }
 
 pub fn Receiver.new<capacity>() -> Receiver<capacity> { Receiver {} }
 

@@ -1,0 +1,79 @@
+// The part that runs on the board. It has two fixed buffers and no heap, and never speaks first.
+//
+// Requests are numbered, and one runs only if it's the next. The last report is kept, so a request
+// that's sent again gets the same reply without running again.
+import /board/instructions { Registers }
+import /board/machine { Machine }
+import /wire/frames { Receiver, checksum_size, send_frame }
+import /wire/replies { Outcome, ReplyBuffer, add_page, encode_out_of_step, start_report }
+import /wire/requests { Action, Request, decode_request, max_request_size }
+
+const inbox_size = max_request_size + checksum_size
+
+pub type Agent { inbox: Receiver<inbox_size>, executor: Executor }
+
+// Only a request can change the machine, so every change is in some request's report.
+type Executor { machine: Machine, last_number: u64, last_report: ReplyBuffer }
+
+// Starts a board, stopped at the first instruction of the image.
+pub fn Agent.new(image: [u8]) -> Agent {
+  executor = Executor { machine: Machine.new(image), last_number: 0, last_report: ReplyBuffer() }
+  Agent { inbox: Receiver<inbox_size>(), executor }
+}
+
+// Shows what's really on the board, for comparing with what a host says.
+pub fn Agent.machine(self) -> read Machine { @executor.machine }
+
+// Takes bytes from the cable, split in any way, and passes the bytes of any replies to `send`.
+pub fn Agent.receive(edit self, bytes: [u8], send: fn([u8])) {
+  edit executor = @executor
+  @inbox.receive(bytes, message => {
+    request = decode_request(message) else return
+    if executor.accept(request) {
+      send_frame(executor.last_report.written(), send)
+    } else {
+      send_frame(encode_out_of_step(request.number, executor.last_number).written(), send)
+    }
+  })
+}
+
+// Runs the request if it's the next one. Returns whether `last_report` is its reply.
+fn Executor.accept(edit self, request: Request) -> Bool {
+  if is_next(request, @last_number) { @run(request) }
+  request.number == @last_number and @last_number > 0
+}
+
+// A host attaches by skipping a number. That shuts out any request that an earlier host left on its
+// way, and means that a board that has been reset runs nothing more until a host attaches again.
+fn is_next(request: Request, last_number: u64) -> Bool {
+  if request.number <= last_number { return false }
+  ahead = request.number - last_number
+  if request.action is :attach { ahead <= 2 } else { ahead == 1 and last_number > 0 }
+}
+
+fn Executor.run(edit self, request: Request) {
+  known: Registers? = if request.action is :attach { none } else { @machine.registers }
+  outcome = perform(edit @machine, request.action)
+  changed = @machine.ram.take_changes()
+  @last_number = request.number
+  start_report(edit @last_report, request.number, outcome, known, @machine.registers, changed)
+  for want in request.wants.list() {
+    if want.is_held and not changed.has(want.page) { continue }
+    add_page(edit @last_report, want.page, @machine.ram.bytes)
+  }
+}
+
+fn perform(edit machine: Machine, action: Action) -> Outcome {
+  match action {
+    :fetch | :attach => {}
+    :run(limit, breakpoints) => return :stopped(machine.run(limit, breakpoints.list()))
+    :write(write) => machine.ram.store(write.address, write.bytes)
+    :set_register(register, value) => machine.registers.set(register, value)
+    :read_device(device) => return :value(machine.devices.read(device))
+    :write_device(device, value) => {
+      if not machine.devices.write(device, value, edit machine.ram) { return :refused }
+    }
+  }
+
+  :done
+}

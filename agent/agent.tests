@@ -1,0 +1,89 @@
+import /board/machine { Stop }
+import /board/samples { count_address, counter }
+import /wire/frames { framed, messages_in }
+import /wire/replies { Answer, Report, decode_reply }
+import /wire/requests { Want, encoded, no_breakpoints, wants_of }
+
+const step = Action.run(1, no_breakpoints())
+
+fn Agent.answers_to(edit self, stream: [u8]) -> List<Answer> {
+  var out = List<u8>()
+  @receive(stream, piece => out.extend(piece))
+  messages_in(out).map(message => (decode_reply(message) else panic("a bad reply")).answer)
+}
+
+fn Agent.ask(edit self, number: u64, action: Action, wants: [Want] = []) -> Answer {
+  frame = framed(encoded(Request { number, action, wants: wants_of(wants) }))
+  [answer] = @answers_to(frame) else panic("each request has one reply")
+  answer
+}
+
+// The next request is number 3.
+fn attached() -> Agent {
+  var agent = Agent.new(counter())
+  expect agent.ask(2, :attach) is :report(report) and report.registers.size == 16
+  agent
+}
+
+test "a stop has the changed registers and pages" {
+  var agent = attached()
+  expect agent.ask(3, :run(2, no_breakpoints())) == :report(Report {
+    outcome: :stopped(Stop { reason: :stepped, executed: 2 }),
+    registers: [(:r0, 1), (:pc, 8)],
+    changed_pages: [(1, 1)],
+    pages: [],
+  })
+
+  expect agent.ask(4, step) is :report(next) and next.changed_pages.is_empty()
+}
+
+test "a page that the host holds is sent only if it changed" {
+  var agent = attached()
+  wants = [
+    Want { page: 0, is_held: true },
+    Want { page: 1, is_held: false },
+    Want { page: count_address / 64, is_held: true },
+  ]
+  expect agent.ask(3, :run(2, no_breakpoints()), wants) is :report(report)
+    and report.pages.map(((page, bytes)) => (Int(page), Int(bytes[0]))) == [(1, 0), (64, 1)]
+}
+
+test "a request that's sent twice runs once, and gets the same reply" {
+  action = each(step, :read_device(:sample), :write_device(:capture, 512))
+  var agent = attached()
+  first = agent.ask(3, action)
+  once = copy agent.machine()
+  expect once != Machine.new(counter())
+
+  // A stray request in between doesn't cost the host its reply.
+  expect agent.ask(0, :attach) == :out_of_step(3)
+  expect agent.ask(3, action) == first
+  expect agent.machine() == once
+}
+
+test "an old request, or one that's too far ahead, doesn't run" {
+  var agent = attached()
+  _ = agent.ask(3, :fetch)
+  _ = agent.ask(4, :fetch)
+  expect agent.ask(each(u64(0), 3, 6, u64.max_value()), step) == :out_of_step(4)
+  expect agent.ask(7, :attach) == :out_of_step(4)
+  expect agent.machine().registers.get(:pc) == 0
+}
+
+test "attaching shuts out a step that an earlier host left on its way" {
+  var agent = attached()
+  expect agent.ask(4, :attach) is :report(_)
+  expect agent.ask(3, step) == :out_of_step(4)
+}
+
+test "nothing runs before a host attaches" {
+  var agent = Agent.new(counter())
+  expect agent.ask(each(u64(0), 1, 2), step) == :out_of_step(0)
+}
+
+test "the agent still answers after any bytes, framed or not" (noise: List<u8>, tag: u8) {
+  var agent = Agent.new([])
+  _ = agent.ask(2, :attach)
+  _ = agent.answers_to(noise + framed([u8(3), tag % 8].list() + noise))
+  expect agent.ask(0, :attach) is :out_of_step(2 | 3)
+}
