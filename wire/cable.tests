@@ -1,0 +1,40 @@
+import ./frames { framed, messages_in }
+
+// An attach request with the number 0, which the agent answers without running it.
+fn probe() -> List<u8> { framed([0, 1]) }
+
+// Sends one request, and counts the intact replies in each of the next three waits.
+fn replies_after(mishaps: [Mishap]) -> List<Int> {
+  var cable = Cable(Agent.new([]))
+  cable.plan(mishaps)
+  cable.send(probe())
+  List.filled_by(3, _ => messages_in(cable.receive()).size)
+}
+
+test replies_after {
+  []                   => [1, 0, 0]
+  [:lost]              => [0, 0, 0]
+  [:damaged]           => [0, 0, 0]
+  [:repeated]          => [1, 1, 0]
+  [:late]              => [0, 1, 0]
+  [:intact, :lost]     => [0, 0, 0]
+  [:intact, :damaged]  => [0, 0, 0]
+  [:intact, :repeated] => [1, 1, 0]
+  [:late, :late]       => [0, 0, 1]
+}
+
+test "time passes for bytes, latency and timeouts" {
+  var cable = Cable(Agent.new([]), CableOptions { baud: 10_000, latency: 5ms, timeout: 1s })
+  cable.send(probe())
+  expect probe().size == 9 and cable.elapsed == 14ms
+  expect cable.receive().size == 10 and cable.elapsed == 29ms
+  expect cable.receive().is_empty() and cable.elapsed == 1029ms
+}
+
+test "an unplugged cable carries nothing" {
+  var cable = Cable(Agent.new([]))
+  cable.is_plugged_in = false
+  cable.send(probe())
+  cable.is_plugged_in = true
+  expect cable.receive().is_empty()
+}

@@ -1,0 +1,12 @@
+// The host's end of a cable. Bytes may be lost, damaged, repeated or late, but they stay in order,
+// as they do on a serial line.
+pub trait Link {
+  type Failure
+
+  // Returns once the bytes have left.
+  send(edit self, bytes: [u8]) fails Self.Failure
+
+  // Waits for some bytes, and returns none at all if the line stays quiet for too long. The host
+  // then sends its request again.
+  receive(edit self) -> List<u8> fails Self.Failure
+}
