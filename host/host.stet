@@ -1,0 +1,124 @@
+// The debugger's side of the cable.
+import ./channel { Attempts, Channel, Traffic }
+import /board/instructions { Register, Registers }
+import /board/machine { Stop, max_breakpoints }
+import /wire/link { Link }
+import /wire/replies { Answer, Outcome }
+import /wire/requests { Action, Request, no_breakpoints, no_wants }
+
+pub data Options { attempts: Attempts = 8 }
+
+pub type Problem = no_answer | needs_recovery | not_attached | bad_reply | too_many_breakpoints
+
+Problem is Shown {
+  fn text(self) -> LogLine {
+    match self {
+      :no_answer => "the board didn't answer within Options.attempts, and the request may have run"
+      :needs_recovery => "an earlier request is still unanswered, so call recover or attach"
+      :not_attached => "the host hasn't attached, or the board has been reset, so call attach"
+      :bad_reply => "the board's reply doesn't fit the request, so call attach"
+      :too_many_breakpoints => "the processor has only {max_breakpoints} breakpoints"
+    }
+  }
+}
+
+// What the host knows of the board can be trusted only while it's `ready`. It's `waiting` from when
+// a request is sent until the report has been taken in, however the call ends.
+type State = detached | waiting | ready
+
+// It's unique because a copy wouldn't hear of the changes that the original was told about.
+pub unique type Host<L: Link> {
+  channel: Channel<L>,
+  state: State = :detached,
+  registers: Registers = Registers {},
+}
+
+// Sends nothing. Call `attach` next.
+pub fn Host.new(take link: L, options: Options = Options {}) -> Host<L> {
+  Host { channel: Channel(link, options.attempts) }
+}
+
+// The host has to be the only one that sends requests on its link.
+pub fn Host.link(self) -> edit L { @channel.link }
+
+pub fn Host.traffic(self) -> Traffic { @channel.traffic }
+
+// Forgets all that's known of the board, and starts afresh. This takes two round trips, and leaves
+// the board's program where it was. If it fails, call it again.
+pub fn Host.attach(edit self) fails Problem | L.Failure {
+  @state = :detached
+
+  // No request numbered 0 ever runs, so this just asks which number the agent has reached.
+  probe = Request { number: 0, action: :attach, wants: no_wants() }
+  answer = @channel.ask(probe) else fail Problem.no_answer
+  :out_of_step(last) = answer else fail Problem.bad_reply
+  number = last.checked_add(2) else fail Problem.bad_reply
+  _ = @take_in(@channel.ask(Request { ..probe, number }))
+}
+
+// Finishes a request whose call failed with `no_answer`, or with the link's own failure. The board
+// runs it now if it hasn't already, and either way this returns its outcome. Returns none if no
+// request is unanswered.
+pub fn Host.recover(edit self) -> Outcome? fails Problem | L.Failure {
+  match @state {
+    :detached => fail Problem.not_attached
+    :waiting => @take_in(@channel.ask_again())
+    :ready => none
+  }
+}
+
+pub fn Host.step(edit self) -> Stop fails Problem | L.Failure { @run(1) }
+
+// Runs up to `limit` instructions in one round trip, and stops early on arriving at a breakpoint.
+pub fn Host.run(edit self, limit: u32, breakpoints: [u32] = []) -> Stop fails Problem | L.Failure {
+  if breakpoints.size > max_breakpoints { fail Problem.too_many_breakpoints }
+  var comparators = no_breakpoints()
+  for address in breakpoints { comparators.push(address) }
+  :stopped(stop) = @perform(:run(limit, comparators)) else fail @reject_reply()
+  stop
+}
+
+// This never needs a round trip, since each report has the registers that changed.
+pub fn Host.register(self, register: Register) -> u32 fails Problem {
+  @check_ready()
+  @registers.get(register)
+}
+
+pub fn Host.set_register(edit self, register: Register, value: u32) fails Problem | L.Failure {
+  if @perform(:set_register(register, value)) is not :done { fail @reject_reply() }
+}
+
+fn Host.check_ready(self) fails Problem {
+  match @state {
+    :detached => fail :not_attached
+    :waiting => fail :needs_recovery
+    :ready => {}
+  }
+}
+
+fn Host.perform(edit self, action: Action) -> Outcome fails Problem | L.Failure {
+  @check_ready()
+  number = @channel.number.checked_add(1) else fail @reject_reply()
+  @state = :waiting
+  @take_in(@channel.ask(Request { number, action, wants: no_wants() }))
+}
+
+fn Host.take_in(edit self, take answer: Answer?) -> Outcome fails Problem {
+  match answer else fail Problem.no_answer {
+    :out_of_step(_) => {
+      @state = :detached
+      fail :not_attached
+    }
+    :report(report) => {
+      for (register, value) in report.registers { @registers.set(register, value) }
+      @state = :ready
+      report.outcome
+    }
+  }
+}
+
+// After a reply that no agent should send, nothing that came from the board is trusted.
+fn Host.reject_reply(edit self) -> Problem {
+  @state = :detached
+  :bad_reply
+}

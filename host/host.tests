@@ -1,0 +1,106 @@
+import /agent/agent { Agent }
+import /board/samples { base_case, counter, factorial }
+import /wire/cable { Cable, Mishap }
+
+pub fn attached(image: [u8], options: Options = Options {}) -> Host<Cable> {
+  var host = Host(Cable(Agent.new(image)), options)
+  host.attach()
+  host
+}
+
+const one_step = Stop { reason: :stepped, executed: 1 }
+
+test "a run and its registers take one round trip" {
+  var host = attached(factorial(3))
+  expect host.traffic().round_trips == 2
+  expect host.run(1000, [base_case]).reason == :breakpoint
+  expect host.register(:pc) == base_case and host.register(:fp) == 0xf_ffd4
+  expect host.traffic().round_trips == 3
+  host.set_register(:pc, base_case + 4)
+  host.set_register(:r1, 10)
+  expect host.run(1000).reason == :halted and host.register(:r1) == 60
+}
+
+test "a step runs once, whatever happens to four transmissions" {
+  var host = attached(counter())
+  host.link().plan([each(Mishap.all), each(Mishap.all), each(Mishap.all), each(Mishap.all)])
+  expect host.step() == one_step and host.register(:pc) == 4
+  expect host.step() == one_step and host.register(:pc) == 8
+  expect host.link().agent.machine().registers.get(:pc) == 8
+}
+
+test "after an unanswered step, nothing is trusted until it's recovered" {
+  var host = attached(counter(), Options { attempts: 1 })
+  host.link().plan([each(Mishap.lost, :intact), :lost])
+  expect host.step() fails :no_answer
+  expect host.register(:pc) fails :needs_recovery
+  expect host.step() fails :needs_recovery
+
+  host.link().is_plugged_in = false
+  expect host.recover() fails :no_answer
+  host.link() = Cable(host.link().agent)
+  expect host.recover() == :stopped(one_step)
+  expect host.register(:pc) == 4 and host.link().agent.machine().registers.get(:pc) == 4
+  expect host.recover() is none
+}
+
+test "a new host takes over, whatever the last one left on the cable" {
+  var first = Host(Cable(Agent.new(counter())), Options { attempts: 1 })
+  first.link().plan(List.filled_by(4, _ => each(Mishap.intact, :repeated, :late)))
+  first.link().plan([each(Mishap.intact, :late), :late])
+  first.attach() catch _ {}
+  _ = first.step() catch _ {}
+
+  var second = Host(copy first.link())
+  second.attach()
+  pc = second.register(:pc)
+  expect pc == second.link().agent.machine().registers.get(:pc)
+  expect second.step() == one_step and second.register(:pc) == pc + 4
+}
+
+test "a board that was reset runs nothing until the host attaches again" {
+  var host = attached(counter())
+  for _ in 0..each(0..3) { _ = host.step() }
+  host.link().agent = Agent.new(counter())
+  expect host.step() fails :not_attached
+  expect host.register(:pc) fails :not_attached
+  host.attach()
+  expect host.register(:pc) == 0 and host.register(:r0) == 0
+}
+
+test "a host has to attach first" {
+  var host = Host(Cable(Agent.new([])))
+  expect host.step() fails :not_attached
+  expect host.recover() fails :not_attached
+  expect host.traffic().round_trips == 0
+}
+
+test "there are 16 breakpoints" {
+  var host = attached(counter())
+  expect host.run(9, [u32(8); 17]) fails :too_many_breakpoints
+  expect host.run(9, [u32(8); 16]) == Stop { reason: :breakpoint, executed: 2 }
+}
+
+type Unplugged {}
+
+// A cable whose driver fails once when it's told to, after the request has gone out.
+type Flaky { cable: Cable, will_fail: Bool = false }
+
+Flaky is Link {
+  fn send(edit self, bytes: [u8]) { @cable.send(bytes) }
+
+  fn receive(edit self) -> List<u8> fails Unplugged {
+    bytes = @cable.receive()
+    if replace(edit @will_fail, false) { fail Unplugged {} }
+    bytes
+  }
+}
+
+test "a link's own failure reaches the caller, who can recover" {
+  var host = Host(Flaky { cable: Cable(Agent.new(counter())) })
+  host.attach()
+  host.link().will_fail = true
+  expect host.step() fails Unplugged {}
+  expect host.register(:pc) fails Problem.needs_recovery
+  expect host.recover() == :stopped(one_step) and host.register(:pc) == 4
+}
