@@ -16,10 +16,28 @@ pub type Group = Int where 0 <= it < group_count
 
 pub fn is_in_ram(address: Int, size: Size) -> Bool { 0 <= address <= ram_size - size }
 
+// Some bytes that are all in RAM.
+pub data Span { address: Int, size: Size } where is_in_ram(address, size)
+
+pub fn Span.in_ram(address: Int, size: Size) -> Span? {
+  if is_in_ram(address, size) { Span { address, size } } else { none }
+}
+
+pub fn Span.end(self) -> Int { @address + @size }
+
+// The pages that a span touches are `first_page()..end_page()`, and an empty one touches none.
+pub fn Span.first_page(self) -> Int { @address / page_size }
+
+pub fn Span.end_page(self) -> Int {
+  if @size == 0 { @first_page() } else { (@end() - 1) / page_size + 1 }
+}
+
 pub data PageSet { groups: [u64; group_count] = [0; group_count] }
 
 pub fn PageSet.has(self, page: Page) -> Bool { (@groups[page / 64] & bit_of(page)) != 0 }
 
 pub fn PageSet.add(edit self, page: Page) { @groups[page / 64] |= bit_of(page) }
+
+pub fn PageSet.remove_group(edit self, group: Group, bits: u64) { @groups[group] &= ~bits }
 
 fn bit_of(page: Page) -> u64 { u64(1) << (page % 64) }

@@ -1,6 +1,6 @@
 // RAM that records which pages have been written. Its bytes can't be changed from another module,
 // so no write can skip the record.
-import ./pages { PageSet, is_in_ram, page_size, ram_size }
+import ./pages { PageSet, Span, is_in_ram, page_size, ram_size }
 
 pub type Ram { pub readonly bytes: List<u8>, pub readonly changed: PageSet }
   where bytes.size == ram_size
@@ -32,10 +32,9 @@ pub fn Ram.store_word(edit self, address: Int, word: u32) {
 pub fn Ram.store(edit self, address: Int, bytes: [u8]) {
   require is_in_ram(address, bytes.size)
 
-  if bytes.is_empty() { return }
-  end = address + bytes.size
-  for page in address / page_size..(end - 1) / page_size + 1 { @changed.add(page) }
-  @bytes[address..end].copy_from(bytes)
+  span = Span { address, size: bytes.size }
+  for page in span.first_page()..span.end_page() { @changed.add(page) }
+  @bytes[address..span.end()].copy_from(bytes)
 }
 
 // Returns the pages that were written since the last call, and starts a new record.

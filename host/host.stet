@@ -1,14 +1,23 @@
 // The debugger's side of the cable.
 import ./channel { Attempts, Channel, Traffic }
+import ./mirror { Mirror }
+import /board/devices { Device }
 import /board/instructions { Register, Registers }
 import /board/machine { Stop, max_breakpoints }
+import /board/pages { Span }
 import /wire/link { Link }
 import /wire/replies { Answer, Outcome }
-import /wire/requests { Action, Request, no_breakpoints, no_wants }
+import /wire/requests { Action, Request, Want, Wants, no_breakpoints, no_wants }
 
 pub data Options { attempts: Attempts = 8 }
 
-pub type Problem = no_answer | needs_recovery | not_attached | bad_reply | too_many_breakpoints
+pub type Problem =
+  | no_answer
+  | needs_recovery
+  | not_attached
+  | bad_reply
+  | too_many_breakpoints
+  | bad_address
 
 Problem is Shown {
   fn text(self) -> LogLine {
@@ -18,6 +27,7 @@ Problem is Shown {
       :not_attached => "the host hasn't attached, or the board has been reset, so call attach"
       :bad_reply => "the board's reply doesn't fit the request, so call attach"
       :too_many_breakpoints => "the processor has only {max_breakpoints} breakpoints"
+      :bad_address => "those bytes aren't all in RAM, and aren't one whole device register"
     }
   }
 }
@@ -31,11 +41,12 @@ pub unique type Host<L: Link> {
   channel: Channel<L>,
   state: State = :detached,
   registers: Registers = Registers {},
+  mirror: Mirror,
 }
 
 // Sends nothing. Call `attach` next.
 pub fn Host.new(take link: L, options: Options = Options {}) -> Host<L> {
-  Host { channel: Channel(link, options.attempts) }
+  Host { channel: Channel(link, options.attempts), mirror: Mirror() }
 }
 
 // The host has to be the only one that sends requests on its link.
@@ -47,6 +58,7 @@ pub fn Host.traffic(self) -> Traffic { @channel.traffic }
 // the board's program where it was. If it fails, call it again.
 pub fn Host.attach(edit self) fails Problem | L.Failure {
   @state = :detached
+  @mirror.forget_all()
 
   // No request numbered 0 ever runs, so this just asks which number the agent has reached.
   probe = Request { number: 0, action: :attach, wants: no_wants() }
@@ -88,6 +100,56 @@ pub fn Host.set_register(edit self, register: Register, value: u32) fails Proble
   if @perform(:set_register(register, value)) is not :done { fail @reject_reply() }
 }
 
+// Reads RAM, from the mirror if it can. If the bytes are exactly one device register, this reads
+// that on the board, once for each call.
+pub fn Host.read(edit self, address: u32, size: Size) -> List<u8> fails Problem | L.Failure {
+  if device_at(address, size) is some(device) {
+    :value(value) = @perform(:read_device(device)) else fail @reject_reply()
+    return value.le_bytes().list()
+  }
+
+  span = Span.in_ram(address, size) else fail Problem.bad_address
+  @fetch([span])
+  @fetched(span)
+}
+
+pub fn Host.read_word(edit self, address: u32) -> u32 fails Problem | L.Failure {
+  @read(address, 4).load_le32(0)
+}
+
+// Reads several ranges of RAM, each given as an address and a size. Their missing pages share round
+// trips, so this is quicker than a `read` of each.
+pub fn Host.read_many(edit self, ranges: [(u32, Size)]) -> List<List<u8>>
+    fails Problem | L.Failure {
+  spans = ranges.map(((address, size)) => Span.in_ram(address, size) else fail Problem.bad_address)
+  @fetch(spans)
+  spans.map(span => @fetched(span))
+}
+
+fn device_at(address: u32, size: Size) -> Device? {
+  if size == 4 { Device.at(address) } else { none }
+}
+
+// Brings the spans' pages into the mirror, in as few requests as they fit in.
+fn Host.fetch(edit self, spans: [Span]) fails Problem | L.Failure {
+  @check_ready()
+  var wants = no_wants()
+  for span in spans {
+    for page in span.first_page()..span.end_page() {
+      if @mirror.held.has(page) or wants.list().any(want => want.page == page) { continue }
+      wants.push(Want { page, is_held: false })
+      if wants.is_full() { _ = @perform(:fetch, replace(edit wants, no_wants())) }
+    }
+  }
+
+  if wants.size > 0 { _ = @perform(:fetch, wants) }
+}
+
+fn Host.fetched(edit self, span: Span) -> List<u8> fails Problem {
+  if @mirror.get(span) is some(bytes) { return copy bytes }
+  fail @reject_reply()
+}
+
 fn Host.check_ready(self) fails Problem {
   match @state {
     :detached => fail :not_attached
@@ -96,11 +158,12 @@ fn Host.check_ready(self) fails Problem {
   }
 }
 
-fn Host.perform(edit self, action: Action) -> Outcome fails Problem | L.Failure {
+fn Host.perform(edit self, action: Action, wants: Wants = no_wants()) -> Outcome
+    fails Problem | L.Failure {
   @check_ready()
   number = @channel.number.checked_add(1) else fail @reject_reply()
   @state = :waiting
-  @take_in(@channel.ask(Request { number, action, wants: no_wants() }))
+  @take_in(@channel.ask(Request { number, action, wants }))
 }
 
 fn Host.take_in(edit self, take answer: Answer?) -> Outcome fails Problem {
@@ -111,6 +174,7 @@ fn Host.take_in(edit self, take answer: Answer?) -> Outcome fails Problem {
     }
     :report(report) => {
       for (register, value) in report.registers { @registers.set(register, value) }
+      @mirror.update(report)
       @state = :ready
       report.outcome
     }

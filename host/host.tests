@@ -1,5 +1,6 @@
 import /agent/agent { Agent }
-import /board/samples { base_case, counter, factorial }
+import /board/pages { ram_size }
+import /board/samples { base_case, count_address, counter, factorial }
 import /wire/cable { Cable, Mishap }
 
 pub fn attached(image: [u8], options: Options = Options {}) -> Host<Cable> {
@@ -103,4 +104,68 @@ test "a link's own failure reaches the caller, who can recover" {
   expect host.step() fails Unplugged {}
   expect host.register(:pc) fails Problem.needs_recovery
   expect host.recover() == :stopped(one_step) and host.register(:pc) == 4
+}
+
+// Returns how many round trips the work took.
+pub fn round_trips(edit host: Host<Cable>, work: fn(edit Host<Cable>) fails Problem) -> Int {
+  before = host.traffic()
+  work(edit host)
+  host.traffic().since(before).round_trips
+}
+
+test "a page is read from the mirror until the program changes it" {
+  var host = attached(counter())
+  expect round_trips(edit host, (edit h) => { expect h.read_word(count_address) == 0 }) == 1
+  _ = host.step()
+  expect round_trips(edit host, (edit h) => { expect h.read_word(count_address + 60) == 0 }) == 0
+  _ = host.step()
+  expect host.read_word(count_address) == 1
+}
+
+test "an unanswered step hides the mirror, and recovering it drops what changed" {
+  var host = attached(counter(), Options { attempts: 1 })
+  expect host.read_word(count_address) == 0
+  host.link().plan([:intact, :lost])
+  expect host.run(3) fails :no_answer
+  expect host.read_word(count_address) fails :needs_recovery
+  if each(true, false) { _ = host.recover() } else { host.attach() }
+  expect host.read_word(count_address) == 1
+}
+
+test "scattered reads share a round trip" {
+  image = List.filled_by(50_000, i => u8(i % 251))
+  var host = attached(image)
+  expect host.read_many([(40_000, 3), (60, 10), (64, 1), (9, 0)])
+    == [copy image[40_000..40_003], copy image[60..70], [64], []]
+  expect host.traffic().round_trips == 3
+}
+
+test "a long read takes a round trip for each 32 missing pages" {
+  image = List.filled_by(50_000, i => u8(i % 251))
+  var host = attached(image)
+  expect round_trips(edit host, (edit h) => { expect h.read(0, 4096) == image[..4096] }) == 2
+  expect round_trips(edit host, (edit h) => { expect h.read(1, 6144) == image[1..6145] }) == 2
+}
+
+test "each read of a device reaches it once, however often it's sent" {
+  var host = attached([])
+  host.link().plan([each(Mishap.all), each(Mishap.all), each(Mishap.all)])
+  expect host.read_word(ram_size) == 0
+  expect host.read(ram_size, 4) == [1, 0, 0, 0]
+  expect host.link().agent.machine().devices.next_sample == 2
+}
+
+test "a read that strays out of RAM sends nothing" {
+  var host = attached([])
+  (address, size) = each(
+    (ram_size - 4, 8),
+    (ram_size, 1),
+    (ram_size, 8),
+    (ram_size + 12, 4),
+    (0xffff_ffff, 2),
+    (0, 1 << 56),
+  )
+  expect host.read(u32(address), size) fails :bad_address
+  expect host.read_many([(0, 4), (ram_size, 4)]) fails :bad_address
+  expect host.traffic().round_trips == 2
 }
