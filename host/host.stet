@@ -4,10 +4,12 @@ import ./mirror { Mirror }
 import /board/devices { Device }
 import /board/instructions { Register, Registers }
 import /board/machine { Stop, max_breakpoints }
-import /board/pages { Span }
+import /board/pages { Span, is_in_ram }
 import /wire/link { Link }
 import /wire/replies { Answer, Outcome }
-import /wire/requests { Action, Request, Want, Wants, no_breakpoints, no_wants }
+import /wire/requests {
+  Action, Request, Want, Wants, Write, max_write_size, no_breakpoints, no_wants,
+}
 
 pub data Options { attempts: Attempts = 8 }
 
@@ -18,6 +20,7 @@ pub type Problem =
   | bad_reply
   | too_many_breakpoints
   | bad_address
+  | refused
 
 Problem is Shown {
   fn text(self) -> LogLine {
@@ -28,6 +31,7 @@ Problem is Shown {
       :bad_reply => "the board's reply doesn't fit the request, so call attach"
       :too_many_breakpoints => "the processor has only {max_breakpoints} breakpoints"
       :bad_address => "those bytes aren't all in RAM, and aren't one whole device register"
+      :refused => "the device refused that value"
     }
   }
 }
@@ -124,6 +128,31 @@ pub fn Host.read_many(edit self, ranges: [(u32, Size)]) -> List<List<u8>>
   spans = ranges.map(((address, size)) => Span.in_ram(address, size) else fail Problem.bad_address)
   @fetch(spans)
   spans.map(span => @fetched(span))
+}
+
+// Writes RAM, or exactly one device register. RAM takes a round trip for each 2,048 bytes, in order
+// of address, so if a longer write fails, recover and then write it again.
+pub fn Host.write(edit self, address: u32, bytes: [u8]) fails Problem | L.Failure {
+  if device_at(address, bytes.size) is some(device) {
+    match @perform(:write_device(device, bytes.load_le32(0))) {
+      :done => return
+      :refused => fail Problem.refused
+      :stopped(_) | :value(_) => fail @reject_reply()
+    }
+  }
+
+  if not is_in_ram(address, bytes.size) { fail Problem.bad_address }
+  @check_ready()
+  for offset in 0..bytes.size by max_write_size {
+    write = Write { address: address + offset, bytes: bytes[offset..].first_items(max_write_size) }
+    held_before = @mirror.held
+    if @perform(:write(write)) is not :done { fail @reject_reply() }
+    @mirror.write_through(write, held_before)
+  }
+}
+
+pub fn Host.write_word(edit self, address: u32, word: u32) fails Problem | L.Failure {
+  @write(address, word.le_bytes())
 }
 
 fn device_at(address: u32, size: Size) -> Device? {

@@ -169,3 +169,46 @@ test "a read that strays out of RAM sends nothing" {
   expect host.read_many([(0, 4), (ram_size, 4)]) fails :bad_address
   expect host.traffic().round_trips == 2
 }
+
+test "a write keeps the pages that were held, and those that it covers" {
+  var host = attached(List.filled(256, u8(9)))
+  _ = host.read(0, 1)
+  host.write(63, List.filled(66, u8(1)))
+  expect round_trips(edit host, (edit h) => {
+    expect h.read(62, 3) == [9, 1, 1] and h.read(127, 1) == [1]
+  }) == 0
+
+  expect round_trips(edit host, (edit h) => { expect h.read(128, 2) == [1, 9] }) == 1
+}
+
+test "a long write is split up" {
+  var host = attached([])
+  bytes = List.filled_by(4097, i => u8(i % 251))
+  expect round_trips(edit host, (edit h) => h.write(ram_size - 4097, bytes)) == 3
+  expect host.link().agent.machine().ram.bytes[ram_size - 4097..] == bytes
+  expect host.read(ram_size - 4097, 4097) == bytes
+}
+
+test "a write that had to be recovered isn't hidden by the mirror" {
+  var host = attached([], Options { attempts: 1 })
+  expect host.read_word(8) == 0
+  host.link().plan([each(Mishap.lost, :intact), :lost])
+  expect host.write_word(8, 77) fails :no_answer
+  host.link() = Cable(host.link().agent)
+  expect host.recover() == :done and host.read_word(8) == 77
+}
+
+test "what a device writes to RAM is seen" {
+  var host = attached([])
+  expect host.read_word(104) == 0
+  host.write_word(ram_size + 4, 100)
+  expect host.read_word(104) == 1
+  expect host.write_word(ram_size + 4, ram_size) fails :refused
+  expect host.read_word(ram_size + 4) == 100
+}
+
+test "a write that strays out of RAM sends nothing" {
+  var host = attached([])
+  expect host.write(each(u32(ram_size - 4), ram_size), [u8(1); 5]) fails :bad_address
+  expect host.traffic().round_trips == 2
+}
