@@ -1,6 +1,7 @@
 // The debugger's side of the cable.
 import ./channel { Attempts, Channel, Traffic }
 import ./mirror { Mirror }
+import ./predictor { Lookahead, Predictor }
 import /board/devices { Device }
 import /board/instructions { Register, Registers }
 import /board/machine { Stop, max_breakpoints }
@@ -11,7 +12,10 @@ import /wire/requests {
   Action, Request, Want, Wants, Write, max_write_size, no_breakpoints, no_wants,
 }
 
-pub data Options { attempts: Attempts = 8 }
+pub data Options {
+  attempts: Attempts = 8,  // A call fails once a request has been sent this often with no answer.
+  lookahead: Lookahead = 256,  // This is in bytes of stack, and 0 turns all guessing off.
+}
 
 pub type Problem =
   | no_answer
@@ -46,11 +50,16 @@ pub unique type Host<L: Link> {
   state: State = :detached,
   registers: Registers = Registers {},
   mirror: Mirror,
+  predictor: Predictor,
 }
 
 // Sends nothing. Call `attach` next.
 pub fn Host.new(take link: L, options: Options = Options {}) -> Host<L> {
-  Host { channel: Channel(link, options.attempts), mirror: Mirror() }
+  Host {
+    channel: Channel(link, options.attempts),
+    mirror: Mirror(),
+    predictor: Predictor(options.lookahead),
+  }
 }
 
 // The host has to be the only one that sends requests on its link.
@@ -90,7 +99,8 @@ pub fn Host.run(edit self, limit: u32, breakpoints: [u32] = []) -> Stop fails Pr
   if breakpoints.size > max_breakpoints { fail Problem.too_many_breakpoints }
   var comparators = no_breakpoints()
   for address in breakpoints { comparators.push(address) }
-  :stopped(stop) = @perform(:run(limit, comparators)) else fail @reject_reply()
+  wants = @predictor.wants_for_run(@registers, @mirror)
+  :stopped(stop) = @perform(:run(limit, comparators), wants) else fail @reject_reply()
   stop
 }
 
@@ -164,6 +174,7 @@ fn Host.fetch(edit self, spans: [Span]) fails Problem | L.Failure {
   @check_ready()
   var wants = no_wants()
   for span in spans {
+    @predictor.note_read(span)
     for page in span.first_page()..span.end_page() {
       if @mirror.held.has(page) or wants.list().any(want => want.page == page) { continue }
       wants.push(Want { page, is_held: false })
@@ -171,7 +182,9 @@ fn Host.fetch(edit self, spans: [Span]) fails Problem | L.Failure {
     }
   }
 
-  if wants.size > 0 { _ = @perform(:fetch, wants) }
+  if wants.size == 0 { return }
+  @predictor.top_up(edit wants, @registers, @mirror)
+  _ = @perform(:fetch, wants)
 }
 
 fn Host.fetched(edit self, span: Span) -> List<u8> fails Problem {
