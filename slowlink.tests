@@ -1,0 +1,209 @@
+// Compares a host on a bad cable with the plain version: a machine that's used directly, with no
+// cable, mirror or guessing. Any stale byte, extra step or extra device read makes the two differ.
+import random
+
+// Recurses to a depth of 24, for ever. Each call pushes a sample, stores a word that crosses two
+// pages, has the sensor capture into RAM, and rewrites one of its own instructions.
+fn busy_program() -> List<u8> {
+  assemble([
+    :set_high(:r4, 0x10),
+    :set(:r0, 24),
+    :call(2),
+    :jump(-2),
+    :load(:r1, :r4, 0),
+    :push(:r1),
+    :store(:r1, :r2, 0x1fe),
+    :store_byte(:r1, :r2, 34),
+    :set(:r3, 0),
+    :add_number(:r3, :r3, 0x220),
+    :store(:r3, :r4, 4),
+    :add_number(:r0, :r0, -1),
+    :jump_if_equal(:r0, :r2, 2),
+    :call(-9),
+    :leave,
+  ])
+}
+
+// The addresses are few, so that reads, writes and the program keep meeting.
+type Place = variables(u8) | stack(u8) | code(u8) | sample | capture
+
+fn Place.address(self) -> u32 {
+  match self {
+    :variables(offset) => 0x1c0 + 2 * u32(offset)
+    :stack(depth) => ram_size - 2 * u32(depth)
+    :code(offset) => offset
+    :sample => ram_size
+    :capture => ram_size + 4
+  }
+}
+
+type Call =
+  | step
+  | run(u8, Place)
+  | read(Place, u8)
+  | read_many(Place, Place, u8)
+  | write(Place, u8, u8)
+  | set_register(Register, Place)
+  | attach
+
+// Counts what really crosses the cable.
+type Meter { cable: Cable, sendings: Int = 0, bytes: Int = 0 }
+
+Meter is Link {
+  fn send(edit self, bytes: [u8]) {
+    @sendings += 1
+    @bytes += bytes.size
+    @cable.send(bytes)
+  }
+
+  fn receive(edit self) -> List<u8> {
+    bytes = @cable.receive()
+    @bytes += bytes.size
+    bytes
+  }
+}
+
+fn attach(edit debugger: Host<Meter>) {
+  loop {
+    debugger.attach() catch :no_answer { continue }
+    return
+  }
+}
+
+fn recover(edit debugger: Host<Meter>) -> Outcome {
+  loop {
+    expect debugger.read(0, 1) fails :needs_recovery
+    outcome = debugger.recover() catch :no_answer { continue }
+    return outcome else panic("a request was unanswered")
+  }
+}
+
+fn check_run(edit debugger: Host<Meter>, edit plain: Machine, limit: u32, breakpoints: [u32]) {
+  outcome = Outcome.stopped(debugger.run(limit, breakpoints)) catch :no_answer {
+    recover(edit debugger)
+  }
+
+  expect outcome == :stopped(plain.run(limit, breakpoints))
+}
+
+fn check_reads(edit debugger: Host<Meter>, plain: Machine, ranges: [(u32, Size)]) {
+  if ranges.any(((address, size)) => address + size > ram_size) {
+    expect debugger.read_many(ranges) fails :bad_address
+    return
+  }
+
+  loop {
+    found = debugger.read_many(ranges) catch :no_answer {
+      expect recover(edit debugger) == :done
+      continue
+    }
+
+    expect found == ranges.map(((address, size)) => copy plain.ram.bytes[address..address + size])
+    return
+  }
+}
+
+fn check_call(edit debugger: Host<Meter>, edit plain: Machine, call: Call) {
+  match call {
+    :step => check_run(edit debugger, edit plain, 1, [])
+    :run(limit, place) => check_run(edit debugger, edit plain, limit, [place.address()])
+    :read(:sample, _) => {
+      outcome = Outcome.value(debugger.read_word(ram_size)) catch :no_answer {
+        recover(edit debugger)
+      }
+
+      expect outcome == :value(plain.devices.read(:sample))
+    }
+    :read(place, size) => check_reads(edit debugger, plain, [(place.address(), size)])
+    :read_many(a, b, size) =>
+      check_reads(edit debugger, plain, [(a.address(), size), (b.address(), 4)])
+    :write(:capture, _, offset) => {
+      debugger.write_word(ram_size + 4, 0x1c0 + u32(offset)) catch :no_answer {
+        _ = recover(edit debugger)
+      }
+
+      expect plain.devices.write(:capture, 0x1c0 + u32(offset), edit plain.ram)
+    }
+    :write(place, size, byte) => {
+      bytes = List.filled(min(Int(size), ram_size - Int(place.address())), byte)
+      debugger.write(place.address(), bytes) catch :no_answer { _ = recover(edit debugger) }
+      plain.ram.store(place.address(), bytes)
+    }
+    :set_register(register, place) => {
+      debugger.set_register(register, place.address()) catch :no_answer {
+        _ = recover(edit debugger)
+      }
+
+      plain.registers.set(register, place.address())
+    }
+    :attach => attach(edit debugger)
+  }
+}
+
+fn check_session(calls: [Call], options: Options, line: CableOptions) {
+  var plain = Machine.new(busy_program())
+  var debugger = Host(Meter { cable: Cable(Agent.new(busy_program()), line) }, options)
+  attach(edit debugger)
+  for call in calls {
+    check_call(edit debugger, edit plain, call)
+    for register in Register.all {
+      expect debugger.register(register) == plain.registers.get(register)
+    }
+
+    expect debugger.link().cable.agent.machine().devices == plain.devices
+  }
+
+  check_reads(edit debugger, plain, [(0, 1024), (ram_size - 512, 512)])
+  expect debugger.link().cable.agent.machine().ram.bytes == plain.ram.bytes
+  traffic = debugger.traffic()
+  expect traffic.round_trips == debugger.link().sendings
+  expect traffic.bytes_sent + traffic.bytes_received == debugger.link().bytes
+}
+
+test "a host agrees with a machine that's used directly" (
+  calls: List<Call>,
+  seed: Int,
+  is_eager: Bool,
+) {
+  options = Options { attempts: 2, lookahead: if is_eager { 256 } else { 0 } }
+  check_session(calls, options, CableOptions { mishap_percent: 30, seed })
+}
+
+// Generated calls soon wreck the program. These leave it running, so it keeps changing RAM.
+test "they agree through a long session" {
+  seed = each(0..6)
+  var rng = random.new(seed)
+  calls: List<Call> = List.filled_by(2000, _ => {
+    byte = u8(rng.below(256))
+    size = u8(rng.below(130))
+    match rng.below(10) {
+      0 | 1 | 2 => Call.step
+      3 => :run(size, :code(byte))
+      4 => :read(:variables(byte), size)
+      5 => :read(:stack(byte), size)
+      6 => :read_many(:code(byte), :stack(size), size)
+      7 => :read(:sample, 4)
+      8 => :write(:variables(byte), size, byte)
+      else => if byte < 10 { :attach } else { :write(:capture, 4, byte) }
+    }
+  })
+
+  options = Options { attempts: 1 + seed % 3, lookahead: [0, 256][seed % 2] }
+  check_session(calls, options, CableOptions { mishap_percent: 10 * seed, seed })
+}
+
+test "the busy program never stops" {
+  var plain = Machine.new(busy_program())
+  expect plain.run(100_000).reason == :stepped
+}
+
+test "a run that changes every page leaves nothing stale" {
+  // This stores the address in the last word of each page.
+  program = assemble([:store(:r0, :r0, 60), :add_number(:r0, :r0, 64), :jump(-2)])
+  var plain = Machine.new(program), debugger = Host(Cable(Agent.new(program)))
+  debugger.attach()
+  expect debugger.read(0, ram_size) == plain.ram.bytes
+  expect debugger.run(100_000) == plain.run(100_000)
+  expect debugger.read(0, ram_size) == plain.ram.bytes
+  expect debugger.read_word(ram_size - 4) == ram_size - 64
+}
