@@ -39,6 +39,21 @@ pub fn Agent.receive(edit self, bytes: [u8], send: fn([u8])) {
 
 // Runs the request if it's the next one. Returns whether `last_report` is its reply.
 fn Executor.accept(edit self, request: Request) -> Bool {
+  // A number that has been used does nothing at all, and whatever runs uses up its number.
+  claim if request.number <= old @last_number { identical(self, old self) }
+  claim identical(self, old self) or @last_number == request.number
+  claim @last_number >= old @last_number
+
+  // Once a host has attached, its next request does run.
+  claim if old @last_number > 0 and request.number == old @last_number + 1 {
+    result and Executor.run.calls.size == 1
+  }
+
+  // No page that's wanted, whether it was guessed or asked for, disturbs a device.
+  claim if request.action is :fetch | :attach | :write(_) | :set_register(_, _) {
+    @machine.devices == old @machine.devices
+  }
+
   if is_next(request, @last_number) { @run(request) }
   request.number == @last_number and @last_number > 0
 }
