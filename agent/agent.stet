@@ -79,6 +79,8 @@ fn Executor.run(edit self, request: Request) {
 }
 
 fn perform(edit machine: Machine, action: Action) -> Outcome {
+  claim machine.ram.accounts_for(old machine.ram)
+
   match action {
     :fetch | :attach => {}
     :run(limit, breakpoints) => return :stopped(machine.run(limit, breakpoints.list()))

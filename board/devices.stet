@@ -36,6 +36,8 @@ pub fn Devices.read(edit self, device: Device) -> u32 {
 
 // Returns false, and changes nothing, if a capture wouldn't fit in RAM.
 pub fn Devices.write(edit self, device: Device, value: u32, edit ram: Ram) -> Bool {
+  claim ram.accounts_for(old ram)
+
   match device {
     :sample => @next_sample = value
     :capture => {

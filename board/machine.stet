@@ -26,11 +26,15 @@ pub fn Machine.new(image: [u8]) -> Machine {
 // Runs up to `limit` instructions, and stops on arriving at a breakpoint. So one that it starts at
 // doesn't hold it there.
 pub fn Machine.run(edit self, limit: u32, breakpoints: [u32] = []) -> Stop {
+  claim @ram.accounts_for(old @ram)
+
   // One bit test rules out most addresses, without a search of the list.
   var filter: u64 = 0
   for address in breakpoints { filter |= filter_bit(address) }
 
   for executed in 0..limit {
+    invariant @ram.accounts_for(old @ram)
+
     pc = @registers.get(:pc)
     if @execute(pc) is some(reason) {
       @registers.set(:pc, pc)
@@ -50,6 +54,8 @@ fn filter_bit(address: u32) -> u64 { u64(1) << (address / 4 % 64) }
 
 // Runs the instruction at pc, or says why it can't. Then only pc may have changed.
 inline fn Machine.execute(edit self, pc: u32) -> StopReason? {
+  claim @ram.accounts_for(old @ram)
+
   word = @ram.bytes.le32(pc) else return :bad_access
   instruction = decode(word) else return :illegal_instruction
   edit registers = @registers

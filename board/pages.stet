@@ -36,7 +36,11 @@ pub data PageSet { groups: [u64; group_count] = [0; group_count] }
 
 pub fn PageSet.has(self, page: Page) -> Bool { (@groups[page / 64] & bit_of(page)) != 0 }
 
-pub fn PageSet.add(edit self, page: Page) { @groups[page / 64] |= bit_of(page) }
+pub fn PageSet.add(edit self, page: Page) {
+  claim every other: Page { @has(other) == (other == page or (old self).has(other)) }
+
+  @groups[page / 64] |= bit_of(page)
+}
 
 pub fn PageSet.remove_group(edit self, group: Group, bits: u64) { @groups[group] &= ~bits }
 

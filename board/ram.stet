@@ -5,6 +5,15 @@ import ./pages { PageSet, Span, is_in_ram, page_size, ram_size }
 pub type Ram { pub readonly bytes: List<u8>, pub readonly changed: PageSet }
   where bytes.size == ram_size
 
+// Every byte that differs from before is in a marked page, and no mark has been lost.
+pub spec fn Ram.accounts_for(self, before: Ram) -> Bool {
+  every address in 0..ram_size {
+    page = address / page_size
+    @changed.has(page)
+      or (@bytes[address] == before.bytes[address] and not before.changed.has(page))
+  }
+}
+
 // The image goes at address 0, and the rest is zeros.
 pub fn Ram.new(image: [u8]) -> Ram {
   require image.size <= ram_size
@@ -16,6 +25,7 @@ pub fn Ram.new(image: [u8]) -> Ram {
 
 pub fn Ram.store_byte(edit self, address: Int, byte: u8) {
   require is_in_ram(address, 1)
+  claim @accounts_for(old self)
 
   @changed.add(address / page_size)
   @bytes[address] = byte
@@ -23,6 +33,7 @@ pub fn Ram.store_byte(edit self, address: Int, byte: u8) {
 
 pub fn Ram.store_word(edit self, address: Int, word: u32) {
   require is_in_ram(address, 4)
+  claim @accounts_for(old self)
 
   @changed.add(address / page_size)
   @changed.add((address + 3) / page_size)
@@ -31,9 +42,16 @@ pub fn Ram.store_word(edit self, address: Int, word: u32) {
 
 pub fn Ram.store(edit self, address: Int, bytes: [u8]) {
   require is_in_ram(address, bytes.size)
+  claim @accounts_for(old self)
 
   span = Span { address, size: bytes.size }
-  for page in span.first_page()..span.end_page() { @changed.add(page) }
+  for page in span.first_page()..span.end_page() {
+    invariant @accounts_for(old self)
+    invariant every done in span.first_page()..page { @changed.has(done) }
+
+    @changed.add(page)
+  }
+
   @bytes[address..span.end()].copy_from(bytes)
 }
 
