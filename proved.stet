@@ -1,5 +1,9 @@
 // Laws about several calls. This file is only here for its proofs, and can't be imported.
 import ./agent/agent { Agent }
+import ./board/ram { Ram }
+import ./host/mirror { Mirror }
+import ./wire/replies { Report }
+import ./wire/requests { Write }
 
 // Whatever bytes arrive, the agent finishes with them, without a crash and without the heap. Its
 // replies go to a stand-in for a serial port's register.
@@ -11,4 +15,15 @@ pub fn feed_agent(edit agent: Agent, bytes: [u8], edit transmit_register: u8) {
   agent.receive(bytes, piece => {
     for byte in piece { transmit_register = byte }
   })
+}
+
+// The host's own write leaves the mirror true. Its request wants no pages, so its report has none.
+pub fn write_both(edit mirror: Mirror, edit ram: Ram, write: Write, report: Report) {
+  require report.pages.is_empty()
+  claim if (old mirror).agrees_with(old ram.bytes) { mirror.agrees_with(ram.bytes) }
+
+  ram.store(write.address, write.bytes)
+  held_before = mirror.held
+  mirror.update(report)
+  mirror.write_through(write, held_before)
 }

@@ -42,6 +42,16 @@ pub fn PageSet.add(edit self, page: Page) {
   @groups[page / 64] |= bit_of(page)
 }
 
-pub fn PageSet.remove_group(edit self, group: Group, bits: u64) { @groups[group] &= ~bits }
+pub fn PageSet.remove_group(edit self, group: Group, bits: u64) {
+  claim every page: Page {
+    @has(page) == ((old self).has(page) and not is_among(page, group, bits))
+  }
+
+  @groups[group] &= ~bits
+}
+
+pub spec fn is_among(page: Page, group: Group, bits: u64) -> Bool {
+  page / 64 == group and (bits & bit_of(page)) != 0
+}
 
 fn bit_of(page: Page) -> u64 { u64(1) << (page % 64) }

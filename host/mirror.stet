@@ -1,6 +1,6 @@
 // The host's copy of the board's RAM. A page is held from when its contents arrive until a report
 // says that it has changed.
-import /board/pages { Page, PageSet, Span, page_size, ram_size }
+import /board/pages { Page, PageSet, Span, is_among, page_size, ram_size }
 import /wire/replies { Report }
 import /wire/requests { Write }
 
@@ -10,8 +10,33 @@ pub fn Mirror.new() -> Mirror {
   Mirror { bytes: List.filled(ram_size, u8(0)), held: PageSet {} }
 }
 
+// Every byte that's held is the same as in the board's RAM.
+pub spec fn Mirror.agrees_with(self, ram: [u8]) -> Bool {
+  ram.size == ram_size and every address in 0..ram_size {
+    if @held.has(address / page_size) { @bytes[address] == ram[address] }
+  }
+}
+
+// Whether a report lists every page in which two states of RAM differ, and has true contents.
+pub spec fn describes(report: Report, before: [u8], after: [u8]) -> Bool {
+  before.size == ram_size
+    and after.size == ram_size
+    and (every address in 0..ram_size {
+      before[address] == after[address]
+        or any entry in report.changed_pages { is_among(address / page_size, entry.0, entry.1) }
+    })
+    and every entry in report.pages {
+      entry.1 == after[entry.0 * page_size..(entry.0 + 1) * page_size]
+    }
+}
+
 // Returns none unless every byte is held.
 pub fn Mirror.get(self, span: Span) -> [u8]? {
+  claim (result is not none) == every page in span.first_page()..span.end_page() { @held.has(page) }
+  claim every ram: List<u8> {
+    if @agrees_with(ram) and result is some(bytes) { bytes == ram[span.address..span.end()] }
+  }
+
   for page in span.first_page()..span.end_page() {
     if not @held.has(page) { return none }
   }
@@ -23,6 +48,14 @@ pub fn Mirror.forget_all(edit self) { @held = PageSet {} }
 
 // A report's pages were read after its changes, so the changes have to be dropped first.
 pub fn Mirror.update(edit self, report: Report) {
+  claim every before: List<u8> {
+    every after: List<u8> {
+      if (old self).agrees_with(before) and describes(report, before, after) { @agrees_with(after) }
+    }
+  }
+
+  claim every entry in report.pages { @held.has(entry.0) }
+
   for (group, bits) in report.changed_pages { @held.remove_group(group, bits) }
   for (page, bytes) in report.pages { @hold(page, bytes) }
 }
