@@ -106,6 +106,8 @@ pub fn Host.run(edit self, limit: u32, breakpoints: [u32] = []) -> Stop fails Pr
 
 // This never needs a round trip, since each report has the registers that changed.
 pub fn Host.register(self, register: Register) -> u32 fails Problem {
+  claim succeeds == (@state is :ready)
+
   @check_ready()
   @registers.get(register)
 }
@@ -117,6 +119,8 @@ pub fn Host.set_register(edit self, register: Register, value: u32) fails Proble
 // Reads RAM, from the mirror if it can. If the bytes are exactly one device register, this reads
 // that on the board, once for each call.
 pub fn Host.read(edit self, address: u32, size: Size) -> List<u8> fails Problem | L.Failure {
+  claim if succeeds { old @state is :ready }
+
   if device_at(address, size) is some(device) {
     :value(value) = @perform(:read_device(device)) else fail @reject_reply()
     return value.le_bytes().list()
@@ -135,6 +139,8 @@ pub fn Host.read_word(edit self, address: u32) -> u32 fails Problem | L.Failure 
 // trips, so this is quicker than a `read` of each.
 pub fn Host.read_many(edit self, ranges: [(u32, Size)]) -> List<List<u8>>
     fails Problem | L.Failure {
+  claim if succeeds { old @state is :ready }
+
   spans = ranges.map(((address, size)) => Span.in_ram(address, size) else fail Problem.bad_address)
   @fetch(spans)
   spans.map(span => @fetched(span))
@@ -202,6 +208,8 @@ fn Host.check_ready(self) fails Problem {
 
 fn Host.perform(edit self, action: Action, wants: Wants = no_wants()) -> Outcome
     fails Problem | L.Failure {
+  claim succeeds == (@state is :ready)
+
   @check_ready()
   number = @channel.number.checked_add(1) else fail @reject_reply()
   @state = :waiting
