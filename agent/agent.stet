@@ -4,6 +4,7 @@
 // that's sent again gets the same reply without running again.
 import /board/instructions { Registers }
 import /board/machine { Machine }
+import /board/pages { ram_size }
 import /wire/frames { Receiver, checksum_size, send_frame }
 import /wire/replies { Outcome, ReplyBuffer, add_page, encode_out_of_step, start_report }
 import /wire/requests { Action, Request, decode_request, max_request_size }
@@ -17,6 +18,8 @@ type Executor { machine: Machine, last_number: u64, last_report: ReplyBuffer }
 
 // Starts a board, stopped at the first instruction of the image.
 pub fn Agent.new(image: [u8]) -> Agent {
+  require image.size <= ram_size
+
   executor = Executor { machine: Machine.new(image), last_number: 0, last_report: ReplyBuffer() }
   Agent { inbox: Receiver<inbox_size>(), executor }
 }

@@ -2,6 +2,7 @@ import /agent/agent { Agent }
 import /board/pages { ram_size }
 import /board/samples { base_case, count_address, counter, factorial }
 import /wire/cable { Cable, Mishap }
+import /wire/frames { framed }
 
 pub fn attached(image: [u8], options: Options = Options {}) -> Host<Cable> {
   var host = Host(Cable(Agent.new(image)), options)
@@ -211,4 +212,28 @@ test "a write that strays out of RAM sends nothing" {
   var host = attached([])
   expect host.write(each(u32(ram_size - 4), ram_size), [u8(1); 5]) fails :bad_address
   expect host.traffic().round_trips == 2
+}
+
+// Stands in for an agent that has a bug, and gives these replies whatever it's asked.
+type Script { replies: List<List<u8>> }
+
+Script is Link {
+  fn send(edit self, _bytes: [u8]) {}
+
+  fn receive(edit self) -> List<u8> { framed(@replies.remove(0)) }
+}
+
+test "a reply that doesn't fit its request isn't believed" {
+  // The last of these is a bare report that the request was refused.
+  var host = Host(Script { replies: [[0, 4, 0], [2, 0, 0, 0, 0], [3, 3, 0, 0, 0]] })
+  host.attach()
+  match each(0..5) {
+    0 => expect host.step() fails :bad_reply
+    1 => expect host.read(0, 4) fails :bad_reply
+    2 => expect host.read(ram_size, 4) fails :bad_reply
+    3 => expect host.write(0, [1]) fails :bad_reply
+    else => expect host.set_register(:r0, 1) fails :bad_reply
+  }
+
+  expect host.register(:pc) fails :not_attached
 }
