@@ -2,12 +2,12 @@
 //
 // Requests are numbered, and one runs only if it's the next. The last report is kept, so a request
 // that's sent again gets the same reply without running again.
-import /board/instructions { Registers }
-import /board/machine { Machine }
-import /board/pages { ram_size }
-import /wire/frames { Receiver, checksum_size, send_frame }
-import /wire/replies { Outcome, ReplyBuffer, add_page, encode_out_of_step, start_report }
-import /wire/requests { Action, Request, decode_request, max_request_size }
+import ../board/instructions { Registers }
+import ../board/machine { Machine }
+import ../board/pages { ram_size }
+import ../wire/frames { Receiver, checksum_size, send_frame }
+import ../wire/replies { Outcome, ReplyBuffer, add_page, encode_out_of_step, start_report }
+import ../wire/requests { Action, Request, decode_request, max_request_size }
 
 const inbox_size = max_request_size + checksum_size
 

@@ -1,8 +1,8 @@
-import /board/machine { Stop }
-import /board/samples { count_address, counter }
-import /wire/frames { framed, messages_in }
-import /wire/replies { Answer, Report, decode_reply }
-import /wire/requests { Want, encoded, no_breakpoints, wants_of }
+import ../board/machine { Stop }
+import ../board/samples { count_address, counter }
+import ../wire/frames { framed, messages_in }
+import ../wire/replies { Answer, Report, decode_reply }
+import ../wire/requests { Want, encoded, no_breakpoints, wants_of }
 
 const step = Action.run(1, no_breakpoints())
 

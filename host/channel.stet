@@ -1,8 +1,8 @@
 // Sends one request at a time until it's answered, and counts what that costs.
-import /wire/frames { Receiver, checksum_size, send_frame }
-import /wire/link { Link }
-import /wire/replies { Answer, decode_reply, max_reply_size }
-import /wire/requests { Request, RequestBuffer }
+import ../wire/frames { Receiver, checksum_size, send_frame }
+import ../wire/link { Link }
+import ../wire/replies { Answer, decode_reply, max_reply_size }
+import ../wire/requests { Request, RequestBuffer }
 
 pub type Attempts = Int where it >= 1
 

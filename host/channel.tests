@@ -1,6 +1,6 @@
-import /agent/agent { Agent }
-import /wire/cable { Cable, Mishap }
-import /wire/requests { no_wants }
+import ../agent/agent { Agent }
+import ../wire/cable { Cable, Mishap }
+import ../wire/requests { no_wants }
 
 fn attach(number: u64) -> Request { Request { number, action: :attach, wants: no_wants() } }
 

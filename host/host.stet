@@ -2,13 +2,13 @@
 import ./channel { Attempts, Channel, Traffic }
 import ./mirror { Mirror }
 import ./predictor { Lookahead, Predictor }
-import /board/devices { Device }
-import /board/instructions { Register, Registers }
-import /board/machine { Stop, max_breakpoints }
-import /board/pages { Span, is_in_ram }
-import /wire/link { Link }
-import /wire/replies { Answer, Outcome }
-import /wire/requests {
+import ../board/devices { Device }
+import ../board/instructions { Register, Registers }
+import ../board/machine { Stop, max_breakpoints }
+import ../board/pages { Span, is_in_ram }
+import ../wire/link { Link }
+import ../wire/replies { Answer, Outcome }
+import ../wire/requests {
   Action, Request, Want, Wants, Write, max_write_size, no_breakpoints, no_wants,
 }
 

@@ -1,8 +1,8 @@
-import /agent/agent { Agent }
-import /board/pages { ram_size }
-import /board/samples { base_case, count_address, counter, factorial }
-import /wire/cable { Cable, Mishap }
-import /wire/frames { framed }
+import ../agent/agent { Agent }
+import ../board/pages { ram_size }
+import ../board/samples { base_case, count_address, counter, factorial }
+import ../wire/cable { Cable, Mishap }
+import ../wire/frames { framed }
 
 pub fn attached(image: [u8], options: Options = Options {}) -> Host<Cable> {
   var host = Host(Cable(Agent.new(image)), options)

@@ -1,8 +1,8 @@
 // The host's copy of the board's RAM. A page is held from when its contents arrive until a report
 // says that it has changed.
-import /board/pages { Page, PageSet, Span, is_among, page_size, ram_size }
-import /wire/replies { Report }
-import /wire/requests { Write }
+import ../board/pages { Page, PageSet, Span, is_among, page_size, ram_size }
+import ../wire/replies { Report }
+import ../wire/requests { Write }
 
 pub type Mirror { bytes: List<u8>, pub readonly held: PageSet } where bytes.size == ram_size
 

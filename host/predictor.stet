@@ -1,9 +1,9 @@
 // Guesses which pages the caller will read next. A wrong guess only costs time, since all that it
 // can do is ask for a page of RAM.
 import ./mirror { Mirror }
-import /board/instructions { Registers, frame_record_size }
-import /board/pages { Page, Span, page_size, ram_size }
-import /wire/requests { Want, Wants, max_wants, no_wants }
+import ../board/instructions { Registers, frame_record_size }
+import ../board/pages { Page, Span, page_size, ram_size }
+import ../wire/requests { Want, Wants, max_wants, no_wants }
 
 // How many bytes of the stack to fetch ahead. More than this wouldn't fit in a reply.
 pub type Lookahead = Int where 0 <= it <= max_wants * page_size

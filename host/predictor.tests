@@ -1,7 +1,7 @@
 import ./host { Host, Options, attached, round_trips }
-import /board/instructions { Instruction, Register, assemble }
-import /board/samples { base_case, count_address, counter, factorial }
-import /wire/cable { Cable }
+import ../board/instructions { Instruction, Register, assemble }
+import ../board/samples { base_case, count_address, counter, factorial }
+import ../wire/cable { Cable }
 
 // Follows the frame records with ordinary reads, as a debugger would, and returns their number.
 fn walk_stack(edit host: Host<Cable>) -> Int {

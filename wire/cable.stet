@@ -2,7 +2,7 @@
 // take, and never waits. The board itself is taken to be instant.
 import random
 import ./link { Link }
-import /agent/agent { Agent }
+import ../agent/agent { Agent }
 
 // What happens to one transmission, which is all that one side sends at once. One that's late holds
 // up those behind it, until the host has timed out.

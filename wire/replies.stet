@@ -2,9 +2,9 @@
 // changed, and then the contents of the pages that were wanted.
 import ./fields { Reader, Writer, max_varint_size }
 import ./requests { max_wants }
-import /board/instructions { Register, Registers, register_count }
-import /board/machine { Stop, StopReason }
-import /board/pages { Group, Page, PageSet, group_count, page_size }
+import ../board/instructions { Register, Registers, register_count }
+import ../board/machine { Stop, StopReason }
+import ../board/pages { Group, Page, PageSet, group_count, page_size }
 
 // `refused` means that a device wouldn't take the value that was written to it.
 pub type Outcome = done | stopped(Stop) | value(u32) | refused

@@ -1,5 +1,5 @@
-import /board/pages { page_count }
-import /board/ram { Ram }
+import ../board/pages { page_count }
+import ../board/ram { Ram }
 
 test "a report has only what changed" (number: u64, outcome: Outcome) {
   var out = ReplyBuffer(), registers = Registers {}, changed = PageSet {}

@@ -1,10 +1,10 @@
 // What the host sends. A request is its number, one action, and then the pages that the host wants
 // back once the action is done. So a step and the reads that follow it can share a round trip.
 import ./fields { Reader, Writer, max_varint_size }
-import /board/devices { Device }
-import /board/instructions { Register }
-import /board/machine { max_breakpoints }
-import /board/pages { Page, is_in_ram, page_size }
+import ../board/devices { Device }
+import ../board/instructions { Register }
+import ../board/machine { max_breakpoints }
+import ../board/pages { Page, is_in_ram, page_size }
 
 // These two limits set the size of the agent's buffers. Longer reads and writes are split up.
 pub const max_wants = 32

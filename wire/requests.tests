@@ -1,4 +1,4 @@
-import /board/pages { page_count, ram_size }
+import ../board/pages { page_count, ram_size }
 
 pub fn wants_of(list: [Want]) -> Wants {
   var wants = no_wants()
