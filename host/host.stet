@@ -70,6 +70,8 @@ pub fn Host.traffic(self) -> Traffic { @channel.traffic }
 // Forgets all that's known of the board, and starts afresh. This takes two round trips, and leaves
 // the board's program where it was. If it fails, call it again.
 pub fn Host.attach(edit self) fails Problem | L.Failure {
+  claim succeeds == (@state is :ready)
+
   @state = :detached
   @mirror.forget_all()
 
@@ -85,6 +87,8 @@ pub fn Host.attach(edit self) fails Problem | L.Failure {
 // runs it now if it hasn't already, and either way this returns its outcome. Returns none if no
 // request is unanswered.
 pub fn Host.recover(edit self) -> Outcome? fails Problem | L.Failure {
+  claim succeeds == (@state is :ready)
+
   match @state {
     :detached => fail Problem.not_attached
     :waiting => @take_in(@channel.ask_again())
