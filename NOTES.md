@@ -10,3 +10,12 @@
 4. A bad cable can slow a call or fail it, but can't give me a wrong answer. If it isn't known whether my step ran, I'm told so, and I can find out.
 5. Nothing that arrives on the cable crashes the agent.
 6. The round trips that I'm told about are the ones that were made.
+
+## Other rules
+- A read or a write is all in RAM, or is exactly one device register. Anything else fails with `:bad_address`, and sends nothing. `read_many` takes only RAM.
+- Device registers are never mirrored.
+- A run doesn't stop at a breakpoint that it starts on, unless it comes back to it.
+- An instruction that halts or faults changes nothing and isn't counted, and pc stays on it.
+- A write of more than 2,048 bytes is several requests. If one fails, the earlier ones stay done, and `recover` finishes only that one.
+- A resend counts as a round trip.
+- A link has to keep its bytes in order, and have one host at a time. A new host may take over from one that has stopped.
