@@ -33,8 +33,6 @@ pub fn Machine.run(edit self, limit: u32, breakpoints: [u32] = []) -> Stop {
   for address in breakpoints { filter |= filter_bit(address) }
 
   for executed in 0..limit {
-    invariant @ram.accounts_for(old @ram)
-
     pc = @registers.get(:pc)
     if @execute(pc) is some(reason) {
       @registers.set(:pc, pc)

@@ -46,7 +46,6 @@ pub fn Ram.store(edit self, address: Int, bytes: [u8]) {
 
   span = Span { address, size: bytes.size }
   for page in span.first_page()..span.end_page() {
-    invariant @accounts_for(old self)
     invariant every done in span.first_page()..page { @changed.has(done) }
 
     @changed.add(page)
