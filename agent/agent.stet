@@ -77,7 +77,7 @@ fn Executor.run(edit self, request: Request) {
   start_report(edit @last_report, request.number, outcome, known, @machine.registers, changed)
   for want in request.wants.list() {
     if want.is_held and not changed.has(want.page) { continue }
-    add_page(edit @last_report, want.page, @machine.ram.bytes)
+    add_page(edit @last_report, want.page, @machine.ram)
   }
 }
 

@@ -5,6 +5,7 @@ import ./requests { max_wants }
 import ../board/instructions { Register, Registers, register_count }
 import ../board/machine { Stop, StopReason }
 import ../board/pages { Group, Page, PageSet, group_count, page_size }
+import ../board/ram { Ram }
 
 // `refused` means that a device wouldn't take the value that was written to it.
 pub type Outcome = done | stopped(Stop) | value(u32) | refused
@@ -90,9 +91,9 @@ pub fn start_report(
   }
 }
 
-pub fn add_page(edit out: ReplyBuffer, page: Page, ram: [u8]) {
+pub fn add_page(edit out: ReplyBuffer, page: Page, ram: Ram) {
   out.put(u16(page).le_bytes())
-  out.put(ram[page * page_size..(page + 1) * page_size])
+  out.put(ram.bytes[page * page_size..(page + 1) * page_size])
 }
 
 pub fn decode_reply(message: [u8]) -> Reply? {

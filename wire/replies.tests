@@ -1,5 +1,4 @@
 import ../board/pages { page_count }
-import ../board/ram { Ram }
 
 test "a report has only what changed" (number: u64, outcome: Outcome) {
   var out = ReplyBuffer(), registers = Registers {}, changed = PageSet {}
@@ -7,7 +6,7 @@ test "a report has only what changed" (number: u64, outcome: Outcome) {
   changed.add(1)
   changed.add(page_count - 1)
   start_report(edit out, number, outcome, Registers {}, registers, changed)
-  add_page(edit out, 1, Ram.new(List.filled(128, u8(7))).bytes)
+  add_page(edit out, 1, Ram.new(List.filled(128, u8(7))))
   report = Report {
     outcome,
     registers: [(:pc, 4)],
@@ -24,7 +23,7 @@ test "the longest report fits" {
   stop = Stop { reason: :stepped, executed: u32.max_value() }
   everything = PageSet { groups: [u64.max_value(); group_count] }
   start_report(edit out, u64.max_value(), :stopped(stop), none, Registers {}, everything)
-  for page in 0..max_wants { add_page(edit out, page, ram.bytes) }
+  for page in 0..max_wants { add_page(edit out, page, ram) }
   :report(report) = decode_reply(out.written())?.answer else panic("it should be a report")
   expect (report.registers.size, report.changed_pages.size, report.pages.size) == (16, 256, 32)
 }
