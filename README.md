@@ -47,7 +47,7 @@ A request is sent again until it's answered, up to `Options.attempts` times. Aft
 
 The board has 16 registers, 16 breakpoints and 1 MiB of RAM, with three device registers directly above that (board/devices.stet). board/instructions.stet lists its instructions, and wire/ has the protocol. The agent needs about 7 KB for its buffers.
 
-The cable is what takes the time. On one core, bench/main.stet measures about 0.6 µs for a step, 13 ns for a word from the mirror, 2 to 10 ms to move all of RAM, and 330 million instructions a second. At 115,200 baud, the cable adds 22 ms to that step, and 106 s to that read of all RAM.
+The cable is what takes the time. On one core, bench/main.stet measures about 0.6 µs for a step, 13 ns for a word from the mirror, 2 to 10 ms to move all of RAM, and 160 to 330 million instructions a second. At 115,200 baud, the cable adds 22 ms to that step, and 106 s to that read of all RAM.
 
 ## What's proved
 
