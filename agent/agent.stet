@@ -5,9 +5,9 @@
 import ../board/instructions { Registers }
 import ../board/machine { Machine }
 import ../board/pages { ram_size }
-import ../wire/frames { Receiver, checksum_size, send_frame }
-import ../wire/replies { Outcome, ReplyBuffer, add_page, encode_out_of_step, start_report }
-import ../wire/requests { Action, Request, decode_request, max_request_size }
+import ../wire/frames { Frame, Receiver, checksum_size, fresh_start, unnumbered }
+import ../wire/replies { Notice, Outcome, ReplyBuffer, add_page, start_report }
+import ../wire/requests { Action, Request, decode_request, is_next, max_request_size }
 
 const inbox_size = max_request_size + checksum_size
 
@@ -30,14 +30,23 @@ pub fn Agent.machine(self) -> read Machine { @executor.machine }
 // Takes bytes from the cable, split in any way, and passes the bytes of any replies to `send`.
 pub fn Agent.receive(edit self, bytes: [u8], send: fn([u8])) {
   edit executor = @executor
-  @inbox.receive(bytes, message => {
-    request = decode_request(message) else return
-    if executor.accept(request) {
-      send_frame(executor.last_report.written(), send)
-    } else {
-      send_frame(encode_out_of_step(request.number, executor.last_number).written(), send)
-    }
-  })
+  @inbox.receive(bytes, frame => executor.answer(frame, send))
+}
+
+fn Executor.answer(edit self, arrived: Frame?, send: fn([u8])) {
+  number_before = @last_number
+  if arrived is some(frame)
+      and decode_request(frame, number_before) is some(request)
+      and @accept(request) {
+    // The host may be asking again because only part of the report reached it.
+    if @last_number == number_before { send(fresh_start) }
+    Frame(@last_number, @last_report.written()).send(send)
+    return
+  }
+
+  notice = Notice { checksum: arrived?.checksum else 0, last_number: @last_number }
+  send(fresh_start)
+  Frame(unnumbered, notice.encode().written()).send(send)
 }
 
 // Runs the request if it's the next one. Returns whether `last_report` is its reply.
@@ -57,16 +66,8 @@ fn Executor.accept(edit self, request: Request) -> Bool {
     @machine.devices == old @machine.devices
   }
 
-  if is_next(request, @last_number) { @run(request) }
+  if is_next(request.number, request.action is :attach, @last_number) { @run(request) }
   request.number == @last_number and @last_number > 0
-}
-
-// A host attaches by skipping a number. That shuts out any request that an earlier host left on its
-// way, and means that a board that has been reset runs nothing more until a host attaches again.
-fn is_next(request: Request, last_number: u64) -> Bool {
-  if request.number <= last_number { return false }
-  ahead = request.number - last_number
-  if request.action is :attach { ahead <= 2 } else { ahead == 1 and last_number > 0 }
 }
 
 fn Executor.run(edit self, request: Request) {
@@ -74,7 +75,7 @@ fn Executor.run(edit self, request: Request) {
   outcome = perform(edit @machine, request.action)
   changed = @machine.ram.take_changes()
   @last_number = request.number
-  start_report(edit @last_report, request.number, outcome, known, @machine.registers, changed)
+  start_report(edit @last_report, outcome, known, @machine.registers, changed)
   for want in request.wants.list() {
     if want.is_held and not changed.has(want.page) { continue }
     add_page(edit @last_report, want.page, @machine.ram)

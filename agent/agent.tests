@@ -1,21 +1,27 @@
 import ../board/machine { Stop }
 import ../board/samples { count_address, counter }
+import ../host/channel { Answer }
 import ../wire/frames { framed, messages_in }
-import ../wire/replies { Answer, Report, decode_reply }
+import ../wire/replies { Report, decode_notice, decode_report }
 import ../wire/requests { Want, encoded, no_breakpoints, wants_of }
 
 const step = Action.run(1, no_breakpoints())
 
-fn Agent.answers_to(edit self, stream: [u8]) -> List<Answer> {
+fn Agent.reply_to(edit self, stream: [u8]) -> List<u8> {
   var out = List<u8>()
   @receive(stream, piece => out.extend(piece))
-  messages_in(out).map(message => (decode_reply(message) else panic("a bad reply")).answer)
+  out
 }
 
 fn Agent.ask(edit self, number: u64, action: Action, wants: [Want] = []) -> Answer {
-  frame = framed(encoded(Request { number, action, wants: wants_of(wants) }))
-  [answer] = @answers_to(frame) else panic("each request has one reply")
-  answer
+  request = Request { number, action, wants: wants_of(wants) }
+  reply = @reply_to(framed(encoded(request), request.frame_number()))
+  if messages_in(reply) is [notice] {
+    return :out_of_step((decode_notice(notice) else panic("a bad notice")).last_number)
+  }
+
+  [report] = messages_in(reply, number: number) else panic("each request has one reply")
+  :report(decode_report(report) else panic("a bad report"))
 }
 
 // The next request is number 3.
@@ -84,6 +90,6 @@ test "nothing runs before a host attaches" {
 test "the agent still answers after any bytes, framed or not" (noise: List<u8>, tag: u8) {
   var agent = Agent.new([])
   _ = agent.ask(2, :attach)
-  _ = agent.answers_to(noise + framed([u8(3), tag % 8].list() + noise))
+  _ = agent.reply_to(concat([noise, fresh_start, framed([tag % 8].list() + noise, 3)]))
   expect agent.ask(0, :attach) is :out_of_step(2 | 3)
 }

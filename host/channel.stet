@@ -1,8 +1,8 @@
 // Sends one request at a time until it's answered, and counts what that costs.
-import ../wire/frames { Receiver, checksum_size, send_frame }
+import ../wire/frames { Frame, Receiver, checksum_size, fresh_start, unnumbered }
 import ../wire/link { Link }
-import ../wire/replies { Answer, decode_reply, max_reply_size }
-import ../wire/requests { Request, RequestBuffer }
+import ../wire/replies { Report, decode_notice, decode_report, max_reply_size }
+import ../wire/requests { Request, RequestBuffer, is_next }
 
 pub type Attempts = Int where it >= 1
 
@@ -30,56 +30,96 @@ const inbox_size = max_reply_size + checksum_size
 // room for late copies of earlier replies.
 const max_bytes_per_attempt = 16 * inbox_size
 
+// `out_of_step` means that the request didn't run, and has the number of the last one that did.
+pub type Answer = report(Report) | out_of_step(u64)
+
+// What's needed to recognize the answer to a request.
+data Question { number: u64 = 0, is_attach: Bool = true, checksum: u32 = 0 }
+
 pub type Channel<L: Link> {
   pub link: L,
   pub readonly traffic: Traffic = Traffic {},
-  pub readonly number: u64 = 0,
   attempts: Attempts,
-  frame: List<u8> = [],
+  question: Question = Question {},
+  outgoing: List<u8> = [],  // This is a fresh start, and then the last request's frame.
   times_sent: Int = 0,
   inbox: Receiver<inbox_size> = Receiver<inbox_size>(),
 }
 
 pub fn Channel.new(take link: L, attempts: Attempts) -> Channel<L> { Channel { link, attempts } }
 
+pub fn Channel.last_number(self) -> u64 { @question.number }
+
 // Returns none if every attempt goes unanswered.
 pub fn Channel.ask(edit self, request: Request) -> Answer? fails L.Failure {
-  var message = RequestBuffer(), frame = List<u8>()
+  var message = RequestBuffer()
   request.encode(edit message)
-  send_frame(message.written(), piece => frame.extend(piece))
-  (@number, @frame, @times_sent) = (request.number, frame, 0)
+  frame = Frame(request.frame_number(), message.written())
+  edit outgoing = @outgoing
+  outgoing.clear()
+  outgoing.extend(fresh_start)
+  frame.send(piece => outgoing.extend(piece))
+  is_attach = request.action is :attach
+  @question = Question { number: request.number, is_attach, checksum: frame.checksum }
+  @times_sent = 0
   @ask_again()
 }
 
-// Sends the last request's very same bytes. Its number tells the agent not to run it twice.
+// Sends the last request's very same frame. Its number tells the agent not to run it twice.
 pub fn Channel.ask_again(edit self) -> Answer? fails L.Failure {
-  for _ in 0..@attempts {
-    @link.send(@frame)
+  for attempt in 0..@attempts {
+    // Only a first sending that follows an answered request can expect a clean line. There, damage
+    // is a reason to resend at once. Other attempts wait, so that noise can't use them all up.
+    is_line_clean = @times_sent == 0 and not @question.is_attach
+    bytes = if is_line_clean { @outgoing[fresh_start.size..] } else { @outgoing[..] }
+    @link.send(bytes)
     @traffic.round_trips += 1
     @traffic.resends += Int(@times_sent > 0)
-    @traffic.bytes_sent += @frame.size
+    @traffic.bytes_sent += bytes.size
     @times_sent += 1
-    if @wait_for_answer() is some(answer) { return answer }
+    ends_on_damage = is_line_clean and attempt + 1 < @attempts
+    if @wait_for_answer(ends_on_damage) is some(answer) { return answer }
   }
 
   none
 }
 
-fn Channel.wait_for_answer(edit self) -> Answer? fails L.Failure {
-  number = @number
-  var answer: Answer? = none, bytes_left = max_bytes_per_attempt
-  while answer is none and bytes_left > 0 {
+fn Channel.wait_for_answer(edit self, ends_on_damage: Bool) -> Answer? fails L.Failure {
+  question = @question
+  var answer: Answer? = none, is_damaged = false, bytes_left = max_bytes_per_attempt
+  while answer is none and bytes_left > 0 and not (is_damaged and ends_on_damage) {
     decreases bytes_left
 
     bytes = @link.receive()
     if bytes.is_empty() { break }
     bytes_left -= bytes.size
     @traffic.bytes_received += bytes.size
-    @inbox.receive(bytes, message => {
-      reply = decode_reply(message) else return
-      if reply.number == number and answer is none { answer = reply.answer }
+    @inbox.receive(bytes, frame => match question.classify(frame) {
+      :answer(found) => if answer is none { answer = found }
+      :late_copy => {}
+      :damage => is_damaged = true
     })
   }
 
   answer
+}
+
+// `damage` may have been to the request or to its reply.
+type Arrival = answer(Answer) | late_copy | damage
+
+fn Question.classify(self, arrived: Frame?) -> Arrival {
+  frame = arrived else return :damage
+  if @number != unnumbered and frame.has_number(@number) {
+    return :answer(:report(decode_report(frame.message) else return :damage))
+  }
+
+  if frame.has_number(unnumbered) {
+    notice = decode_notice(frame.message) else return :damage
+    last = notice.last_number
+    was_in_step = is_next(@number, @is_attach, last) or (@number == last and last > 0)
+    if was_in_step or notice.checksum != @checksum { return :damage }
+    return :answer(:out_of_step(last))
+  }
+
+  if @number > 0 and frame.has_number(@number - 1) { :late_copy } else { :damage }
 }

@@ -1,5 +1,5 @@
 import ../agent/agent { Agent }
-import ../wire/cable { Cable, Mishap }
+import ../wire/cable { Cable, CableOptions, Mishap }
 import ../wire/requests { no_wants }
 
 fn attach(number: u64) -> Request { Request { number, action: :attach, wants: no_wants() } }
@@ -28,6 +28,39 @@ test "a late copy of one reply isn't taken for the next" {
   before = channel.traffic
   expect channel.ask(attach(9)) == :out_of_step(2)
   expect channel.traffic.since(before).round_trips == 1
+}
+
+fn fetch(number: u64) -> Request { Request { ..attach(number), action: :fetch } }
+
+// Only damage to the zero that ends a frame has to be waited out.
+test "damage is usually mended without a timeout" {
+  mishaps = each([Mishap.damaged].list(), [:intact, :damaged])
+  var timeouts = 0
+  for seed in 0..60 {
+    var channel = Channel(Cable(Agent.new([]), CableOptions { timeout: 1h, seed }), 2)
+    _ = channel.ask(attach(2))
+    channel.link.plan(mishaps)
+    expect channel.ask(fetch(3)) is some(:report(_)) and channel.traffic.resends == 1
+    timeouts += Int(channel.link.elapsed > 1h)
+  }
+
+  expect timeouts < 20
+}
+
+test "a late copy of a report isn't taken for damage" {
+  var channel = Channel(Cable(Agent.new([])), 3)
+  channel.link.plan([:intact, :repeated, :repeated, :repeated])
+  _ = channel.ask(attach(2))
+  for number in 3..6 { expect channel.ask(fetch(u64(number))) is some(:report(_)) }
+  expect channel.traffic.resends == 0
+}
+
+test "a late copy of a notice about noise isn't taken for a reset" {
+  var channel = Channel(Cable(Agent.new([])), 3)
+  channel.link.send("some noise")
+  channel.link.plan([:intact, :repeated])
+  expect channel.ask(attach(2)) is some(:report(_))
+  expect channel.ask(fetch(3)) is some(:report(_))
 }
 
 type Babbler { sent: Int = 0, received: Int = 0 }

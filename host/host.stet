@@ -1,5 +1,5 @@
 // The debugger's side of the cable.
-import ./channel { Attempts, Channel, Traffic }
+import ./channel { Answer, Attempts, Channel, Traffic }
 import ./mirror { Mirror }
 import ./predictor { Lookahead, Predictor }
 import ../board/devices { Device }
@@ -7,7 +7,7 @@ import ../board/instructions { Register, Registers }
 import ../board/machine { Stop, max_breakpoints }
 import ../board/pages { Span, is_in_ram }
 import ../wire/link { Link }
-import ../wire/replies { Answer, Outcome }
+import ../wire/replies { Outcome }
 import ../wire/requests {
   Action, Request, Want, Wants, Write, max_write_size, no_breakpoints, no_wants,
 }
@@ -215,7 +215,7 @@ fn Host.perform(edit self, action: Action, wants: Wants = no_wants()) -> Outcome
   claim succeeds == (@state is :ready)
 
   @check_ready()
-  number = @channel.number.checked_add(1) else fail @reject_reply()
+  number = @channel.last_number().checked_add(1) else fail @reject_reply()
   @state = :waiting
   @take_in(@channel.ask(Request { number, action, wants }))
 }

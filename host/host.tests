@@ -2,7 +2,8 @@ import ../agent/agent { Agent }
 import ../board/pages { ram_size }
 import ../board/samples { base_case, count_address, counter, factorial }
 import ../wire/cable { Cable, Mishap }
-import ../wire/frames { framed }
+import ../wire/frames { Frame, framed, unnumbered }
+import ../wire/replies { Notice }
 
 pub fn attached(image: [u8], options: Options = Options {}) -> Host<Cable> {
   var host = Host(Cable(Agent.new(image)), options)
@@ -220,12 +221,14 @@ type Script { replies: List<List<u8>> }
 Script is Link {
   fn send(edit self, _bytes: [u8]) {}
 
-  fn receive(edit self) -> List<u8> { framed(@replies.remove(0)) }
+  fn receive(edit self) -> List<u8> { @replies.remove(0) }
 }
 
 test "a reply that doesn't fit its request isn't believed" {
   // The last of these is a bare report that the request was refused.
-  var host = Host(Script { replies: [[0, 4, 0], [2, 0, 0, 0, 0], [3, 3, 0, 0, 0]] })
+  notice = Notice { checksum: Frame(unnumbered, [0]).checksum, last_number: 0 }.encode()
+  replies = [framed(notice.written()), framed([0, 0, 0, 0], 2), framed([3, 0, 0, 0], 3)].list()
+  var host = Host(Script { replies })
   host.attach()
   match each(0..5) {
     0 => expect host.step() fails :bad_reply

@@ -1,7 +1,7 @@
 import ./frames { framed, messages_in }
 
 // An attach request with the number 0, which the agent answers without running it.
-fn probe() -> List<u8> { framed([0, 1]) }
+fn probe() -> List<u8> { framed([0]) }
 
 // Sends one request, and counts the intact replies in each of the next three waits.
 fn replies_after(mishaps: [Mishap]) -> List<Int> {
@@ -14,7 +14,7 @@ fn replies_after(mishaps: [Mishap]) -> List<Int> {
 test replies_after {
   []                   => [1, 0, 0]
   [:lost]              => [0, 0, 0]
-  [:damaged]           => [0, 0, 0]
+  [:damaged]           => [1, 0, 0]  // This reply is a notice of the damage.
   [:repeated]          => [1, 1, 0]
   [:late]              => [0, 1, 0]
   [:intact, :lost]     => [0, 0, 0]
@@ -26,9 +26,9 @@ test replies_after {
 test "time passes for bytes, latency and timeouts" {
   var cable = Cable(Agent.new([]), CableOptions { baud: 10_000, latency: 5ms, timeout: 1s })
   cable.send(probe())
-  expect probe().size == 9 and cable.elapsed == 14ms
-  expect cable.receive().size == 10 and cable.elapsed == 29ms
-  expect cable.receive().is_empty() and cable.elapsed == 1029ms
+  expect probe().size == 6 and cable.elapsed == 11ms
+  expect cable.receive().size == 11 and cable.elapsed == 27ms
+  expect cable.receive().is_empty() and cable.elapsed == 1027ms
 }
 
 test "an unplugged cable carries nothing" {

@@ -1,7 +1,8 @@
 // Carries messages over a stream of bytes that may be damaged or have gaps.
 //
-// A frame is a message and its CRC-32, with a zero before and after. The zeros inside are removed
-// by COBS, which costs at most one byte in 254. So after any noise, the next zero starts afresh.
+// A frame is a message and a CRC-32, and ends with a zero. The zeros inside are removed by COBS/R,
+// which usually costs a short frame nothing. The CRC also covers the number of the request, which
+// isn't sent: each side knows which numbers to expect, and tries those.
 // Nothing here uses the heap, since the agent shares it.
 import crc
 
@@ -10,17 +11,39 @@ pub const checksum_size = 4
 // A block is a count, and then one byte fewer than that. A zero follows, unless it's this long.
 const longest_block = 255
 
-// Passes a message's frame to `send`, in pieces, so that it needs no buffer.
-pub fn send_frame(message: [u8], send: fn([u8])) {
+// This goes before a frame that may follow noise, which would otherwise be taken as part of it.
+pub const fresh_start: [u8; 1] = [0]
+
+// A frame has this number if its sender can't know which one the other side expects.
+pub const unnumbered: u64 = 0
+
+pub data Frame { message: [u8], checksum: u32 }
+
+pub fn Frame.new(number: u64, message: [u8]) -> Frame {
+  Frame { message, checksum: crc.crc32(crc.crc32(0, number.le_bytes()), message) }
+}
+
+// A frame that has been damaged has no number that's expected.
+pub fn Frame.has_number(self, number: u64) -> Bool { Frame(number, @message).checksum == @checksum }
+
+// Passes the frame's bytes to `send`, in pieces, so that it needs no buffer.
+pub fn Frame.send(self, send: fn([u8])) {
   // The last block of the message runs on into the checksum, so that's joined to it here.
   var tail = [u8(0); longest_block + checksum_size]
-  send([0])
-  rest = send_whole_blocks(message, send)
+  rest = send_whole_blocks(@message, send)
   tail[..rest.size].copy_from(rest)
-  tail.store_le32(rest.size, crc.crc32(0, message))
+  tail.store_le32(rest.size, @checksum)
   last = send_whole_blocks(tail[..rest.size + checksum_size], send)
-  send([u8(last.size + 1)])
-  send(last)
+
+  // A final byte that's too large to be this block's count is sent in place of the count.
+  if last.last() is some(final) and final > last.size {
+    send([final])
+    send(last[..last.size - 1])
+  } else {
+    send([u8(last.size + 1)])
+    send(last)
+  }
+
   send([0])
 }
 
@@ -43,26 +66,27 @@ fn send_whole_blocks(bytes: [u8], send: fn([u8])) -> [u8] {
 pub type Receiver<capacity> {
   buffer: [u8; capacity] = [0; capacity],
   size: Size = 0,
+  block_count: u8 = longest_block,
   left_in_block: u8 = 0,
-  owes_zero: Bool = false,
   has_overflowed: Bool = false,
 } where size <= capacity
 
 pub fn Receiver.new<capacity>() -> Receiver<capacity> { Receiver {} }
 
-// Calls `deliver` with each intact message that these bytes complete. The rest are dropped.
-pub fn Receiver.receive<capacity>(edit self, bytes: [u8], deliver: fn([u8])) {
+// Calls `deliver` with each frame that these bytes complete, whether or not it's intact, or with
+// none if it's too long or too short to be a frame.
+pub fn Receiver.receive<capacity>(edit self, bytes: [u8], deliver: fn(Frame?)) {
   for byte in bytes {
     if byte == 0 {
-      if @intact_size() is some(size) { deliver(@buffer[..size]) }
-      (@size, @left_in_block, @owes_zero, @has_overflowed) = (0, 0, false, false)
+      if @left_in_block > 0 { @push(@block_count) }
+      if @size > 0 { deliver(@frame()) }
+      (@size, @block_count, @left_in_block, @has_overflowed) = (0, longest_block, 0, false)
     } else if @left_in_block > 0 {
       @left_in_block -= 1
       @push(byte)
     } else {
-      if @owes_zero { @push(0) }
-      @left_in_block = byte - 1
-      @owes_zero = byte != longest_block
+      if @block_count != longest_block { @push(0) }
+      (@block_count, @left_in_block) = (byte, byte - 1)
     }
   }
 }
@@ -77,9 +101,8 @@ fn Receiver.push<capacity>(edit self, byte: u8) {
   @size += 1
 }
 
-// The size of the message in the buffer, if it's whole and its checksum is right.
-fn Receiver.intact_size<capacity>(self) -> Size? {
-  if @has_overflowed or @left_in_block > 0 { return none }
+fn Receiver.frame<capacity>(self) -> Frame? {
+  if @has_overflowed { return none }
   size = try Size.of(@size - checksum_size)
-  if crc.crc32(0, @buffer[..size]) == @buffer.load_le32(size) { size } else { none }
+  Frame { message: @buffer[..size], checksum: @buffer.load_le32(size) }
 }

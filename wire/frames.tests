@@ -1,29 +1,50 @@
-pub fn framed(message: [u8]) -> List<u8> {
+pub fn framed(message: [u8], number: u64 = unnumbered) -> List<u8> {
   var out = List<u8>()
-  send_frame(message, piece => out.extend(piece))
+  Frame(number, message).send(piece => out.extend(piece))
   out
 }
 
-// The intact messages in a stream, which is received `chunk_size` bytes at a time.
-pub fn messages_in(stream: [u8], chunk_size: Int = 7) -> List<List<u8>> {
+// The intact messages with this number in a stream, which is received `chunk_size` bytes at a time.
+pub fn messages_in(stream: [u8], chunk_size: Int = 7, number: u64 = unnumbered) -> List<List<u8>> {
   var receiver = Receiver<5000>(), messages = List<List<u8>>()
   for chunk in stream.chunks(chunk_size) {
-    receiver.receive(chunk, message => messages.push(copy message))
+    receiver.receive(chunk, arrived => {
+      if arrived is some(frame) and frame.has_number(number) { messages.push(copy frame.message) }
+    })
   }
 
   messages
 }
 
-// The CRC-32 of these digits is the standard check value, 0xcbf43926.
-expect framed("123456789") == concat([[u8(0), 14], "123456789", [0x26, 0x39, 0xf4, 0xcb, 0]])
+// The number is the digits 1 to 8, so the CRC-32 is the standard check value, 0xcbf43926.
+expect framed("9", "12345678".bytes.load_le64(0)) == [0xcb, '9', 0x26, 0x39, 0xf4, 0]
 
-test "a message that fits arrives, whatever noise came first" (
+test "after a fresh start, a message that fits arrives, whatever noise came first" (
   noise: List<u8>,
   message: List<u8>,
   n: u8,
+  number: u64,
 ) {
-  messages = messages_in(noise + framed(message), n + Int(1))
+  messages = messages_in(concat([noise, fresh_start, framed(message, number)]), n + Int(1), number)
   expect (messages.last() == message) == (message.size <= 4996)
+}
+
+// Otherwise a damaged copy of one request could run as the next. A CRC is linear, so all that
+// matters is which bits differ, and the bits of the checksum are like any others that far along.
+test "no flipped bit makes a frame pass for the next one" {
+  set_time_limit(120s)
+  var message = List.filled(2400, u8(0))
+  intact = Frame(0, message).checksum
+  steps = Set.of(List.filled_by(64, i => Frame(u64.max_value() >> i, message).checksum))
+  expect not steps.has(intact)
+  for at in 0..message.size {
+    for bit in 0..8 {
+      message[at] = u8(1) << bit
+      expect not steps.has(Frame(0, message).checksum)
+    }
+
+    message[at] = 0
+  }
 }
 
 test "a message of any size arrives, with little overhead" {
@@ -32,7 +53,7 @@ test "a message of any size arrives, with little overhead" {
     message = List.filled(size, filler)
     frame = framed(message)
     expect messages_in(frame) == [message]
-    expect frame.size <= size + 7 + (size + 4) / 254
+    expect frame.size <= size + 6 + (size + 4) / 254
   }
 }
 

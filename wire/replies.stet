@@ -17,10 +17,9 @@ pub data Report {
   pages: List<(Page, List<u8>)>,
 }
 
-// `out_of_step` means that the request didn't run, and has the number of the last one that did.
-pub type Answer = report(Report) | out_of_step(u64)
-
-pub data Reply { number: u64, answer: Answer }
+// Says that the frame with this checksum didn't run, since it was damaged or out of step. A
+// notice's own frame is unnumbered.
+pub data Notice { checksum: u32, last_number: u64 }
 
 const max_outcome_size = 2 + max_varint_size
 const max_registers_size = 2 + 4 * register_count
@@ -28,37 +27,35 @@ const max_changes_size = max_varint_size + 9 * group_count
 const page_entry_size = 2 + page_size
 
 // There's room for a run that changes every page, so no change is ever left out.
-pub const max_reply_size = max_varint_size
-  + max_outcome_size
-  + max_registers_size
-  + max_changes_size
-  + max_wants * page_entry_size
+pub const max_reply_size =
+  max_outcome_size + max_registers_size + max_changes_size + max_wants * page_entry_size
 
 pub type ReplyBuffer = Writer<max_reply_size>
 
-const out_of_step_tag = 4
-const max_out_of_step_size = 2 * max_varint_size + 1
+const max_notice_size = 4 + max_varint_size
 
-pub fn encode_out_of_step(number: u64, last_number: u64) -> Writer<max_out_of_step_size> {
-  var out = Writer<max_out_of_step_size>()
-  out.put_varint(number)
-  out.put([out_of_step_tag])
-  out.put_varint(last_number)
+pub fn Notice.encode(self) -> Writer<max_notice_size> {
+  var out = Writer<max_notice_size>()
+  out.put(@checksum.le_bytes())
+  out.put_varint(@last_number)
   out
+}
+
+pub fn decode_notice(message: [u8]) -> Notice? {
+  var reader = Reader { rest: message }
+  Notice { checksum: try reader.le32(), last_number: try reader.varint() }
 }
 
 // Writes all of a report but its pages. It lists the registers that differ from those that the host
 // knows, or all of them if it knows none.
 pub fn start_report(
   edit out: ReplyBuffer,
-  number: u64,
   outcome: Outcome,
   known: Registers?,
   registers: Registers,
   changed: PageSet,
 ) {
   out.clear()
-  out.put_varint(number)
   match outcome {
     :done => out.put([0])
     :stopped(stop) => {
@@ -96,9 +93,8 @@ pub fn add_page(edit out: ReplyBuffer, page: Page, ram: Ram) {
   out.put(ram.bytes[page * page_size..(page + 1) * page_size])
 }
 
-pub fn decode_reply(message: [u8]) -> Reply? {
+pub fn decode_report(message: [u8]) -> Report? {
   var reader = Reader { rest: message }
-  number = try reader.varint()
   outcome: Outcome = match try reader.byte() {
     0 => :done
     1 => {
@@ -107,7 +103,6 @@ pub fn decode_reply(message: [u8]) -> Reply? {
     }
     2 => :value(try reader.le32())
     3 => :refused
-    replies.out_of_step_tag => return Reply { number, answer: :out_of_step(try reader.varint()) }
     else => return none
   }
 
@@ -127,5 +122,5 @@ pub fn decode_reply(message: [u8]) -> Reply? {
     report.pages.push((try Page.of(try reader.le16()), copy try reader.bytes(page_size)))
   }
 
-  Reply { number, answer: :report(report) }
+  report
 }

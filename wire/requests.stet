@@ -1,6 +1,7 @@
-// What the host sends. A request is its number, one action, and then the pages that the host wants
+// What the host sends. A request is one action, and then the pages that the host wants
 // back once the action is done. So a step and the reads that follow it can share a round trip.
-import ./fields { Reader, Writer, max_varint_size }
+import ./fields { Reader, Writer }
+import ./frames { Frame, unnumbered }
 import ../board/devices { Device }
 import ../board/instructions { Register }
 import ../board/machine { max_breakpoints }
@@ -11,7 +12,7 @@ pub const max_wants = 32
 pub const max_write_size = max_wants * page_size
 
 // The longest action is a write, which has a tag, an address and a size before its bytes.
-pub const max_request_size = max_varint_size + 7 + max_write_size + 2 * max_wants
+pub const max_request_size = 7 + max_write_size + 2 * max_wants
 
 // A list that needs no heap. The places after `size` aren't used.
 pub type Few<T: Plain, capacity> { items: [T; capacity], pub readonly size: Size = 0 }
@@ -56,14 +57,27 @@ pub type Action =
 
 pub data Request { number: u64, action: Action, wants: Wants }
 
+// Whether a request runs. A host attaches by skipping a number. That shuts out any request that an
+// earlier host left on its way, and means that a board that has been reset runs nothing more until
+// a host attaches again.
+pub fn is_next(number: u64, is_attach: Bool, last_number: u64) -> Bool {
+  if number <= last_number { return false }
+  ahead = number - last_number
+  if is_attach { ahead <= 2 } else { ahead == 1 and last_number > 0 }
+}
+
 pub type RequestBuffer = Writer<max_request_size>
+
+// The agent can't know which number an attach will have, so that's all that its message holds.
+pub fn Request.frame_number(self) -> u64 {
+  if @action is :attach { unnumbered } else { @number }
+}
 
 pub fn Request.encode(self, edit out: RequestBuffer) {
   out.clear()
-  out.put_varint(@number)
   match @action {
     :fetch => out.put([0])
-    :attach => out.put([1])
+    :attach => return out.put_varint(@number)
     :run(limit, breakpoints) => {
       out.put([2])
       out.put_varint(limit)
@@ -92,10 +106,25 @@ pub fn Request.encode(self, edit out: RequestBuffer) {
   }
 }
 
-// The whole request is checked here, so the agent never acts on part of a bad one.
-pub fn decode_request(message: [u8]) -> Request? {
-  var reader = Reader { rest: message }, wants = no_wants()
+// The whole request is checked here, so the agent never acts on part of a bad one. Only an attach,
+// the next request or a copy of the last one can be read.
+pub fn decode_request(frame: Frame, last_number: u64) -> Request? {
+  if last_number.checked_add(1) is some(next) and frame.has_number(next) {
+    return decode_numbered(next, frame.message)
+  }
+
+  if frame.has_number(unnumbered) { return decode_attach(frame.message) }
+  if frame.has_number(last_number) { decode_numbered(last_number, frame.message) } else { none }
+}
+
+fn decode_attach(message: [u8]) -> Request? {
+  var reader = Reader { rest: message }
   number = try reader.varint()
+  if reader.rest.is_empty() { Request { number, action: :attach, wants: no_wants() } } else { none }
+}
+
+fn decode_numbered(number: u64, message: [u8]) -> Request? {
+  var reader = Reader { rest: message }, wants = no_wants()
   action = try read_action(edit reader)
   if reader.rest.size % 2 != 0 or reader.rest.size / 2 > max_wants { return none }
   for i in 0..reader.rest.size / 2 {
@@ -109,7 +138,6 @@ pub fn decode_request(message: [u8]) -> Request? {
 fn read_action(edit reader: Reader) -> Action? {
   match try reader.byte() {
     0 => :fetch
-    1 => :attach
     2 => :run(try u32.of(try reader.varint()), try read_breakpoints(edit reader))
     3 => :write(try read_write(edit reader))
     4 => :set_register(try reader.one_of(Register.all), try reader.le32())
