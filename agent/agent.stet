@@ -4,17 +4,27 @@
 // that's sent again gets the same reply without running again.
 import ../board/instructions { Registers }
 import ../board/machine { Machine }
-import ../board/pages { ram_size }
+import ../board/pages { page_size, ram_size }
 import ../wire/frames { Frame, Receiver, checksum_size, fresh_start, unnumbered }
-import ../wire/replies { Notice, Outcome, ReplyBuffer, add_page, start_report }
-import ../wire/requests { Action, Request, decode_request, is_next, max_request_size }
+import ../wire/replies { Notice, Outcome, ReplyBuffer, encode_report }
+import ../wire/requests {
+  Action, Breakpoints, Request, decode_request, is_next, max_request_size, max_wants,
+  no_breakpoints, no_pages,
+}
 
 const inbox_size = max_request_size + checksum_size
 
 pub type Agent { inbox: Receiver<inbox_size>, executor: Executor }
 
 // Only a request can change the machine, so every change is in some request's report.
-type Executor { machine: Machine, last_number: u64, last_report: ReplyBuffer }
+type Executor {
+  machine: Machine,
+  last_number: u64,
+  last_report: ReplyBuffer,
+  last_run: Run = Run {},
+}
+
+type Run { limit: u32 = 0, breakpoints: Breakpoints = no_breakpoints() }
 
 // Starts a board, stopped at the first instruction of the image.
 pub fn Agent.new(image: [u8]) -> Agent {
@@ -71,23 +81,32 @@ fn Executor.accept(edit self, request: Request) -> Bool {
 }
 
 fn Executor.run(edit self, request: Request) {
-  known: Registers? = if request.action is :attach { none } else { @machine.registers }
-  outcome = perform(edit @machine, request.action)
+  known = if request.action is :attach { Registers {} } else { @machine.registers }
+  outcome = perform(edit @machine, edit @last_run, request.action)
   changed = @machine.ram.take_changes()
   @last_number = request.number
-  start_report(edit @last_report, outcome, known, @machine.registers, changed)
+
+  var pages = no_pages(), contents = [u8(0); max_wants * page_size]
   for want in request.wants.list() {
     if want.is_held and not changed.has(want.page) { continue }
-    add_page(edit @last_report, want.page, @machine.ram)
+    contents.chunk(pages.size, page_size).copy_from(@machine.ram.bytes.chunk(want.page, page_size))
+    pages.push(want.page)
   }
+
+  sent = contents[..pages.size * page_size]
+  encode_report(edit @last_report, outcome, known, @machine.registers, changed, pages, sent)
 }
 
-fn perform(edit machine: Machine, action: Action) -> Outcome {
+fn perform(edit machine: Machine, edit run: Run, action: Action) -> Outcome {
   claim machine.ram.accounts_for(old machine.ram)
 
   match action {
     :fetch | :attach => {}
-    :run(limit, breakpoints) => return :stopped(machine.run(limit, breakpoints.list()))
+    :step => return :stopped(machine.run(1))
+    :run(limit, breakpoints) => {
+      run = Run { limit: limit else run.limit, breakpoints: breakpoints else run.breakpoints }
+      return :stopped(machine.run(run.limit, run.breakpoints.list()))
+    }
     :write(write) => machine.ram.store(write.address, write.bytes)
     :set_register(register, value) => machine.registers.set(register, value)
     :read_device(device) => return :value(machine.devices.read(device))

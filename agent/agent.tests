@@ -1,11 +1,12 @@
 import ../board/machine { Stop }
+import ../board/pages { Stretch }
 import ../board/samples { count_address, counter }
 import ../host/channel { Answer }
 import ../wire/frames { framed, messages_in }
 import ../wire/replies { Report, decode_notice, decode_report }
-import ../wire/requests { Want, encoded, no_breakpoints, wants_of }
+import ../wire/requests { Want, encoded, wants_of }
 
-const step = Action.run(1, no_breakpoints())
+const step = Action.step
 
 fn Agent.reply_to(edit self, stream: [u8]) -> List<u8> {
   var out = List<u8>()
@@ -13,6 +14,7 @@ fn Agent.reply_to(edit self, stream: [u8]) -> List<u8> {
   out
 }
 
+// A report is read as if every register had been 0, so it shows just what was sent.
 fn Agent.ask(edit self, number: u64, action: Action, wants: [Want] = []) -> Answer {
   request = Request { number, action, wants: wants_of(wants) }
   reply = @reply_to(framed(encoded(request), request.frame_number()))
@@ -21,26 +23,27 @@ fn Agent.ask(edit self, number: u64, action: Action, wants: [Want] = []) -> Answ
   }
 
   [report] = messages_in(reply, number: number) else panic("each request has one reply")
-  :report(decode_report(report) else panic("a bad report"))
+  :report(decode_report(report, Registers {}) else panic("a bad report"))
 }
 
 // The next request is number 3.
 fn attached() -> Agent {
   var agent = Agent.new(counter())
-  expect agent.ask(2, :attach) is :report(report) and report.registers.size == 16
+  expect agent.ask(2, :attach) is :report(report) and report.registers == agent.machine().registers
   agent
 }
 
 test "a stop has the changed registers and pages" {
-  var agent = attached()
+  var agent = attached(), registers = Registers {}
+  registers.set(:r0, 1)
+  registers.set(:pc, 8)
   expect agent.ask(3, :run(2, no_breakpoints())) == :report(Report {
     outcome: :stopped(Stop { reason: :stepped, executed: 2 }),
-    registers: [(:r0, 1), (:pc, 8)],
-    changed_pages: [(1, 1)],
-    pages: [],
+    registers,
+    changed: [Stretch { first: 64, end: 65 }],
   })
 
-  expect agent.ask(4, step) is :report(next) and next.changed_pages.is_empty()
+  expect agent.ask(4, step) is :report(next) and next.changed.is_empty()
 }
 
 test "a page that the host holds is sent only if it changed" {
@@ -51,7 +54,8 @@ test "a page that the host holds is sent only if it changed" {
     Want { page: count_address / 64, is_held: true },
   ]
   expect agent.ask(3, :run(2, no_breakpoints()), wants) is :report(report)
-    and report.pages.map(((page, bytes)) => (Int(page), Int(bytes[0]))) == [(1, 0), (64, 1)]
+    and report.pages == [1, 64]
+    and (report.contents[0], report.contents[64]) == (0, 1)
 }
 
 test "a request that's sent twice runs once, and gets the same reply" {

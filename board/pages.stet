@@ -32,6 +32,11 @@ pub fn Span.end_page(self) -> Int {
   if @size == 0 { @first_page() } else { (@end() - 1) / page_size + 1 }
 }
 
+// The pages `first..end`.
+pub data Stretch { first: Int, end: Int } where 0 <= first < end <= page_count
+
+pub fn Stretch.size(self) -> Int { @end - @first }
+
 pub data PageSet { groups: [u64; group_count] = [0; group_count] }
 
 pub fn PageSet.has(self, page: Page) -> Bool { (@groups[page / 64] & bit_of(page)) != 0 }
@@ -41,6 +46,8 @@ pub fn PageSet.add(edit self, page: Page) {
 
   @groups[page / 64] |= bit_of(page)
 }
+
+pub fn PageSet.remove(edit self, page: Page) { @remove_group(page / 64, bit_of(page)) }
 
 pub fn PageSet.remove_group(edit self, group: Group, bits: u64) {
   claim every page: Page {
@@ -52,6 +59,33 @@ pub fn PageSet.remove_group(edit self, group: Group, bits: u64) {
 
 pub spec fn is_among(page: Page, group: Group, bits: u64) -> Bool {
   page / 64 == group and (bits & bit_of(page)) != 0
+}
+
+// Visits the set's stretches in order. Each is as long as it can be.
+pub fn each_stretch(set: PageSet, visit: fn(Stretch)) {
+  var from: Size = 0
+  while from < page_count {
+    decreases page_count - from
+
+    first = set.next_with(true, from)
+    if first == page_count { return }
+    end = set.next_with(false, first + 1)
+    visit(Stretch { first, end })
+    from = end + 1
+  }
+}
+
+// The first page from `from` on that's in the set, or isn't. If there's none, it's `page_count`.
+inline fn PageSet.next_with(self, is_member: Bool, from: Size) -> Int {
+  var skipped = from % 64
+  for group in from / 64..group_count {
+    bits = (if is_member { @groups[group] } else { ~@groups[group] }) >> skipped
+    offset = skipped + bits.trailing_zeros()
+    if offset < 64 { return 64 * group + offset }
+    skipped = 0
+  }
+
+  page_count
 }
 
 fn bit_of(page: Page) -> u64 { u64(1) << (page % 64) }

@@ -1,4 +1,5 @@
 // Sends one request at a time until it's answered, and counts what that costs.
+import ../board/instructions { Registers }
 import ../wire/frames { Frame, Receiver, checksum_size, fresh_start, unnumbered }
 import ../wire/link { Link }
 import ../wire/replies { Report, decode_notice, decode_report, max_reply_size }
@@ -33,8 +34,13 @@ const max_bytes_per_attempt = 16 * inbox_size
 // `out_of_step` means that the request didn't run, and has the number of the last one that did.
 pub type Answer = report(Report) | out_of_step(u64)
 
-// What's needed to recognize the answer to a request.
-data Question { number: u64 = 0, is_attach: Bool = true, checksum: u32 = 0 }
+// What's needed to recognize and read the answer to a request.
+data Question {
+  number: u64 = 0,
+  is_attach: Bool = true,
+  checksum: u32 = 0,
+  known: Registers = Registers {},
+}
 
 pub type Channel<L: Link> {
   pub link: L,
@@ -50,8 +56,9 @@ pub fn Channel.new(take link: L, attempts: Attempts) -> Channel<L> { Channel { l
 
 pub fn Channel.last_number(self) -> u64 { @question.number }
 
-// Returns none if every attempt goes unanswered.
-pub fn Channel.ask(edit self, request: Request) -> Answer? fails L.Failure {
+// `known` is the registers before the request. Returns none if every attempt goes unanswered.
+pub fn Channel.ask(edit self, request: Request, known: Registers = Registers {}) -> Answer?
+    fails L.Failure {
   var message = RequestBuffer()
   request.encode(edit message)
   frame = Frame(request.frame_number(), message.written())
@@ -60,7 +67,7 @@ pub fn Channel.ask(edit self, request: Request) -> Answer? fails L.Failure {
   outgoing.extend(fresh_start)
   frame.send(piece => outgoing.extend(piece))
   is_attach = request.action is :attach
-  @question = Question { number: request.number, is_attach, checksum: frame.checksum }
+  @question = Question { number: request.number, is_attach, checksum: frame.checksum, known }
   @times_sent = 0
   @ask_again()
 }
@@ -110,7 +117,7 @@ type Arrival = answer(Answer) | late_copy | damage
 fn Question.classify(self, arrived: Frame?) -> Arrival {
   frame = arrived else return :damage
   if @number != unnumbered and frame.has_number(@number) {
-    return :answer(:report(decode_report(frame.message) else return :damage))
+    return :answer(:report(decode_report(frame.message, @known) else return :damage))
   }
 
   if frame.has_number(unnumbered) {

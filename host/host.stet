@@ -9,7 +9,7 @@ import ../board/pages { Span, is_in_ram }
 import ../wire/link { Link }
 import ../wire/replies { Outcome }
 import ../wire/requests {
-  Action, Request, Want, Wants, Write, max_write_size, no_breakpoints, no_wants,
+  Action, Breakpoints, Request, Want, Wants, Write, max_write_size, no_breakpoints, no_wants,
 }
 
 pub data Options {
@@ -49,6 +49,8 @@ pub unique type Host<L: Link> {
   channel: Channel<L>,
   state: State = :detached,
   registers: Registers = Registers {},
+  last_limit: u32? = none,
+  last_breakpoints: Breakpoints? = none,
   mirror: Mirror,
   predictor: Predictor,
 }
@@ -73,6 +75,7 @@ pub fn Host.attach(edit self) fails Problem | L.Failure {
   claim succeeds == (@state is :ready)
 
   @state = :detached
+  (@registers, @last_limit, @last_breakpoints) = (Registers {}, none, none)
   @mirror.forget_all()
 
   // No request numbered 0 ever runs, so this just asks which number the agent has reached.
@@ -101,11 +104,25 @@ pub fn Host.step(edit self) -> Stop fails Problem | L.Failure { @run(1) }
 // Runs up to `limit` instructions in one round trip, and stops early on arriving at a breakpoint.
 pub fn Host.run(edit self, limit: u32, breakpoints: [u32] = []) -> Stop fails Problem | L.Failure {
   if breakpoints.size > max_breakpoints { fail Problem.too_many_breakpoints }
+  @check_ready()
+  wants = @predictor.wants_for_run(@registers, @mirror)
+  :stopped(stop) = @perform(@run_action(limit, breakpoints), wants) else fail @reject_reply()
+  stop
+}
+
+// The agent keeps the last run's limit and breakpoints, so they're sent only if they differ. Unless
+// the host attaches again, a request that's sent does run before the next.
+fn Host.run_action(edit self, limit: u32, breakpoints: [u32]) -> Action {
+  if limit == 1 and breakpoints.is_empty() { return :step }
   var comparators = no_breakpoints()
   for address in breakpoints { comparators.push(address) }
-  wants = @predictor.wants_for_run(@registers, @mirror)
-  :stopped(stop) = @perform(:run(limit, comparators), wants) else fail @reject_reply()
-  stop
+  :run(if_changed(edit @last_limit, limit), if_changed(edit @last_breakpoints, comparators))
+}
+
+fn if_changed<T: Plain + Equal>(edit last: T?, take value: T) -> T? {
+  if last == value { return none }
+  last = value
+  value
 }
 
 // This never needs a round trip, since each report has the registers that changed.
@@ -217,7 +234,7 @@ fn Host.perform(edit self, action: Action, wants: Wants = no_wants()) -> Outcome
   @check_ready()
   number = @channel.last_number().checked_add(1) else fail @reject_reply()
   @state = :waiting
-  @take_in(@channel.ask(Request { number, action, wants }))
+  @take_in(@channel.ask(Request { number, action, wants }, @registers))
 }
 
 fn Host.take_in(edit self, take answer: Answer?) -> Outcome fails Problem {
@@ -227,7 +244,7 @@ fn Host.take_in(edit self, take answer: Answer?) -> Outcome fails Problem {
       fail :not_attached
     }
     :report(report) => {
-      for (register, value) in report.registers { @registers.set(register, value) }
+      @registers = report.registers
       @mirror.update(report)
       @state = :ready
       report.outcome

@@ -3,7 +3,7 @@ import ../board/pages { ram_size }
 import ../board/samples { base_case, count_address, counter, factorial }
 import ../wire/cable { Cable, Mishap }
 import ../wire/frames { Frame, framed, unnumbered }
-import ../wire/replies { Notice }
+import ../wire/replies { Notice, Report, encoded }
 
 pub fn attached(image: [u8], options: Options = Options {}) -> Host<Cable> {
   var host = Host(Cable(Agent.new(image)), options)
@@ -224,10 +224,13 @@ Script is Link {
   fn receive(edit self) -> List<u8> { @replies.remove(0) }
 }
 
+fn bare_report(outcome: Outcome, number: u64) -> List<u8> {
+  framed(encoded(Report { outcome, registers: Registers {} }), number)
+}
+
 test "a reply that doesn't fit its request isn't believed" {
-  // The last of these is a bare report that the request was refused.
-  notice = Notice { checksum: Frame(unnumbered, [0]).checksum, last_number: 0 }.encode()
-  replies = [framed(notice.written()), framed([0, 0, 0, 0], 2), framed([3, 0, 0, 0], 3)].list()
+  notice = Notice { checksum: Frame(unnumbered, []).checksum, last_number: 0 }.encode()
+  replies = [framed(notice.written()), bare_report(:done, 2), bare_report(:refused, 3)].list()
   var host = Host(Script { replies })
   host.attach()
   match each(0..5) {

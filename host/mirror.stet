@@ -1,6 +1,6 @@
 // The host's copy of the board's RAM. A page is held from when its contents arrive until a report
 // says that it has changed.
-import ../board/pages { Page, PageSet, Span, is_among, page_size, ram_size }
+import ../board/pages { Page, PageSet, Span, page_size, ram_size }
 import ../wire/replies { Report }
 import ../wire/requests { Write }
 
@@ -23,10 +23,10 @@ pub spec fn describes(report: Report, before: [u8], after: [u8]) -> Bool {
     and after.size == ram_size
     and (every address in 0..ram_size {
       before[address] == after[address]
-        or any entry in report.changed_pages { is_among(address / page_size, entry.0, entry.1) }
+        or any stretch in report.changed { stretch.first <= address / page_size < stretch.end }
     })
-    and every entry in report.pages {
-      entry.1 == after[entry.0 * page_size..(entry.0 + 1) * page_size]
+    and every i in 0..report.pages.size {
+      report.contents.chunk(i, page_size) == after.chunk(report.pages[i], page_size)
     }
 }
 
@@ -48,16 +48,19 @@ pub fn Mirror.forget_all(edit self) { @held = PageSet {} }
 
 // A report's pages were read after its changes, so the changes have to be dropped first.
 pub fn Mirror.update(edit self, report: Report) {
-  claim every before: List<u8> {
+  tested claim every before: List<u8> {
     every after: List<u8> {
       if (old self).agrees_with(before) and describes(report, before, after) { @agrees_with(after) }
     }
   }
 
-  claim every entry in report.pages { @held.has(entry.0) }
+  tested claim every page in report.pages { @held.has(page) }
 
-  for (group, bits) in report.changed_pages { @held.remove_group(group, bits) }
-  for (page, bytes) in report.pages { @hold(page, bytes) }
+  for stretch in report.changed {
+    for page in stretch.first..stretch.end { @held.remove(page) }
+  }
+
+  for i, page in report.pages { @hold(page, report.contents.chunk(i, page_size)) }
 }
 
 // Takes in a write of the host's own, after its report. The host knows what it wrote, so a page

@@ -1,62 +1,155 @@
-// Writes and reads a message's fields, without using the heap. Numbers are little-endian.
-import leb128
+// Writes and reads a message's fields, without using the heap. A byte takes a millisecond at 9,600
+// baud, so fields are packed as bits, lowest first.
+import ../board/pages { Page, Stretch, page_count }
 
-pub const max_varint_size = leb128.max_size
+type Width = Int where 0 <= it <= 32
 
-pub type Writer<capacity> { buffer: [u8; capacity] = [0; capacity], pub readonly size: Size = 0 }
-  where size <= capacity
+// A count of pages or of bytes.
+pub type Count = Int where 0 <= it <= page_count
+
+const page_bits = 14
+
+// Bits are stored eight bytes at a time, so a buffer needs this much room after its message.
+pub const slack = 8
+
+pub type Writer<capacity> {
+  buffer: [u8; capacity] = [0; capacity],
+  pub readonly bit_count: Size = 0,
+} where bit_count <= 8 * capacity
 
 pub fn Writer.new<capacity>() -> Writer<capacity> { Writer {} }
 
-pub fn Writer.written<capacity>(self) -> [u8] { @buffer[..@size] }
+pub fn Writer.written<capacity>(self) -> [u8] { @buffer[..(@bit_count + 7) / 8] }
 
-pub fn Writer.clear<capacity>(edit self) { @size = 0 }
+pub fn Writer.clear<capacity>(edit self) { @bit_count = 0 }
 
-pub fn Writer.put<capacity>(edit self, bytes: [u8]) {
-  require bytes.size <= capacity - @size
+// Writes the value's lowest bits.
+pub fn Writer.put_bits<capacity>(edit self, value: u32, width: Width) {
+  require @bit_count / 8 + slack <= capacity
 
-  @buffer[@size..@size + bytes.size].copy_from(bytes)
-  @size += bytes.size
+  (at, used) = (@bit_count / 8, @bit_count % 8)
+  @buffer.store_le64(at, low_bits(@buffer[at], used) | u64(low_bits(value, width)) << used)
+  @bit_count += width
 }
 
-// Seven bits go in each byte, so small numbers are short.
-pub fn Writer.put_varint<capacity>(edit self, number: u64) {
-  require max_varint_size <= capacity - @size
+pub fn Writer.put_flag<capacity>(edit self, flag: Bool) { @put_bits(u32(Int(flag)), 1) }
 
-  var rest = number
-  for _ in 1..max_varint_size {
-    if rest < 0x80 { break }
-    @put([u8.wrap(rest) | 0x80])
-    rest >>= 7
+// This is an Elias gamma code. 0 takes one bit, 1 and 2 take three, 3 to 6 take five, and so on.
+pub fn Writer.put_count<capacity>(edit self, count: Count) {
+  width = (count + 1).bit_width() - 1
+  @put_bits(u32(1) << width, width + 1)
+  @put_bits(u32(count + 1), width)
+}
+
+// Writes where the highest bit is, and then the bits below it. 0 and 1 share a width.
+pub fn Writer.put_number<capacity>(edit self, number: u32) {
+  highest = max(number.bit_width() - 1, 0)
+  @put_bits(u32(highest), 5)
+  @put_bits(number, max(highest, 1))
+}
+
+// A message's last number needs no width, since the frame says where the message ends.
+pub fn Writer.put_last_number<capacity>(edit self, number: u64) {
+  width = number.bit_width()
+  @put_bits(u32.wrap(number), min(width, 32))
+  if width > 32 { @put_bits(u32(number >> 32), width - 32) }
+}
+
+// The page takes three bits if it's one of the four from `likely` on.
+pub fn Writer.put_page<capacity>(edit self, page: Page, likely: Page) {
+  is_near = 0 <= page - likely < 4
+  @put_flag(is_near)
+  if is_near { @put_bits(u32(page - likely), 2) } else { @put_bits(u32(page), page_bits) }
+}
+
+// Writes one of a set's stretches, which are in order and have gaps between them.
+pub fn Writer.put_stretch<capacity>(edit self, stretch: Stretch, previous: Stretch?, likely: Page) {
+  if previous is some(before) {
+    @put_count(stretch.first - before.end - 1)
+  } else {
+    @put_page(stretch.first, likely)
   }
 
-  @put([u8.wrap(rest)])
+  @put_count(stretch.size() - 1)
 }
 
-// Each method returns none if the message ends too soon.
-pub data Reader { rest: [u8] }
+// These start at a whole byte.
+pub fn Writer.put_bytes<capacity>(edit self, bytes: [u8]) {
+  at = (@bit_count + 7) / 8
+  @buffer[at..at + bytes.size].copy_from(bytes)
+  @bit_count = 8 * (at + bytes.size)
+}
+
+// Each method returns none if the message ends too soon, or the field is out of range.
+pub type Reader { message: [u8], at: Int = 0 } where 0 <= at <= 8 * message.size
+
+pub fn Reader.new(message: [u8]) -> Reader { Reader { message } }
+
+fn Reader.bits_left(self) -> Int { 8 * @message.size - @at }
+
+// At least the next 57 bits, with zeros for any that are past the end.
+fn Reader.peek(self) -> u64 {
+  @message[@at / 8..].first_items(8).load_le64_padded() >> (@at % 8)
+}
+
+// Whether all that's left is the zeros that fill the last byte.
+pub fn Reader.is_finished(self) -> Bool { @bits_left() < 8 and @peek() == 0 }
+
+pub fn Reader.bits(edit self, width: Width) -> u32? {
+  if width > @bits_left() { return none }
+  value = low_bits(@peek(), width)
+  @at += width
+  value
+}
+
+pub fn Reader.flag(edit self) -> Bool? { (try @bits(1)) == 1 }
+
+pub fn Reader.count(edit self) -> Count? {
+  width = @peek().trailing_zeros()
+  if width > page_bits { return none }
+  _ = try @bits(width + 1)
+  Count.of((1 << width) + Int(try @bits(width)) - 1)
+}
+
+pub fn Reader.number(edit self) -> u32? {
+  highest = try @bits(5)
+  if highest == 0 { @bits(1) } else { u32(1) << highest | (try @bits(highest)) }
+}
+
+pub fn Reader.last_number(edit self) -> u64? {
+  low = try @bits(min(@bits_left(), 32))
+  high = try @bits(min(@bits_left(), 32))
+  if @is_finished() { u64(high) << 32 | low } else { none }
+}
+
+pub fn Reader.page(edit self, likely: Page) -> Page? {
+  Page.of(if try @flag() { likely + Int(try @bits(2)) } else { Int(try @bits(page_bits)) })
+}
+
+pub fn Reader.stretch(edit self, previous: Stretch?, likely: Page) -> Stretch? {
+  first: Int = if previous is some(before) {
+    before.end + 1 + (try @count())
+  } else {
+    try @page(likely)
+  }
+
+  end = first + 1 + (try @count())
+  if end <= page_count { Stretch { first, end } } else { none }
+}
 
 pub fn Reader.bytes(edit self, size: Size) -> [u8]? {
-  if size > @rest.size { return none }
-  field = @rest[..size]
-  @rest = @rest[size..]
-  field
-}
-
-pub fn Reader.byte(edit self) -> u8? { (try @bytes(1))[0] }
-
-pub fn Reader.le16(edit self) -> u16? { (try @bytes(2)).le16(0) }
-
-pub fn Reader.le32(edit self) -> u32? { (try @bytes(4)).le32(0) }
-
-pub fn Reader.le64(edit self) -> u64? { (try @bytes(8)).le64(0) }
-
-pub fn Reader.varint(edit self) -> u64? {
-  var size = 0
-  number = try leb128.read(@rest, edit size)
-  @rest = @rest[size..]
-  number
+  start = (@at + 7) / 8
+  if size > @message.size - start { return none }
+  @at = 8 * (start + size)
+  @message[start..start + size]
 }
 
 // Reads one of a variant's cases, by its position.
-pub fn Reader.one_of<T: Plain>(edit self, cases: [T]) -> T? { cases.get(try @byte()) }
+pub fn Reader.one_of<T: Plain>(edit self, cases: [T]) -> T? { cases.get(try @count()) }
+
+fn low_bits(value: u64, width: Width) -> u32 { u32.wrap(value & ((u64(1) << width) - 1)) }
+
+// Moves the sign to the lowest bit, so that a small negative number is small too.
+pub fn zigzag(value: u32) -> u32 { (value <<% 1) ^ u32.wrap(i32.wrap(value) >> 31) }
+
+pub fn from_zigzag(code: u32) -> u32 { (code >> 1) ^ (u32(0) -% (code & 1)) }

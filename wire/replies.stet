@@ -1,126 +1,192 @@
 // What the agent sends. Whatever the action was, its report has the registers and pages that it
-// changed, and then the contents of the pages that were wanted.
-import ./fields { Reader, Writer, max_varint_size }
-import ./requests { max_wants }
-import ../board/instructions { Register, Registers, register_count }
+// changed, and the contents of the pages that were wanted. Most steps' reports take 1 to 5 bytes.
+import ./fields { Reader, Writer, from_zigzag, slack, zigzag }
+import ./requests { Pages, max_wants }
+import ../board/instructions { Registers, frame_record_size, register_count }
 import ../board/machine { Stop, StopReason }
-import ../board/pages { Group, Page, PageSet, group_count, page_size }
-import ../board/ram { Ram }
+import ../board/pages { Page, PageSet, Stretch, each_stretch, page_count, page_size }
 
 // `refused` means that a device wouldn't take the value that was written to it.
 pub type Outcome = done | stopped(Stop) | value(u32) | refused
 
+const one_step = Outcome.stopped(Stop { reason: :stepped, executed: 1 })
+
 pub data Report {
   outcome: Outcome,
-  registers: List<(Register, u32)>,
-  changed_pages: List<(Group, u64)>,
-  pages: List<(Page, List<u8>)>,
+  registers: Registers,
+  changed: List<Stretch> = [],
+  pages: List<Page> = [],
+  contents: List<u8> = [],
 }
 
 // Says that the frame with this checksum didn't run, since it was damaged or out of step. A
 // notice's own frame is unnumbered.
 pub data Notice { checksum: u32, last_number: u64 }
 
-const max_outcome_size = 2 + max_varint_size
-const max_registers_size = 2 + 4 * register_count
-const max_changes_size = max_varint_size + 9 * group_count
-const page_entry_size = 2 + page_size
+const notice_buffer_size = 4 + 8 + slack
 
-// There's room for a run that changes every page, so no change is ever left out.
-pub const max_reply_size =
-  max_outcome_size + max_registers_size + max_changes_size + max_wants * page_entry_size
-
-pub type ReplyBuffer = Writer<max_reply_size>
-
-const max_notice_size = 4 + max_varint_size
-
-pub fn Notice.encode(self) -> Writer<max_notice_size> {
-  var out = Writer<max_notice_size>()
-  out.put(@checksum.le_bytes())
-  out.put_varint(@last_number)
+pub fn Notice.encode(self) -> Writer<notice_buffer_size> {
+  var out = Writer<notice_buffer_size>()
+  out.put_bits(@checksum, 32)
+  out.put_last_number(@last_number)
   out
 }
 
 pub fn decode_notice(message: [u8]) -> Notice? {
-  var reader = Reader { rest: message }
-  Notice { checksum: try reader.le32(), last_number: try reader.varint() }
+  var reader = Reader(message)
+  Notice { checksum: try reader.bits(32), last_number: try reader.last_number() }
 }
 
-// Writes all of a report but its pages. It lists the registers that differ from those that the host
-// knows, or all of them if it knows none.
-pub fn start_report(
+const max_outcome_size = 6
+const max_pages_size = 8 + max_wants * (2 + page_size)
+const max_registers_size = 6 * register_count
+
+// The worst case is stretches and gaps of two pages, which take three bits each.
+const max_changes_size = 8 + page_count * 3 / 16
+
+// There's room for a run that changes any set of pages, so no change is ever left out.
+pub const max_reply_size = max_outcome_size + max_pages_size + max_changes_size + max_registers_size
+
+const buffer_size = max_reply_size + slack
+
+pub type ReplyBuffer = Writer<buffer_size>
+
+// `known` is the registers as the host last heard of them.
+pub fn encode_report(
   edit out: ReplyBuffer,
   outcome: Outcome,
-  known: Registers?,
+  known: Registers,
   registers: Registers,
   changed: PageSet,
+  pages: Pages,
+  contents: [u8],
 ) {
+  require contents.size <= max_wants * page_size
+
   out.clear()
+  is_bare_step = outcome == one_step and pages.size == 0
+  out.put_flag(is_bare_step)
+  if not is_bare_step {
+    put_outcome(edit out, outcome)
+    put_pages(edit out, pages.list(), contents)
+  }
+
+  put_changes(edit out, changed, top_page(known))
+  put_registers(edit out, expected_after(outcome, known), registers)
+}
+
+pub fn decode_report(message: [u8], known: Registers) -> Report? {
+  var reader = Reader(message), report = Report { outcome: one_step, registers: known }
+  is_bare_step = try reader.flag()
+  if not is_bare_step {
+    report.outcome = try read_outcome(edit reader)
+    (report.pages, report.contents) = try read_pages(edit reader)
+  }
+
+  report.changed = try read_changes(edit reader, top_page(known))
+  report.registers = try read_registers(edit reader, expected_after(report.outcome, known))
+  report
+}
+
+fn put_outcome(edit out: ReplyBuffer, outcome: Outcome) {
   match outcome {
-    :done => out.put([0])
+    :done => out.put_bits(0, 2)
     :stopped(stop) => {
-      out.put([1, u8(Int(stop.reason))])
-      out.put_varint(stop.executed)
+      out.put_bits(1, 2)
+      out.put_count(Int(stop.reason))
+      out.put_number(stop.executed)
     }
     :value(value) => {
-      out.put([2])
-      out.put(value.le_bytes())
+      out.put_bits(2, 2)
+      out.put_number(value)
     }
-    :refused => out.put([3])
-  }
-
-  var mask: u16 = 0
-  for i, value in registers.values {
-    if known is some(before) and before.values[i] == value { continue }
-    mask |= u16(1) << i
-  }
-
-  out.put(mask.le_bytes())
-  for i, value in registers.values {
-    if (mask >> i & 1) != 0 { out.put(value.le_bytes()) }
-  }
-
-  out.put_varint(u64(changed.groups.count(bits => bits != 0)))
-  for group, bits in changed.groups {
-    if bits == 0 { continue }
-    out.put([u8(group)])
-    out.put(bits.le_bytes())
+    :refused => out.put_bits(3, 2)
   }
 }
 
-pub fn add_page(edit out: ReplyBuffer, page: Page, ram: Ram) {
-  out.put(u16(page).le_bytes())
-  out.put(ram.bytes[page * page_size..(page + 1) * page_size])
-}
-
-pub fn decode_report(message: [u8]) -> Report? {
-  var reader = Reader { rest: message }
-  outcome: Outcome = match try reader.byte() {
+fn read_outcome(edit reader: Reader) -> Outcome? {
+  match try reader.bits(2) {
     0 => :done
-    1 => {
-      reason = try reader.one_of(StopReason.all)
-      :stopped(Stop { reason, executed: try u32.of(try reader.varint()) })
-    }
-    2 => :value(try reader.le32())
-    3 => :refused
-    else => return none
+    1 => :stopped(Stop { reason: try reader.one_of(StopReason.all), executed: try reader.number() })
+    2 => :value(try reader.number())
+    else => :refused
+  }
+}
+
+fn put_pages(edit out: ReplyBuffer, pages: [Page], contents: [u8]) {
+  out.put_count(pages.size)
+  if pages.is_empty() { return }
+  var previous: Page = 0
+  for page in pages { out.put_page(page, replace(edit previous, page)) }
+  out.put_count(contents.size)
+  out.put_bytes(contents)
+}
+
+fn read_pages(edit reader: Reader) -> (List<Page>, List<u8>)? {
+  var pages = List<Page>(), contents = List<u8>()
+  count = try reader.count()
+  if count > max_wants { return none }
+  for _ in 0..count { pages.push(try reader.page(pages.last() else 0)) }
+  if count > 0 { contents.extend(try reader.bytes(try reader.count())) }
+  if contents.size == count * page_size { (pages, contents) } else { none }
+}
+
+// A step most often stores in the innermost frame, or just below it.
+fn top_page(known: Registers) -> Page {
+  Page.of((Int(known.get(:sp)) - frame_record_size) / page_size) else 0
+}
+
+// The changed-page bits are sent as the lengths of their runs.
+fn put_changes(edit out: ReplyBuffer, changed: PageSet, likely: Page) {
+  var count = 0, previous: Stretch? = none
+  each_stretch(changed, _ => { count += 1 })
+  out.put_count(count)
+  if count == 0 { return }
+  each_stretch(
+    changed,
+    stretch => out.put_stretch(stretch, replace(edit previous, stretch), likely),
+  )
+}
+
+fn read_changes(edit reader: Reader, likely: Page) -> List<Stretch>? {
+  var changed = List<Stretch>()
+  for _ in 0..try reader.count() { changed.push(try reader.stretch(changed.last(), likely)) }
+  changed
+}
+
+// A report lists the registers that differ from these.
+fn expected_after(outcome: Outcome, take known: Registers) -> Registers {
+  if outcome == one_step { known.set(:pc, known.get(:pc) +% 4) }
+  known
+}
+
+// Each has the number of registers skipped, and then its value or its change, whichever is shorter.
+fn put_registers(edit out: ReplyBuffer, expected: Registers, registers: Registers) {
+  var next = 0
+  for i, value in registers.values {
+    if value == expected.values[i] { continue }
+    change = zigzag(value -% expected.values[i])
+    code = min(change, zigzag(value))
+    is_last = registers.values[i + 1..] == expected.values[i + 1..]
+    out.put_count(i - replace(edit next, i + 1))
+    out.put_flag(code == change)
+    out.put_flag(is_last)
+    if is_last { return out.put_last_number(code) }
+    out.put_number(code)
+  }
+}
+
+fn read_registers(edit reader: Reader, take registers: Registers) -> Registers? {
+  if reader.is_finished() { return registers }
+  var i = try reader.count()
+  while i < register_count {
+    is_change = try reader.flag()
+    is_last = try reader.flag()
+    code = if is_last { try u32.of(try reader.last_number()) } else { try reader.number() }
+    registers.values[i] = from_zigzag(code) +% if is_change { registers.values[i] } else { 0 }
+    if is_last { return registers }
+    i += 1 + (try reader.count())
   }
 
-  var report = Report { outcome, registers: [], changed_pages: [], pages: [] }
-  mask = try reader.le16()
-  for i, register in Register.all {
-    if (mask >> i & 1) != 0 { report.registers.push((register, try reader.le32())) }
-  }
-
-  count = try reader.varint()
-  if count > group_count { return none }
-  for _ in 0..Int(count) {
-    report.changed_pages.push((try reader.byte(), try reader.le64()))
-  }
-
-  for _ in 0..reader.rest.size.ceil_div(page_entry_size) {
-    report.pages.push((try Page.of(try reader.le16()), copy try reader.bytes(page_size)))
-  }
-
-  report
+  none
 }

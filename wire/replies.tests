@@ -1,31 +1,70 @@
-import ../board/pages { page_count }
+import ./fields { message_of }
+import ./requests { no_pages }
 
-test "a report has only what changed" (outcome: Outcome) {
-  var out = ReplyBuffer(), registers = Registers {}, changed = PageSet {}
-  registers.set(:pc, 4)
-  changed.add(1)
-  changed.add(page_count - 1)
-  start_report(edit out, outcome, Registers {}, registers, changed)
-  add_page(edit out, 1, Ram.new(List.filled(128, u8(7))))
-  report = Report {
-    outcome,
-    registers: [(:pc, 4)],
-    changed_pages: [(0, 2), (255, 1 << 63)],
-    pages: [(1, List.filled(64, u8(7)))],
+pub fn encoded(report: Report, known: Registers = Registers {}) -> List<u8> {
+  var out = ReplyBuffer(), changed = PageSet {}, pages = no_pages()
+  for stretch in report.changed {
+    for page in stretch.first..stretch.end { changed.add(page) }
   }
 
-  expect decode_report(out.written()) == report
+  for page in report.pages { pages.push(page) }
+  encode_report(edit out, report.outcome, known, report.registers, changed, pages, report.contents)
+  copy out.written()
+}
+
+test "a report reads back the same" (
+  outcome: Outcome,
+  known: Registers,
+  other: Registers,
+  mask: u16,
+) {
+  var report = Report { outcome: each(outcome, one_step), registers: known }
+  for i in 0..register_count {
+    if (mask >> i & 1) != 0 { report.registers.values[i] = other.values[i] }
+  }
+
+  if each(true, false) {
+    report.changed = [
+      Stretch { first: 1, end: 2 },
+      Stretch { first: page_count - 1, end: page_count },
+    ]
+  }
+
+  if each(true, false) {
+    (report.pages, report.contents) = ([1], List.filled(64, u8(7)))
+  }
+
+  expect decode_report(encoded(report, known), known) == report
+}
+
+test "a step that changes a register a little, or the top of the stack, takes one byte" {
+  known = Registers { values: [0x8000; register_count] }
+  var report = Report { outcome: one_step, registers: known }
+  report.registers.set(:pc, 0x8004)
+  if each(true, false) {
+    report.registers.set(:r0, 0x8001)
+  } else {
+    report.changed = [Stretch { first: 0x200, end: 0x201 }]
+  }
+
+  expect encoded(report, known).size == 1
 }
 
 test "the longest report fits" {
-  var out = ReplyBuffer()
-  ram = Ram.new([])
-  stop = Stop { reason: :stepped, executed: u32.max_value() }
-  everything = PageSet { groups: [u64.max_value(); group_count] }
-  start_report(edit out, :stopped(stop), none, Registers {}, everything)
-  for page in 0..max_wants { add_page(edit out, page, ram) }
-  report = decode_report(out.written()) else panic("it should be a report")
-  expect (report.registers.size, report.changed_pages.size, report.pages.size) == (16, 256, 32)
+  size = each(1, 2, 3, 4, page_count / 2)
+  report = Report {
+    outcome: :stopped(Stop { reason: :bad_access, executed: u32.max_value() }),
+    registers: Registers { values: [1 << 31; register_count] },
+    changed: List.filled_by(page_count / size / 2, i => Stretch {
+      first: (2 * i + 1) * size,
+      end: (2 * i + 2) * size,
+    }),
+    pages: List.filled_by(max_wants, i => Page(1000 - i)),
+    contents: List.filled(max_wants * page_size, u8(1)),
+  }
+
+  message = encoded(report)
+  expect message.size <= max_reply_size and decode_report(message, Registers {}) == report
 }
 
 test "a notice reads back the same" (notice: Notice) {
@@ -33,13 +72,16 @@ test "a notice reads back the same" (notice: Notice) {
 }
 
 test "a malformed reply is refused" {
-  message = each(
-    List<u8>(),
-    [5, 0, 0, 0],                                                  // There's no such outcome.
-    [0, 1, 0, 0],                                                  // A register's value is missing.
-    [0, 0, 0, 1, 0],                                               // A group's bits are missing.
-    [0, 0, 0, 0, 0, 0, 9],                                         // A page is cut short.
-    [u8(0), 0, 0, 0, 0x00, 0x40].list() + List.filled(64, u8(0)),  // This page isn't in RAM.
+  bits = each(
+    "",
+    "0 10 00101 00000 0 1 1",  // There's no such reason to stop.
+    "1 1 1 0 0 111",           // A register's value is missing.
+    "1 1 00001 1000 0 1",      // There's no such register.
+    "1 1 1 0 1" + "1".repeat(33),
+    "1 010 1 00",                         // A stretch has no size.
+    "1 010 0 11111111111111 010",         // This stretch leaves RAM.
+    "0 00 010 1 00 010 0000 10010000 1",  // A page is cut short.
+    "0 00 011 0 11111111111111 1 10",     // The second page isn't in RAM.
   )
-  expect decode_report(message) is none
+  expect decode_report(message_of(bits), Registers {}) is none
 }

@@ -1,6 +1,6 @@
 // What the host sends. A request is one action, and then the pages that the host wants
 // back once the action is done. So a step and the reads that follow it can share a round trip.
-import ./fields { Reader, Writer }
+import ./fields { Reader, Writer, slack }
 import ./frames { Frame, unnumbered }
 import ../board/devices { Device }
 import ../board/instructions { Register }
@@ -12,7 +12,7 @@ pub const max_wants = 32
 pub const max_write_size = max_wants * page_size
 
 // The longest action is a write, which has a tag, an address and a size before its bytes.
-pub const max_request_size = 7 + max_write_size + 2 * max_wants
+pub const max_request_size = 16 + max_write_size + 2 * max_wants
 
 // A list that needs no heap. The places after `size` aren't used.
 pub type Few<T: Plain, capacity> { items: [T; capacity], pub readonly size: Size = 0 }
@@ -40,16 +40,20 @@ pub type Wants = Few<Want, max_wants>
 
 pub fn no_wants() -> Wants { Few { items: [Want { page: 0, is_held: false }; max_wants] } }
 
-const held_flag = 0x8000
+pub type Pages = Few<Page, max_wants>
+
+pub fn no_pages() -> Pages { Few { items: [0; max_wants] } }
 
 pub data Write { address: Int, bytes: [u8] }
   where bytes.size <= max_write_size, is_in_ram(address, bytes.size)
 
-// `fetch` does nothing, and is sent for its wants. `attach` asks for every register.
+// `fetch` does nothing, and is sent for its wants. `attach` asks for every register. A run leaves
+// out its limit or its breakpoints if they're the same as the last run's.
 pub type Action =
   | fetch
   | attach
-  | run(u32, Breakpoints)
+  | step
+  | run(u32?, Breakpoints?)
   | write(Write)
   | set_register(Register, u32)
   | read_device(Device)
@@ -66,7 +70,9 @@ pub fn is_next(number: u64, is_attach: Bool, last_number: u64) -> Bool {
   if is_attach { ahead <= 2 } else { ahead == 1 and last_number > 0 }
 }
 
-pub type RequestBuffer = Writer<max_request_size>
+const buffer_size = max_request_size + slack
+
+pub type RequestBuffer = Writer<buffer_size>
 
 // The agent can't know which number an attach will have, so that's all that its message holds.
 pub fn Request.frame_number(self) -> u64 {
@@ -76,33 +82,47 @@ pub fn Request.frame_number(self) -> u64 {
 pub fn Request.encode(self, edit out: RequestBuffer) {
   out.clear()
   match @action {
-    :fetch => out.put([0])
-    :attach => return out.put_varint(@number)
+    :attach => return out.put_last_number(@number)
+    :step if @wants.size == 0 => return  // The commonest request is an empty message.
+    :step => out.put_bits(0, 3)
+    :fetch => out.put_bits(1, 3)
     :run(limit, breakpoints) => {
-      out.put([2])
-      out.put_varint(limit)
-      out.put([u8(breakpoints.size)])
-      for address in breakpoints.list() { out.put(address.le_bytes()) }
+      out.put_bits(2, 3)
+      out.put_flag(limit is not none)
+      if limit is some(number) { out.put_number(number) }
+      out.put_flag(breakpoints is not none)
+      if breakpoints is some(addresses) {
+        out.put_count(addresses.size)
+        for address in addresses.list() { out.put_number(address) }
+      }
     }
     :write(write) => {
-      out.put([3])
-      out.put(u32(write.address).le_bytes())
-      out.put(u16(write.bytes.size).le_bytes())
-      out.put(write.bytes)
+      out.put_bits(3, 3)
+      out.put_number(u32(write.address))
+      out.put_count(write.bytes.size)
+      out.put_bytes(write.bytes)
     }
     :set_register(register, value) => {
-      out.put([4, u8(Int(register))])
-      out.put(value.le_bytes())
+      out.put_bits(4, 3)
+      out.put_count(Int(register))
+      out.put_number(value)
     }
-    :read_device(device) => out.put([5, u8(Int(device))])
+    :read_device(device) => {
+      out.put_bits(5, 3)
+      out.put_count(Int(device))
+    }
     :write_device(device, value) => {
-      out.put([6, u8(Int(device))])
-      out.put(value.le_bytes())
+      out.put_bits(6, 3)
+      out.put_count(Int(device))
+      out.put_number(value)
     }
   }
 
+  out.put_count(@wants.size)
+  var previous: Page = 0
   for want in @wants.list() {
-    out.put(u16(want.page + if want.is_held { held_flag } else { 0 }).le_bytes())
+    out.put_page(want.page, replace(edit previous, want.page))
+    out.put_flag(want.is_held)
   }
 }
 
@@ -113,51 +133,63 @@ pub fn decode_request(frame: Frame, last_number: u64) -> Request? {
     return decode_numbered(next, frame.message)
   }
 
-  if frame.has_number(unnumbered) { return decode_attach(frame.message) }
+  if frame.has_number(unnumbered) {
+    var reader = Reader(frame.message)
+    return Request { number: try reader.last_number(), action: :attach, wants: no_wants() }
+  }
+
   if frame.has_number(last_number) { decode_numbered(last_number, frame.message) } else { none }
 }
 
-fn decode_attach(message: [u8]) -> Request? {
-  var reader = Reader { rest: message }
-  number = try reader.varint()
-  if reader.rest.is_empty() { Request { number, action: :attach, wants: no_wants() } } else { none }
-}
-
 fn decode_numbered(number: u64, message: [u8]) -> Request? {
-  var reader = Reader { rest: message }, wants = no_wants()
+  if message.is_empty() { return Request { number, action: :step, wants: no_wants() } }
+  var reader = Reader(message)
   action = try read_action(edit reader)
-  if reader.rest.size % 2 != 0 or reader.rest.size / 2 > max_wants { return none }
-  for i in 0..reader.rest.size / 2 {
-    field = Int(reader.rest.load_le16(2 * i))
-    wants.push(Want { page: try Page.of(field % held_flag), is_held: field >= held_flag })
-  }
-
-  Request { number, action, wants }
+  wants = try read_wants(edit reader)
+  if reader.is_finished() { Request { number, action, wants } } else { none }
 }
 
 fn read_action(edit reader: Reader) -> Action? {
-  match try reader.byte() {
-    0 => :fetch
-    2 => :run(try u32.of(try reader.varint()), try read_breakpoints(edit reader))
+  match try reader.bits(3) {
+    0 => :step
+    1 => :fetch
+    2 => {
+      var limit: u32? = none, breakpoints: Breakpoints? = none
+      if try reader.flag() { limit = try reader.number() }
+      if try reader.flag() { breakpoints = try read_breakpoints(edit reader) }
+      :run(limit, breakpoints)
+    }
     3 => :write(try read_write(edit reader))
-    4 => :set_register(try reader.one_of(Register.all), try reader.le32())
+    4 => :set_register(try reader.one_of(Register.all), try reader.number())
     5 => :read_device(try reader.one_of(Device.all))
-    6 => :write_device(try reader.one_of(Device.all), try reader.le32())
+    6 => :write_device(try reader.one_of(Device.all), try reader.number())
     else => none
   }
 }
 
 fn read_breakpoints(edit reader: Reader) -> Breakpoints? {
   var breakpoints = no_breakpoints()
-  count = try reader.byte()
+  count = try reader.count()
   if count > max_breakpoints { return none }
-  for _ in 0..count { breakpoints.push(try reader.le32()) }
+  for _ in 0..count { breakpoints.push(try reader.number()) }
   breakpoints
 }
 
 fn read_write(edit reader: Reader) -> Write? {
-  address = try reader.le32()
-  size = try reader.le16()
+  address = try reader.number()
+  size = try reader.count()
   if size > max_write_size or not is_in_ram(address, size) { return none }
   Write { address, bytes: try reader.bytes(size) }
+}
+
+fn read_wants(edit reader: Reader) -> Wants? {
+  var wants = no_wants(), page: Page = 0
+  count = try reader.count()
+  if count > max_wants { return none }
+  for _ in 0..count {
+    page = try reader.page(page)
+    wants.push(Want { page, is_held: try reader.flag() })
+  }
+
+  wants
 }

@@ -1,3 +1,4 @@
+import ./fields { message_of }
 import ../board/pages { page_count, ram_size }
 
 pub fn wants_of(list: [Want]) -> Wants {
@@ -12,9 +13,9 @@ pub fn encoded(request: Request) -> List<u8> {
   copy out.written()
 }
 
-test "a single step is three bytes" {
-  request = Request { number: 300, action: :run(1, no_breakpoints()), wants: no_wants() }
-  expect encoded(request) == [2, 1, 0]
+test "a single step is no bytes, and a run like the last is one" {
+  expect encoded(Request { number: 300, action: :step, wants: no_wants() }).is_empty()
+  expect encoded(Request { number: 300, action: :run(none, none), wants: no_wants() }).size == 1
 }
 
 test "an attach reads back the same, whatever the agent expects" (number: u64, last_number: u64) {
@@ -30,7 +31,10 @@ test "a request reads back the same" (number: Numbered, value: u32, wanted: List
   for _ in 0..value % 17 { breakpoints.push(value) }
   action = each(
     Action.fetch,
+    :step,
     :run(value, breakpoints),
+    :run(none, breakpoints),
+    :run(value, none),
     :write(Write { address: value % 1000, bytes: "abc" }),
     :set_register(:pc, value),
     :read_device(:capture),
@@ -41,32 +45,36 @@ test "a request reads back the same" (number: Numbered, value: u32, wanted: List
   expect decode_request(Frame(number, message), each(number - 1, number)) == request
 }
 
-test "the longest request fills the buffer" {
+test "the longest request fits" {
   bytes = List.filled(max_write_size, u8(1))
   request = Request {
     number: u64.max_value(),
     action: :write(Write { address: ram_size - max_write_size, bytes }),
-    wants: wants_of([Want { page: page_count - 1, is_held: true }; max_wants]),
+    wants: wants_of(List.filled_by(max_wants, i => Want {
+      page: page_count - 1 - i,
+      is_held: true,
+    })),
   }
 
   message = encoded(request)
-  expect message.size == max_request_size
+  expect message.size <= max_request_size
   expect decode_request(Frame(request.number, message), request.number) == request
 }
 
 test "a malformed request is refused" {
-  message = each(
-    List<u8>(),
-    [7],              // There's no such action.
-    [0, 5],           // This is half of a want.
-    [0, 0x00, 0x40],  // This page would be the device registers.
-    [u8(0)].list() + List.filled(2 * 33, u8(0)),
-    [u8(2), 1, 17].list() + List.filled(4 * 17, u8(0)),
-    [2, 0x80, 0x80, 0x80, 0x80, 0x10, 0],  // This is a run of 2^32.
-    [3, 0xff, 0xff, 0x0f, 0, 2, 0, 9, 9],  // This write ends in a device register.
-    [3, 0, 0, 0, 0, 2, 0, 9],
-    [4, 16, 0, 0, 0, 0],
-    [5, 3],
+  bits = each(
+    "111 1",                              // There's no such action.
+    "100 010 0 1",                        // This is part of a want.
+    "100 011 0 11111111111111 0 1 10 0",  // The second page would be the device registers.
+    "100 000001 01000" + " 1 00 0".repeat(33),
+    "010 0 1 00001 0100" + " 00000 0".repeat(17) + " 1",
+    // This write ends in a device register.
+    "110 11001 1111111111111111111 011 00 10010000 10010000 1",
+    "110 00000 0 011 0000 10010000",  // This write lacks a byte.
+    "001 00001 1000 00000 0 1",       // There's no such register.
+    "101 001 00 1",                   // There's no such device.
+    "100 1 1",                        // This has a bit too many.
   )
+  message = message_of(bits)
   expect decode_request(Frame(3, message), 2) is none
 }
