@@ -215,8 +215,7 @@ fn Host.fetch(edit self, spans: [Span]) fails Problem | L.Failure {
 }
 
 fn Host.fetched(edit self, span: Span) -> List<u8> fails Problem {
-  if @mirror.get(span) is some(bytes) { return copy bytes }
-  fail @reject_reply()
+  @mirror.get(span) else fail @reject_reply()
 }
 
 fn Host.check_ready(self) fails Problem {

@@ -1,19 +1,31 @@
 // The host's copy of the board's RAM. A page is held from when its contents arrive until a report
 // says that it has changed.
-import ../board/pages { Page, PageSet, Span, page_size, ram_size }
+import ../board/pages { Page, PageSet, Span, group_count, page_size, ram_size }
 import ../wire/replies { Report }
 import ../wire/requests { Write }
 
-pub type Mirror { bytes: List<u8>, pub readonly held: PageSet } where bytes.size == ram_size
+type PageBytes = [u8; page_size]
+
+const blank_page: PageBytes = [0; page_size]
+
+// Most of RAM is blank or never read, so a group of pages has no block until it needs one.
+pub type Mirror { blocks: List<Box<[PageBytes; 64]>?>, pub readonly held: PageSet }
+  where blocks.size == group_count
 
 pub fn Mirror.new() -> Mirror {
-  Mirror { bytes: List.filled(ram_size, u8(0)), held: PageSet {} }
+  Mirror { blocks: List.filled_by(group_count, _ => none), held: PageSet {} }
+}
+
+// The last that was known of a page, which is out of date unless it's held.
+fn Mirror.contents(self, page: Page) -> read PageBytes {
+  if @blocks[page / 64] is some(block) { block.value[page % 64] } else { blank_page }
 }
 
 // Every byte that's held is the same as in the board's RAM.
 pub spec fn Mirror.agrees_with(self, ram: [u8]) -> Bool {
   ram.size == ram_size and every address in 0..ram_size {
-    if @held.has(address / page_size) { @bytes[address] == ram[address] }
+    page = address / page_size
+    if @held.has(page) { @contents(page)[address % page_size] == ram[address] }
   }
 }
 
@@ -31,17 +43,22 @@ pub spec fn describes(report: Report, before: [u8], after: [u8]) -> Bool {
 }
 
 // Returns none unless every byte is held.
-pub fn Mirror.get(self, span: Span) -> [u8]? {
-  claim (result is not none) == every page in span.first_page()..span.end_page() { @held.has(page) }
-  claim every ram: List<u8> {
+pub fn Mirror.get(self, span: Span) -> List<u8>? {
+  tested claim (result is not none)
+    == every page in span.first_page()..span.end_page() { @held.has(page) }
+  tested claim every ram: List<u8> {
     if @agrees_with(ram) and result is some(bytes) { bytes == ram[span.address..span.end()] }
   }
 
+  var bytes = List<u8>()
+  bytes.reserve(span.size)
   for page in span.first_page()..span.end_page() {
     if not @held.has(page) { return none }
+    start = page * page_size
+    bytes.extend(@contents(page)[max(span.address - start, 0)..min(span.end() - start, page_size)])
   }
 
-  @bytes[span.address..span.end()]
+  bytes
 }
 
 pub fn Mirror.forget_all(edit self) { @held = PageSet {} }
@@ -67,14 +84,27 @@ pub fn Mirror.update(edit self, report: Report) {
 // needn't be fetched again if it was held before the write, or if the write covers all of it.
 pub fn Mirror.write_through(edit self, write: Write, held_before: PageSet) {
   span = Span { address: write.address, size: write.bytes.size }
-  @bytes[span.address..span.end()].copy_from(write.bytes)
   for page in span.first_page()..span.end_page() {
-    is_covered = span.address <= page * page_size and (page + 1) * page_size <= span.end()
-    if is_covered or held_before.has(page) { @held.add(page) }
+    from = max(span.address, page * page_size)
+    to = min(span.end(), (page + 1) * page_size)
+    @put(page, from % page_size, write.bytes[from - span.address..to - span.address])
+    if to - from == page_size or held_before.has(page) { @held.add(page) }
   }
 }
 
 fn Mirror.hold(edit self, page: Page, bytes: [u8]) {
-  @bytes[page * page_size..(page + 1) * page_size].copy_from(bytes)
+  require bytes.size == page_size
+
+  @put(page, 0, bytes)
   @held.add(page)
+}
+
+inline fn Mirror.put(edit self, page: Page, offset: Size, bytes: [u8]) {
+  require offset + bytes.size <= page_size
+
+  edit slot = @blocks[page / 64]
+  if slot is none and bytes != blank_page[..bytes.size] { slot = Box.of([blank_page; 64]) }
+  if edit slot is some(block) {
+    block.value[page % 64][offset..offset + bytes.size].copy_from(bytes)
+  }
 }
