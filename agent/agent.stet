@@ -11,6 +11,7 @@ import ../wire/requests {
   Action, Breakpoints, Request, decode_request, is_next, max_request_size, max_wants,
   no_breakpoints, no_pages,
 }
+import ../wire/survey { Survey }
 
 const inbox_size = max_request_size + checksum_size
 
@@ -82,6 +83,7 @@ fn Executor.accept(edit self, request: Request) -> Bool {
 
 fn Executor.run(edit self, request: Request) {
   known = if request.action is :attach { Registers {} } else { @machine.registers }
+  survey = request.remembered.map(stretches => Survey(@machine.ram, stretches))
   outcome = perform(edit @machine, edit @last_run, request.action)
   changed = @machine.ram.take_changes()
   @last_number = request.number
@@ -94,7 +96,7 @@ fn Executor.run(edit self, request: Request) {
   }
 
   sent = contents[..pages.size * page_size]
-  encode_report(edit @last_report, outcome, known, @machine.registers, changed, pages, sent)
+  encode_report(edit @last_report, outcome, known, @machine.registers, changed, pages, sent, survey)
 }
 
 fn perform(edit machine: Machine, edit run: Run, action: Action) -> Outcome {

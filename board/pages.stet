@@ -16,6 +16,14 @@ pub type Group = Int where 0 <= it < group_count
 
 pub fn is_in_ram(address: Int, size: Size) -> Bool { 0 <= address <= ram_size - size }
 
+pub inline fn is_blank(page: [u8]) -> Bool {
+  require page.size == page_size
+
+  var bits: u64 = 0
+  for i in 0..page_size / 8 { bits |= page.load_le64(8 * i) }
+  bits == 0
+}
+
 // Some bytes that are all in RAM.
 pub data Span { address: Int, size: Size } where is_in_ram(address, size)
 

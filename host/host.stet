@@ -7,7 +7,7 @@ import ../board/instructions { Register, Registers }
 import ../board/machine { Stop, max_breakpoints }
 import ../board/pages { Span, is_in_ram }
 import ../wire/link { Link }
-import ../wire/replies { Outcome }
+import ../wire/replies { Outcome, Report }
 import ../wire/requests {
   Action, Breakpoints, Request, Want, Wants, Write, max_write_size, no_breakpoints, no_wants,
 }
@@ -69,14 +69,14 @@ pub fn Host.link(self) -> edit L { @channel.link }
 
 pub fn Host.traffic(self) -> Traffic { @channel.traffic }
 
-// Forgets all that's known of the board, and starts afresh. This takes two round trips, and leaves
-// the board's program where it was. If it fails, call it again.
+// Starts afresh, and trusts nothing that was known of the board. This takes two round trips, and
+// leaves the board's program where it was. If it fails, call it again.
 pub fn Host.attach(edit self) fails Problem | L.Failure {
   claim succeeds == (@state is :ready)
 
   @state = :detached
   (@registers, @last_limit, @last_breakpoints) = (Registers {}, none, none)
-  @mirror.forget_all()
+  @mirror.distrust_all()
 
   // No request numbered 0 ever runs, so this just asks which number the agent has reached.
   probe = Request { number: 0, action: :attach, wants: no_wants() }
@@ -182,9 +182,7 @@ pub fn Host.write(edit self, address: u32, bytes: [u8]) fails Problem | L.Failur
   @check_ready()
   for offset in 0..bytes.size by max_write_size {
     write = Write { address: address + offset, bytes: bytes[offset..].first_items(max_write_size) }
-    held_before = @mirror.held
     if @perform(:write(write)) is not :done { fail @reject_reply() }
-    @mirror.write_through(write, held_before)
   }
 }
 
@@ -233,21 +231,35 @@ fn Host.perform(edit self, action: Action, wants: Wants = no_wants()) -> Outcome
   @check_ready()
   number = @channel.last_number().checked_add(1) else fail @reject_reply()
   @state = :waiting
-  @take_in(@channel.ask(Request { number, action, wants }, @registers))
+  request = Request { number, action, wants, remembered: @mirror.remembered }
+  @take_in(@channel.ask(request, @registers), action)
 }
 
-fn Host.take_in(edit self, take answer: Answer?) -> Outcome fails Problem {
+// An unanswered request's action isn't kept, so after a recovered write its pages are fetched
+// again.
+fn Host.take_in(edit self, take answer: Answer?, action: Action? = none) -> Outcome fails Problem {
   match answer else fail Problem.no_answer {
     :out_of_step(_) => {
       @state = :detached
       fail :not_attached
     }
     :report(report) => {
+      @update_mirror(report, action)
       @registers = report.registers
-      @mirror.update(report)
       @state = :ready
       report.outcome
     }
+  }
+}
+
+fn Host.update_mirror(edit self, report: Report, action: Action?) {
+  if report.survey is some(survey) { @mirror.take_survey(survey) }
+  if action is some(:write(write)) {
+    held_before = @mirror.held
+    @mirror.update(report)
+    @mirror.write_through(write, held_before)
+  } else {
+    @mirror.update(report)
   }
 }
 

@@ -134,6 +134,37 @@ test "an unanswered step hides the mirror, and recovering it drops what changed"
   expect host.read_word(count_address) == 1
 }
 
+test "blank RAM is learned of in one round trip" {
+  var host = attached(counter())
+  expect round_trips(edit host, (edit h) => {
+    expect h.read(0, ram_size) == h.link().agent.machine().ram.bytes
+  }) == 1
+}
+
+test "after attaching again, pages that haven't changed aren't fetched again" {
+  image = List.filled_by(50_000, i => u8(i % 251))
+  var host = attached(image)
+  _ = host.read(0, image.size)
+  for _ in 0..each(1, 2) { host.attach() }
+  expect round_trips(edit host, (edit h) => { expect h.read(0, image.size) == image }) == 1
+}
+
+test "after attaching again, a change to any byte is seen" {
+  var image = List.filled_by(50_000, i => if i < 40_000 { u8(i % 251) } else { 0 })
+  var host = attached(image)
+  _ = host.read(0, image.size)
+  if each(true, false) { image[each(3000, 39_999, 45_000)] ^= 1 } else { image[6400..6464].fill(0) }
+  host.link().agent = Agent.new(image)
+  host.attach()
+  expect host.read(0, image.size) == image
+}
+
+test "a blank page that the surveying request itself changes isn't taken as blank" {
+  var host = attached(counter())
+  if each(true, false) { _ = host.run(3) } else { host.write_word(count_address, 1) }
+  expect host.read_word(count_address) == 1
+}
+
 test "scattered reads share a round trip" {
   image = List.filled_by(50_000, i => u8(i % 251))
   var host = attached(image)

@@ -3,14 +3,18 @@
 import ../board/pages { Page, PageSet, Span, group_count, page_size, ram_size }
 import ../wire/replies { Report }
 import ../wire/requests { Write }
+import ../wire/survey { Digest, Stretches, Survey, digest_of, hash_page, longest_stretches }
 
 type PageBytes = [u8; page_size]
 
 const blank_page: PageBytes = [0; page_size]
 
 // Most of RAM is blank or never read, so a group of pages has no block until it needs one.
-pub type Mirror { blocks: List<Box<[PageBytes; 64]>?>, pub readonly held: PageSet }
-  where blocks.size == group_count
+pub type Mirror {
+  blocks: List<Box<[PageBytes; 64]>?>,
+  pub readonly held: PageSet,
+  pub readonly remembered: Stretches? = none,  // This is there from an attach until its survey.
+} where blocks.size == group_count
 
 pub fn Mirror.new() -> Mirror {
   Mirror { blocks: List.filled_by(group_count, _ => none), held: PageSet {} }
@@ -61,7 +65,27 @@ pub fn Mirror.get(self, span: Span) -> List<u8>? {
   bytes
 }
 
-pub fn Mirror.forget_all(edit self) { @held = PageSet {} }
+// Stops trusting every page. Their bytes are kept, in case a survey shows that they're still true.
+pub fn Mirror.distrust_all(edit self) {
+  if @remembered is none { @remembered = longest_stretches(@held) }
+  @held = PageSet {}
+}
+
+pub fn Mirror.take_survey(edit self, survey: Survey) {
+  if @remembered.take() is some(stretches) and @digest(stretches) == survey.digest {
+    for stretch in stretches.list() {
+      for page in stretch.first..stretch.end { @held.add(page) }
+    }
+  }
+
+  for stretch in survey.blank.list() {
+    for page in stretch.first..stretch.end { @hold(page, blank_page) }
+  }
+}
+
+fn Mirror.digest(self, stretches: Stretches) -> Digest? {
+  digest_of(stretches, (edit hash, page) => hash_page(edit hash, page, @contents(page)))
+}
 
 // A report's pages were read after its changes, so the changes have to be dropped first.
 pub fn Mirror.update(edit self, report: Report) {

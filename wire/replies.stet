@@ -2,6 +2,7 @@
 // changed, and the contents of the pages that were wanted. Most steps' reports take 1 to 5 bytes.
 import ./fields { Reader, Writer, from_zigzag, slack, zigzag }
 import ./requests { Pages, max_wants }
+import ./survey { Survey, max_survey_size, put_survey, read_survey }
 import ../board/instructions { Registers, frame_record_size, register_count }
 import ../board/machine { Stop, StopReason }
 import ../board/pages { Page, PageSet, Stretch, each_stretch, page_count, page_size }
@@ -17,6 +18,7 @@ pub data Report {
   changed: List<Stretch> = [],
   pages: List<Page> = [],
   contents: List<u8> = [],
+  survey: Survey? = none,
 }
 
 // Says that the frame with this checksum didn't run, since it was damaged or out of step. A
@@ -45,7 +47,8 @@ const max_registers_size = 6 * register_count
 const max_changes_size = 8 + page_count * 3 / 16
 
 // There's room for a run that changes any set of pages, so no change is ever left out.
-pub const max_reply_size = max_outcome_size + max_pages_size + max_changes_size + max_registers_size
+pub const max_reply_size =
+  max_outcome_size + max_survey_size + max_pages_size + max_changes_size + max_registers_size
 
 const buffer_size = max_reply_size + slack
 
@@ -60,14 +63,17 @@ pub fn encode_report(
   changed: PageSet,
   pages: Pages,
   contents: [u8],
+  survey: Survey?,
 ) {
   require contents.size <= max_wants * page_size
 
   out.clear()
-  is_bare_step = outcome == one_step and pages.size == 0
+  is_bare_step = outcome == one_step and pages.size == 0 and survey is none
   out.put_flag(is_bare_step)
   if not is_bare_step {
     put_outcome(edit out, outcome)
+    out.put_flag(survey is not none)
+    if survey is some(found) { put_survey(edit out, found) }
     put_pages(edit out, pages.list(), contents)
   }
 
@@ -80,6 +86,7 @@ pub fn decode_report(message: [u8], known: Registers) -> Report? {
   is_bare_step = try reader.flag()
   if not is_bare_step {
     report.outcome = try read_outcome(edit reader)
+    if try reader.flag() { report.survey = try read_survey(edit reader) }
     (report.pages, report.contents) = try read_pages(edit reader)
   }
 

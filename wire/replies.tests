@@ -1,5 +1,6 @@
 import ./fields { message_of }
 import ./requests { no_pages }
+import ./survey { widest_stretches }
 
 pub fn encoded(report: Report, known: Registers = Registers {}) -> List<u8> {
   var out = ReplyBuffer(), changed = PageSet {}, pages = no_pages()
@@ -8,7 +9,16 @@ pub fn encoded(report: Report, known: Registers = Registers {}) -> List<u8> {
   }
 
   for page in report.pages { pages.push(page) }
-  encode_report(edit out, report.outcome, known, report.registers, changed, pages, report.contents)
+  encode_report(
+    edit out,
+    report.outcome,
+    known,
+    report.registers,
+    changed,
+    pages,
+    report.contents,
+    report.survey,
+  )
   copy out.written()
 }
 
@@ -61,6 +71,7 @@ test "the longest report fits" {
     }),
     pages: List.filled_by(max_wants, i => Page(1000 - i)),
     contents: List.filled(max_wants * page_size, u8(1)),
+    survey: Survey { blank: widest_stretches(), digest: [u8(9); 32] },
   }
 
   message = encoded(report)
@@ -74,14 +85,14 @@ test "a notice reads back the same" (notice: Notice) {
 test "a malformed reply is refused" {
   bits = each(
     "",
-    "0 10 00101 00000 0 1 1",  // There's no such reason to stop.
-    "1 1 1 0 0 111",           // A register's value is missing.
-    "1 1 00001 1000 0 1",      // There's no such register.
+    "0 10 00101 00000 0 0 1 1",  // There's no such reason to stop.
+    "1 1 1 0 0 111",             // A register's value is missing.
+    "1 1 00001 1000 0 1",        // There's no such register.
     "1 1 1 0 1" + "1".repeat(33),
-    "1 010 1 00",                         // A stretch has no size.
-    "1 010 0 11111111111111 010",         // This stretch leaves RAM.
-    "0 00 010 1 00 010 0000 10010000 1",  // A page is cut short.
-    "0 00 011 0 11111111111111 1 10",     // The second page isn't in RAM.
+    "1 010 1 00",                           // A stretch has no size.
+    "1 010 0 11111111111111 010",           // This stretch leaves RAM.
+    "0 00 0 010 1 00 010 0000 10010000 1",  // A page is cut short.
+    "0 00 0 011 0 11111111111111 1 10",     // The second page isn't in RAM.
   )
   expect decode_report(message_of(bits), Registers {}) is none
 }

@@ -1,7 +1,9 @@
 // What the host sends. A request is one action, and then the pages that the host wants
 // back once the action is done. So a step and the reads that follow it can share a round trip.
+import ./few { Few }
 import ./fields { Reader, Writer, slack }
 import ./frames { Frame, unnumbered }
+import ./survey { Stretches, max_stretches_size, put_stretches, read_stretches }
 import ../board/devices { Device }
 import ../board/instructions { Register }
 import ../board/machine { max_breakpoints }
@@ -12,37 +14,22 @@ pub const max_wants = 32
 pub const max_write_size = max_wants * page_size
 
 // The longest action is a write, which has a tag, an address and a size before its bytes.
-pub const max_request_size = 16 + max_write_size + 2 * max_wants
-
-// A list that needs no heap. The places after `size` aren't used.
-pub type Few<T: Plain, capacity> { items: [T; capacity], pub readonly size: Size = 0 }
-  where size <= capacity
-
-pub fn Few.list<T: Plain, capacity>(self) -> [T] { @items[..@size] }
-
-pub fn Few.is_full<T: Plain, capacity>(self) -> Bool { @size == capacity }
-
-pub fn Few.push<T: Plain, capacity>(edit self, take item: T) {
-  require @size < capacity
-
-  @items[@size] = item
-  @size += 1
-}
+pub const max_request_size = 16 + max_write_size + 2 * max_wants + max_stretches_size
 
 pub type Breakpoints = Few<u32, max_breakpoints>
 
-pub fn no_breakpoints() -> Breakpoints { Few { items: [0; max_breakpoints] } }
+pub fn no_breakpoints() -> Breakpoints { Breakpoints(0) }
 
 // If the host already holds a page, it's only sent if the action changes it.
 pub data Want { page: Page, is_held: Bool }
 
 pub type Wants = Few<Want, max_wants>
 
-pub fn no_wants() -> Wants { Few { items: [Want { page: 0, is_held: false }; max_wants] } }
+pub fn no_wants() -> Wants { Wants(Want { page: 0, is_held: false }) }
 
 pub type Pages = Few<Page, max_wants>
 
-pub fn no_pages() -> Pages { Few { items: [0; max_wants] } }
+pub fn no_pages() -> Pages { Pages(0) }
 
 pub data Write { address: Int, bytes: [u8] }
   where bytes.size <= max_write_size, is_in_ram(address, bytes.size)
@@ -59,7 +46,8 @@ pub type Action =
   | read_device(Device)
   | write_device(Device, u32)
 
-pub data Request { number: u64, action: Action, wants: Wants }
+// A request asks for a survey by saying which pages the host remembers, which may be no pages.
+pub data Request { number: u64, action: Action, wants: Wants, remembered: Stretches? = none }
 
 // Whether a request runs. A host attaches by skipping a number. That shuts out any request that an
 // earlier host left on its way, and means that a board that has been reset runs nothing more until
@@ -83,7 +71,8 @@ pub fn Request.encode(self, edit out: RequestBuffer) {
   out.clear()
   match @action {
     :attach => return out.put_last_number(@number)
-    :step if @wants.size == 0 => return  // The commonest request is an empty message.
+    // The commonest request is an empty message.
+    :step if @wants.size == 0 and @remembered is none => return
     :step => out.put_bits(0, 3)
     :fetch => out.put_bits(1, 3)
     :run(limit, breakpoints) => {
@@ -118,6 +107,8 @@ pub fn Request.encode(self, edit out: RequestBuffer) {
     }
   }
 
+  out.put_flag(@remembered is not none)
+  if @remembered is some(stretches) { put_stretches(edit out, stretches) }
   out.put_count(@wants.size)
   var previous: Page = 0
   for want in @wants.list() {
@@ -145,8 +136,10 @@ fn decode_numbered(number: u64, message: [u8]) -> Request? {
   if message.is_empty() { return Request { number, action: :step, wants: no_wants() } }
   var reader = Reader(message)
   action = try read_action(edit reader)
+  var remembered: Stretches? = none
+  if try reader.flag() { remembered = try read_stretches(edit reader) }
   wants = try read_wants(edit reader)
-  if reader.is_finished() { Request { number, action, wants } } else { none }
+  if reader.is_finished() { Request { number, action, wants, remembered } } else { none }
 }
 
 fn read_action(edit reader: Reader) -> Action? {

@@ -1,4 +1,5 @@
 import ./fields { message_of }
+import ./survey { widest_stretches }
 import ../board/pages { page_count, ram_size }
 
 pub fn wants_of(list: [Want]) -> Wants {
@@ -40,7 +41,8 @@ test "a request reads back the same" (number: Numbered, value: u32, wanted: List
     :read_device(:capture),
     :write_device(:leds, value),
   )
-  request = Request { number, action, wants: wants_of(wanted.first_items(max_wants)) }
+  remembered: Stretches? = if each(true, false) { widest_stretches() } else { none }
+  request = Request { number, action, wants: wants_of(wanted.first_items(max_wants)), remembered }
   message = encoded(request)
   expect decode_request(Frame(number, message), each(number - 1, number)) == request
 }
@@ -50,6 +52,7 @@ test "the longest request fits" {
   request = Request {
     number: u64.max_value(),
     action: :write(Write { address: ram_size - max_write_size, bytes }),
+    remembered: widest_stretches(),
     wants: wants_of(List.filled_by(max_wants, i => Want {
       page: page_count - 1 - i,
       is_held: true,
@@ -63,17 +66,17 @@ test "the longest request fits" {
 
 test "a malformed request is refused" {
   bits = each(
-    "111 1",                              // There's no such action.
-    "100 010 0 1",                        // This is part of a want.
-    "100 011 0 11111111111111 0 1 10 0",  // The second page would be the device registers.
-    "100 000001 01000" + " 1 00 0".repeat(33),
-    "010 0 1 00001 0100" + " 00000 0".repeat(17) + " 1",
-    // This write ends in a device register.
-    "110 11001 1111111111111111111 011 00 10010000 10010000 1",
+    "111 0 1",                              // There's no such action.
+    "100 0 010 0 1",                        // This is part of a want.
+    "100 0 011 0 11111111111111 0 1 10 0",  // The second page would be the device registers.
+    "100 0 000001 01000" + " 1 00 0".repeat(33),
+    "010 0 1 00001 0100" + " 00000 0".repeat(17) + " 0 1",
+    "110 11001 1111111111111111111 011 00 10010000 10010000 0 1",  // This write leaves RAM.
     "110 00000 0 011 0000 10010000",  // This write lacks a byte.
-    "001 00001 1000 00000 0 1",       // There's no such register.
-    "101 001 00 1",                   // There's no such device.
-    "100 1 1",                        // This has a bit too many.
+    "001 00001 1000 00000 0 0 1",  // There's no such register.
+    "101 001 00 0 1",  // There's no such device.
+    "100 1 010 0 11111111111111 010 1",  // This survey would reach the device registers.
+    "100 0 1 1",  // This has a bit too many.
   )
   message = message_of(bits)
   expect decode_request(Frame(3, message), 2) is none
