@@ -10,6 +10,7 @@ import ./board/devices
 import ./board/instructions
 import ./board/machine
 import ./board/pages
+import ./board/processor
 import ./board/ram
 import ./host/channel
 import ./host/host
@@ -39,7 +40,7 @@ pub type Mishap = cable.Mishap
 pub type Agent = agent.Agent
 pub type Machine = machine.Machine
 pub type Stop = machine.Stop
-pub type StopReason = machine.StopReason
+pub type StopReason = processor.StopReason
 pub type Register = instructions.Register
 pub type Registers = instructions.Registers
 pub type Instruction = instructions.Instruction

@@ -1,6 +1,7 @@
 // RAM that records which pages have been written. Its bytes can't be changed from another module,
 // so no write can skip the record.
 import ./pages { PageSet, Span, is_in_ram, page_size, ram_size }
+import ./processor { Memory }
 
 pub type Ram { pub readonly bytes: List<u8>, pub readonly changed: PageSet }
   where bytes.size == ram_size
@@ -52,6 +53,16 @@ pub fn Ram.store(edit self, address: Int, bytes: [u8]) {
   }
 
   @bytes[address..span.end()].copy_from(bytes)
+}
+
+pub Ram is Memory {
+  fn word_at(self, address: Int) -> u32? { @bytes.le32(address) }
+
+  fn byte_at(self, address: Int) -> u8? { @bytes.get(address) }
+
+  fn set_word(edit self, address: Int, word: u32) { @store_word(address, word) }
+
+  fn set_byte(edit self, address: Int, byte: u8) { @store_byte(address, byte) }
 }
 
 // Returns the pages that were written since the last call, and starts a new record.

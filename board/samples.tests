@@ -1,5 +1,6 @@
 // Programs that several modules' tests run.
-import ./instructions { assemble }
+import random
+import ./instructions { Instruction, Register, assemble }
 
 // Leaves n! in r1. Each call has a frame of 12 bytes, and the innermost one reaches `base_case`.
 pub fn factorial(n: i16) -> List<u8> {
@@ -27,3 +28,38 @@ pub fn counter() -> List<u8> {
 }
 
 pub const count_address = 0x1000
+
+// Has every kind of instruction. Its loads and stores cross pages and groups, and reach its own
+// code, its stack and the devices.
+pub fn any_program(edit rng: random.Rng) -> List<u8> {
+  start: List<Instruction> = [:set(:r10, 4096), :set_high(:r11, 0x10), :call(1)]
+  assemble(start + List.filled_by(200, _ => any_instruction(edit rng)))
+}
+
+fn any_instruction(edit rng: random.Rng) -> Instruction {
+  a = Register.all[rng.below(if rng.below(50) == 0 { 16 } else { 4 })]
+  b = Register.all[rng.below(16)]
+  base = [Register.r10, :r10, :r10, :fp, :sp, :pc, :r11][rng.below(7)]
+  offset = i16(if base is :r11 { 4 * rng.below(4) } else { rng.below(80) - 72 })
+  distance = i16(rng.below(12) - 3)
+  match rng.below(22) {
+    0 => :halt
+    1 => :set(a, i16.wrap(rng.next()))
+    2 => :set_high(a, u16.wrap(rng.next()))
+    3 => :add_number(a, b, offset)
+    4 => :add(a, b)
+    5 => :subtract(a, b)
+    6 => :multiply(a, b)
+    7..=9 => :load(a, base, offset)
+    10..=12 => :store(a, base, offset)
+    13 => :load_byte(a, base, offset)
+    14 => :store_byte(a, base, offset)
+    15 => :push(a)
+    16 => :pop(a)
+    17 => :jump(distance)
+    18 => :jump_if_equal(a, b, distance)
+    19 => :jump_if_less(a, b, distance)
+    20 => :call(distance)
+    else => :leave
+  }
+}

@@ -4,8 +4,9 @@ import ./fields { Reader, Writer, from_zigzag, slack, zigzag }
 import ./requests { Pages, max_wants }
 import ./survey { Survey, max_survey_size, put_survey, read_survey }
 import ../board/instructions { Registers, frame_record_size, register_count }
-import ../board/machine { Stop, StopReason }
+import ../board/machine { Stop }
 import ../board/pages { Page, PageSet, Stretch, each_stretch, page_count, page_size }
+import ../board/processor { StopReason }
 
 // `refused` means that a device wouldn't take the value that was written to it.
 pub type Outcome = done | stopped(Stop) | value(u32) | refused
