@@ -1,6 +1,7 @@
 // Compares a host on a bad cable with the plain version: a machine that's used directly, with no
 // cable, mirror or guessing. Any stale byte, extra step or extra device read makes the two differ.
 import random
+import ./board/samples { any_program }
 
 // Recurses to a depth of 24, for ever. Each call pushes a sample, stores a word that crosses two
 // pages, has the sensor capture into RAM, and rewrites one of its own instructions.
@@ -190,6 +191,33 @@ test "they agree through a long session" {
 
   options = Options { attempts: 1 + seed % 3, lookahead: [0, 256][seed % 2] }
   check_session(calls, options, CableOptions { mishap_percent: 10 * seed, seed })
+}
+
+// The host holds the program and a changing part of its data, so some runs are replayed, and some
+// replays stop part of the way through.
+test "they agree on generated programs" (seed: Int) {
+  var rng = random.new(seed)
+  image = rng.bytes(4200)
+  line = CableOptions { mishap_percent: 10, seed }
+  var plain = Machine.new(image), debugger = Host(Meter { cable: Cable(Agent.new(image), line) })
+  attach(edit debugger)
+  program = any_program(edit rng)
+  debugger.write(0, program) catch :no_answer { _ = recover(edit debugger) }
+  plain.ram.store(0, program)
+  ranges: List<(u32, Size)> = [(0, 1024), (3968, 64), (4032, 64), (4096, 64), (ram_size - 512, 512)]
+  for _ in 0..40 {
+    check_run(edit debugger, edit plain, u32(rng.below(30)), [u32(4 * rng.below(3))])
+    check_run(edit debugger, edit plain, 1, [])
+    check_reads(edit debugger, plain, ranges.filter(_ => rng.below(3) > 0))
+    if rng.below(3) == 0 {
+      check_call(edit debugger, edit plain, :set_register(:pc, :code(u8(4 * rng.below(64)))))
+    }
+
+    if rng.below(20) == 0 { attach(edit debugger) }
+  }
+
+  check_reads(edit debugger, plain, [(0, ram_size)])
+  expect debugger.link().cable.agent.machine().devices == plain.devices
 }
 
 test "the busy program never stops" {

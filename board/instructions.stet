@@ -7,6 +7,7 @@ pub type Register = r0 | r1 | r2 | r3 | r4 | r5 | r6 | r7 | r8 | r9 | r10 | r11 
 
 pub const register_count = 16
 pub const frame_record_size = 8
+pub const last_opcode = 18
 
 pub data Registers { values: [u32; register_count] = [0; register_count] }
 

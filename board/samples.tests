@@ -29,6 +29,12 @@ pub fn counter() -> List<u8> {
 
 pub const count_address = 0x1000
 
+// Stores the sensor's samples at `count_address`, from 0 up. Each takes four instructions. The host
+// can't replay this.
+pub fn sampler() -> List<u8> {
+  assemble([:set_high(:r2, 0x10), :load(:r0, :r2, 0), :store(:r0, :r1, count_address), :jump(-3)])
+}
+
 // Has every kind of instruction. Its loads and stores cross pages and groups, and reach its own
 // code, its stack and the devices.
 pub fn any_program(edit rng: random.Rng) -> List<u8> {

@@ -105,7 +105,7 @@ pub fn Host.step(edit self) -> Stop fails Problem | L.Failure { @run(1) }
 pub fn Host.run(edit self, limit: u32, breakpoints: [u32] = []) -> Stop fails Problem | L.Failure {
   if breakpoints.size > max_breakpoints { fail Problem.too_many_breakpoints }
   @check_ready()
-  wants = @predictor.wants_for_run(@registers, @mirror)
+  wants = @predictor.wants_for_run(limit, @registers, @mirror)
   :stopped(stop) = @perform(@run_action(limit, breakpoints), wants) else fail @reject_reply()
   stop
 }
@@ -244,17 +244,21 @@ fn Host.take_in(edit self, take answer: Answer?, action: Action? = none) -> Outc
       fail :not_attached
     }
     :report(report) => {
-      @update_mirror(report, action)
-      @registers = report.registers
+      outcome = report.outcome
+      @apply(report, action)
       @state = :ready
-      report.outcome
+      outcome
     }
   }
 }
 
-fn Host.update_mirror(edit self, report: Report, action: Action?) {
+fn Host.apply(edit self, take report: Report, action: Action?) {
+  known = replace(edit @registers, report.registers)
   if report.survey is some(survey) { @mirror.take_survey(survey) }
-  if action is some(:write(write)) {
+  if report.outcome is :stopped(stop) {
+    is_followed = @mirror.follow_run(known, stop.executed, report)
+    @predictor.note_run(stop.executed, is_followed)
+  } else if action is some(:write(write)) {
     held_before = @mirror.held
     @mirror.update(report)
     @mirror.write_through(write, held_before)

@@ -1,4 +1,5 @@
 import ../agent/agent { Agent }
+import ../board/instructions { assemble }
 import ../board/pages { ram_size }
 import ../board/samples { base_case, count_address, counter, factorial }
 import ../wire/cable { Cable, Mishap }
@@ -132,6 +133,33 @@ test "an unanswered step hides the mirror, and recovering it drops what changed"
   expect host.read_word(count_address) fails :needs_recovery
   if each(true, false) { _ = host.recover() } else { host.attach() }
   expect host.read_word(count_address) == 1
+}
+
+test "what a run stores in a held page is known without fetching it" {
+  var host = attached(counter(), Options { lookahead: 0 })
+  _ = host.read(0, 12)
+  _ = host.run(3000)
+  expect round_trips(edit host, (edit h) => { expect h.read_word(count_address) == 1000 }) == 0
+}
+
+test "a run that's slower to replay than to fetch isn't replayed" {
+  var host = attached(counter(), Options { lookahead: 0 })
+  _ = host.read(0, 12)
+  _ = host.run(600_000)
+  expect round_trips(edit host, (edit h) => { expect h.read_word(count_address) == 200_000 }) == 1
+}
+
+test "a replay that differs from the report isn't believed" {
+  var host = attached(counter())
+  _ = host.read(0, 12)
+
+  // This board is in step with the host, but counts by twos, or at another address.
+  (increment, address) = each((i16(2), i16(count_address)), (1, 0x2000))
+  var other = attached(assemble([:add_number(:r0, :r0, increment), :store(:r0, :r1, address)]))
+  _ = other.read(0, 12)
+  host.link().agent = other.link().agent
+  _ = host.run(2)
+  expect host.read(0, 0x3000) == host.link().agent.machine().ram.bytes[..0x3000]
 }
 
 test "blank RAM is learned of in one round trip" {

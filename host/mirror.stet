@@ -1,6 +1,8 @@
 // The host's copy of the board's RAM. A page is held from when its contents arrive until a report
-// says that it has changed.
-import ../board/pages { Page, PageSet, Span, group_count, page_size, ram_size }
+// says that it has changed, or longer if the host can work out the change for itself.
+import ../board/instructions { Registers }
+import ../board/pages { Page, PageSet, Span, group_count, is_in_ram, page_size, ram_size }
+import ../board/processor { Memory, execute }
 import ../wire/replies { Report }
 import ../wire/requests { Write }
 import ../wire/survey { Digest, Stretches, Survey, digest_of, hash_page, longest_stretches }
@@ -14,6 +16,7 @@ pub type Mirror {
   blocks: List<Box<[PageBytes; 64]>?>,
   pub readonly held: PageSet,
   pub readonly remembered: Stretches? = none,  // This is there from an attach until its survey.
+  rewritten: PageSet = PageSet {},  // These are the pages that the latest replay stored in.
 } where blocks.size == group_count
 
 pub fn Mirror.new() -> Mirror {
@@ -102,6 +105,81 @@ pub fn Mirror.update(edit self, report: Report) {
   }
 
   for i, page in report.pages { @hold(page, report.contents.chunk(i, page_size)) }
+}
+
+// Replaying this many instructions takes about as long as a page takes at 115,200 baud.
+const instructions_per_page = 1 << 19
+
+// Takes in the report of a run that started from the `known` registers. The processor is
+// deterministic, so if the run read only pages that are held, replaying it here gives exactly what
+// it stored. Returns false if any pages had to be dropped instead.
+pub fn Mirror.follow_run(edit self, known: Registers, executed: u32, take report: Report) -> Bool {
+  at_stake = count_changed(report, page => @held.has(page))
+  is_worth_it = at_stake > 0 and executed <= at_stake * instructions_per_page
+  var is_followed = at_stake == 0
+  if is_worth_it and @replay(known, executed) is some(registers) {
+    // The report has the last word. If it differs, the board isn't what the mirror says it is.
+    is_followed =
+      registers == report.registers and count_changed(report, page => not @rewritten.has(page)) == 0
+    if is_followed { report.changed.clear() } else { @distrust_all() }
+  }
+
+  @update(report)
+  is_followed
+}
+
+fn count_changed(report: Report, counts: fn(Page) -> Bool) -> Int {
+  var count = 0
+  for stretch in report.changed {
+    for page in stretch.first..stretch.end { count += Int(counts(page)) }
+  }
+
+  count
+}
+
+// Returns none on reaching a device, or reading a page that isn't held. What it has stored by then
+// was stored on the board too, so the report drops those pages.
+fn Mirror.replay(edit self, take registers: Registers, count: u32) -> Registers? {
+  @rewritten = PageSet {}
+  for _ in 0..count {
+    pc = registers.get(:pc)
+    if execute(edit registers, edit self, pc) is not none { return none }
+  }
+
+  registers
+}
+
+pub Mirror is Memory {
+  inline fn word_at(self, address: Int) -> u32? {
+    if not is_in_ram(address, 4) or not @held.has(address / page_size) { return none }
+    @contents(address / page_size).le32(address % page_size) else @split_word_at(address)
+  }
+
+  inline fn byte_at(self, address: Int) -> u8? {
+    if not is_in_ram(address, 1) or not @held.has(address / page_size) { return none }
+    @contents(address / page_size)[address % page_size]
+  }
+
+  inline fn set_word(edit self, address: Int, word: u32) {
+    if address % page_size <= page_size - 4 { return @rewrite(address, word.le_bytes()) }
+    for i, byte in word.le_bytes() { @rewrite(address + i, [byte]) }
+  }
+
+  inline fn set_byte(edit self, address: Int, byte: u8) { @rewrite(address, [byte]) }
+}
+
+fn Mirror.split_word_at(self, address: Int) -> u32? {
+  require is_in_ram(address, 4)
+
+  var word: u32 = 0
+  for i in 0..4 { word |= u32(try @byte_at(address + i)) << (8 * i) }
+  word
+}
+
+inline fn Mirror.rewrite(edit self, address: Int, bytes: [u8]) {
+  page = address / page_size
+  @rewritten.add(page)
+  @put(page, address % page_size, bytes)
 }
 
 // Takes in a write of the host's own, after its report. The host knows what it wrote, so a page

@@ -3,7 +3,7 @@
 import ./mirror { Mirror }
 import ../board/instructions { Registers, frame_record_size }
 import ../board/pages { Page, Span, page_size, ram_size }
-import ../wire/requests { Want, Wants, max_wants, no_wants }
+import ../wire/requests { Pages, Want, Wants, max_wants, no_pages, no_wants }
 
 // How many bytes of the stack to fetch ahead. More than this wouldn't fit in a reply.
 pub type Lookahead = Int where 0 <= it <= max_wants * page_size
@@ -15,7 +15,12 @@ const likely_locals_size = 32
 // The chain of frames is followed this far. Past that, a read that misses fetches the stack above.
 const likely_frame_count = 8
 
-pub type Predictor { lookahead: Lookahead, read_at_this_stop: Wants = no_wants() }
+pub type Predictor {
+  lookahead: Lookahead,
+  read_at_this_stop: Pages = no_pages(),
+  read_at_last_stop: Pages = no_pages(),
+  was_last_run_followed: Bool = true,
+}
 
 // With no lookahead, it guesses nothing.
 pub fn Predictor.new(lookahead: Lookahead) -> Predictor { Predictor { lookahead } }
@@ -25,23 +30,39 @@ pub fn Predictor.new(lookahead: Lookahead) -> Predictor { Predictor { lookahead 
 pub fn Predictor.note_read(edit self, span: Span) {
   if @lookahead == 0 or span.end_page() - span.first_page() > max_wants { return }
   for page in span.first_page()..span.end_page() {
-    add(edit @read_at_this_stop, Want { page, is_held: true })
+    if @read_at_this_stop.is_full() { return }
+    if not @read_at_this_stop.list().has(page) { @read_at_this_stop.push(page) }
   }
 }
 
+// Says whether the mirror kept up with a run by itself. One step says little about a longer run.
+pub fn Predictor.note_run(edit self, executed: u32, is_followed: Bool) {
+  if executed > 1 { @was_last_run_followed = is_followed }
+}
+
 // The pages to have sent with the next stop.
-pub fn Predictor.wants_for_run(edit self, registers: Registers, mirror: Mirror) -> Wants {
+pub fn Predictor.wants_for_run(
+  edit self,
+  limit: u32,
+  registers: Registers,
+  mirror: Mirror,
+) -> Wants {
   var wants = no_wants()
-  if @lookahead == 0 { return wants }
+  @read_at_last_stop = replace(edit @read_at_this_stop, no_pages())
+
+  // The survey will probably bring back all that was held.
+  is_remembered = mirror.remembered is some(stretches) and stretches.size > 0
+  if @lookahead == 0 or is_remembered { return wants }
+
+  // Watching a page that's held costs bytes, and is no use if the mirror will follow the run.
+  has_code = Page.of(registers.get(:pc) / page_size) is some(page) and mirror.held.has(page)
+  will_follow = has_code and (limit <= 1 or @was_last_run_followed)
 
   // The next instruction may push a frame record, or change the innermost frame.
   sp = Int(registers.get(:sp))
   top = part_in_ram(sp - frame_record_size, sp + likely_locals_size)
-  for page in top.first_page()..top.end_page() { watch(edit wants, page, mirror) }
-  for want in replace(edit @read_at_this_stop, no_wants()).list() {
-    watch(edit wants, want.page, mirror)
-  }
-
+  for page in top.first_page()..top.end_page() { watch(edit wants, page, mirror, will_follow) }
+  for page in @read_at_last_stop.list() { watch(edit wants, page, mirror, will_follow) }
   @add_likely(edit wants, registers, mirror)
   wants
 }
@@ -54,6 +75,7 @@ pub fn Predictor.top_up(self, edit wants: Wants, registers: Registers, mirror: M
   // Whoever reads the stack is probably walking up it.
   above = (missed.page + 1) * page_size
   if above > registers.get(:sp) { add_missing(edit wants, above, above + @lookahead, mirror) }
+  for page in @read_at_last_stop.list() { add_if_missing(edit wants, page, mirror) }
   @add_likely(edit wants, registers, mirror)
 }
 
@@ -70,8 +92,7 @@ fn Predictor.add_likely(self, edit wants: Wants, registers: Registers, mirror: M
     if record < floor { return }
     span = Span.in_ram(record, frame_record_size) else return
     add_missing(edit wants, record - likely_locals_size, span.end(), mirror)
-    bytes = mirror.get(span) else return
-    (record, floor) = (bytes.load_le32(0), span.end())
+    (record, floor) = (mirror.word_at(record) else return, span.end())
   }
 }
 
@@ -83,14 +104,17 @@ fn part_in_ram(from: Int, to: Int) -> Span {
 
 fn add_missing(edit wants: Wants, from: Int, to: Int, mirror: Mirror) {
   span = part_in_ram(from, to)
-  for page in span.first_page()..span.end_page() {
-    if not mirror.held.has(page) { add(edit wants, Want { page, is_held: false }) }
-  }
+  for page in span.first_page()..span.end_page() { add_if_missing(edit wants, page, mirror) }
 }
 
-// Asks that a page be up to date after the run, which costs two bytes if it already is.
-fn watch(edit wants: Wants, page: Page, mirror: Mirror) {
-  add(edit wants, Want { page, is_held: mirror.held.has(page) })
+fn add_if_missing(edit wants: Wants, page: Page, mirror: Mirror) {
+  if not mirror.held.has(page) { add(edit wants, Want { page, is_held: false }) }
+}
+
+// Sees that a page will be up to date after the run.
+fn watch(edit wants: Wants, page: Page, mirror: Mirror, will_follow: Bool) {
+  is_held = mirror.held.has(page)
+  if not (is_held and will_follow) { add(edit wants, Want { page, is_held }) }
 }
 
 // Once a request is full, the later and less likely guesses are dropped.

@@ -1,6 +1,6 @@
 import ./host { Host, Options, attached, round_trips }
 import ../board/instructions { Instruction, Register, assemble }
-import ../board/samples { base_case, count_address, counter, factorial }
+import ../board/samples { base_case, count_address, factorial, sampler }
 import ../wire/cable { Cable }
 
 // Follows the frame records with ordinary reads, as a debugger would, and returns their number.
@@ -37,14 +37,24 @@ test cost_of_deep_walk {
   2048 => 1
 }
 
-test "what was read at one stop comes with the next, and no longer" {
-  var host = attached(counter())
+test "after a run that the mirror couldn't follow, what's read comes with the next stop alone" {
+  var host = attached(sampler())
   _ = host.read_word(count_address)
-  _ = host.run(3)
+  _ = host.run(4)
+  _ = host.read_word(count_address)
+  _ = host.run(4)
   expect round_trips(edit host, (edit h) => { expect h.read_word(count_address) == 1 }) == 0
-  _ = host.run(3)
-  _ = host.run(3)
+  _ = host.run(4)
+  _ = host.run(4)
   expect round_trips(edit host, (edit h) => { expect h.read_word(count_address) == 3 }) == 1
+}
+
+test "one miss fetches all that was read at the last stop" {
+  var host =
+    attached(assemble([:load(:r0, :sp, 0), :store(:r0, :r1, 1000), :store(:r0, :r1, 2000)]))
+  _ = host.read_many([(1000, 4), (2000, 4)])
+  _ = host.run(3)
+  expect round_trips(edit host, (edit h) => { _ = (h.read_word(1000), h.read_word(2000)) }) == 1
 }
 
 test "a distant caller's frame is found through the chain" {
