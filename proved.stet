@@ -1,9 +1,8 @@
 // Laws about several calls. This file is only here for its proofs, and can't be imported.
 import ./agent/agent { Agent }
 import ./board/ram { Ram }
-import ./host/mirror { Mirror }
+import ./host/mirror { Mirror, Write }
 import ./wire/replies { Report }
-import ./wire/requests { Write }
 
 // Whatever bytes arrive, the agent finishes with them, without a crash and without the heap. Its
 // replies go to a stand-in for a serial port's register.

@@ -1,4 +1,4 @@
-// The part that runs on the board. It has two fixed buffers and no heap, and never speaks first.
+// The part that runs on the board. It has a fixed size and no heap, and never speaks first.
 //
 // Requests are numbered, and one runs only if it's the next. The last report is kept, so a request
 // that's sent again gets the same reply without running again.
@@ -6,10 +6,11 @@ import ../board/instructions { Registers }
 import ../board/machine { Machine }
 import ../board/pages { page_size, ram_size }
 import ../wire/frames { Frame, Receiver, checksum_size, fresh_start, unnumbered }
+import ../wire/packer { Packer }
 import ../wire/replies { Notice, Outcome, ReplyBuffer, encode_report }
 import ../wire/requests {
   Action, Breakpoints, Request, decode_request, is_next, max_request_size, max_wants,
-  no_breakpoints, no_pages,
+  max_write_size, no_breakpoints, no_pages,
 }
 import ../wire/survey { Survey }
 
@@ -23,6 +24,7 @@ type Executor {
   last_number: u64,
   last_report: ReplyBuffer,
   last_run: Run = Run {},
+  packer: Packer = Packer(),
 }
 
 type Run { limit: u32 = 0, breakpoints: Breakpoints = no_breakpoints() }
@@ -84,7 +86,7 @@ fn Executor.accept(edit self, request: Request) -> Bool {
 fn Executor.run(edit self, request: Request) {
   known = if request.action is :attach { Registers {} } else { @machine.registers }
   survey = request.remembered.map(stretches => Survey(@machine.ram, stretches))
-  outcome = perform(edit @machine, edit @last_run, request.action)
+  outcome = perform(edit @machine, edit @last_run, edit @packer, request.action)
   changed = @machine.ram.take_changes()
   @last_number = request.number
 
@@ -95,21 +97,27 @@ fn Executor.run(edit self, request: Request) {
     pages.push(want.page)
   }
 
-  sent = contents[..pages.size * page_size]
+  packed_size = @packer.pack(edit contents[..pages.size * page_size])
+  sent = contents[..packed_size]
   encode_report(edit @last_report, outcome, known, @machine.registers, changed, pages, sent, survey)
 }
 
-fn perform(edit machine: Machine, edit run: Run, action: Action) -> Outcome {
+fn perform(edit machine: Machine, edit run: Run, edit packer: Packer, action: Action) -> Outcome {
   claim machine.ram.accounts_for(old machine.ram)
 
   match action {
-    :fetch | :attach => {}
+    :fetch => {}
+    :attach => packer = Packer()
     :step => return :stopped(machine.run(1))
     :run(limit, breakpoints) => {
       run = Run { limit: limit else run.limit, breakpoints: breakpoints else run.breakpoints }
       return :stopped(machine.run(run.limit, run.breakpoints.list()))
     }
-    :write(write) => machine.ram.store(write.address, write.bytes)
+    :write(write) => {
+      var bytes = [u8(0); max_write_size]
+      packer.unpack(write.packed, edit bytes[..write.size])
+      machine.ram.store(write.address, bytes[..write.size])
+    }
     :set_register(register, value) => machine.registers.set(register, value)
     :read_device(device) => return :value(machine.devices.read(device))
     :write_device(device, value) => {

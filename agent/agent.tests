@@ -53,9 +53,10 @@ test "a page that the host holds is sent only if it changed" {
     Want { page: 1, is_held: false },
     Want { page: count_address / 64, is_held: true },
   ]
-  expect agent.ask(3, :run(2, no_breakpoints()), wants) is :report(report)
-    and report.pages == [1, 64]
-    and (report.contents[0], report.contents[64]) == (0, 1)
+  :report(report) = agent.ask(3, :run(2, no_breakpoints()), wants) else panic("it should run")
+  var packer = Packer(), contents = [u8(9); 128]
+  packer.unpack(report.contents, edit contents)
+  expect report.pages == [1, 64] and (contents[0], contents[64]) == (0, 1)
 }
 
 test "a request that's sent twice runs once, and gets the same reply" {

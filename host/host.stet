@@ -1,15 +1,16 @@
 // The debugger's side of the cable.
 import ./channel { Answer, Attempts, Channel, Traffic }
-import ./mirror { Mirror }
+import ./mirror { Mirror, Write }
 import ./predictor { Lookahead, Predictor }
 import ../board/devices { Device }
 import ../board/instructions { Register, Registers }
 import ../board/machine { Stop, max_breakpoints }
-import ../board/pages { Span, is_in_ram }
+import ../board/pages { Span, is_in_ram, page_size }
 import ../wire/link { Link }
+import ../wire/packer { Packer }
 import ../wire/replies { Outcome, Report }
 import ../wire/requests {
-  Action, Breakpoints, Request, Want, Wants, Write, max_write_size, no_breakpoints, no_wants,
+  Action, Breakpoints, PackedWrite, Request, Want, Wants, max_write_size, no_breakpoints, no_wants,
 }
 
 pub data Options {
@@ -51,6 +52,7 @@ pub unique type Host<L: Link> {
   registers: Registers = Registers {},
   last_limit: u32? = none,
   last_breakpoints: Breakpoints? = none,
+  packer: Packer = Packer(),
   mirror: Mirror,
   predictor: Predictor,
 }
@@ -76,6 +78,7 @@ pub fn Host.attach(edit self) fails Problem | L.Failure {
 
   @state = :detached
   (@registers, @last_limit, @last_breakpoints) = (Registers {}, none, none)
+  @packer = Packer()
   @mirror.distrust_all()
 
   // No request numbered 0 ever runs, so this just asks which number the agent has reached.
@@ -182,7 +185,10 @@ pub fn Host.write(edit self, address: u32, bytes: [u8]) fails Problem | L.Failur
   @check_ready()
   for offset in 0..bytes.size by max_write_size {
     write = Write { address: address + offset, bytes: bytes[offset..].first_items(max_write_size) }
-    if @perform(:write(write)) is not :done { fail @reject_reply() }
+    var packed = copy write.bytes
+    packed.truncate(@packer.pack(edit packed))
+    action = Action.write(PackedWrite { address: write.address, size: write.bytes.size, packed })
+    if @perform(action, written: write) is not :done { fail @reject_reply() }
   }
 }
 
@@ -224,20 +230,23 @@ fn Host.check_ready(self) fails Problem {
   }
 }
 
-fn Host.perform(edit self, action: Action, wants: Wants = no_wants()) -> Outcome
-    fails Problem | L.Failure {
+fn Host.perform(
+  edit self,
+  action: Action,
+  wants: Wants = no_wants(),
+  written: Write? = none,
+) -> Outcome fails Problem | L.Failure {
   claim succeeds == (@state is :ready)
 
   @check_ready()
   number = @channel.last_number().checked_add(1) else fail @reject_reply()
   @state = :waiting
   request = Request { number, action, wants, remembered: @mirror.remembered }
-  @take_in(@channel.ask(request, @registers), action)
+  @take_in(@channel.ask(request, @registers), written)
 }
 
-// An unanswered request's action isn't kept, so after a recovered write its pages are fetched
-// again.
-fn Host.take_in(edit self, take answer: Answer?, action: Action? = none) -> Outcome fails Problem {
+// An unanswered write's bytes aren't kept, so once it's recovered its pages are fetched again.
+fn Host.take_in(edit self, take answer: Answer?, written: Write? = none) -> Outcome fails Problem {
   match answer else fail Problem.no_answer {
     :out_of_step(_) => {
       @state = :detached
@@ -245,20 +254,26 @@ fn Host.take_in(edit self, take answer: Answer?, action: Action? = none) -> Outc
     }
     :report(report) => {
       outcome = report.outcome
-      @apply(report, action)
+      @apply(report, written)
       @state = :ready
       outcome
     }
   }
 }
 
-fn Host.apply(edit self, take report: Report, action: Action?) {
+fn Host.apply(edit self, take report: Report, written: Write?) fails Problem {
+  if not report.pages.is_empty() {
+    packed = replace(edit report.contents, List.filled(report.pages.size * page_size, u8(0)))
+    @packer.unpack(packed, edit report.contents)
+  }
+
   known = replace(edit @registers, report.registers)
   if report.survey is some(survey) { @mirror.take_survey(survey) }
   if report.outcome is :stopped(stop) {
-    is_followed = @mirror.follow_run(known, stop.executed, report)
-    @predictor.note_run(stop.executed, is_followed)
-  } else if action is some(:write(write)) {
+    following = @mirror.follow_run(known, stop.executed, report)
+    if following is :contradicted { fail @reject_reply() }
+    @predictor.note_run(stop.executed, following is :followed)
+  } else if written is some(write) {
     held_before = @mirror.held
     @mirror.update(report)
     @mirror.write_through(write, held_before)

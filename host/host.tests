@@ -158,7 +158,9 @@ test "a replay that differs from the report isn't believed" {
   var other = attached(assemble([:add_number(:r0, :r0, increment), :store(:r0, :r1, address)]))
   _ = other.read(0, 12)
   host.link().agent = other.link().agent
-  _ = host.run(2)
+  expect host.run(2) fails :bad_reply
+  expect host.read(0, 4) fails :not_attached
+  host.attach()
   expect host.read(0, 0x3000) == host.link().agent.machine().ram.bytes[..0x3000]
 }
 

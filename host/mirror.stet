@@ -4,7 +4,6 @@ import ../board/instructions { Registers }
 import ../board/pages { Page, PageSet, Span, group_count, is_in_ram, page_size, ram_size }
 import ../board/processor { Memory, execute }
 import ../wire/replies { Report }
-import ../wire/requests { Write }
 import ../wire/survey { Digest, Stretches, Survey, digest_of, hash_page, longest_stretches }
 
 type PageBytes = [u8; page_size]
@@ -110,22 +109,29 @@ pub fn Mirror.update(edit self, report: Report) {
 // Replaying this many instructions takes about as long as a page takes at 115,200 baud.
 const instructions_per_page = 1 << 19
 
+// `followed` means that no page was dropped. `contradicted` means that the replay and the report
+// differ, so this isn't the board that was mirrored.
+pub type Following = followed | dropped | contradicted
+
 // Takes in the report of a run that started from the `known` registers. The processor is
 // deterministic, so if the run read only pages that are held, replaying it here gives exactly what
-// it stored. Returns false if any pages had to be dropped instead.
-pub fn Mirror.follow_run(edit self, known: Registers, executed: u32, take report: Report) -> Bool {
+// it stored.
+pub fn Mirror.follow_run(
+  edit self,
+  known: Registers,
+  executed: u32,
+  take report: Report,
+) -> Following {
   at_stake = count_changed(report, page => @held.has(page))
   is_worth_it = at_stake > 0 and executed <= at_stake * instructions_per_page
-  var is_followed = at_stake == 0
   if is_worth_it and @replay(known, executed) is some(registers) {
-    // The report has the last word. If it differs, the board isn't what the mirror says it is.
-    is_followed =
-      registers == report.registers and count_changed(report, page => not @rewritten.has(page)) == 0
-    if is_followed { report.changed.clear() } else { @distrust_all() }
+    unexplained = count_changed(report, page => not @rewritten.has(page))
+    if registers != report.registers or unexplained > 0 { return :contradicted }
+    report.changed.clear()
   }
 
   @update(report)
-  is_followed
+  if at_stake == 0 or report.changed.is_empty() { :followed } else { :dropped }
 }
 
 fn count_changed(report: Report, counts: fn(Page) -> Bool) -> Int {
@@ -181,6 +187,8 @@ inline fn Mirror.rewrite(edit self, address: Int, bytes: [u8]) {
   @rewritten.add(page)
   @put(page, address % page_size, bytes)
 }
+
+pub data Write { address: Int, bytes: [u8] } where is_in_ram(address, bytes.size)
 
 // Takes in a write of the host's own, after its report. The host knows what it wrote, so a page
 // needn't be fetched again if it was held before the write, or if the write covers all of it.

@@ -54,6 +54,7 @@ pub fn Packer.pack(edit self, edit bytes: [u8]) -> Size {
   require bytes.size <= max_packed_size
   claim result <= old bytes.size
 
+  if bytes.is_empty() { return 0 }
   var encoder = Encoder<max_packed_size>()
   @encode(edit encoder, bytes)
   code = encoder.finish()

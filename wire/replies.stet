@@ -18,7 +18,7 @@ pub data Report {
   registers: Registers,
   changed: List<Stretch> = [],
   pages: List<Page> = [],
-  contents: List<u8> = [],
+  contents: List<u8> = [],  // These arrive packed, and the host unpacks them.
   survey: Survey? = none,
 }
 
@@ -136,7 +136,7 @@ fn read_pages(edit reader: Reader) -> (List<Page>, List<u8>)? {
   if count > max_wants { return none }
   for _ in 0..count { pages.push(try reader.page(pages.last() else 0)) }
   if count > 0 { contents.extend(try reader.bytes(try reader.count())) }
-  if contents.size == count * page_size { (pages, contents) } else { none }
+  if contents.size <= count * page_size { (pages, contents) } else { none }
 }
 
 // A step most often stores in the innermost frame, or just below it.

@@ -89,10 +89,10 @@ test "a malformed reply is refused" {
     "1 1 1 0 0 111",             // A register's value is missing.
     "1 1 00001 1000 0 1",        // There's no such register.
     "1 1 1 0 1" + "1".repeat(33),
-    "1 010 1 00",                           // A stretch has no size.
-    "1 010 0 11111111111111 010",           // This stretch leaves RAM.
-    "0 00 0 010 1 00 010 0000 10010000 1",  // A page is cut short.
-    "0 00 0 011 0 11111111111111 1 10",     // The second page isn't in RAM.
+    "1 010 1 00",                        // A stretch has no size.
+    "1 010 0 11111111111111 010",        // This stretch leaves RAM.
+    "0 00 0 010 1 00 011 000 10010000",  // A page is cut short.
+    "0 00 0 011 0 11111111111111 1 10",  // The second page isn't in RAM.
   )
   expect decode_report(message_of(bits), Registers {}) is none
 }

@@ -31,8 +31,8 @@ pub type Pages = Few<Page, max_wants>
 
 pub fn no_pages() -> Pages { Pages(0) }
 
-pub data Write { address: Int, bytes: [u8] }
-  where bytes.size <= max_write_size, is_in_ram(address, bytes.size)
+pub data PackedWrite { address: Int, size: Size, packed: [u8] }
+  where packed.size <= size <= max_write_size, is_in_ram(address, size)
 
 // `fetch` does nothing, and is sent for its wants. `attach` asks for every register. A run leaves
 // out its limit or its breakpoints if they're the same as the last run's.
@@ -41,7 +41,7 @@ pub type Action =
   | attach
   | step
   | run(u32?, Breakpoints?)
-  | write(Write)
+  | write(PackedWrite)
   | set_register(Register, u32)
   | read_device(Device)
   | write_device(Device, u32)
@@ -88,8 +88,9 @@ pub fn Request.encode(self, edit out: RequestBuffer) {
     :write(write) => {
       out.put_bits(3, 3)
       out.put_number(u32(write.address))
-      out.put_count(write.bytes.size)
-      out.put_bytes(write.bytes)
+      out.put_count(write.size)
+      out.put_count(write.packed.size)
+      out.put_bytes(write.packed)
     }
     :set_register(register, value) => {
       out.put_bits(4, 3)
@@ -168,11 +169,12 @@ fn read_breakpoints(edit reader: Reader) -> Breakpoints? {
   breakpoints
 }
 
-fn read_write(edit reader: Reader) -> Write? {
+fn read_write(edit reader: Reader) -> PackedWrite? {
   address = try reader.number()
   size = try reader.count()
-  if size > max_write_size or not is_in_ram(address, size) { return none }
-  Write { address, bytes: try reader.bytes(size) }
+  packed = try reader.bytes(try reader.count())
+  if packed.size > size or size > max_write_size or not is_in_ram(address, size) { return none }
+  PackedWrite { address, size, packed }
 }
 
 fn read_wants(edit reader: Reader) -> Wants? {

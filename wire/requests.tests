@@ -36,7 +36,7 @@ test "a request reads back the same" (number: Numbered, value: u32, wanted: List
     :run(value, breakpoints),
     :run(none, breakpoints),
     :run(value, none),
-    :write(Write { address: value % 1000, bytes: "abc" }),
+    :write(PackedWrite { address: value % 1000, size: 9, packed: "abc" }),
     :set_register(:pc, value),
     :read_device(:capture),
     :write_device(:leds, value),
@@ -51,7 +51,7 @@ test "the longest request fits" {
   bytes = List.filled(max_write_size, u8(1))
   request = Request {
     number: u64.max_value(),
-    action: :write(Write { address: ram_size - max_write_size, bytes }),
+    action: :write(PackedWrite { address: ram_size - bytes.size, size: bytes.size, packed: bytes }),
     remembered: widest_stretches(),
     wants: wants_of(List.filled_by(max_wants, i => Want {
       page: page_count - 1 - i,
@@ -71,12 +71,13 @@ test "a malformed request is refused" {
     "100 0 011 0 11111111111111 0 1 10 0",  // The second page would be the device registers.
     "100 0 000001 01000" + " 1 00 0".repeat(33),
     "010 0 1 00001 0100" + " 00000 0".repeat(17) + " 0 1",
-    "110 11001 1111111111111111111 011 00 10010000 10010000 0 1",  // This write leaves RAM.
-    "110 00000 0 011 0000 10010000",  // This write lacks a byte.
-    "001 00001 1000 00000 0 0 1",  // There's no such register.
-    "101 001 00 0 1",  // There's no such device.
-    "100 1 010 0 11111111111111 010 1",  // This survey would reach the device registers.
-    "100 0 1 1",  // This has a bit too many.
+    "110 11001 1111111111111111111 011 1 0 0 1",  // This write leaves RAM.
+    "110 00000 0 1 010 000 10010000 0 1",         // This write's packed bytes outnumber its own.
+    "110 00000 0 011 011 0 10010000",             // This write lacks a byte.
+    "001 00001 1000 00000 0 0 1",                 // There's no such register.
+    "101 001 00 0 1",                             // There's no such device.
+    "100 1 010 0 11111111111111 010 1",           // This survey would reach the device registers.
+    "100 0 1 1",                                  // This has a bit too many.
   )
   message = message_of(bits)
   expect decode_request(Frame(3, message), 2) is none
