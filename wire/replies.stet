@@ -1,9 +1,10 @@
 // What the agent sends. Whatever the action was, its report has the registers and pages that it
 // changed, and the contents of the pages that were wanted. Most steps' reports take 1 to 5 bytes.
-import ./fields { Reader, Writer, from_zigzag, slack, zigzag }
+import ./fields { Reader, Writer, slack }
+import ./register_changes { max_registers_size, put_registers, read_registers }
 import ./requests { Pages, max_wants }
 import ./survey { Survey, max_survey_size, put_survey, read_survey }
-import ../board/instructions { Registers, frame_record_size, register_count }
+import ../board/instructions { Registers, frame_record_size }
 import ../board/machine { Stop }
 import ../board/pages { Page, PageSet, Stretch, each_stretch, page_count, page_size }
 import ../board/processor { StopReason }
@@ -42,7 +43,6 @@ pub fn decode_notice(message: [u8]) -> Notice? {
 
 const max_outcome_size = 6
 const max_pages_size = 8 + max_wants * (2 + page_size)
-const max_registers_size = 6 * register_count
 
 // The worst case is stretches and gaps of two pages, which take three bits each.
 const max_changes_size = 8 + page_count * 3 / 16
@@ -166,35 +166,4 @@ fn read_changes(edit reader: Reader, likely: Page) -> List<Stretch>? {
 fn expected_after(outcome: Outcome, take known: Registers) -> Registers {
   if outcome == one_step { known.set(:pc, known.get(:pc) +% 4) }
   known
-}
-
-// Each has the number of registers skipped, and then its value or its change, whichever is shorter.
-fn put_registers(edit out: ReplyBuffer, expected: Registers, registers: Registers) {
-  var next = 0
-  for i, value in registers.values {
-    if value == expected.values[i] { continue }
-    change = zigzag(value -% expected.values[i])
-    code = min(change, zigzag(value))
-    is_last = registers.values[i + 1..] == expected.values[i + 1..]
-    out.put_count(i - replace(edit next, i + 1))
-    out.put_flag(code == change)
-    out.put_flag(is_last)
-    if is_last { return out.put_last_number(code) }
-    out.put_number(code)
-  }
-}
-
-fn read_registers(edit reader: Reader, take registers: Registers) -> Registers? {
-  if reader.is_finished() { return registers }
-  var i = try reader.count()
-  while i < register_count {
-    is_change = try reader.flag()
-    is_last = try reader.flag()
-    code = if is_last { try u32.of(try reader.last_number()) } else { try reader.number() }
-    registers.values[i] = from_zigzag(code) +% if is_change { registers.values[i] } else { 0 }
-    if is_last { return registers }
-    i += 1 + (try reader.count())
-  }
-
-  none
 }

@@ -1,6 +1,7 @@
 import ./fields { message_of }
 import ./requests { no_pages }
 import ./survey { widest_stretches }
+import ../board/instructions { register_count }
 
 pub fn encoded(report: Report, known: Registers = Registers {}) -> List<u8> {
   var out = ReplyBuffer(), changed = PageSet {}, pages = no_pages()
@@ -47,12 +48,12 @@ test "a report reads back the same" (
   expect decode_report(encoded(report, known), known) == report
 }
 
-test "a step that changes a register a little, or the top of the stack, takes one byte" {
+test "a step that clears a register, or changes the top of the stack, takes one byte" {
   known = Registers { values: [0x8000; register_count] }
   var report = Report { outcome: one_step, registers: known }
   report.registers.set(:pc, 0x8004)
   if each(true, false) {
-    report.registers.set(:r0, 0x8001)
+    report.registers.set(:r0, 0)
   } else {
     report.changed = [Stretch { first: 0x200, end: 0x201 }]
   }
@@ -86,9 +87,9 @@ test "a malformed reply is refused" {
   bits = each(
     "",
     "0 10 00101 00000 0 0 1 1",  // There's no such reason to stop.
-    "1 1 1 0 0 111",             // A register's value is missing.
+    "1 1 1 1 0 111",             // A register's value is missing.
     "1 1 00001 1000 0 1",        // There's no such register.
-    "1 1 1 0 1" + "1".repeat(33),
+    "1 1 1 1 1" + "1".repeat(33),
     "1 010 1 00",                        // A stretch has no size.
     "1 010 0 11111111111111 010",        // This stretch leaves RAM.
     "0 00 0 010 1 00 011 000 10010000",  // A page is cut short.
