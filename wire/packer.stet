@@ -96,7 +96,7 @@ fn Packer.encode(edit self, edit encoder: Encoder<max_packed_size>, bytes: [u8])
 // These functions return what was coded. A decoder is given 0, so nothing that's derived from the
 // given value may be used except as a bit to code.
 fn Packer.code_word<C: Coder>(edit self, edit coder: C, given: u32, is_instruction: Bool) -> u32 {
-  slot = (@previous *% 0x9e37_79b1) >> 24
+  slot = ((@previous ^ @previous >> 13) *% 0x9e37_79b1) >> 24
   var word = @successors[slot]
   hit = code_bit(edit coder, edit @is_successor[@successor_hits], Int(given == word))
   @successor_hits = @successor_hits % 2 * 2 + hit
