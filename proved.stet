@@ -19,7 +19,7 @@ pub fn feed_agent(edit agent: Agent, bytes: [u8], edit transmit_register: u8) {
 // The host's own write leaves the mirror true. Its request wants no pages, so its report has none.
 pub fn write_both(edit mirror: Mirror, edit ram: Ram, write: Write, report: Report) {
   require report.pages.is_empty()
-  tested claim if (old mirror).agrees_with(old ram.bytes) { mirror.agrees_with(ram.bytes) }
+  claim if (old mirror).agrees_with(old ram.bytes) { mirror.agrees_with(ram.bytes) }
 
   ram.store(write.address, write.bytes)
   held_before = mirror.held

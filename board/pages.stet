@@ -69,24 +69,22 @@ pub spec fn is_among(page: Page, group: Group, bits: u64) -> Bool {
   page / 64 == group and (bits & bit_of(page)) != 0
 }
 
-// Visits the set's stretches in order. Each is as long as it can be.
-pub fn each_stretch(set: PageSet, visit: fn(Stretch)) {
-  var from: Size = 0
-  while from < page_count {
-    decreases page_count - from
+// The set's next stretch, or its first if there's none before. It's as long as it can be.
+pub fn stretch_after(set: PageSet, previous: Stretch?) -> Stretch? {
+  claim if previous is some(before) and result is some(next) { next.first > before.end }
 
-    first = set.next_with(true, from)
-    if first == page_count { return }
-    end = set.next_with(false, first + 1)
-    visit(Stretch { first, end })
-    from = end + 1
-  }
+  first = set.next_with(true, if previous is some(before) { before.end + 1 } else { 0 })
+  if first == page_count { none } else { Stretch { first, end: set.next_with(false, first + 1) } }
 }
 
 // The first page from `from` on that's in the set, or isn't. If there's none, it's `page_count`.
 inline fn PageSet.next_with(self, is_member: Bool, from: Size) -> Int {
+  claim min(from, page_count) <= result <= page_count
+
   var skipped = from % 64
   for group in from / 64..group_count {
+    invariant skipped == if group == from / 64 { from % 64 } else { 0 }
+
     bits = (if is_member { @groups[group] } else { ~@groups[group] }) >> skipped
     offset = skipped + bits.trailing_zeros()
     if offset < 64 { return 64 * group + offset }

@@ -1,7 +1,7 @@
 // The host's copy of the board's RAM. A page is held from when its contents arrive until a report
 // says that it has changed, or longer if the host can work out the change for itself.
 import ../board/instructions { Registers }
-import ../board/pages { Page, PageSet, Span, group_count, is_in_ram, page_size, ram_size }
+import ../board/pages { Page, PageSet, Span, Stretch, group_count, is_in_ram, page_size, ram_size }
 import ../board/processor { Memory, execute }
 import ../wire/replies { Report }
 import ../wire/survey { Digest, Stretches, Survey, digest_of, hash_page, longest_stretches }
@@ -27,11 +27,16 @@ fn Mirror.contents(self, page: Page) -> read PageBytes {
   if @blocks[page / 64] is some(block) { block.value[page % 64] } else { blank_page }
 }
 
+spec fn Mirror.byte(self, address: Int) -> u8 {
+  require 0 <= address < ram_size
+
+  @contents(address / page_size)[address % page_size]
+}
+
 // Every byte that's held is the same as in the board's RAM.
 pub spec fn Mirror.agrees_with(self, ram: [u8]) -> Bool {
   ram.size == ram_size and every address in 0..ram_size {
-    page = address / page_size
-    if @held.has(page) { @contents(page)[address % page_size] == ram[address] }
+    if @held.has(address / page_size) { @byte(address) == ram[address] }
   }
 }
 
@@ -40,25 +45,36 @@ pub spec fn describes(report: Report, before: [u8], after: [u8]) -> Bool {
   before.size == ram_size
     and after.size == ram_size
     and (every address in 0..ram_size {
-      before[address] == after[address]
-        or any stretch in report.changed { stretch.first <= address / page_size < stretch.end }
+      before[address] == after[address] or covers(report.changed, address / page_size)
     })
+    and has_true_contents(report, after)
+}
+
+spec fn covers(stretches: [Stretch], page: Int) -> Bool {
+  any stretch in stretches { stretch.first <= page < stretch.end }
+}
+
+spec fn has_true_contents(report: Report, ram: [u8]) -> Bool {
+  ram.size == ram_size
+    and report.contents.size == report.pages.size * page_size
     and every i in 0..report.pages.size {
-      report.contents.chunk(i, page_size) == after.chunk(report.pages[i], page_size)
+      report.contents.chunk(i, page_size) == ram.chunk(report.pages[i], page_size)
     }
 }
 
 // Returns none unless every byte is held.
 pub fn Mirror.get(self, span: Span) -> List<u8>? {
-  tested claim (result is not none)
-    == every page in span.first_page()..span.end_page() { @held.has(page) }
-  tested claim every ram: List<u8> {
+  claim (result is not none) == every page in span.first_page()..span.end_page() { @held.has(page) }
+  claim every ram: List<u8> {
     if @agrees_with(ram) and result is some(bytes) { bytes == ram[span.address..span.end()] }
   }
 
   var bytes = List<u8>()
   bytes.reserve(span.size)
   for page in span.first_page()..span.end_page() {
+    invariant bytes.size == (page * page_size - span.address).clamp(0, span.size)
+    invariant every i in 0..bytes.size { bytes[i] == @byte(span.address + i) }
+
     if not @held.has(page) { return none }
     start = page * page_size
     bytes.extend(@contents(page)[max(span.address - start, 0)..min(span.end() - start, page_size)])
@@ -91,19 +107,48 @@ fn Mirror.digest(self, stretches: Stretches) -> Digest? {
 
 // A report's pages were read after its changes, so the changes have to be dropped first.
 pub fn Mirror.update(edit self, report: Report) {
-  tested claim every before: List<u8> {
+  claim every before: List<u8> {
     every after: List<u8> {
       if (old self).agrees_with(before) and describes(report, before, after) { @agrees_with(after) }
     }
   }
 
-  tested claim every page in report.pages { @held.has(page) }
-
-  for stretch in report.changed {
-    for page in stretch.first..stretch.end { @held.remove(page) }
+  claim every page in report.pages { @held.has(page) }
+  claim if report.pages.is_empty() {
+    identical(@blocks, old @blocks)
+      and every page: Page { (old @held).has(page) or not @held.has(page) }
   }
 
-  for i, page in report.pages { @hold(page, report.contents.chunk(i, page_size)) }
+  drop_changed(edit @held, report.changed)
+  spec dropped = self
+  for i, page in report.pages {
+    invariant every ram: List<u8> {
+      if dropped.agrees_with(ram) and has_true_contents(report, ram) { @agrees_with(ram) }
+    }
+
+    @hold(page, report.contents.chunk(i, page_size))
+  }
+}
+
+fn drop_changed(edit held: PageSet, changed: [Stretch]) {
+  claim every page: Page {
+    if held.has(page) { (old held).has(page) and not covers(changed, page) }
+  }
+
+  for i, stretch in changed {
+    invariant every page: Page {
+      if held.has(page) { (old held).has(page) and not covers(changed[..i], page) }
+    }
+
+    spec before = held
+    for page in stretch.first..stretch.end {
+      invariant every other: Page {
+        held.has(other) == (before.has(other) and not (stretch.first <= other < page))
+      }
+
+      held.remove(page)
+    }
+  }
 }
 
 // Replaying this many instructions takes about as long as a page takes at 115,200 baud.
@@ -190,20 +235,43 @@ inline fn Mirror.rewrite(edit self, address: Int, bytes: [u8]) {
 
 pub data Write { address: Int, bytes: [u8] } where is_in_ram(address, bytes.size)
 
+fn Write.fills(self, page: Page) -> Bool {
+  @address <= page * page_size and (page + 1) * page_size <= @address + @bytes.size
+}
+
 // Takes in a write of the host's own, after its report. The host knows what it wrote, so a page
 // needn't be fetched again if it was held before the write, or if the write covers all of it.
 pub fn Mirror.write_through(edit self, write: Write, held_before: PageSet) {
+  claim every address in 0..ram_size {
+    @byte(address) == (write.bytes.get(address - write.address) else (old self).byte(address))
+  }
+
+  claim every page: Page {
+    if @held.has(page) {
+      (old @held).has(page) or held_before.has(page) or write.fills(page)
+    }
+  }
+
   span = Span { address: write.address, size: write.bytes.size }
   for page in span.first_page()..span.end_page() {
+    invariant every address in 0..ram_size {
+      is_done = span.address <= address < min(span.end(), page * page_size)
+      @byte(address)
+        == if is_done { write.bytes[address - span.address] } else { (old self).byte(address) }
+    }
+
     from = max(span.address, page * page_size)
     to = min(span.end(), (page + 1) * page_size)
     @put(page, from % page_size, write.bytes[from - span.address..to - span.address])
-    if to - from == page_size or held_before.has(page) { @held.add(page) }
+    if write.fills(page) or held_before.has(page) { @held.add(page) }
   }
 }
 
 fn Mirror.hold(edit self, page: Page, bytes: [u8]) {
   require bytes.size == page_size
+  claim every ram: List<u8> {
+    if (old self).agrees_with(ram) and bytes == ram.chunk(page, page_size) { @agrees_with(ram) }
+  }
 
   @put(page, 0, bytes)
   @held.add(page)
@@ -211,6 +279,9 @@ fn Mirror.hold(edit self, page: Page, bytes: [u8]) {
 
 inline fn Mirror.put(edit self, page: Page, offset: Size, bytes: [u8]) {
   require offset + bytes.size <= page_size
+  claim every address in 0..ram_size {
+    @byte(address) == (bytes.get(address - page * page_size - offset) else (old self).byte(address))
+  }
 
   edit slot = @blocks[page / 64]
   if slot is none and bytes != blank_page[..bytes.size] { slot = Box.of([blank_page; 64]) }

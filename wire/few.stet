@@ -19,6 +19,10 @@ pub fn Few.push<T: Plain, capacity>(edit self, take item: T) {
 
 pub fn Few.remove<T: Plain, capacity>(edit self, at: Int) {
   require 0 <= at < @size
+  claim @size == old @size - 1
+  claim every i in 0..@size {
+    @items[i] == (old @items)[if i < at { i } else { i + 1 }]
+  }
 
   @items.copy_items(at + 1, at, @size - at - 1)
   @size -= 1

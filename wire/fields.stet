@@ -9,6 +9,9 @@ pub type Count = Int where 0 <= it <= page_count
 
 const page_bits = 14
 
+pub const max_count_bits = 2 * page_bits + 1
+pub const max_number_bits = 5 + 31
+
 // Bits are stored eight bytes at a time, so a buffer needs this much room after its message.
 pub const slack = 8
 
@@ -23,19 +26,31 @@ pub fn Writer.written<capacity>(self) -> [u8] { @buffer[..(@bit_count + 7) / 8] 
 
 pub fn Writer.clear<capacity>(edit self) { @bit_count = 0 }
 
+// This is in bits.
+pub fn Writer.room<capacity>(self) -> Int { 8 * (capacity - slack) - @bit_count }
+
 // Writes the value's lowest bits.
 pub fn Writer.put_bits<capacity>(edit self, value: u32, width: Width) {
-  require @bit_count / 8 + slack <= capacity
+  require width <= @room()
+  claim @bit_count == old @bit_count + width
 
   (at, used) = (@bit_count / 8, @bit_count % 8)
   @buffer.store_le64(at, low_bits(@buffer[at], used) | u64(low_bits(value, width)) << used)
   @bit_count += width
 }
 
-pub fn Writer.put_flag<capacity>(edit self, flag: Bool) { @put_bits(u32(Int(flag)), 1) }
+pub fn Writer.put_flag<capacity>(edit self, flag: Bool) {
+  require 1 <= @room()
+
+  @put_bits(u32(Int(flag)), 1)
+}
 
 // This is an Elias gamma code. 0 takes one bit, 1 and 2 take three, 3 to 6 take five, and so on.
 pub fn Writer.put_count<capacity>(edit self, count: Count) {
+  require max_count_bits <= @room()
+  claim 2 * (@bit_count - old @bit_count) <= 3 * (count + 1)
+  claim @bit_count <= old @bit_count + max_count_bits
+
   width = (count + 1).bit_width() - 1
   @put_bits(u32(1) << width, width + 1)
   @put_bits(u32(count + 1), width)
@@ -43,6 +58,9 @@ pub fn Writer.put_count<capacity>(edit self, count: Count) {
 
 // Writes where the highest bit is, and then the bits below it. 0 and 1 share a width.
 pub fn Writer.put_number<capacity>(edit self, number: u32) {
+  require max_number_bits <= @room()
+  claim @bit_count <= old @bit_count + max_number_bits
+
   highest = max(number.bit_width() - 1, 0)
   @put_bits(u32(highest), 5)
   @put_bits(number, max(highest, 1))
@@ -50,6 +68,8 @@ pub fn Writer.put_number<capacity>(edit self, number: u32) {
 
 // A message's last number needs no width, since the frame says where the message ends.
 pub fn Writer.put_last_number<capacity>(edit self, number: u64) {
+  require number.bit_width() <= @room()
+
   width = number.bit_width()
   @put_bits(u32.wrap(number), min(width, 32))
   if width > 32 { @put_bits(u32(number >> 32), width - 32) }
@@ -57,6 +77,9 @@ pub fn Writer.put_last_number<capacity>(edit self, number: u64) {
 
 // The page takes three bits if it's one of the four from `likely` on.
 pub fn Writer.put_page<capacity>(edit self, page: Page, likely: Page) {
+  require 1 + page_bits <= @room()
+  claim @bit_count <= old @bit_count + 1 + page_bits
+
   is_near = 0 <= page - likely < 4
   @put_flag(is_near)
   if is_near { @put_bits(u32(page - likely), 2) } else { @put_bits(u32(page), page_bits) }
@@ -64,6 +87,11 @@ pub fn Writer.put_page<capacity>(edit self, page: Page, likely: Page) {
 
 // Writes one of a set's stretches, which are in order and have gaps between them.
 pub fn Writer.put_stretch<capacity>(edit self, stretch: Stretch, previous: Stretch?, likely: Page) {
+  require 2 * max_count_bits <= @room()
+  require if previous is some(before) { before.end < stretch.first } else { true }
+  claim 2 * (@bit_count - old @bit_count) <= 3 * (stretch.end - (previous?.end else -10))
+  claim @bit_count <= old @bit_count + 2 * max_count_bits
+
   if previous is some(before) {
     @put_count(stretch.first - before.end - 1)
   } else {
@@ -75,6 +103,9 @@ pub fn Writer.put_stretch<capacity>(edit self, stretch: Stretch, previous: Stret
 
 // These start at a whole byte.
 pub fn Writer.put_bytes<capacity>(edit self, bytes: [u8]) {
+  require 8 * bytes.size <= @room()
+  claim @bit_count <= old @bit_count + 7 + 8 * bytes.size
+
   at = (@bit_count + 7) / 8
   @buffer[at..at + bytes.size].copy_from(bytes)
   @bit_count = 8 * (at + bytes.size)

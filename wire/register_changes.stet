@@ -1,9 +1,11 @@
 // The last part of a report, which lists the registers that changed. Each has the number of
 // registers skipped, and then its distance from the nearest value that the host can work out.
-import ./fields { Reader, Writer, from_zigzag, zigzag }
+import ./fields { Reader, Writer, from_zigzag, max_count_bits, max_number_bits, zigzag }
 import ../board/instructions { Registers, register_count }
 
-pub const max_registers_size = 7 * register_count
+const max_change_bits = 2 * max_count_bits + 4 + 1 + max_number_bits
+
+pub const max_registers_size = max_change_bits * register_count / 8
 
 // `own` is the register's old value. The last three combine that with another register.
 table Basis  | names_other: Bool | bits: u8 {
@@ -49,8 +51,12 @@ pub fn put_registers<capacity>(
   before: Registers,
   registers: Registers,
 ) {
+  require 8 * max_registers_size <= out.room()
+
   var known = before, next = 0
   for i, value in registers.values {
+    invariant out.room() >= max_change_bits * (register_count - i)
+
     if value == known.values[i] { continue }
     change = shortest_change(known.values[i], value, known)
     known.values[i] = value

@@ -3,7 +3,7 @@ test "a value that's near one made from two registers is short, and reads back t
   a: u8,
   b: u8,
 ) {
-  var registers = known, out = Writer<200>()
+  var registers = known, out = Writer<256>()
   registers.values[a % 16] = each(Basis.all).value(known.values[a % 16], known.values[b % 16]) -% 3
   put_registers(edit out, known, registers)
   var reader = Reader(out.written())

@@ -1,12 +1,12 @@
 // What the agent sends. Whatever the action was, its report has the registers and pages that it
 // changed, and the contents of the pages that were wanted. Most steps' reports take 1 to 5 bytes.
-import ./fields { Reader, Writer, slack }
+import ./fields { Count, Reader, Writer, slack }
 import ./register_changes { max_registers_size, put_registers, read_registers }
 import ./requests { Pages, max_wants }
 import ./survey { Survey, max_survey_size, put_survey, read_survey }
 import ../board/instructions { Registers, frame_record_size }
 import ../board/machine { Stop }
-import ../board/pages { Page, PageSet, Stretch, each_stretch, page_count, page_size }
+import ../board/pages { Page, PageSet, Stretch, page_count, page_size, stretch_after }
 import ../board/processor { StopReason }
 
 // `refused` means that a device wouldn't take the value that was written to it.
@@ -41,15 +41,20 @@ pub fn decode_notice(message: [u8]) -> Notice? {
   Notice { checksum: try reader.bits(32), last_number: try reader.last_number() }
 }
 
+const max_flags_size = 1
 const max_outcome_size = 6
 const max_pages_size = 8 + max_wants * (2 + page_size)
 
 // The worst case is stretches and gaps of two pages, which take three bits each.
-const max_changes_size = 8 + page_count * 3 / 16
+const max_changes_size = 16 + page_count * 3 / 16
 
 // There's room for a run that changes any set of pages, so no change is ever left out.
-pub const max_reply_size =
-  max_outcome_size + max_survey_size + max_pages_size + max_changes_size + max_registers_size
+pub const max_reply_size = max_flags_size
+  + max_outcome_size
+  + max_survey_size
+  + max_pages_size
+  + max_changes_size
+  + max_registers_size
 
 const buffer_size = max_reply_size + slack
 
@@ -97,6 +102,9 @@ pub fn decode_report(message: [u8], known: Registers) -> Report? {
 }
 
 fn put_outcome(edit out: ReplyBuffer, outcome: Outcome) {
+  require 8 * max_outcome_size <= out.room()
+  claim out.bit_count <= old out.bit_count + 8 * max_outcome_size
+
   match outcome {
     :done => out.put_bits(0, 2)
     :stopped(stop) => {
@@ -122,10 +130,18 @@ fn read_outcome(edit reader: Reader) -> Outcome? {
 }
 
 fn put_pages(edit out: ReplyBuffer, pages: [Page], contents: [u8]) {
+  require 8 * max_pages_size <= out.room()
+  require pages.size <= max_wants, contents.size <= max_wants * page_size
+  claim out.bit_count <= old out.bit_count + 8 * max_pages_size
+
   out.put_count(pages.size)
   if pages.is_empty() { return }
-  var previous: Page = 0
-  for page in pages { out.put_page(page, replace(edit previous, page)) }
+  for i, page in pages {
+    invariant out.bit_count <= old out.bit_count + 32 + 15 * i
+
+    out.put_page(page, pages.get(i - 1) else 0)
+  }
+
   out.put_count(contents.size)
   out.put_bytes(contents)
 }
@@ -146,14 +162,30 @@ fn top_page(known: Registers) -> Page {
 
 // The changed-page bits are sent as the lengths of their runs.
 fn put_changes(edit out: ReplyBuffer, changed: PageSet, likely: Page) {
+  require 8 * max_changes_size <= out.room()
+  claim out.bit_count <= old out.bit_count + 8 * max_changes_size
+
+  out.put_count(count_stretches(changed))
+  var previous: Stretch? = none
+  while stretch_after(changed, previous) is some(stretch) {
+    decreases page_count - (previous?.end else 0)
+    invariant 2 * (out.bit_count - old out.bit_count) <= 96 + 3 * (previous?.end else -10)
+
+    out.put_stretch(stretch, previous, likely)
+    previous = stretch
+  }
+}
+
+fn count_stretches(set: PageSet) -> Count {
   var count = 0, previous: Stretch? = none
-  each_stretch(changed, _ => { count += 1 })
-  out.put_count(count)
-  if count == 0 { return }
-  each_stretch(
-    changed,
-    stretch => out.put_stretch(stretch, replace(edit previous, stretch), likely),
-  )
+  while stretch_after(set, previous) is some(stretch) {
+    decreases page_count - count
+    invariant 0 <= count <= (previous?.end else 0)
+
+    (count, previous) = (count + 1, stretch)
+  }
+
+  count
 }
 
 fn read_changes(edit reader: Reader, likely: Page) -> List<Stretch>? {

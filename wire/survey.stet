@@ -6,20 +6,20 @@
 import sha256 { Sha256 }
 import ./few { Few }
 import ./fields { Reader, Writer }
-import ../board/pages { Page, PageSet, Stretch, each_stretch, is_blank, page_count, page_size }
+import ../board/pages { Page, PageSet, Stretch, is_blank, page_count, page_size, stretch_after }
 import ../board/ram { Ram }
 
 const max_stretches = 32
 const digest_size = 32
 
-pub const max_stretches_size = 2 + 8 * max_stretches
+pub const max_stretches_size = 4 + 8 * max_stretches
 pub const max_survey_size = max_stretches_size + 2 + digest_size
 
 pub type Stretches = Few<Stretch, max_stretches>
 pub type Digest = [u8; digest_size]
 
 // There's no digest if the host remembers nothing.
-pub data Survey { blank: Stretches, digest: Digest? }
+pub data Survey { blank: Stretches, digest: Digest? } where are_in_order(blank.list())
 
 pub fn Survey.new(ram: Ram, remembered: Stretches) -> Survey {
   var blank = PageSet {}
@@ -56,26 +56,42 @@ pub inline fn hash_page(edit hash: Sha256, page: Page, bytes: [u8]) {
 
 pub fn no_stretches() -> Stretches { Stretches(Stretch { first: 0, end: 1 }) }
 
+pub fn are_in_order(stretches: [Stretch]) -> Bool {
+  every i in 1..stretches.size { stretches[i - 1].end < stretches[i].first }
+}
+
 // As much of a set as fits in a survey.
 pub fn longest_stretches(set: PageSet) -> Stretches {
-  var kept = no_stretches()
-  each_stretch(set, stretch => {
-    if kept.is_full() {
-      shortest = kept.list().find_min_by(other => other.size()) else return
-      if kept.list()[shortest].size() >= stretch.size() { return }
-      kept.remove(shortest)
+  claim are_in_order(result.list())
+
+  var kept = no_stretches(), previous: Stretch? = none
+  while stretch_after(set, previous) is some(stretch) {
+    decreases page_count - (previous?.end else 0)
+    invariant are_in_order(kept.list())
+    invariant every other in kept.list() { other.end <= (previous?.end else 0) }
+
+    previous = stretch
+    if kept.is_full() and kept.list().find_min_by(other => other.size()) is some(shortest) {
+      if kept.list()[shortest].size() < stretch.size() { kept.remove(shortest) }
     }
 
-    kept.push(stretch)
-  })
+    if not kept.is_full() { kept.push(stretch) }
+  }
 
   kept
 }
 
 pub fn put_stretches<capacity>(edit out: Writer<capacity>, stretches: Stretches) {
-  out.put_count(stretches.size)
-  var previous: Stretch? = none
-  for stretch in stretches.list() { out.put_stretch(stretch, replace(edit previous, stretch), 0) }
+  require 8 * max_stretches_size <= out.room(), are_in_order(stretches.list())
+  claim out.bit_count <= old out.bit_count + 8 * max_stretches_size
+
+  list = stretches.list()
+  out.put_count(list.size)
+  for i, stretch in list {
+    invariant out.bit_count <= old out.bit_count + 32 + 64 * i
+
+    out.put_stretch(stretch, list.get(i - 1), 0)
+  }
 }
 
 pub fn read_stretches(edit reader: Reader) -> Stretches? {
@@ -90,6 +106,9 @@ pub fn read_stretches(edit reader: Reader) -> Stretches? {
 }
 
 pub fn put_survey<capacity>(edit out: Writer<capacity>, survey: Survey) {
+  require 8 * max_survey_size <= out.room()
+  claim out.bit_count <= old out.bit_count + 8 * max_survey_size
+
   put_stretches(edit out, survey.blank)
   out.put_flag(survey.digest is not none)
   if survey.digest is some(digest) { out.put_bytes(digest) }
@@ -97,8 +116,13 @@ pub fn put_survey<capacity>(edit out: Writer<capacity>, survey: Survey) {
 
 pub fn read_survey(edit reader: Reader) -> Survey? {
   blank = try read_stretches(edit reader)
-  if not (try reader.flag()) { return Survey { blank, digest: none } }
-  var digest: Digest = [0; digest_size]
-  digest.copy_from(try reader.bytes(digest_size))
+  var digest: Digest? = none
+  if try reader.flag() {
+    var bytes: Digest = [0; digest_size]
+    bytes.copy_from(try reader.bytes(digest_size))
+    digest = bytes
+  }
+
+  // allow(slow-guard): it checks at most 32 stretches, once for each attach.
   Survey { blank, digest }
 }
