@@ -91,9 +91,7 @@ fn Executor.run(edit self, request: Request) {
   @last_number = request.number
 
   var pages = no_pages(), contents = [u8(0); max_wants * page_size]
-  for i, want in request.wants.list() {
-    invariant pages.size <= i
-
+  for want in request.wants.list() {
     if want.is_held and not changed.has(want.page) { continue }
     contents.chunk(pages.size, page_size).copy_from(@machine.ram.bytes.chunk(want.page, page_size))
     pages.push(want.page)

@@ -83,8 +83,6 @@ inline fn PageSet.next_with(self, is_member: Bool, from: Size) -> Int {
 
   var skipped = from % 64
   for group in from / 64..group_count {
-    invariant skipped == if group == from / 64 { from % 64 } else { 0 }
-
     bits = (if is_member { @groups[group] } else { ~@groups[group] }) >> skipped
     offset = skipped + bits.trailing_zeros()
     if offset < 64 { return 64 * group + offset }

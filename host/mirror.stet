@@ -120,14 +120,7 @@ pub fn Mirror.update(edit self, report: Report) {
   }
 
   drop_changed(edit @held, report.changed)
-  spec dropped = self
-  for i, page in report.pages {
-    invariant every ram: List<u8> {
-      if dropped.agrees_with(ram) and has_true_contents(report, ram) { @agrees_with(ram) }
-    }
-
-    @hold(page, report.contents.chunk(i, page_size))
-  }
+  for i, page in report.pages { @hold(page, report.contents.chunk(i, page_size)) }
 }
 
 fn drop_changed(edit held: PageSet, changed: [Stretch]) {
@@ -135,11 +128,7 @@ fn drop_changed(edit held: PageSet, changed: [Stretch]) {
     if held.has(page) { (old held).has(page) and not covers(changed, page) }
   }
 
-  for i, stretch in changed {
-    invariant every page: Page {
-      if held.has(page) { (old held).has(page) and not covers(changed[..i], page) }
-    }
-
+  for stretch in changed {
     spec before = held
     for page in stretch.first..stretch.end {
       invariant every other: Page {

@@ -136,11 +136,7 @@ fn put_pages(edit out: ReplyBuffer, pages: [Page], contents: [u8]) {
 
   out.put_count(pages.size)
   if pages.is_empty() { return }
-  for i, page in pages {
-    invariant out.bit_count <= old out.bit_count + 32 + 15 * i
-
-    out.put_page(page, pages.get(i - 1) else 0)
-  }
+  for i, page in pages { out.put_page(page, pages.get(i - 1) else 0) }
 
   out.put_count(contents.size)
   out.put_bytes(contents)

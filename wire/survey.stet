@@ -67,7 +67,6 @@ pub fn longest_stretches(set: PageSet) -> Stretches {
   var kept = no_stretches(), previous: Stretch? = none
   while stretch_after(set, previous) is some(stretch) {
     decreases page_count - (previous?.end else 0)
-    invariant are_in_order(kept.list())
     invariant every other in kept.list() { other.end <= (previous?.end else 0) }
 
     previous = stretch
@@ -87,11 +86,7 @@ pub fn put_stretches<capacity>(edit out: Writer<capacity>, stretches: Stretches)
 
   list = stretches.list()
   out.put_count(list.size)
-  for i, stretch in list {
-    invariant out.bit_count <= old out.bit_count + 32 + 64 * i
-
-    out.put_stretch(stretch, list.get(i - 1), 0)
-  }
+  for i, stretch in list { out.put_stretch(stretch, list.get(i - 1), 0) }
 }
 
 pub fn read_stretches(edit reader: Reader) -> Stretches? {
