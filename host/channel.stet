@@ -69,15 +69,21 @@ pub fn Channel.ask(edit self, request: Request, known: Registers = Registers {})
   is_attach = request.action is :attach
   @question = Question { number: request.number, is_attach, checksum: frame.checksum, known }
   @times_sent = 0
-  @ask_again()
+
+  // An attach may follow anything, but any other request follows one that was answered.
+  @send_until_answered(starts_clean: not is_attach)
 }
 
 // Sends the last request's very same frame. Its number tells the agent not to run it twice.
 pub fn Channel.ask_again(edit self) -> Answer? fails L.Failure {
+  @send_until_answered(starts_clean: false)
+}
+
+fn Channel.send_until_answered(edit self, starts_clean: Bool) -> Answer? fails L.Failure {
   for attempt in 0..@attempts {
-    // Only a first sending that follows an answered request can expect a clean line. There, damage
-    // is a reason to resend at once. Other attempts wait, so that noise can't use them all up.
-    is_line_clean = @times_sent == 0 and not @question.is_attach
+    // On a clean line, a frame needs no fresh start, and damage is a reason to resend at once.
+    // Other attempts wait out the timeout, so that a burst of noise can't use them all up.
+    is_line_clean = starts_clean and attempt == 0
     bytes = if is_line_clean { @outgoing[fresh_start.size..] } else { @outgoing[..] }
     @link.send(bytes)
     @traffic.round_trips += 1

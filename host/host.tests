@@ -109,6 +109,45 @@ test "a link's own failure reaches the caller, who can recover" {
   expect host.recover() == :stopped(one_step) and host.register(:pc) == 4
 }
 
+// A cable whose driver fails once when it's told to, after the first two bytes of a request.
+type Stalling { cable: Cable, will_fail: Bool = false }
+
+Stalling is Link {
+  fn send(edit self, bytes: [u8]) fails Unplugged {
+    @cable.send(if @will_fail { bytes[..2] } else { bytes })
+    if replace(edit @will_fail, false) { fail Unplugged {} }
+  }
+
+  fn receive(edit self) -> List<u8> { @cable.receive() }
+}
+
+test "a request that was cut off is recovered at the first attempt" {
+  var host = Host(Stalling { cable: Cable(Agent.new(counter())) }, Options { attempts: 1 })
+  host.attach()
+  host.link().will_fail = true
+  expect host.step() fails Unplugged {}
+  expect host.recover() == :stopped(one_step) and host.register(:pc) == 4
+}
+
+// A cable that adds a stray byte whenever it changes direction.
+type Glitchy { cable: Cable }
+
+Glitchy is Link {
+  fn send(edit self, bytes: [u8]) { @cable.send(concat([[u8(0xff)], bytes])) }
+
+  fn receive(edit self) -> List<u8> {
+    bytes = @cable.receive()
+    if bytes.is_empty() { bytes } else { concat([[u8(0xff)], bytes]) }
+  }
+}
+
+test "noise before every frame costs a resend, and nothing else" {
+  var host = Host(Glitchy { cable: Cable(Agent.new(counter())) }, Options { attempts: 2 })
+  host.attach()
+  for _ in 0..6 { expect host.step() == one_step }
+  expect host.read_word(count_address) == 2
+}
+
 // Returns how many round trips the work took.
 pub fn round_trips(edit host: Host<Cable>, work: fn(edit Host<Cable>) fails Problem) -> Int {
   before = host.traffic()
