@@ -20,6 +20,9 @@ fn main() {
   pattern = List.filled_by(ram_size - program.size, i => u8(i % 251))
   measure("Read all of RAM, blank", edit host, (edit h) => { _ = h.read(0, ram_size) })
   measure("Write all of RAM", edit host, (edit h) => h.write(u32(program.size), pattern))
+
+  // The old host would remember all that it wrote.
+  host = Host(copy host.link())
   host.attach()
   measure("Read all of RAM", edit host, (edit h) => { _ = h.read(0, ram_size) })
   measure("Read each word from the mirror", edit host, (edit h) => {

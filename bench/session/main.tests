@@ -25,3 +25,14 @@ test "a whole session shows what a machine that's used directly does" {
   var direct = Direct { machine: Machine(session.first_image()) }
   expect session.play(edit remote) == session.play(edit direct)
 }
+
+test "the usual session fetches nothing, and sends about as many bytes as its program has" {
+  set_time_limit(120s)
+  var remote = Remote { host: Host(Cable(Agent([]))) }
+  _ = Session(:usual, 1).play(edit remote)
+  traffic = remote.host.traffic()
+
+  // These are for two attaches, the program and the stops.
+  expect traffic.round_trips == 2 * 2 + 32 + 2200
+  expect traffic.bytes_sent + traffic.bytes_received < 68_000
+}
