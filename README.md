@@ -1,6 +1,6 @@
 # slowlink
 
-A debug agent for an invented 32-bit board, and a host that hides most of a slow cable's delay. The host keeps a mirror of the board's RAM. Each stop reports the registers and 64-byte pages that changed, and brings the pages that you're likely to read next. So a step and its backtrace usually take one round trip between them.
+A debug agent for an invented 32-bit board, and a host that hides most of a slow cable's delay. The host keeps a mirror of the board's RAM. Each stop reports the registers and 64-byte pages that changed. The host works out their new contents if it can, and otherwise has the stop bring the pages that you're likely to read next. So a step and its backtrace usually take one round trip between them.
 
 Add it with `stet add DIR debug/slowlink`, where DIR is this folder. Then:
 
@@ -21,13 +21,13 @@ fn main() {
 }
 ```
 
-`stet run demo/main.stet` steps through a recursive program, with a backtrace at each stop. Its 90 steps and 1,286 reads take 93 round trips, or 122 with guessing turned off.
+`stet run demo/main.stet` steps through a recursive program, with a backtrace at each stop. Its 90 steps and 1,286 reads take 93 round trips, and 2.8 s at 9,600 baud.
 
 ## The host's calls
 
 | Call | What it does | Round trips |
 |-|-|-|
-| `attach()` | Forgets all that's known, and joins the board where it is | 2 |
+| `attach()` | Stops trusting all that's known, and joins the board where it is | 2 |
 | `step()`, `run(limit, breakpoints)` | Runs instructions, and says why it stopped | 1 |
 | `register(r)` | Reads a register | 0 |
 | `set_register(r, value)` | Writes a register | 1 |
@@ -45,14 +45,32 @@ A request is sent again until it's answered, up to `Options.attempts` times. Aft
 
 `Cable` adds up the time that a real cable would take, in `elapsed`. It can lose, damage, repeat and delay what it carries, by chance or as you `plan`. To use a cable of your own, give a type the `send` and `receive` of `Link` (wire/link.stet), and pass the bytes at its far end to `Agent.receive`.
 
-The board has 16 registers, 16 breakpoints and 1 MiB of RAM, with three device registers directly above that (board/devices.stet). board/instructions.stet lists its instructions, and wire/ has the protocol. The agent needs about 7 KB for its buffers.
+The board has 16 registers, 16 breakpoints and 1 MiB of RAM, with three device registers directly above that (board/devices.stet). board/instructions.stet lists its instructions, and wire/ has the protocol. The agent needs about 13 KB for its buffers and its compressor. The host and the agent have to be the same version.
 
-The cable is what takes the time. On one core, bench/main.stet measures about 0.6 µs for a step, 13 ns for a word from the mirror, 2 to 10 ms to move all of RAM, and 160 to 330 million instructions a second. At 115,200 baud, the cable adds 22 ms to that step, and 106 s to that read of all RAM.
+## Speed
+
+The cable is what takes the time, so the host spends work to save bytes:
+
+- **It replays each run on its mirror,** and checks the result against the report. That works if the run used no device and read only pages that the host holds, so it helps to have written or read the program first. A run that would be slower to replay than to fetch isn't replayed.
+- **It surveys RAM** along with the first request after an attach. It then needn't fetch the long blank stretches, or the pages that it held before, if none of those has changed.
+- **It compresses** writes and fetched pages. A step and its report take about 13 bytes.
+
+bench/session/main.stet times a long session. It writes a 64 KB program, stops 2,200 times with a backtrace and watches at each stop, and reads all of RAM. These are seconds of waiting, with 2% mishaps in brackets:
+
+| Session | 9,600 baud | 115,200 baud |
+|-|-|-|
+| `usual` | 104 (117) | 42 (52) |
+| `sensor`, whose every function reads a device | 276 (294) | 59 (71) |
+| `preloaded`, whose program the host hasn't seen | 280 (298) | 59 (71) |
+
+Of the usual session, 36 s is the latency of its 2,236 round trips, and 50 ms is the package's own work. The mirror takes 4 KB for each 4 KB of RAM in which it has seen anything but zeros.
+
+On one core, bench/main.stet measures about 0.6 µs for a step, 13 ns for a word from the mirror, 60 ms to compress and move all of RAM, and up to 340 million instructions a second. At 115,200 baud, the cable adds 17 ms to that step.
 
 ## What's proved
 
 - Whatever an instruction, a device or the host's write changes in RAM, its page is marked as changed.
-- If the mirror is true, and a report lists the pages that changed and has true contents, the mirror is still true after it. It also stays true through the host's own write. A true mirror gives out only the board's bytes.
+- If the mirror is true, and a report lists the pages that changed and has true contents, the mirror is still true once it has dropped those pages and taken in those contents. It also stays true through the host's own write. A true mirror gives out only the board's bytes.
 - From when a request fails unanswered until it's recovered or the host attaches again, no read of memory or of a register succeeds.
 - Given a request whose number it has already used, the agent runs nothing and changes nothing. Running a request uses up its number, and an attached host's next request does run.
 - A request that only fetches pages, attaches, or writes RAM or a register leaves the devices alone.
@@ -60,6 +78,6 @@ The cable is what takes the time. On one core, bench/main.stet measures about 0.
 
 ## What's only tested
 
-The parts that join those up are only tested: that the marks and pages reach the host through encoding and framing, that registers stay up to date, that attaching empties the mirror, that the host resends under the same number, and that it reads a device only when asked. So are the guesses, the round-trip counts and what each instruction computes. slowlink.tests compares a host on a bad cable with a machine that's used directly.
+That a replay or a survey leaves the mirror true is only tested. So are the parts that join the proofs up: that the marks and pages reach the host through encoding, compression and framing, that registers stay up to date, that attaching stops the mirror being trusted, that the host resends under the same number, and that it reads a device only when asked. The guesses, the round-trip counts and what each instruction computes are also only tested. slowlink.tests and bench/session/main.tests compare a host on a bad cable with a machine that's used directly.
 
-Damage on the cable is checked at run time by a CRC-32, which misses about one badly damaged frame in four billion.
+Damage on the cable is checked at run time by a CRC-32, which misses about one badly damaged frame in four billion. Pages that are kept across an attach are checked at run time by a SHA-256.

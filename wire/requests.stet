@@ -13,7 +13,7 @@ import ../board/pages { Page, is_in_ram, page_size }
 pub const max_wants = 32
 pub const max_write_size = max_wants * page_size
 
-// The longest action is a write, which has a tag, an address and a size before its bytes.
+// The longest action is a write, which has a tag, an address and two sizes before its bytes.
 pub const max_request_size = 16 + max_write_size + 2 * max_wants + max_stretches_size
 
 pub type Breakpoints = Few<u32, max_breakpoints>
