@@ -49,6 +49,7 @@ type State = detached | waiting | ready
 pub unique type Host<L: Link> {
   channel: Channel<L>,
   state: State = :detached,
+  next_probe: u64 = 0,
   registers: Registers = Registers {},
   last_limit: u32? = none,
   last_breakpoints: Breakpoints? = none,
@@ -81,8 +82,10 @@ pub fn Host.attach(edit self) fails Problem | L.Failure {
   @packer = Packer()
   @mirror.distrust_all()
 
-  // No request numbered 0 ever runs, so this just asks which number the agent has reached.
-  probe = Request { number: 0, action: :attach, wants: no_wants() }
+  // Probes are numbered backward from 0, so they never run, and just ask which number the agent has
+  // reached. Each has its own number, so once it's answered, no older reply is still on its way.
+  probe = Request { number: @next_probe, action: :attach, wants: no_wants() }
+  @next_probe -%= 1
   answer = @channel.ask(probe) else fail Problem.no_answer
   :out_of_step(last) = answer else fail Problem.bad_reply
   number = last.checked_add(2) else fail Problem.bad_reply

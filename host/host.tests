@@ -72,6 +72,18 @@ test "a board that was reset runs nothing until the host attaches again" {
   expect host.register(:pc) == 0 and host.register(:r0) == 0
 }
 
+test "an attach doesn't believe the late answers to an earlier one" {
+  var host = attached(counter(), Options { attempts: 1 })
+  _ = host.step()
+
+  // These leave answers from before the reset on their way.
+  host.link().plan([:intact, :late, :intact, :late])
+  for _ in 0..2 { expect host.attach() fails :no_answer }
+  host.link().agent = Agent.new(counter())
+  host.attach()
+  expect host.register(:pc) == 0 and host.step() == one_step
+}
+
 test "a host has to attach first" {
   var host = Host(Cable(Agent.new([])))
   expect host.step() fails :not_attached
