@@ -23,6 +23,7 @@ type Executor {
   machine: Machine,
   last_number: u64,
   last_report: ReplyBuffer,
+  was_last_an_attach: Bool = false,
   last_run: Run = Run {},
   packer: Packer = Packer(),
 }
@@ -74,13 +75,17 @@ fn Executor.accept(edit self, request: Request) -> Bool {
     result and Executor.run.calls.size == 1
   }
 
+  // Only an attach's report has every register, so no other is given in answer to one.
+  claim if result { (request.action is :attach) == @was_last_an_attach }
+
   // No page that's wanted, whether it was guessed or asked for, disturbs a device.
   claim if request.action is :fetch | :attach | :write(_) | :set_register(_, _) {
     @machine.devices == old @machine.devices
   }
 
-  if is_next(request.number, request.action is :attach, @last_number) { @run(request) }
-  request.number == @last_number and @last_number > 0
+  is_attach = request.action is :attach
+  if is_next(request.number, is_attach, @last_number) { @run(request) }
+  request.number == @last_number and @last_number > 0 and is_attach == @was_last_an_attach
 }
 
 fn Executor.run(edit self, request: Request) {
@@ -88,7 +93,7 @@ fn Executor.run(edit self, request: Request) {
   survey = request.remembered.map(stretches => Survey(@machine.ram, stretches))
   outcome = perform(edit @machine, edit @last_run, edit @packer, request.action)
   changed = @machine.ram.take_changes()
-  @last_number = request.number
+  (@last_number, @was_last_an_attach) = (request.number, request.action is :attach)
 
   var pages = no_pages(), contents = [u8(0); max_wants * page_size]
   for want in request.wants.list() {

@@ -84,6 +84,22 @@ test "an attach doesn't believe the late answers to an earlier one" {
   expect host.register(:pc) == 0 and host.step() == one_step
 }
 
+test "another request's report isn't taken for an attach's" {
+  // The first host leaves word on the cable that its board has reached request 2.
+  var first = Host(copy attached([]).link(), Options { attempts: 1 })
+  first.link().plan([:intact, :late])
+  expect first.attach() fails :no_answer
+
+  // So the second will attach as request 4, which this other board has run as a step.
+  var other = attached(counter())
+  for _ in 0..2 { _ = other.step() }
+  var second = Host(copy first.link())
+  second.link().agent = other.link().agent
+  expect second.attach() fails :no_answer
+  second.attach()
+  expect second.register(:pc) == 8 and second.register(:r0) == 1
+}
+
 test "a host has to attach first" {
   var host = Host(Cable(Agent.new([])))
   expect host.step() fails :not_attached
