@@ -2,6 +2,7 @@
 // cable, mirror or guessing. Any stale byte, extra step or extra device read makes the two differ.
 import random
 import ./board/samples { any_program }
+import ./wire/frames { fresh_start }
 
 // Recurses to a depth of 24, for ever. Each call pushes a sample, stores a word that crosses two
 // pages, has the sensor capture into RAM, and rewrites one of its own instructions.
@@ -26,11 +27,12 @@ fn busy_program() -> List<u8> {
 }
 
 // The addresses are few, so that reads, writes and the program keep meeting.
-type Place = variables(u8) | stack(u8) | code(u8) | sample | capture
+type Place = variables(u8) | heap(u8) | stack(u8) | code(u8) | sample | capture
 
 fn Place.address(self) -> u32 {
   match self {
     :variables(offset) => 0x1c0 + 2 * u32(offset)
+    :heap(offset) => heap + 20 * u32(offset)
     :stack(depth) => ram_size - 2 * u32(depth)
     :code(offset) => offset
     :sample => ram_size
@@ -41,24 +43,51 @@ fn Place.address(self) -> u32 {
 type Call =
   | step
   | run(u8, Place)
+  | usual_run(Usual, Usual)
   | read(Place, u8)
   | read_many(Place, Place, u8)
   | write(Place, u8, u8)
+  | long_write(u8, u16)
   | set_register(Register, Place)
   | attach
+  | interrupt(Unfinished, Interruption)
 
-// Counts what really crosses the cable.
-type Meter { cable: Cable, sendings: Int = 0, bytes: Int = 0 }
+// These runs often have the last one's limit or breakpoints, which then aren't sent.
+type Usual = Int where 0 <= it < 3
+
+const usual_limits: [u32; 3] = [1, 9, 200]
+const usual_breakpoints: [u32; 2] = [24, 44]
+
+// A call whose reply is still on its way when the host gives up on it.
+type Unfinished = nothing | run(Usual, Usual) | write(u8) | read | attach
+
+// What happens to the board before the host attaches again.
+type Interruption = nothing | reset | second_host(u8)
+
+// Counts what really crosses the cable, and can hold replies back until later.
+type Meter {
+  cable: Cable,
+  sendings: Int = 0,
+  bytes: Int = 0,
+  is_holding_replies: Bool = false,
+  held: List<u8> = [],
+}
 
 Meter is Link {
   fn send(edit self, bytes: [u8]) {
     @sendings += 1
     @bytes += bytes.size
-    @cable.send(bytes)
+    if not @is_holding_replies { return @cable.send(bytes) }
+
+    // With no reply to go by, the request has to be sure to arrive.
+    @cable.plan([:intact])
+    @cable.send(concat([fresh_start, bytes]))
   }
 
   fn receive(edit self) -> List<u8> {
-    bytes = @cable.receive()
+    @held.append(@cable.receive())
+    if @is_holding_replies { return [] }
+    bytes = replace(edit @held, [])
     @bytes += bytes.size
     bytes
   }
@@ -104,10 +133,86 @@ fn check_reads(edit debugger: Host<Meter>, plain: Machine, ranges: [(u32, Size)]
   }
 }
 
+// If one request of a long write goes unanswered, the caller has to write it all again.
+fn check_write(edit debugger: Host<Meter>, edit plain: Machine, address: u32, bytes: [u8]) {
+  plain.ram.store(address, bytes)
+  loop {
+    debugger.write(address, bytes) catch :no_answer {
+      expect recover(edit debugger) == :done
+      if bytes.size > 2048 { continue }
+    }
+
+    return
+  }
+}
+
+const heap: u32 = 0x400
+const heap_size = 6000
+
+// Code packs well, noise is sent as it is, and zeros make blank pages.
+fn mixed_bytes(size: Size, seed: Int) -> List<u8> {
+  var rng = random.new(seed), bytes = List<u8>()
+  while bytes.size < size {
+    bytes.append(match rng.below(3) {
+      0 => any_program(edit rng)
+      1 => rng.bytes(rng.below(2500))
+      else => List.filled(rng.below(500), u8(0))
+    })
+  }
+
+  bytes.truncate(size)
+  bytes
+}
+
+// The request reaches the board, but no reply comes back in time.
+fn leave_unfinished(edit debugger: Host<Meter>, edit plain: Machine, call: Unfinished) {
+  debugger.link().is_holding_replies = true
+  match call {
+    :nothing => {}
+    :run(limit, count) => {
+      expect debugger.run(usual_limits[limit], usual_breakpoints[..count]) fails :no_answer
+      _ = plain.run(usual_limits[limit], usual_breakpoints[..count])
+    }
+    :write(seed) => {
+      expect debugger.write(heap, mixed_bytes(300, seed)) fails :no_answer
+      plain.ram.store(heap, mixed_bytes(300, seed))
+    }
+    :read => _ = debugger.read(0, 1024) catch :no_answer {}
+    :attach => expect debugger.attach() fails :no_answer
+  }
+
+  debugger.link().is_holding_replies = false
+}
+
+fn interrupt(edit debugger: Host<Meter>, edit plain: Machine, interruption: Interruption) {
+  match interruption {
+    :nothing => {}
+    :reset => {
+      debugger.link().cable.agent = Agent.new(busy_program())
+      plain = Machine.new(busy_program())
+      expect debugger.step() fails :not_attached | :needs_recovery | :no_answer
+    }
+    :second_host(choices) => {
+      var second = Host(copy debugger.link())
+      attach(edit second)
+      calls = [Call.usual_run(2, 1), :write(:variables(choices), 1, 7), :long_write(choices, 900)]
+      for i, call in calls {
+        if (choices >> i & 1) == 1 { check_call(edit second, edit plain, call) }
+      }
+
+      // The second host's traffic isn't counted.
+      debugger.link().cable = second.link().cable
+      debugger.link().held = second.link().held
+    }
+  }
+}
+
 fn check_call(edit debugger: Host<Meter>, edit plain: Machine, call: Call) {
   match call {
     :step => check_run(edit debugger, edit plain, 1, [])
     :run(limit, place) => check_run(edit debugger, edit plain, limit, [place.address()])
+    :usual_run(limit, count) =>
+      check_run(edit debugger, edit plain, usual_limits[limit], usual_breakpoints[..count])
     :read(:sample, _) => {
       outcome = Outcome.value(debugger.read_word(ram_size)) catch :no_answer {
         recover(edit debugger)
@@ -127,8 +232,11 @@ fn check_call(edit debugger: Host<Meter>, edit plain: Machine, call: Call) {
     }
     :write(place, size, byte) => {
       bytes = List.filled(min(Int(size), ram_size - Int(place.address())), byte)
-      debugger.write(place.address(), bytes) catch :no_answer { _ = recover(edit debugger) }
-      plain.ram.store(place.address(), bytes)
+      check_write(edit debugger, edit plain, place.address(), bytes)
+    }
+    :long_write(offset, size) => {
+      bytes = mixed_bytes(2047 + size % 3000, Int(size) + offset)
+      check_write(edit debugger, edit plain, heap + offset, bytes)
     }
     :set_register(register, place) => {
       debugger.set_register(register, place.address()) catch :no_answer {
@@ -138,6 +246,11 @@ fn check_call(edit debugger: Host<Meter>, edit plain: Machine, call: Call) {
       plain.registers.set(register, place.address())
     }
     :attach => attach(edit debugger)
+    :interrupt(unfinished, interruption) => {
+      leave_unfinished(edit debugger, edit plain, unfinished)
+      interrupt(edit debugger, edit plain, interruption)
+      attach(edit debugger)
+    }
   }
 }
 
@@ -154,7 +267,7 @@ fn check_session(calls: [Call], options: Options, line: CableOptions) {
     expect debugger.link().cable.agent.machine().devices == plain.devices
   }
 
-  check_reads(edit debugger, plain, [(0, 1024), (ram_size - 512, 512)])
+  check_reads(edit debugger, plain, [(0, 1024), (heap, heap_size), (ram_size - 512, 512)])
   expect debugger.link().cable.agent.machine().ram.bytes == plain.ram.bytes
   traffic = debugger.traffic()
   expect traffic.round_trips == debugger.link().sendings
@@ -193,6 +306,27 @@ test "they agree through a long session" {
   check_session(calls, options, CableOptions { mishap_percent: 10 * seed, seed })
 }
 
+test "they agree through resets, other hosts and long writes" (seed: Int) {
+  var rng = random.new(seed)
+  calls: List<Call> = List.filled_by(40, _ => {
+    (byte, limit, count) = (u8(rng.below(256)), Usual(rng.below(3)), Usual(rng.below(3)))
+    match rng.below(10) {
+      0 | 1 | 2 => Call.usual_run(limit, count)
+      3 | 4 => :read_many(:variables(byte), :stack(byte), 200)
+      5 => :read_many(:heap(byte), :code(0), 255)
+      6 => :long_write(byte, u16(rng.below(3000)))
+      7 => :write(:heap(byte), byte, byte)
+      else => :interrupt(
+        [Unfinished.nothing, :run(limit, count), :write(byte), :read, :attach][rng.below(5)],
+        [Interruption.nothing, :reset, :second_host(byte)][rng.below(3)],
+      )
+    }
+  })
+
+  options = Options { attempts: 1 + rng.below(3), lookahead: 256 * rng.below(2) }
+  check_session(calls, options, CableOptions { mishap_percent: 15 * rng.below(3), seed })
+}
+
 // The host holds the program and a changing part of its data, so some runs are replayed, and some
 // replays stop part of the way through.
 test "they agree on generated programs" (seed: Int) {
@@ -202,8 +336,7 @@ test "they agree on generated programs" (seed: Int) {
   var plain = Machine.new(image), debugger = Host(Meter { cable: Cable(Agent.new(image), line) })
   attach(edit debugger)
   program = any_program(edit rng)
-  debugger.write(0, program) catch :no_answer { _ = recover(edit debugger) }
-  plain.ram.store(0, program)
+  check_write(edit debugger, edit plain, 0, program)
   ranges: List<(u32, Size)> = [(0, 1024), (3968, 64), (4032, 64), (4096, 64), (ram_size - 512, 512)]
   for _ in 0..40 {
     check_run(edit debugger, edit plain, u32(rng.below(30)), [u32(4 * rng.below(3))])
