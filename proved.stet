@@ -1,7 +1,9 @@
 // Laws about several calls. This file is only here for its proofs, and can't be imported.
 import ./agent/agent { Agent }
 import ./board/ram { Ram }
+import ./host/host { Host }
 import ./host/mirror { Mirror, Write }
+import ./wire/link { Link }
 import ./wire/replies { Report }
 
 // Whatever bytes arrive, the agent finishes with them, without a crash and without the heap. Its
@@ -25,4 +27,28 @@ pub fn write_both(edit mirror: Mirror, edit ram: Ram, write: Write, report: Repo
   held_before = mirror.held
   mirror.update(report)
   mirror.write_through(write, held_before)
+}
+
+pub data LineDown {}
+
+// A proof knows nothing of what a port answers, so this stands for any link and any board.
+pub port Line {
+  send(bytes: [u8]) fails LineDown
+  receive() -> List<u8> fails LineDown
+}
+
+pub data AnyLink {}
+
+pub AnyLink is Link {
+  fn send(edit self, bytes: [u8]) fails LineDown { Line.send(bytes) }
+
+  fn receive(edit self) -> List<u8> fails LineDown { Line.receive() }
+}
+
+// All that a host knows after an attach comes from that attach's report.
+pub fn attach_anew(edit host: Host<AnyLink>) {
+  claim if succeeds { Host.apply returned _ }
+  claim before Host<AnyLink>.apply(taker, _, _) { taker.knows_nothing() }
+
+  host.attach()
 }

@@ -18,6 +18,9 @@ pub fn is_in_ram(address: Int, size: Size) -> Bool { 0 <= address <= ram_size - 
 
 pub inline fn is_blank(page: [u8]) -> Bool {
   require page.size == page_size
+  claim if result {
+    every byte in page { byte == 0 }
+  }
 
   var bits: u64 = 0
   for i in 0..page_size / 8 { bits |= page.load_le64(8 * i) }
@@ -44,6 +47,10 @@ pub fn Span.end_page(self) -> Int {
 pub data Stretch { first: Int, end: Int } where 0 <= first < end <= page_count
 
 pub fn Stretch.size(self) -> Int { @end - @first }
+
+pub spec fn covers(stretches: [Stretch], page: Int) -> Bool {
+  any stretch in stretches { stretch.first <= page < stretch.end }
+}
 
 pub data PageSet { groups: [u64; group_count] = [0; group_count] }
 
@@ -72,6 +79,15 @@ pub spec fn is_among(page: Page, group: Group, bits: u64) -> Bool {
 // The set's next stretch, or its first if there's none before. It's as long as it can be.
 pub fn stretch_after(set: PageSet, previous: Stretch?) -> Stretch? {
   claim if previous is some(before) and result is some(next) { next.first > before.end }
+  claim if result is some(next) {
+    (every page in next.first..next.end { set.has(page) })
+      and (next.end == page_count or not set.has(next.end))
+  }
+
+  // No page is skipped.
+  claim every page in (previous?.end else -1) + 1..(result?.first else page_count) {
+    not set.has(page)
+  }
 
   first = set.next_with(true, if previous is some(before) { before.end + 1 } else { 0 })
   if first == page_count { none } else { Stretch { first, end: set.next_with(false, first + 1) } }
@@ -80,11 +96,20 @@ pub fn stretch_after(set: PageSet, previous: Stretch?) -> Stretch? {
 // The first page from `from` on that's in the set, or isn't. If there's none, it's `page_count`.
 inline fn PageSet.next_with(self, is_member: Bool, from: Size) -> Int {
   claim min(from, page_count) <= result <= page_count
+  claim result == page_count or @has(result) == is_member
+  claim every page in from..result { @has(page) != is_member }
 
   var skipped = from % 64
   for group in from / 64..group_count {
+    invariant 64 * group + skipped == max(from, 64 * group)
+    invariant every page in from..min(64 * group, page_count) { @has(page) != is_member }
+
     bits = (if is_member { @groups[group] } else { ~@groups[group] }) >> skipped
     offset = skipped + bits.trailing_zeros()
+    prove every place in 0..64 {
+      if skipped <= place < offset { ((@groups[group] & u64(1) << place) != 0) != is_member }
+    } by bits
+
     if offset < 64 { return 64 * group + offset }
     skipped = 0
   }

@@ -72,6 +72,14 @@ pub fn Host.link(self) -> edit L { @channel.link }
 
 pub fn Host.traffic(self) -> Traffic { @channel.traffic }
 
+pub spec fn Host.knows_nothing(self) -> Bool {
+  @mirror.holds_nothing()
+    and @registers == Registers {}
+    and @packer == Packer()
+    and @last_limit is none
+    and @last_breakpoints is none
+}
+
 // Starts afresh, and trusts nothing that was known of the board. This takes two round trips, and
 // leaves the board's program where it was. If it fails, call it again.
 pub fn Host.attach(edit self) fails Problem | L.Failure {

@@ -1,7 +1,9 @@
 // The host's copy of the board's RAM. A page is held from when its contents arrive until a report
 // says that it has changed, or longer if the host can work out the change for itself.
 import ../board/instructions { Registers }
-import ../board/pages { Page, PageSet, Span, Stretch, group_count, is_in_ram, page_size, ram_size }
+import ../board/pages {
+  Page, PageSet, Span, Stretch, covers, group_count, is_in_ram, page_size, ram_size,
+}
 import ../board/processor { Memory, execute }
 import ../wire/replies { Report }
 import ../wire/survey { Digest, Stretches, Survey, digest_of, hash_page, longest_stretches }
@@ -40,6 +42,10 @@ pub spec fn Mirror.agrees_with(self, ram: [u8]) -> Bool {
   }
 }
 
+pub spec fn Mirror.holds_nothing(self) -> Bool {
+  every page: Page { not @held.has(page) }
+}
+
 // Whether a report lists every page in which two states of RAM differ, and has true contents.
 pub spec fn describes(report: Report, before: [u8], after: [u8]) -> Bool {
   before.size == ram_size
@@ -48,10 +54,6 @@ pub spec fn describes(report: Report, before: [u8], after: [u8]) -> Bool {
       before[address] == after[address] or covers(report.changed, address / page_size)
     })
     and has_true_contents(report, after)
-}
-
-spec fn covers(stretches: [Stretch], page: Int) -> Bool {
-  any stretch in stretches { stretch.first <= page < stretch.end }
 }
 
 spec fn has_true_contents(report: Report, ram: [u8]) -> Bool {
@@ -85,19 +87,44 @@ pub fn Mirror.get(self, span: Span) -> List<u8>? {
 
 // Stops trusting every page. Their bytes are kept, in case a survey shows that they're still true.
 pub fn Mirror.distrust_all(edit self) {
+  claim @holds_nothing()
+
   if @remembered is none { @remembered = longest_stretches(@held) }
   @held = PageSet {}
 }
 
+// Whether the survey's digest matches the remembered pages only if they're the same as in RAM. That
+// rests on SHA-256, so no proof can show it.
+pub spec fn Mirror.is_digest_sound(self, survey: Survey, ram: [u8]) -> Bool {
+  stretches = @remembered else return true
+  @digest(stretches) != survey.digest
+    or (ram.size == ram_size and every address in 0..ram_size {
+      if covers(stretches.list(), address / page_size) { @byte(address) == ram[address] }
+    })
+}
+
 pub fn Mirror.take_survey(edit self, survey: Survey) {
+  claim every ram: List<u8> {
+    is_true = survey.has_true_blanks(ram) and (old self).is_digest_sound(survey, ram)
+    if is_true and (old self).agrees_with(ram) { @agrees_with(ram) }
+  }
+
   if @remembered.take() is some(stretches) and @digest(stretches) == survey.digest {
-    for stretch in stretches.list() {
-      for page in stretch.first..stretch.end { @held.add(page) }
-    }
+    add_all(edit @held, stretches.list())
   }
 
   for stretch in survey.blank.list() {
     for page in stretch.first..stretch.end { @hold(page, blank_page) }
+  }
+}
+
+fn add_all(edit held: PageSet, stretches: [Stretch]) {
+  claim every page: Page {
+    if held.has(page) { (old held).has(page) or covers(stretches, page) }
+  }
+
+  for stretch in stretches {
+    for page in stretch.first..stretch.end { held.add(page) }
   }
 }
 

@@ -6,7 +6,9 @@
 import sha256 { Sha256 }
 import ./few { Few }
 import ./fields { Reader, Writer }
-import ../board/pages { Page, PageSet, Stretch, is_blank, page_count, page_size, stretch_after }
+import ../board/pages {
+  Page, PageSet, Stretch, covers, is_blank, page_count, page_size, stretch_after,
+}
 import ../board/ram { Ram }
 
 const max_stretches = 32
@@ -21,9 +23,22 @@ pub type Digest = [u8; digest_size]
 // There's no digest if the host remembers nothing.
 pub data Survey { blank: Stretches, digest: Digest? } where are_in_order(blank.list())
 
+// Whether the pages that it calls blank are all zeros.
+pub spec fn Survey.has_true_blanks(self, ram: [u8]) -> Bool {
+  every address in 0..ram.size {
+    if covers(@blank.list(), address / page_size) { ram[address] == 0 }
+  }
+}
+
 pub fn Survey.new(ram: Ram, remembered: Stretches) -> Survey {
+  claim result.has_true_blanks(ram.bytes)
+
   var blank = PageSet {}
   for page in 0..page_count {
+    invariant every address in 0..ram.bytes.size {
+      if blank.has(address / page_size) { ram.bytes[address] == 0 }
+    }
+
     if is_blank(ram.bytes.chunk(page, page_size)) { blank.add(page) }
   }
 
@@ -63,11 +78,17 @@ pub fn are_in_order(stretches: [Stretch]) -> Bool {
 // As much of a set as fits in a survey.
 pub fn longest_stretches(set: PageSet) -> Stretches {
   claim are_in_order(result.list())
+  claim every page: Page {
+    if covers(result.list(), page) { set.has(page) }
+  }
 
   var kept = no_stretches(), previous: Stretch? = none
   while stretch_after(set, previous) is some(stretch) {
     decreases page_count - (previous?.end else 0)
     invariant every other in kept.list() { other.end <= (previous?.end else 0) }
+    invariant every other in kept.list() {
+      every page in other.first..other.end { set.has(page) }
+    }
 
     previous = stretch
     if kept.is_full() and kept.list().find_min_by(other => other.size()) is some(shortest) {
