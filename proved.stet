@@ -1,8 +1,12 @@
 // Laws about several calls. This file is only here for its proofs, and can't be imported.
 import ./agent/agent { Agent }
+import ./board/devices { Device }
+import ./board/instructions { Register }
 import ./board/ram { Ram }
+import ./host/channel { Channel }
 import ./host/host { Host }
 import ./host/mirror { Mirror, Write }
+import ./wire/frames { Frame }
 import ./wire/link { Link }
 import ./wire/replies { Report }
 
@@ -51,4 +55,74 @@ pub fn attach_anew(edit host: Host<AnyLink>) {
   claim before Host<AnyLink>.apply(taker, _, _) { taker.knows_nothing() }
 
   host.attach()
+}
+
+// Each of the host's calls that can send something.
+pub type Call =
+  | attach
+  | recover
+  | step
+  | run(u32, [u32])
+  | set_register(Register, u32)
+  | read(u32, Size)
+  | read_word(u32)
+  | read_many([(u32, Size)])
+  | write(u32, [u8])
+  | write_word(u32, u32)
+
+spec fn Call.reads(self, device: Device) -> Bool {
+  self is :read(address, 4) | :read_word(address) and address == device.address
+}
+
+pub fn call_host(edit host: Host<AnyLink>, call: Call) {
+  // A device is read only by a call that asks for exactly its register.
+  claim before Channel<AnyLink>.ask(_, request, _) {
+    if request.action is :read_device(device) { call.reads(device) }
+  }
+
+  // Until a request is answered, only an attach makes another. Any other has the next number.
+  claim before Channel<AnyLink>.ask(channel, request, _) {
+    call is :attach or ((old host).is_ready() and request.number == channel.last_number() + 1)
+  }
+
+  match call {
+    :attach => host.attach()
+    :recover => _ = host.recover()
+    :step => _ = host.step()
+    :run(limit, breakpoints) => _ = host.run(limit, breakpoints)
+    :set_register(register, value) => host.set_register(register, value)
+    :read(address, size) => _ = host.read(address, size)
+    :read_word(address) => _ = host.read_word(address)
+    :read_many(ranges) => _ = host.read_many(ranges)
+    :write(address, bytes) => host.write(address, bytes)
+    :write_word(address, word) => host.write_word(address, word)
+  }
+}
+
+// However often a step or a run is sent, it's one request, and one frame.
+pub fn run_once(edit host: Host<AnyLink>, limit: u32, breakpoints: [u32]) {
+  claim Channel.ask.calls.size <= 1, Frame.send.calls.size <= 1
+
+  _ = host.run(limit, breakpoints)
+}
+
+// So is a read of a device, which is never answered from the mirror.
+pub fn read_device_once(edit host: Host<AnyLink>, device: Device) -> List<u8> {
+  claim Channel.ask.calls.size <= 1, Frame.send.calls.size <= 1
+  claim if succeeds { Channel.ask returned _ }
+  claim before Channel<AnyLink>.ask(_, request, _) {
+    request.action is :read_device(asked) and asked == device
+  }
+
+  host.read(u32(device.address), 4)
+}
+
+// Recovering sends only that same frame, however often it's tried.
+pub fn recover_same_request(edit host: Host<AnyLink>) {
+  claim before Line.send(bytes) { (old host).is_last_request(bytes) }
+  claim every bytes: List<u8> {
+    host.is_last_request(bytes) == (old host).is_last_request(bytes)
+  }
+
+  _ = host.recover()
 }

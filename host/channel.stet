@@ -56,6 +56,11 @@ pub fn Channel.new(take link: L, attempts: Attempts) -> Channel<L> { Channel { l
 
 pub fn Channel.last_number(self) -> u64 { @question.number }
 
+// Whether these bytes are the last request's frame, with or without a fresh start.
+pub spec fn Channel.is_last_request(self, bytes: [u8]) -> Bool {
+  bytes == @outgoing or (@outgoing.size > 0 and bytes == @outgoing[fresh_start.size..])
+}
+
 // `known` is the registers before the request. Returns none if every attempt goes unanswered.
 pub fn Channel.ask(edit self, request: Request, known: Registers = Registers {}) -> Answer?
     fails L.Failure {

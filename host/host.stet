@@ -80,6 +80,10 @@ pub spec fn Host.knows_nothing(self) -> Bool {
     and @last_breakpoints is none
 }
 
+pub spec fn Host.is_ready(self) -> Bool { @state is :ready }
+
+pub spec fn Host.is_last_request(self, bytes: [u8]) -> Bool { @channel.is_last_request(bytes) }
+
 // Starts afresh, and trusts nothing that was known of the board. This takes two round trips, and
 // leaves the board's program where it was. If it fails, call it again.
 pub fn Host.attach(edit self) fails Problem | L.Failure {
