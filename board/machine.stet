@@ -1,6 +1,7 @@
 // The invented machine: a 32-bit processor, its RAM and its devices.
+import ./core { Core }
 import ./devices { Device, Devices }
-import ./instructions { Registers, decode }
+import ./instructions { Register, Registers, decode, register_count }
 import ./pages { ram_size }
 import ./processor { StopReason, execute, plus }
 import ./ram { Ram }
@@ -11,6 +12,10 @@ pub const max_breakpoints = 16
 pub data Stop { reason: StopReason, executed: u32 }
 
 pub data Machine { registers: Registers, ram: Ram, devices: Devices }
+
+pub spec fn core_of(machine: Machine) -> Core {
+  Core { registers: machine.registers, ram: machine.ram }
+}
 
 // The program starts at address 0, with an empty stack at the top of RAM.
 pub fn Machine.new(image: [u8]) -> Machine {
@@ -25,12 +30,15 @@ pub fn Machine.new(image: [u8]) -> Machine {
 // doesn't hold it there.
 pub fn Machine.run(edit self, limit: u32, breakpoints: [u32] = []) -> Stop {
   claim @ram.accounts_for(old @ram)
+  claim core_of(old self).runs_to(core_of(self), result.executed)
 
   // One bit test rules out most addresses, without a search of the list.
   var filter: u64 = 0
   for address in breakpoints { filter |= filter_bit(address) }
 
   for executed in 0..limit {
+    invariant core_of(old self).runs_to(core_of(self), executed)
+
     pc = @registers.get(:pc)
     if @execute(pc) is some(reason) {
       @registers.set(:pc, pc)
@@ -50,7 +58,14 @@ fn filter_bit(address: u32) -> u64 { u64(1) << (address / 4 % 64) }
 
 // Runs the instruction at pc, or says why it can't. Then only pc may have changed.
 inline fn Machine.execute(edit self, pc: u32) -> StopReason? {
+  proved require pc == @registers.get(:pc)
   claim @ram.accounts_for(old @ram)
+  claim if core_of(old self).next() is some(next) { result is none and core_of(self) == next }
+  claim if result is not none {
+    @ram == old @ram and @devices == old @devices and every i in 0..register_count {
+      i == Int(Register.pc) or @registers.values[i] == (old @registers).values[i]
+    }
+  }
 
   reason = try execute(edit @registers, edit @ram, pc)
   if reason is :bad_access and @use_device(pc) { none } else { reason }
@@ -59,6 +74,7 @@ inline fn Machine.execute(edit self, pc: u32) -> StopReason? {
 // Finishes the instruction at pc, if it's a load or a store that a device accepts.
 fn Machine.use_device(edit self, pc: u32) -> Bool {
   claim @ram.accounts_for(old @ram)
+  claim result or self == old self
 
   match decode(@ram.bytes.le32(pc) else return false) {
     some(:load(a, b, offset)) => {

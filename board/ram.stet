@@ -1,6 +1,6 @@
 // RAM that records which pages have been written. Its bytes can't be changed from another module,
 // so no write can skip the record.
-import ./pages { PageSet, Span, is_in_ram, page_size, ram_size }
+import ./pages { Page, PageSet, Span, is_in_ram, page_size, ram_size }
 import ./processor { Memory }
 
 pub type Ram { pub readonly bytes: List<u8>, pub readonly changed: PageSet }
@@ -13,6 +13,10 @@ pub spec fn Ram.accounts_for(self, before: Ram) -> Bool {
     @changed.has(page)
       or (@bytes[address] == before.bytes[address] and not before.changed.has(page))
   }
+}
+
+pub spec fn Ram.is_unmarked(self) -> Bool {
+  every page: Page { not @changed.has(page) }
 }
 
 // The image goes at address 0, and the rest is zeros.
@@ -53,6 +57,22 @@ pub fn Ram.store(edit self, address: Int, bytes: [u8]) {
   }
 
   @bytes[address..span.end()].copy_from(bytes)
+}
+
+pub spec fn with_byte(ram: Ram, address: Int, byte: u8) -> Ram {
+  require is_in_ram(address, 1)
+
+  var stored = ram
+  stored.store_byte(address, byte)
+  stored
+}
+
+pub spec fn with_word(ram: Ram, address: Int, word: u32) -> Ram {
+  require is_in_ram(address, 4)
+
+  var stored = ram
+  stored.store_word(address, word)
+  stored
 }
 
 pub Ram is Memory {

@@ -1,10 +1,12 @@
 // The host's copy of the board's RAM. A page is held from when its contents arrive until a report
 // says that it has changed, or longer if the host can work out the change for itself.
-import ../board/instructions { Registers }
+import ../board/core { Change, Core }
+import ../board/instructions { Registers, decode }
 import ../board/pages {
   Page, PageSet, Span, Stretch, covers, group_count, is_in_ram, page_size, ram_size,
 }
 import ../board/processor { Memory, execute }
+import ../board/ram { Ram, with_byte, with_word }
 import ../wire/replies { Report }
 import ../wire/survey { Digest, Stretches, Survey, digest_of, hash_page, longest_stretches }
 
@@ -42,6 +44,13 @@ pub spec fn Mirror.agrees_with(self, ram: [u8]) -> Bool {
   }
 }
 
+spec fn Mirror.agrees_outside(self, changed: [Stretch], ram: [u8]) -> Bool {
+  ram.size == ram_size and every address in 0..ram_size {
+    page = address / page_size
+    if @held.has(page) and not covers(changed, page) { @byte(address) == ram[address] }
+  }
+}
+
 pub spec fn Mirror.holds_nothing(self) -> Bool {
   every page: Page { not @held.has(page) }
 }
@@ -54,6 +63,21 @@ pub spec fn describes(report: Report, before: [u8], after: [u8]) -> Bool {
       before[address] == after[address] or covers(report.changed, address / page_size)
     })
     and has_true_contents(report, after)
+}
+
+// Whether a report has these registers, lists exactly the marked pages, and has true contents.
+spec fn ends_at(report: Report, end: Core) -> Bool {
+  report.registers == end.registers
+    and (every page: Page { covers(report.changed, page) == end.ram.changed.has(page) })
+    and has_true_contents(report, end.ram.bytes)
+}
+
+// Whether the change is a run of `count` instructions, from where this mirror and `known` are.
+spec fn Mirror.starts(self, change: Change, known: Registers, count: u32) -> Bool {
+  @agrees_with(change.before.ram.bytes)
+    and change.before.registers == known
+    and change.before.ram.is_unmarked()
+    and change.before.runs_to(change.after, count)
 }
 
 spec fn has_true_contents(report: Report, ram: [u8]) -> Bool {
@@ -140,6 +164,12 @@ pub fn Mirror.update(edit self, report: Report) {
     }
   }
 
+  claim every ram: List<u8> {
+    if (old self).agrees_outside(report.changed, ram) and has_true_contents(report, ram) {
+      @agrees_with(ram)
+    }
+  }
+
   claim every page in report.pages { @held.has(page) }
   claim if report.pages.is_empty() {
     identical(@blocks, old @blocks)
@@ -183,6 +213,14 @@ pub fn Mirror.follow_run(
   executed: u32,
   take report: Report,
 ) -> Following {
+  // This holds whether the replay finishes, stops part of the way or isn't tried.
+  claim every change: Change {
+    if (old self).starts(change, known, executed) and ends_at(report, change.after) {
+      @agrees_with(change.after.ram.bytes) and result is not :contradicted
+    }
+  }
+
+  spec whole = report
   at_stake = count_changed(report, page => @held.has(page))
   is_worth_it = at_stake > 0 and executed <= at_stake * instructions_per_page
   if is_worth_it and @replay(known, executed) is some(registers) {
@@ -191,11 +229,19 @@ pub fn Mirror.follow_run(
     report.changed.clear()
   }
 
+  prove every change: Change {
+    if (old self).starts(change, known, executed) and ends_at(whole, change.after) {
+      @agrees_outside(report.changed, change.after.ram.bytes)
+    }
+  }
+
   @update(report)
   if at_stake == 0 or report.changed.is_empty() { :followed } else { :dropped }
 }
 
 fn count_changed(report: Report, counts: fn(Page) -> Bool) -> Int {
+  claim result == 0 or any page: Page { covers(report.changed, page) and counts(page) }
+
   var count = 0
   for stretch in report.changed {
     for page in stretch.first..stretch.end { count += Int(counts(page)) }
@@ -207,32 +253,100 @@ fn count_changed(report: Report, counts: fn(Page) -> Bool) -> Int {
 // Returns none on reaching a device, or reading a page that isn't held. What it has stored by then
 // was stored on the board too, so the report drops those pages.
 fn Mirror.replay(edit self, take registers: Registers, count: u32) -> Registers? {
+  claim every change: Change {
+    if (old self).starts(change, registers, count) {
+      match result {
+        some(end) => end == change.after.registers and @keeps_up_with(change.after.ram)
+        none => @agrees_where_unmarked(change.after.ram)
+      }
+    }
+  }
+
+  spec known = registers
   @rewritten = PageSet {}
-  for _ in 0..count {
-    pc = registers.get(:pc)
-    if execute(edit registers, edit self, pc) is not none { return none }
+  for done in 0..count {
+    invariant every change: Change {
+      if (old self).starts(change, known, count) {
+        change.before.after(done) is some(core)
+          and core.registers == registers
+          and @keeps_up_with(core.ram)
+      }
+    }
+
+    if not @replay_one(edit registers) { return none }
   }
 
   registers
 }
 
+// An instruction that can be replayed does what it does on the board, and any other stores nothing.
+inline fn Mirror.replay_one(edit self, edit registers: Registers) -> Bool {
+  claim result or identical(self, old self)
+  claim every ram: Ram {
+    if result and (old self).keeps_up_with(ram) {
+      Core { registers: old registers, ram }.next() is some(next)
+        and registers == next.registers
+        and @keeps_up_with(next.ram)
+    }
+  } by {
+    unfold Core { registers: old registers, ram }.next()
+    cases decode(ram.word_at((old registers).get(:pc)) else 0) else :halt
+  }
+
+  pc = registers.get(:pc)
+  execute(edit registers, edit self, pc) is none
+}
+
+spec fn Mirror.agrees_where_unmarked(self, ram: Ram) -> Bool {
+  every address in 0..ram_size {
+    page = address / page_size
+    if @held.has(page) and not ram.changed.has(page) { @byte(address) == ram.bytes[address] }
+  }
+}
+
+spec fn Mirror.keeps_up_with(self, ram: Ram) -> Bool {
+  opaque
+
+  @agrees_with(ram.bytes) and every page: Page {
+    if ram.changed.has(page) { @rewritten.has(page) }
+  }
+}
+
 pub Mirror is Memory {
   inline fn word_at(self, address: Int) -> u32? {
+    claim every ram: Ram {
+      if @keeps_up_with(ram) and result is not none { result == ram.word_at(address) }
+    }
+
     if not is_in_ram(address, 4) or not @held.has(address / page_size) { return none }
     @contents(address / page_size).le32(address % page_size) else @split_word_at(address)
   }
 
   inline fn byte_at(self, address: Int) -> u8? {
+    claim every ram: Ram {
+      if @keeps_up_with(ram) and result is not none { result == ram.byte_at(address) }
+    }
+
     if not is_in_ram(address, 1) or not @held.has(address / page_size) { return none }
     @contents(address / page_size)[address % page_size]
   }
 
   inline fn set_word(edit self, address: Int, word: u32) {
+    claim every ram: Ram {
+      if (old self).keeps_up_with(ram) { @keeps_up_with(with_word(ram, address, word)) }
+    }
+
     if address % page_size <= page_size - 4 { return @rewrite(address, word.le_bytes()) }
     for i, byte in word.le_bytes() { @rewrite(address + i, [byte]) }
   }
 
-  inline fn set_byte(edit self, address: Int, byte: u8) { @rewrite(address, [byte]) }
+  inline fn set_byte(edit self, address: Int, byte: u8) {
+    claim every ram: Ram {
+      if (old self).keeps_up_with(ram) { @keeps_up_with(with_byte(ram, address, byte)) }
+    }
+
+    @rewrite(address, [byte])
+  }
 }
 
 fn Mirror.split_word_at(self, address: Int) -> u32? {
@@ -244,6 +358,15 @@ fn Mirror.split_word_at(self, address: Int) -> u32? {
 }
 
 inline fn Mirror.rewrite(edit self, address: Int, bytes: [u8]) {
+  require is_in_ram(address, 1)
+  claim every at in 0..ram_size {
+    @byte(at) == (bytes.get(at - address) else (old self).byte(at))
+  }
+
+  claim every page: Page {
+    @rewritten.has(page) == ((old @rewritten).has(page) or page == address / page_size)
+  }
+
   page = address / page_size
   @rewritten.add(page)
   @put(page, address % page_size, bytes)
