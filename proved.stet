@@ -2,13 +2,10 @@
 import ./agent/agent { Agent }
 import ./board/devices { Device }
 import ./board/instructions { Register }
-import ./board/ram { Ram }
 import ./host/channel { Channel }
 import ./host/host { Host }
-import ./host/mirror { Mirror, Write }
 import ./wire/frames { Frame }
 import ./wire/link { Link }
-import ./wire/replies { Report }
 
 // Whatever bytes arrive, the agent finishes with them, without a crash and without the heap. Its
 // replies go to a stand-in for a serial port's register.
@@ -20,17 +17,6 @@ pub fn feed_agent(edit agent: Agent, bytes: [u8], edit transmit_register: u8) {
   agent.receive(bytes, piece => {
     for byte in piece { transmit_register = byte }
   })
-}
-
-// The host's own write leaves the mirror true. Its request wants no pages, so its report has none.
-pub fn write_both(edit mirror: Mirror, edit ram: Ram, write: Write, report: Report) {
-  require report.pages.is_empty()
-  claim if (old mirror).agrees_with(old ram.bytes) { mirror.agrees_with(ram.bytes) }
-
-  ram.store(write.address, write.bytes)
-  held_before = mirror.held
-  mirror.update(report)
-  mirror.write_through(write, held_before)
 }
 
 pub data LineDown {}
@@ -51,8 +37,8 @@ pub AnyLink is Link {
 
 // All that a host knows after an attach comes from that attach's report.
 pub fn attach_anew(edit host: Host<AnyLink>) {
-  claim if succeeds { Host.apply returned _ }
-  claim before Host<AnyLink>.apply(taker, _, _) { taker.knows_nothing() }
+  claim if succeeds { Host.take_in returned _ }
+  claim before Host<AnyLink>.take_in(taker, _, _) { taker.knows_nothing() }
 
   host.attach()
 }

@@ -19,6 +19,13 @@ pub spec fn Ram.is_unmarked(self) -> Bool {
   every page: Page { not @changed.has(page) }
 }
 
+// Whether it has these bytes at the address, and is otherwise as it was before.
+pub spec fn Ram.holds_write(self, before: Ram, address: Int, bytes: [u8]) -> Bool {
+  every at in 0..ram_size {
+    @bytes[at] == (bytes.get(at - address) else before.bytes[at])
+  }
+}
+
 // The image goes at address 0, and the rest is zeros.
 pub fn Ram.new(image: [u8]) -> Ram {
   require image.size <= ram_size
@@ -48,6 +55,7 @@ pub fn Ram.store_word(edit self, address: Int, word: u32) {
 pub fn Ram.store(edit self, address: Int, bytes: [u8]) {
   require is_in_ram(address, bytes.size)
   claim @accounts_for(old self)
+  claim @holds_write(old self, address, bytes)
 
   span = Span { address, size: bytes.size }
   for page in span.first_page()..span.end_page() {

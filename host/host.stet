@@ -2,6 +2,7 @@
 import ./channel { Answer, Attempts, Channel, Traffic }
 import ./mirror { Mirror, Write }
 import ./predictor { Lookahead, Predictor }
+import ../board/core { Change, Core }
 import ../board/devices { Device }
 import ../board/instructions { Register, Registers }
 import ../board/machine { Stop, max_breakpoints }
@@ -71,6 +72,11 @@ pub fn Host.new(take link: L, options: Options = Options {}) -> Host<L> {
 pub fn Host.link(self) -> edit L { @channel.link }
 
 pub fn Host.traffic(self) -> Traffic { @channel.traffic }
+
+// Whether its registers, and all the bytes that it holds, are the board's.
+spec fn Host.knows(self, board: Core) -> Bool {
+  @registers == board.registers and @mirror.agrees_with(board.ram.bytes)
+}
 
 pub spec fn Host.knows_nothing(self) -> Bool {
   @mirror.holds_nothing()
@@ -146,6 +152,9 @@ fn if_changed<T: Plain + Equal>(edit last: T?, take value: T) -> T? {
 // This never needs a round trip, since each report has the registers that changed.
 pub fn Host.register(self, register: Register) -> u32 fails Problem {
   claim succeeds == (@state is :ready)
+  claim every board: Core {
+    if succeeds and @knows(board) { result == board.registers.get(register) }
+  }
 
   @check_ready()
   @registers.get(register)
@@ -159,6 +168,11 @@ pub fn Host.set_register(edit self, register: Register, value: u32) fails Proble
 // that on the board, once for each call.
 pub fn Host.read(edit self, address: u32, size: Size) -> List<u8> fails Problem | L.Failure {
   claim if succeeds { old @state is :ready }
+  claim every board: Core {
+    if succeeds and is_in_ram(address, size) and @knows(board) {
+      shows(result, board, address, size)
+    }
+  }
 
   if device_at(address, size) is some(device) {
     :value(value) = @perform(:read_device(device)) else fail @reject_reply()
@@ -170,6 +184,10 @@ pub fn Host.read(edit self, address: u32, size: Size) -> List<u8> fails Problem 
   @fetched(span)
 }
 
+spec fn shows(bytes: [u8], board: Core, address: Int, size: Size) -> Bool {
+  is_in_ram(address, size) and bytes == board.ram.bytes[address..address + size]
+}
+
 pub fn Host.read_word(edit self, address: u32) -> u32 fails Problem | L.Failure {
   @read(address, 4).load_le32(0)
 }
@@ -179,6 +197,12 @@ pub fn Host.read_word(edit self, address: u32) -> u32 fails Problem | L.Failure 
 pub fn Host.read_many(edit self, ranges: [(u32, Size)]) -> List<List<u8>>
     fails Problem | L.Failure {
   claim if succeeds { old @state is :ready }
+  claim every board: Core {
+    if succeeds and @knows(board) {
+      result.size == ranges.size
+        and every i, range in ranges { shows(result[i], board, range.0, range.1) }
+    }
+  }
 
   spans = ranges.map(((address, size)) => Span.in_ram(address, size) else fail Problem.bad_address)
   @fetch(spans)
@@ -212,11 +236,15 @@ pub fn Host.write_word(edit self, address: u32, word: u32) fails Problem | L.Fai
 }
 
 fn device_at(address: u32, size: Size) -> Device? {
+  claim if result is some(device) { address == device.address and size == 4 }
+
   if size == 4 { Device.at(address) } else { none }
 }
 
 // Brings the spans' pages into the mirror, in as few requests as they fit in.
 fn Host.fetch(edit self, spans: [Span]) fails Problem | L.Failure {
+  claim if succeeds { old @state is :ready }
+
   @check_ready()
   var wants = no_wants()
   for span in spans {
@@ -234,6 +262,10 @@ fn Host.fetch(edit self, spans: [Span]) fails Problem | L.Failure {
 }
 
 fn Host.fetched(edit self, span: Span) -> List<u8> fails Problem {
+  claim every board: Core {
+    if succeeds and @knows(board) { shows(result, board, span.address, span.size) }
+  }
+
   @mirror.get(span) else fail @reject_reply()
 }
 
@@ -269,17 +301,36 @@ fn Host.take_in(edit self, take answer: Answer?, written: Write? = none) -> Outc
     }
     :report(report) => {
       outcome = report.outcome
-      @apply(report, written)
+      @apply(unpacked(report, edit @packer), written)
       @state = :ready
       outcome
     }
   }
 }
 
-fn Host.apply(edit self, take report: Report, written: Write?) fails Problem {
+fn unpacked(take report: Report, edit packer: Packer) -> Report {
   if not report.pages.is_empty() {
     packed = replace(edit report.contents, List.filled(report.pages.size * page_size, u8(0)))
-    @packer.unpack(packed, edit report.contents)
+    packer.unpack(packed, edit report.contents)
+  }
+
+  report
+}
+
+spec fn Host.can_believe(self, report: Report, written: Write?, change: Change) -> Bool {
+  report.describes(change)
+    and (if written is some(write) { write.makes(change) and report.pages.is_empty() })
+    and (if report.survey is some(survey) {
+      @mirror.is_digest_sound(survey, change.before.ram.bytes)
+    })
+}
+
+fn Host.apply(edit self, take report: Report, written: Write?) fails Problem {
+  // A host that knew the board before a request knows it afterward.
+  claim every change: Change {
+    if (old self).knows(change.before) and (old self).can_believe(report, written, change) {
+      succeeds and @knows(change.after)
+    }
   }
 
   known = replace(edit @registers, report.registers)
@@ -289,9 +340,7 @@ fn Host.apply(edit self, take report: Report, written: Write?) fails Problem {
     if following is :contradicted { fail @reject_reply() }
     @predictor.note_run(stop.executed, following is :followed)
   } else if written is some(write) {
-    held_before = @mirror.held
-    @mirror.update(report)
-    @mirror.write_through(write, held_before)
+    @mirror.follow_write(write, report)
   } else {
     @mirror.update(report)
   }

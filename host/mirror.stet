@@ -55,37 +55,12 @@ pub spec fn Mirror.holds_nothing(self) -> Bool {
   every page: Page { not @held.has(page) }
 }
 
-// Whether a report lists every page in which two states of RAM differ, and has true contents.
-pub spec fn describes(report: Report, before: [u8], after: [u8]) -> Bool {
-  before.size == ram_size
-    and after.size == ram_size
-    and (every address in 0..ram_size {
-      before[address] == after[address] or covers(report.changed, address / page_size)
-    })
-    and has_true_contents(report, after)
-}
-
-// Whether a report has these registers, lists exactly the marked pages, and has true contents.
-spec fn ends_at(report: Report, end: Core) -> Bool {
-  report.registers == end.registers
-    and (every page: Page { covers(report.changed, page) == end.ram.changed.has(page) })
-    and has_true_contents(report, end.ram.bytes)
-}
-
 // Whether the change is a run of `count` instructions, from where this mirror and `known` are.
 spec fn Mirror.starts(self, change: Change, known: Registers, count: u32) -> Bool {
   @agrees_with(change.before.ram.bytes)
     and change.before.registers == known
     and change.before.ram.is_unmarked()
     and change.before.runs_to(change.after, count)
-}
-
-spec fn has_true_contents(report: Report, ram: [u8]) -> Bool {
-  ram.size == ram_size
-    and report.contents.size == report.pages.size * page_size
-    and every i in 0..report.pages.size {
-      report.contents.chunk(i, page_size) == ram.chunk(report.pages[i], page_size)
-    }
 }
 
 // Returns none unless every byte is held.
@@ -158,14 +133,8 @@ fn Mirror.digest(self, stretches: Stretches) -> Digest? {
 
 // A report's pages were read after its changes, so the changes have to be dropped first.
 pub fn Mirror.update(edit self, report: Report) {
-  claim every before: List<u8> {
-    every after: List<u8> {
-      if (old self).agrees_with(before) and describes(report, before, after) { @agrees_with(after) }
-    }
-  }
-
   claim every ram: List<u8> {
-    if (old self).agrees_outside(report.changed, ram) and has_true_contents(report, ram) {
+    if (old self).agrees_outside(report.changed, ram) and report.has_true_contents(ram) {
       @agrees_with(ram)
     }
   }
@@ -215,7 +184,7 @@ pub fn Mirror.follow_run(
 ) -> Following {
   // This holds whether the replay finishes, stops part of the way or isn't tried.
   claim every change: Change {
-    if (old self).starts(change, known, executed) and ends_at(report, change.after) {
+    if (old self).starts(change, known, executed) and report.ends_at(change.after) {
       @agrees_with(change.after.ram.bytes) and result is not :contradicted
     }
   }
@@ -230,7 +199,7 @@ pub fn Mirror.follow_run(
   }
 
   prove every change: Change {
-    if (old self).starts(change, known, executed) and ends_at(whole, change.after) {
+    if (old self).starts(change, known, executed) and whole.ends_at(change.after) {
       @agrees_outside(report.changed, change.after.ram.bytes)
     }
   }
@@ -378,9 +347,28 @@ fn Write.fills(self, page: Page) -> Bool {
   @address <= page * page_size and (page + 1) * page_size <= @address + @bytes.size
 }
 
-// Takes in a write of the host's own, after its report. The host knows what it wrote, so a page
-// needn't be fetched again if it was held before the write, or if the write covers all of it.
-pub fn Mirror.write_through(edit self, write: Write, held_before: PageSet) {
+pub spec fn Write.makes(self, change: Change) -> Bool {
+  change.after.ram.holds_write(change.before.ram, @address, @bytes)
+}
+
+// Takes in the report of a write of the host's own. The host knows what it wrote, so a page needn't
+// be fetched again if it was held before the write, or if the write covers all of it.
+pub fn Mirror.follow_write(edit self, write: Write, report: Report) {
+  // A write's request wants no pages, so its report has none.
+  claim every change: Change {
+    if (old self).agrees_with(change.before.ram.bytes)
+        and write.makes(change)
+        and report.pages.is_empty() {
+      @agrees_with(change.after.ram.bytes)
+    }
+  }
+
+  held_before = @held
+  @update(report)
+  @write_through(write, held_before)
+}
+
+fn Mirror.write_through(edit self, write: Write, held_before: PageSet) {
   claim every address in 0..ram_size {
     @byte(address) == (write.bytes.get(address - write.address) else (old self).byte(address))
   }

@@ -4,9 +4,12 @@ import ./fields { Count, Reader, Writer, slack }
 import ./register_changes { max_registers_size, put_registers, read_registers }
 import ./requests { Pages, max_wants }
 import ./survey { Survey, max_survey_size, put_survey, read_survey }
+import ../board/core { Change, Core }
 import ../board/instructions { Registers, frame_record_size }
 import ../board/machine { Stop }
-import ../board/pages { Page, PageSet, Stretch, page_count, page_size, stretch_after }
+import ../board/pages {
+  Page, PageSet, Stretch, covers, page_count, page_size, ram_size, stretch_after,
+}
 import ../board/processor { StopReason }
 
 // `refused` means that a device wouldn't take the value that was written to it.
@@ -21,6 +24,29 @@ pub data Report {
   pages: List<Page> = [],
   contents: List<u8> = [],  // These arrive packed, and the host unpacks them.
   survey: Survey? = none,
+}
+
+// Whether an unpacked report tells the truth about a request. The host's proofs assume this.
+pub spec fn Report.describes(self, change: Change) -> Bool {
+  (before, after) = (change.before, change.after)
+  before.ram.is_unmarked()
+    and after.ram.accounts_for(before.ram)
+    and @ends_at(after)
+    and (if @outcome is :stopped(stop) { before.runs_to(after, stop.executed) })
+    and (if @survey is some(survey) { survey.has_true_blanks(before.ram.bytes) })
+}
+
+// Whether it has these registers, lists exactly the marked pages, and has true contents.
+pub spec fn Report.ends_at(self, end: Core) -> Bool {
+  @registers == end.registers
+    and (every page: Page { covers(@changed, page) == end.ram.changed.has(page) })
+    and @has_true_contents(end.ram.bytes)
+}
+
+pub spec fn Report.has_true_contents(self, ram: [u8]) -> Bool {
+  ram.size == ram_size and @contents.size == @pages.size * page_size and every i in 0..@pages.size {
+    @contents.chunk(i, page_size) == ram.chunk(@pages[i], page_size)
+  }
 }
 
 // Says that the frame with this checksum didn't run, since it was damaged or out of step. A
