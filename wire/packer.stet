@@ -57,7 +57,8 @@ pub fn Packer.pack(edit self, edit bytes: [u8]) -> Size {
   if bytes.is_empty() { return 0 }
   var encoder = Encoder<max_packed_size>()
   @encode(edit encoder, bytes)
-  code = encoder.finish()
+  encoder.finish()
+  code = encoder.written()
   if code.size >= bytes.size { return bytes.size }
   bytes[..code.size].copy_from(code)
   code.size
