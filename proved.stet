@@ -6,6 +6,7 @@ import ./host/channel { Channel }
 import ./host/host { Host }
 import ./wire/frames { Frame }
 import ./wire/link { Link }
+import ./wire/packer { Packer, max_packed_size }
 
 // Whatever bytes arrive, the agent finishes with them, without a crash and without the heap. Its
 // replies go to a stand-in for a serial port's register.
@@ -17,6 +18,17 @@ pub fn feed_agent(edit agent: Agent, bytes: [u8], edit transmit_register: u8) {
   agent.receive(bytes, piece => {
     for byte in piece { transmit_register = byte }
   })
+}
+
+// Unpacking undoes packing, and leaves the two packers alike, whatever they've learned so far.
+pub fn pack_and_unpack(edit sender: Packer, edit receiver: Packer, bytes: [u8]) -> List<u8> {
+  require bytes.size <= max_packed_size
+  claim if old sender == old receiver { result == bytes and sender == receiver }
+
+  var packed = copy bytes, unpacked = List.filled(bytes.size, u8(0))
+  size = sender.pack(edit packed)
+  receiver.unpack(packed[..size], edit unpacked)
+  unpacked
 }
 
 pub data LineDown {}

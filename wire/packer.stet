@@ -6,7 +6,11 @@ import ./fields { from_zigzag, zigzag }
 import ../board/instructions { decode, last_opcode }
 import ../board/pages { page_size }
 
+part proofs/packer
+
 pub const max_packed_size = 32 * page_size
+
+type Packing = Encoder<max_packed_size>
 
 // The top 12 bits are the chance of a 1. The rest count the first few bits seen, which teach most.
 type Guess = u16
@@ -48,14 +52,23 @@ pub type Packer {
 
 pub fn Packer.new() -> Packer { Packer {} }
 
+// Whether this packer would unpack `packed` as `bytes`, and then be like `after`.
+pub spec fn Packer.unpacks(self, packed: [u8], bytes: [u8], after: Packer) -> Bool {
+  opaque
+
+  if packed.size == bytes.size { return packed == bytes and @taught(packed) == after }
+  reads_as(self, Decoder(packed), bytes, bytes.size.ceil_div(4), after)
+}
+
 // Packs the bytes where they are, and returns how many they now take. If packing wouldn't shorten
 // them, they're left alone.
 pub fn Packer.pack(edit self, edit bytes: [u8]) -> Size {
   require bytes.size <= max_packed_size
   claim result <= old bytes.size
+  claim (old self).unpacks(bytes[..result], old bytes, self)
 
   if bytes.is_empty() { return 0 }
-  var encoder = Encoder<max_packed_size>()
+  var encoder = Packing()
   @encode(edit encoder, bytes)
   encoder.finish()
   code = encoder.written()
@@ -66,59 +79,135 @@ pub fn Packer.pack(edit self, edit bytes: [u8]) -> Size {
 
 // `out` has to be as long as the bytes that were packed.
 pub fn Packer.unpack(edit self, packed: [u8], edit out: [u8]) {
+  claim every bytes: List<u8> {
+    every after: Packer {
+      if (old self).unpacks(packed, bytes, after) and bytes.size == out.size {
+        out == bytes and self == after
+      }
+    }
+  }
+
   if packed.size == out.size {
     // The other side learned from these as it tried to pack them.
-    var encoder = Encoder<max_packed_size>()
+    var encoder = Packing()
     @encode(edit encoder, packed)
     return out.copy_from(packed)
   }
 
   var decoder = Decoder(packed)
-  for at in 0..out.size by 4 {
-    size = min(4, out.size - at)
-    out[at..at + size].copy_from(@code_word(edit decoder, 0, false).le_bytes()[..size])
+  for i in 0..out.size.ceil_div(4) {
+    spec reading = read_words(old self, Decoder(packed), i)
+
+    invariant reading.packer == self and reading.decoder == decoder
+    invariant every at in 0..min(4 * i, out.size) {
+      out[at] == read_words(old self, Decoder(packed), at / 4 + 1).word.le_bytes()[at % 4]
+    }
+
+    size = min(4, out.size - 4 * i)
+    word = @code_word(edit decoder, 0, false)
+    prove read_words(old self, Decoder(packed), i + 1) == Reading { word, packer: self, decoder }
+    out[4 * i..4 * i + size].copy_from(word.le_bytes()[..size])
   }
 }
 
-fn Packer.encode(edit self, edit encoder: Encoder<max_packed_size>, bytes: [u8]) {
-  for start in 0..bytes.size by page_size {
-    // Some data looks like an instruction by chance, but most of a page of data doesn't.
-    page = bytes[start..].first_items(page_size)
-    var opcodes = 0
-    for at in 0..page.size by 4 { opcodes += Int(1 <= page[at] <= last_opcode) }
-    for at in 0..page.size by 4 {
-      word = u32.wrap(page[at..].first_items(4).load_le64_padded())
-      is_instruction = 8 * opcodes > page.size and 1 <= page[at] <= last_opcode
-      _ = @code_word(edit encoder, word, is_instruction)
+fn Packer.encode(edit self, edit encoder: Packing, bytes: [u8]) {
+  claim never panics
+  claim terminates
+  claim if bytes.is_empty() { self == old self }
+  claim has_encoded(old self, old encoder, bytes, bytes.size.ceil_div(4), self, encoder)
+
+  var is_in_code = false
+  for i in 0..bytes.size.ceil_div(4) {
+    invariant has_encoded(old self, old encoder, bytes, i, self, encoder)
+
+    if 4 * i % page_size == 0 {
+      is_in_code = looks_like_code(bytes[4 * i..].first_items(page_size))
     }
+
+    @encode_word(edit encoder, nth_word(bytes, i), is_in_code)
   }
+}
+
+// Some data looks like an instruction by chance, but most of a page of data doesn't.
+fn looks_like_code(page: [u8]) -> Bool {
+  var opcodes = 0
+  for at in 0..page.size by 4 { opcodes += Int(1 <= page[at] <= last_opcode) }
+  8 * opcodes > page.size
+}
+
+// The last word is padded with zeros.
+inline fn nth_word(bytes: [u8], i: Size) -> u32 {
+  require 4 * i < bytes.size
+  claim every at in 4 * i..min(4 * i + 4, bytes.size) { bytes[at] == result.le_bytes()[at % 4] }
+
+  u32.wrap(bytes[4 * i..].first_items(4).load_le64_padded())
+}
+
+inline fn Packer.encode_word(edit self, edit encoder: Packing, word: u32, is_in_code: Bool) {
+  claim every code: List<u8> {
+    if encoder.decoder_of(code) is some(after) {
+      (old encoder).decoder_of(code) is some(before)
+        and read_word(old self, before) == Reading { word, packer: self, decoder: after }
+    }
+  } by {
+    word_reads_back(
+      old self,
+      old encoder,
+      word,
+      is_in_code and 1 <= (word & 0xff) <= last_opcode,
+      code,
+    )
+  }
+
+  _ = @code_word(edit encoder, word, is_in_code and 1 <= (word & 0xff) <= last_opcode)
 }
 
 // These functions return what was coded. A decoder is given 0, so nothing that's derived from the
 // given value may be used except as a bit to code.
 fn Packer.code_word<C: Coder>(edit self, edit coder: C, given: u32, is_instruction: Bool) -> u32 {
-  slot = ((@previous ^ @previous >> 13) *% 0x9e37_79b1) >> 24
-  var word = @successors[slot]
-  hit = code_bit(edit coder, edit @is_successor[@successor_hits], Int(given == word))
-  @successor_hits = @successor_hits % 2 * 2 + hit
-  if hit == 0 {
-    given_kind = if is_instruction { given & 0xff } else { data_kind }
-    kind = code_tree(edit coder, edit @kind[@previous_kind], given_kind)
+  claim if C.is_encoder and (not is_instruction or 1 <= (given & 0xff) <= last_opcode) {
+    result == given
+  }
 
-    // Only a code that no Packer wrote has a kind beyond the last opcode.
-    @previous_kind = if kind < kind_count { kind } else { data_kind }
-    word = if @previous_kind == data_kind {
-      @code_data(edit coder, given)
-    } else {
-      @code_instruction(edit coder, given)
-    }
+  claim never panics
+  claim terminates
+
+  slot = @slot()
+  word = match @code_form(edit coder, given, is_instruction) {
+    :successor => @successors[slot]
+    :data => @code_data(edit coder, given)
+    :instruction => @code_instruction(edit coder, given)
   }
 
   (@successors[slot], @previous) = (word, word)
   word
 }
 
+fn Packer.slot(self) -> u32 { ((@previous ^ @previous >> 13) *% 0x9e37_79b1) >> 24 }
+
+type Form = successor | data | instruction
+
+inline fn Packer.code_form<C: Coder>(
+  edit self,
+  edit coder: C,
+  given: u32,
+  is_instruction: Bool,
+) -> Form {
+  is_successor = given == @successors[@slot()]
+  hit = code_bit(edit coder, edit @is_successor[@successor_hits], Int(is_successor))
+  @successor_hits = @successor_hits % 2 * 2 + hit
+  if hit == 1 { return :successor }
+  given_kind = if is_instruction { given & 0xff } else { data_kind }
+  kind = code_tree(edit coder, edit @kind[@previous_kind], given_kind)
+
+  // Only a code that no Packer wrote has a kind beyond the last opcode.
+  @previous_kind = if kind < kind_count { kind } else { data_kind }
+  if @previous_kind == data_kind { :data } else { :instruction }
+}
+
 inline fn Packer.code_data<C: Coder>(edit self, edit coder: C, given: u32) -> u32 {
+  claim if C.is_encoder { result == given }
+
   context = Int(@previous != 0) + Int(zigzag(@previous) > 0xffff)
   code = zigzag(given)
   highest = code_tree(edit coder, edit @data_width[context], u32((code >> 1).bit_width()))
@@ -128,6 +217,8 @@ inline fn Packer.code_data<C: Coder>(edit self, edit coder: C, given: u32) -> u3
 
 // The opcode has just been coded, as the word's kind.
 inline fn Packer.code_instruction<C: Coder>(edit self, edit coder: C, given: u32) -> u32 {
+  claim if C.is_encoder and old @previous_kind == given & 0xff { result == given }
+
   second = code_tree(edit coder, edit @second_register[@previous_kind], given >> 12)
   known = u32(@previous_kind) | u32(second) << 12
   use = use_of_number(known)
@@ -165,6 +256,8 @@ fn use_of_number(word: u32) -> Use {
 
 // The two lowest bits go by themselves, since offsets are mostly multiples of four.
 inline fn code_number<C: Coder>(edit coder: C, edit guesses: NumberGuesses, given: u16) -> u16 {
+  claim if C.is_encoder { result == given }
+
   low_bits = code_tree(edit coder, edit guesses.low_bits, given)
   flip = u16(0) -% u16(code_tree(edit coder, edit guesses.sign, given >> 15))
   given_size = (given ^ flip) >> 2
@@ -180,8 +273,25 @@ inline fn code_number<C: Coder>(edit coder: C, edit guesses: NumberGuesses, give
 
 // Codes the given value's remainder by n, which is a power of two.
 inline fn code_tree<C: Coder, n>(edit coder: C, edit guesses: [Guess; n], given: u32) -> Int {
+  claim if C.is_encoder { result == given % n }
+  claim every code: List<u8> {
+    if coder.decoder_of(code) is some(after) {
+      (old coder).decoder_of(code) is some(before)
+        and read_tree(before, old guesses, (n - 1).bit_width()) == (result, guesses, after)
+    }
+  }
+
+  depth = (n - 1).bit_width()
   var node = 1
-  for place in reverse 0..(n - 1).bit_width() {
+  for place in reverse 0..depth {
+    invariant if C.is_encoder { node == ((n + given % n) >> place) % n }
+    invariant every code: List<u8> {
+      if coder.decoder_of(code) is some(now) {
+        (old coder).decoder_of(code) is some(before)
+          and read_tree(before, old guesses, depth - place) == (node, guesses, now)
+      }
+    }
+
     node = 2 * node + code_bit(edit coder, edit guesses[node], given >> place & 1)
     node %= n  // After the last bit, this drops the root's 1.
   }
@@ -192,21 +302,46 @@ inline fn code_tree<C: Coder, n>(edit coder: C, edit guesses: [Guess; n], given:
 // Codes the given value's lowest bits, with no guess.
 inline fn code_evenly<C: Coder>(edit coder: C, given: u32, width: Int) -> u32 {
   require 0 <= width < 32
+  claim if C.is_encoder { result == given & ((u32(1) << width) - 1) }
+  claim every code: List<u8> {
+    if coder.decoder_of(code) is some(after) {
+      (old coder).decoder_of(code) is some(before) and read_evenly(before, width) == (result, after)
+    }
+  }
 
   var value: u32 = 0
   for place in 0..width {
+    invariant if C.is_encoder { value == given & ((u32(1) << place) - 1) }
+    invariant every code: List<u8> {
+      if coder.decoder_of(code) is some(now) {
+        (old coder).decoder_of(code) is some(before) and read_evenly(before, place) == (value, now)
+      }
+    }
+
     value |= u32(coder.code(given >> place & 1, certain / 2)) << place
   }
 
   value
 }
 
-// The chance is rounded toward the bit, so that it can come as near to certain as it fits.
 inline fn code_bit<C: Coder>(edit coder: C, edit guess: Guess, given: Bit) -> Bit {
+  claim if C.is_encoder { result == given }
+  claim every code: List<u8> {
+    if coder.decoder_of(code) is some(after) {
+      (old coder).decoder_of(code) is some(before)
+        and read_bit(before, old guess) == (result, guess, after)
+    }
+  }
+
+  bit = coder.code(given, guess / 16)
+  guess = learned(guess, bit)
+  bit
+}
+
+// The chance is rounded toward the bit, so that it can come as near to certain as it fits.
+inline fn learned(guess: Guess, bit: Bit) -> Guess {
   (chance, seen) = (Int(guess / 16), Int(guess % 16))
-  bit = coder.code(given, chance)
   gap = 1 + bit * (certain - 2) - chance
   step = (gap * learning_rates[seen] + 255 * bit) >> 8
-  guess = u16((chance + step) * 16 + min(seen + 1, 15))
-  bit
+  u16((chance + step) * 16 + min(seen + 1, 15))
 }
