@@ -329,6 +329,10 @@ fn low_bits(value: u64, width: Width) -> u32 {
 }
 
 // Moves the sign to the lowest bit, so that a small negative number is small too.
-pub fn zigzag(value: u32) -> u32 { (value <<% 1) ^ u32.wrap(i32.wrap(value) >> 31) }
+pub fn zigzag(value: u32) -> u32 {
+  claim from_zigzag(result) == value
+
+  (value <<% 1) ^ u32.wrap(i32.wrap(value) >> 31)
+}
 
 pub fn from_zigzag(code: u32) -> u32 { (code >> 1) ^ (u32(0) -% (code & 1)) }
