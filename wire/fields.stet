@@ -39,7 +39,12 @@ pub fn Writer.new<capacity>() -> Writer<capacity> { Writer {} }
 
 pub fn Writer.written<capacity>(self) -> [u8] { @buffer[..(@bit_count + 7) / 8] }
 
-pub fn Writer.clear<capacity>(edit self) { @bit_count = 0 }
+pub fn Writer.clear<capacity>(edit self) {
+  claim @bit_count == 0
+  claim every message: List<u8> { @reader_of(message) == Reader(message) }
+
+  @bit_count = 0
+}
 
 // This is in bits.
 pub fn Writer.room<capacity>(self) -> Int { 8 * (capacity - slack) - @bit_count }

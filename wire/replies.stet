@@ -1,6 +1,9 @@
 // What the agent sends. Whatever the action was, its report has the registers and pages that it
 // changed, and the contents of the pages that were wanted. Most steps' reports take 1 to 5 bytes.
-import ./fields { Count, Reader, Writer, slack }
+import ./fields {
+  Count, Reader, Writer, has_stretches, next_bytes, next_count, next_page, next_stretch,
+  nth_stretch, slack, spells_stretches,
+}
 import ./register_changes { max_registers_size, put_registers, read_registers }
 import ./requests { Pages, max_wants }
 import ./survey { Survey, max_survey_size, put_survey, read_survey }
@@ -11,6 +14,8 @@ import ../board/pages {
   Page, PageSet, Stretch, covers, page_count, page_size, ram_size, stretch_after,
 }
 import ../board/processor { StopReason }
+
+part proofs/replies
 
 // `refused` means that a device wouldn't take the value that was written to it.
 pub type Outcome = done | stopped(Stop) | value(u32) | refused
@@ -97,7 +102,17 @@ pub fn encode_report(
   contents: [u8],
   survey: Survey?,
 ) {
-  require contents.size <= max_wants * page_size
+  require contents.size <= pages.size * page_size
+  claim decode_report(out.written(), known) is some(report)
+    and report.outcome == outcome
+    and report.registers == registers
+    and (every page: Page { covers(report.changed, page) == changed.has(page) })
+    and report.pages == pages.list()
+    and report.contents == contents
+    and match survey {
+      some(sent) => report.survey is some(found) and found.is_like(sent)
+      none => report.survey is none
+    }
 
   out.clear()
   is_bare_step = outcome == one_step and pages.size == 0 and survey is none
@@ -114,6 +129,9 @@ pub fn encode_report(
 }
 
 pub fn decode_report(message: [u8], known: Registers) -> Report? {
+  claim never panics
+  claim terminates
+
   var reader = Reader(message), report = Report { outcome: one_step, registers: known }
   is_bare_step = try reader.flag()
   if not is_bare_step {
@@ -130,6 +148,11 @@ pub fn decode_report(message: [u8], known: Registers) -> Report? {
 fn put_outcome(edit out: ReplyBuffer, outcome: Outcome) {
   require 8 * max_outcome_size <= out.room()
   claim out.bit_count <= old out.bit_count + 8 * max_outcome_size
+  claim every message: List<u8> {
+    if out.reader_of(message) is some(after) {
+      (old out).reader_of(message) is some(before) and next_outcome(before) == (outcome, after)
+    }
+  }
 
   match outcome {
     :done => out.put_bits(0, 2)
@@ -157,22 +180,56 @@ fn read_outcome(edit reader: Reader) -> Outcome? {
 
 fn put_pages(edit out: ReplyBuffer, pages: [Page], contents: [u8]) {
   require 8 * max_pages_size <= out.room()
-  require pages.size <= max_wants, contents.size <= max_wants * page_size
+  require pages.size <= max_wants, contents.size <= pages.size * page_size
   claim out.bit_count <= old out.bit_count + 8 * max_pages_size
+  claim every message: List<u8> {
+    if out.reader_of(message) is some(after) {
+      (old out).reader_of(message) is some(before) and spells_pages(before, pages, contents, after)
+    }
+  }
 
   out.put_count(pages.size)
   if pages.is_empty() { return }
-  for i, page in pages { out.put_page(page, pages.get(i - 1) else 0) }
+  for i, page in pages {
+    invariant out.bit_count <= old out.bit_count + 32 + 16 * i
+    invariant every message: List<u8> {
+      if out.reader_of(message) is some(after) {
+        (old out).reader_of(message) is some(before)
+          and next_count(before).0 == pages.size
+          and has_pages(next_count(before).1, pages[..i])
+          and nth_page(next_count(before).1, i).1 == after
+      }
+    }
+
+    out.put_page(page, pages.get(i - 1) else 0)
+  }
 
   out.put_count(contents.size)
   out.put_bytes(contents)
 }
 
 fn read_pages(edit reader: Reader) -> (List<Page>, List<u8>)? {
+  claim every sent: List<Page> {
+    every packed: List<u8> {
+      every end: Reader {
+        if spells_pages(old reader, sent, packed, end) {
+          result == (sent, packed) and reader == end
+        }
+      }
+    }
+  }
+
   var pages = List<Page>(), contents = List<u8>()
   count = try reader.count()
   if count > max_wants { return none }
-  for _ in 0..count { pages.push(try reader.page(pages.last() else 0)) }
+  spec start = reader
+  for i in 0..count {
+    invariant pages.size == i and has_pages(start, pages) and nth_page(start, i).1 == reader
+
+    prove nth_page(start, i + 1) == next_page(reader, pages.last() else 0)
+    pages.push(try reader.page(pages.last() else 0))
+  }
+
   if count > 0 { contents.extend(try reader.bytes(try reader.count())) }
   if contents.size <= count * page_size { (pages, contents) } else { none }
 }
@@ -186,23 +243,42 @@ fn top_page(known: Registers) -> Page {
 fn put_changes(edit out: ReplyBuffer, changed: PageSet, likely: Page) {
   require 8 * max_changes_size <= out.room()
   claim out.bit_count <= old out.bit_count + 8 * max_changes_size
+  claim every message: List<u8> {
+    if out.reader_of(message) is some(after) {
+      (old out).reader_of(message) is some(before)
+        and spells_stretches(before, stretches_of(changed), likely, after)
+    }
+  }
 
   out.put_count(count_stretches(changed))
+  spec var done = 0
   var previous: Stretch? = none
   while stretch_after(changed, previous) is some(stretch) {
     decreases page_count - (previous?.end else 0)
     invariant 2 * (out.bit_count - old out.bit_count) <= 96 + 3 * (previous?.end else -10)
+    invariant has_reached(changed, done, previous)
+    invariant every message: List<u8> {
+      if out.reader_of(message) is some(after) {
+        (old out).reader_of(message) is some(before)
+          and next_count(before).0 == stretches_of(changed).size
+          and has_stretches(next_count(before).1, stretches_of(changed)[..done], likely, after)
+      }
+    }
 
     out.put_stretch(stretch, previous, likely)
     previous = stretch
+    spec done += 1
   }
 }
 
 fn count_stretches(set: PageSet) -> Count {
+  claim result == stretches_of(set).size
+
   var count = 0, previous: Stretch? = none
   while stretch_after(set, previous) is some(stretch) {
     decreases page_count - count
     invariant 0 <= count <= (previous?.end else 0)
+    invariant has_reached(set, count, previous)
 
     (count, previous) = (count + 1, stretch)
   }
@@ -211,8 +287,22 @@ fn count_stretches(set: PageSet) -> Count {
 }
 
 fn read_changes(edit reader: Reader, likely: Page) -> List<Stretch>? {
+  claim every list: List<Stretch> {
+    every end: Reader {
+      if spells_stretches(old reader, list, likely, end) { result == list and reader == end }
+    }
+  }
+
   var changed = List<Stretch>()
-  for _ in 0..try reader.count() { changed.push(try reader.stretch(changed.last(), likely)) }
+  count = try reader.count()
+  spec start = reader
+  for i in 0..count {
+    invariant changed.size == i and has_stretches(start, changed, likely, reader)
+
+    prove nth_stretch(start, i + 1, likely) == next_stretch(reader, changed.last(), likely)
+    changed.push(try reader.stretch(changed.last(), likely))
+  }
+
   changed
 }
 

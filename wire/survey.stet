@@ -5,7 +5,9 @@
 // It isn't part of the attach, whose report could be a late one from before the board was reset.
 import sha256 { Sha256 }
 import ./few { Few }
-import ./fields { Reader, Writer }
+import ./fields {
+  Reader, Writer, has_stretches, next_count, next_stretch, nth_stretch, spells_stretches,
+}
 import ../board/pages {
   Page, PageSet, Stretch, covers, is_blank, page_count, page_size, stretch_after,
 }
@@ -28,6 +30,10 @@ pub spec fn Survey.has_true_blanks(self, ram: [u8]) -> Bool {
   every address in 0..ram.size {
     if covers(@blank.list(), address / page_size) { ram[address] == 0 }
   }
+}
+
+pub spec fn Survey.is_like(self, other: Survey) -> Bool {
+  @blank.list() == other.blank.list() and @digest == other.digest
 }
 
 pub fn Survey.new(ram: Ram, remembered: Stretches) -> Survey {
@@ -104,17 +110,47 @@ pub fn longest_stretches(set: PageSet) -> Stretches {
 pub fn put_stretches<capacity>(edit out: Writer<capacity>, stretches: Stretches) {
   require 8 * max_stretches_size <= out.room(), are_in_order(stretches.list())
   claim out.bit_count <= old out.bit_count + 8 * max_stretches_size
+  claim every message: List<u8> {
+    if out.reader_of(message) is some(after) {
+      (old out).reader_of(message) is some(before)
+        and spells_stretches(before, stretches.list(), 0, after)
+    }
+  }
 
   list = stretches.list()
   out.put_count(list.size)
-  for i, stretch in list { out.put_stretch(stretch, list.get(i - 1), 0) }
+  for i, stretch in list {
+    invariant every message: List<u8> {
+      if out.reader_of(message) is some(after) {
+        (old out).reader_of(message) is some(before)
+          and next_count(before).0 == list.size
+          and has_stretches(next_count(before).1, list[..i], 0, after)
+      }
+    }
+
+    out.put_stretch(stretch, list.get(i - 1), 0)
+  }
 }
 
 pub fn read_stretches(edit reader: Reader) -> Stretches? {
+  claim if result is some(found) { are_in_order(found.list()) }
+  claim every list: List<Stretch> {
+    every end: Reader {
+      if list.size <= max_stretches and spells_stretches(old reader, list, 0, end) {
+        result is some(found) and found.list() == list and reader == end
+      }
+    }
+  }
+
   var stretches = no_stretches()
   count = try reader.count()
   if count > max_stretches { return none }
-  for _ in 0..count {
+  spec start = reader
+  for i in 0..count {
+    invariant stretches.size == i and has_stretches(start, stretches.list(), 0, reader)
+    invariant are_in_order(stretches.list())
+
+    prove nth_stretch(start, i + 1, 0) == next_stretch(reader, stretches.list().last(), 0)
     stretches.push(try reader.stretch(stretches.list().last(), 0))
   }
 
@@ -124,6 +160,14 @@ pub fn read_stretches(edit reader: Reader) -> Stretches? {
 pub fn put_survey<capacity>(edit out: Writer<capacity>, survey: Survey) {
   require 8 * max_survey_size <= out.room()
   claim out.bit_count <= old out.bit_count + 8 * max_survey_size
+  claim every message: List<u8> {
+    if out.reader_of(message) is some(after) {
+      (old out).reader_of(message) is some(before)
+        and next_survey(before) is (some(found), end)
+        and end == after
+        and found.is_like(survey)
+    }
+  }
 
   put_stretches(edit out, survey.blank)
   out.put_flag(survey.digest is not none)
@@ -131,6 +175,9 @@ pub fn put_survey<capacity>(edit out: Writer<capacity>, survey: Survey) {
 }
 
 pub fn read_survey(edit reader: Reader) -> Survey? {
+  claim never panics
+  claim terminates
+
   blank = try read_stretches(edit reader)
   var digest: Digest? = none
   if try reader.flag() {
@@ -141,4 +188,10 @@ pub fn read_survey(edit reader: Reader) -> Survey? {
 
   // allow(slow-guard): it checks at most 32 stretches, once for each attach.
   Survey { blank, digest }
+}
+
+pub inline spec fn next_survey(reader: Reader) -> (Survey?, Reader) {
+  var rest = reader
+  value = read_survey(edit rest)
+  (value, rest)
 }

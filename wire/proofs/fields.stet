@@ -135,3 +135,22 @@ pub inline spec fn next_bytes(reader: Reader, size: Size) -> ([u8]?, Reader) {
   value = rest.bytes(size)
   (value, rest)
 }
+
+// The last of the first `count` stretches, and the reader after it.
+pub spec fn nth_stretch(reader: Reader, count: Int, likely: Page) -> (Stretch?, Reader) {
+  if count <= 0 { return (none, reader) }
+  (previous, rest) = nth_stretch(reader, count - 1, likely)
+  next_stretch(rest, previous, likely)
+}
+
+pub spec fn has_stretches(start: Reader, list: [Stretch], likely: Page, end: Reader) -> Bool {
+  nth_stretch(start, list.size, likely).1 == end
+    and every i in 0..list.size { nth_stretch(start, i + 1, likely).0 == list[i] }
+}
+
+// Whether the message has a count and then these stretches, from `start` to `end`.
+pub spec fn spells_stretches(start: Reader, list: [Stretch], likely: Page, end: Reader) -> Bool {
+  opaque
+
+  next_count(start).0 == list.size and has_stretches(next_count(start).1, list, likely, end)
+}
