@@ -3,13 +3,13 @@
 // Requests are numbered, and one runs only if it's the next. The last report is kept, so a request
 // that's sent again gets the same reply without running again.
 import ../board/instructions { Registers }
-import ../board/machine { Machine }
+import ../board/machine { Machine, core_of }
 import ../board/pages { page_size, ram_size }
 import ../wire/frames { Frame, Receiver, checksum_size, fresh_start, unnumbered }
 import ../wire/packer { Packer }
-import ../wire/replies { Notice, Outcome, ReplyBuffer, encode_report }
+import ../wire/replies { Notice, Outcome, ReplyBuffer, decode_report, encode_report }
 import ../wire/requests {
-  Action, Breakpoints, Request, decode_request, is_next, max_request_size, max_wants,
+  Action, Breakpoints, Request, Wants, decode_request, is_next, max_request_size, max_wants,
   max_write_size, no_breakpoints, no_pages,
 }
 import ../wire/survey { Survey }
@@ -92,11 +92,34 @@ fn Executor.run(edit self, request: Request) {
   known = if request.action is :attach { Registers {} } else { @machine.registers }
   survey = request.remembered.map(stretches => Survey(@machine.ram, stretches))
   outcome = perform(edit @machine, edit @last_run, edit @packer, request.action)
-  changed = @machine.ram.take_changes()
   (@last_number, @was_last_an_attach) = (request.number, request.action is :attach)
+  @write_report(outcome, known, request.wants, survey)
+}
 
+fn Executor.write_report(
+  edit self,
+  outcome: Outcome,
+  known: Registers,
+  wants: Wants,
+  survey: Survey?,
+) {
+  // What the host will read from these bytes is the truth about the machine.
+  claim decode_report(@last_report.written(), known) is some(report)
+    and report.outcome == outcome
+    and report.has_survey(survey)
+    and report.unpacks_to(core_of(old @machine), old @packer, @packer)
+    and report.pages.size <= wants.size
+
+  claim @machine.ram.is_unmarked() and @machine.ram.bytes == old @machine.ram.bytes
+
+  changed = @machine.ram.take_changes()
   var pages = no_pages(), contents = [u8(0); max_wants * page_size]
-  for want in request.wants.list() {
+  for done, want in wants.list() {
+    invariant pages.size <= done
+    invariant every i in 0..pages.size {
+      contents.chunk(i, page_size) == @machine.ram.bytes.chunk(pages.list()[i], page_size)
+    }
+
     if want.is_held and not changed.has(want.page) { continue }
     contents.chunk(pages.size, page_size).copy_from(@machine.ram.bytes.chunk(want.page, page_size))
     pages.push(want.page)
@@ -109,6 +132,9 @@ fn Executor.run(edit self, request: Request) {
 
 fn perform(edit machine: Machine, edit run: Run, edit packer: Packer, action: Action) -> Outcome {
   claim machine.ram.accounts_for(old machine.ram)
+  claim if result is :stopped(stop) {
+    core_of(old machine).runs_to(core_of(machine), stop.executed)
+  }
 
   match action {
     :fetch => {}

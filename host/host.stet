@@ -309,6 +309,15 @@ fn Host.take_in(edit self, take answer: Answer?, written: Write? = none) -> Outc
 }
 
 fn unpacked(take report: Report, edit packer: Packer) -> Report {
+  claim result.outcome == report.outcome
+    and result.survey == report.survey
+    and result.pages == report.pages
+  claim every end: Core {
+    every after: Packer {
+      if report.unpacks_to(end, old packer, after) { result.ends_at(end) and packer == after }
+    }
+  }
+
   if not report.pages.is_empty() {
     packed = replace(edit report.contents, List.filled(report.pages.size * page_size, u8(0)))
     packer.unpack(packed, edit report.contents)

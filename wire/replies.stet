@@ -4,6 +4,7 @@ import ./fields {
   Count, Reader, Writer, has_stretches, next_bytes, next_count, next_page, next_stretch,
   nth_stretch, slack, spells_stretches,
 }
+import ./packer { Packer }
 import ./register_changes { max_registers_size, put_registers, read_registers }
 import ./requests { Pages, max_wants }
 import ./survey { Survey, max_survey_size, put_survey, read_survey }
@@ -46,6 +47,24 @@ pub spec fn Report.ends_at(self, end: Core) -> Bool {
   @registers == end.registers
     and (every page: Page { covers(@changed, page) == end.ram.changed.has(page) })
     and @has_true_contents(end.ram.bytes)
+}
+
+// The same, for a report that `packer` has yet to unpack, and that will leave it like `after`.
+pub spec fn Report.unpacks_to(self, end: Core, packer: Packer, after: Packer) -> Bool {
+  opaque
+
+  any contents: List<u8> {
+    @contents.size <= contents.size
+      and packer.unpacks(@contents, contents, after)
+      and Report { ..self, contents }.ends_at(end)
+  }
+}
+
+pub spec fn Report.has_survey(self, survey: Survey?) -> Bool {
+  match survey {
+    some(sent) => @survey is some(found) and found.is_like(sent)
+    none => @survey is none
+  }
 }
 
 pub spec fn Report.has_true_contents(self, ram: [u8]) -> Bool {
@@ -109,10 +128,7 @@ pub fn encode_report(
     and (every page: Page { covers(report.changed, page) == changed.has(page) })
     and report.pages == pages.list()
     and report.contents == contents
-    and match survey {
-      some(sent) => report.survey is some(found) and found.is_like(sent)
-      none => report.survey is none
-    }
+    and report.has_survey(survey)
 
   out.clear()
   is_bare_step = outcome == one_step and pages.size == 0 and survey is none
