@@ -2,6 +2,7 @@
 //
 // Requests are numbered, and one runs only if it's the next. The last report is kept, so a request
 // that's sent again gets the same reply without running again.
+import ../board/core { Change }
 import ../board/instructions { Registers }
 import ../board/machine { Machine, core_of }
 import ../board/pages { page_size, ram_size }
@@ -12,23 +13,28 @@ import ../wire/requests {
   Action, Breakpoints, Request, Wants, decode_request, is_next, max_request_size, max_wants,
   max_write_size, no_breakpoints, no_pages,
 }
-import ../wire/survey { Survey }
+import ../wire/survey { Survey, ram_digest }
 
 const inbox_size = max_request_size + checksum_size
 
 pub type Agent { inbox: Receiver<inbox_size>, executor: Executor }
 
 // Only a request can change the machine, so every change is in some request's report.
-type Executor {
-  machine: Machine,
+pub type Executor {
+  pub readonly machine: Machine,
   last_number: u64,
-  last_report: ReplyBuffer,
+  pub readonly last_report: ReplyBuffer,
   was_last_an_attach: Bool = false,
-  last_run: Run = Run {},
-  packer: Packer = Packer(),
+  pub readonly last_run: Run = Run {},
+  pub readonly packer: Packer = Packer(),
 }
+  claim @machine.ram.is_unmarked()
 
-type Run { limit: u32 = 0, breakpoints: Breakpoints = no_breakpoints() }
+pub data Run { limit: u32 = 0, breakpoints: Breakpoints = no_breakpoints() }
+
+fn Run.with_changes(self, limit: u32?, breakpoints: Breakpoints?) -> Run {
+  Run { limit: limit else @limit, breakpoints: breakpoints else @breakpoints }
+}
 
 // Starts a board, stopped at the first instruction of the image.
 pub fn Agent.new(image: [u8]) -> Agent {
@@ -88,46 +94,87 @@ fn Executor.accept(edit self, request: Request) -> Bool {
   request.number == @last_number and @last_number > 0 and is_attach == @was_last_an_attach
 }
 
-fn Executor.run(edit self, request: Request) {
-  known = if request.action is :attach { Registers {} } else { @machine.registers }
-  survey = request.remembered.map(stretches => Survey(@machine.ram, stretches))
-  outcome = perform(edit @machine, edit @last_run, edit @packer, request.action)
-  (@last_number, @was_last_an_attach) = (request.number, request.action is :attach)
-  @write_report(outcome, known, request.wants, survey)
+// How things stand after an action, and before its report.
+pub spec data Performed { outcome: Outcome, machine: Machine, last_run: Run, packer: Packer }
+
+pub inline spec fn Executor.performed(self, action: Action) -> Performed {
+  var machine = @machine, last_run = @last_run, packer = @packer
+  outcome = perform(edit machine, edit last_run, edit packer, action)
+  Performed { outcome, machine, last_run, packer }
 }
 
-fn Executor.write_report(
-  edit self,
+// The registers that a host already has when it sends this action.
+fn Executor.known_before(self, action: Action) -> Registers {
+  if action is :attach { Registers {} } else { @machine.registers }
+}
+
+pub fn Executor.run(edit self, request: Request) {
+  spec done = (old self).performed(request.action)
+  spec change = Change { before: core_of(old @machine), after: core_of(done.machine) }
+  claim decode_report(@last_report.written(), (old self).known_before(request.action))
+      is some(report)
+    and report.outcome == done.outcome
+    and report.describes(change)
+    and report.unpacks_to(change.after, done.packer, @packer)
+    and report.pages.size <= request.wants.size
+    and if report.survey is some(found) {
+      request.remembered is some(stretches)
+        and found.digest == ram_digest(old @machine.ram, stretches)
+    }
+
+  claim @machine.registers == done.machine.registers and @machine.devices == done.machine.devices
+  claim @machine.ram.bytes == done.machine.ram.bytes and @last_run == done.last_run
+  claim @last_number == request.number and @was_last_an_attach == (request.action is :attach)
+
+  known = @known_before(request.action)
+  survey = request.remembered.map(stretches => Survey(@machine.ram, stretches))
+  outcome = perform(edit @machine, edit @last_run, edit @packer, request.action)
+  write_report(
+    edit @last_report,
+    edit @machine,
+    edit @packer,
+    outcome,
+    known,
+    request.wants,
+    survey,
+  )
+  (@last_number, @was_last_an_attach) = (request.number, request.action is :attach)
+}
+
+fn write_report(
+  edit out: ReplyBuffer,
+  edit machine: Machine,
+  edit packer: Packer,
   outcome: Outcome,
   known: Registers,
   wants: Wants,
   survey: Survey?,
 ) {
   // What the host will read from these bytes is the truth about the machine.
-  claim decode_report(@last_report.written(), known) is some(report)
+  claim decode_report(out.written(), known) is some(report)
     and report.outcome == outcome
     and report.has_survey(survey)
-    and report.unpacks_to(core_of(old @machine), old @packer, @packer)
+    and report.unpacks_to(core_of(old machine), old packer, packer)
     and report.pages.size <= wants.size
 
-  claim @machine.ram.is_unmarked() and @machine.ram.bytes == old @machine.ram.bytes
+  claim machine.ram.is_unmarked() and machine.ram.bytes == old machine.ram.bytes
 
-  changed = @machine.ram.take_changes()
+  changed = machine.ram.take_changes()
   var pages = no_pages(), contents = [u8(0); max_wants * page_size]
   for done, want in wants.list() {
     invariant pages.size <= done
     invariant every i in 0..pages.size {
-      contents.chunk(i, page_size) == @machine.ram.bytes.chunk(pages.list()[i], page_size)
+      contents.chunk(i, page_size) == machine.ram.bytes.chunk(pages.list()[i], page_size)
     }
 
     if want.is_held and not changed.has(want.page) { continue }
-    contents.chunk(pages.size, page_size).copy_from(@machine.ram.bytes.chunk(want.page, page_size))
+    contents.chunk(pages.size, page_size).copy_from(machine.ram.bytes.chunk(want.page, page_size))
     pages.push(want.page)
   }
 
-  packed_size = @packer.pack(edit contents[..pages.size * page_size])
+  packed_size = packer.pack(edit contents[..pages.size * page_size])
   sent = contents[..packed_size]
-  encode_report(edit @last_report, outcome, known, @machine.registers, changed, pages, sent, survey)
+  encode_report(edit out, outcome, known, machine.registers, changed, pages, sent, survey)
 }
 
 fn perform(edit machine: Machine, edit run: Run, edit packer: Packer, action: Action) -> Outcome {
@@ -136,12 +183,38 @@ fn perform(edit machine: Machine, edit run: Run, edit packer: Packer, action: Ac
     core_of(old machine).runs_to(core_of(machine), stop.executed)
   }
 
+  claim if action is :fetch | :attach | :write(_) | :set_register(_, _) {
+    result is :done and machine.devices == old machine.devices
+  }
+
+  claim run
+    == if action is :run(limit, breakpoints) {
+      (old run).with_changes(limit, breakpoints)
+    } else {
+      old run
+    }
+
+  claim match action {
+    :attach => packer == Packer()
+    :write(write) => every bytes: List<u8> {
+      every after: Packer {
+        if (old packer).unpacks(write.packed, bytes, after) and bytes.size == write.size {
+          packer == after and machine.ram.holds_write(old machine.ram, write.address, bytes)
+        }
+      }
+    }
+    else => packer == old packer
+  }
+
+  claim never panics
+  claim terminates
+
   match action {
     :fetch => {}
     :attach => packer = Packer()
     :step => return :stopped(machine.run(1))
     :run(limit, breakpoints) => {
-      run = Run { limit: limit else run.limit, breakpoints: breakpoints else run.breakpoints }
+      run = run.with_changes(limit, breakpoints)
       return :stopped(machine.run(run.limit, run.breakpoints.list()))
     }
     :write(write) => {

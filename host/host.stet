@@ -14,6 +14,8 @@ import ../wire/requests {
   Action, Breakpoints, PackedWrite, Request, Want, Wants, max_write_size, no_breakpoints, no_wants,
 }
 
+part proofs/exchanges
+
 pub data Options {
   attempts: Attempts = 8,  // A call fails once a request has been sent this often with no answer.
   lookahead: Lookahead = 256,  // This is in bytes of stack, and 0 turns all guessing off.
@@ -95,10 +97,7 @@ pub spec fn Host.is_last_request(self, bytes: [u8]) -> Bool { @channel.is_last_r
 pub fn Host.attach(edit self) fails Problem | L.Failure {
   claim succeeds == (@state is :ready)
 
-  @state = :detached
-  (@registers, @last_limit, @last_breakpoints) = (Registers {}, none, none)
-  @packer = Packer()
-  @mirror.distrust_all()
+  @forget()
 
   // Probes are numbered backward from 0, so they never run, and just ask which number the agent has
   // reached. Each has its own number, so once it's answered, no older reply is still on its way.
@@ -108,6 +107,13 @@ pub fn Host.attach(edit self) fails Problem | L.Failure {
   :out_of_step(last) = answer else fail Problem.bad_reply
   number = last.checked_add(2) else fail Problem.bad_reply
   _ = @take_in(@channel.ask(Request { ..probe, number }))
+}
+
+fn Host.forget(edit self) {
+  @state = :detached
+  (@registers, @last_limit, @last_breakpoints) = (Registers {}, none, none)
+  @packer = Packer()
+  @mirror.distrust_all()
 }
 
 // Finishes a request whose call failed with `no_answer`, or with the link's own failure. The board
@@ -139,7 +145,12 @@ pub fn Host.run(edit self, limit: u32, breakpoints: [u32] = []) -> Stop fails Pr
 fn Host.run_action(edit self, limit: u32, breakpoints: [u32]) -> Action {
   if limit == 1 and breakpoints.is_empty() { return :step }
   var comparators = no_breakpoints()
-  for address in breakpoints { comparators.push(address) }
+  for i, address in breakpoints {
+    invariant comparators.list() == breakpoints[..i]
+
+    comparators.push(address)
+  }
+
   :run(if_changed(edit @last_limit, limit), if_changed(edit @last_breakpoints, comparators))
 }
 
@@ -224,11 +235,21 @@ pub fn Host.write(edit self, address: u32, bytes: [u8]) fails Problem | L.Failur
   @check_ready()
   for offset in 0..bytes.size by max_write_size {
     write = Write { address: address + offset, bytes: bytes[offset..].first_items(max_write_size) }
-    var packed = copy write.bytes
-    packed.truncate(@packer.pack(edit packed))
-    action = Action.write(PackedWrite { address: write.address, size: write.bytes.size, packed })
-    if @perform(action, written: write) is not :done { fail @reject_reply() }
+    packed = @pack(write.bytes)
+    if @perform(write_action(write, packed), written: write) is not :done { fail @reject_reply() }
   }
+}
+
+fn Host.pack(edit self, bytes: [u8]) -> List<u8> {
+  claim result.size <= bytes.size and (old @packer).unpacks(result, bytes, @packer)
+
+  var packed = copy bytes
+  packed.truncate(@packer.pack(edit packed))
+  packed
+}
+
+fn write_action(write: Write, packed: [u8]) -> Action {
+  :write(PackedWrite { address: write.address, size: write.bytes.size, packed })
 }
 
 pub fn Host.write_word(edit self, address: u32, word: u32) fails Problem | L.Failure {
@@ -288,12 +309,27 @@ fn Host.perform(
   @check_ready()
   number = @channel.last_number().checked_add(1) else fail @reject_reply()
   @state = :waiting
-  request = Request { number, action, wants, remembered: @mirror.remembered }
-  @take_in(@channel.ask(request, @registers), written)
+  @take_in(@channel.ask(@request(number, action, wants), @registers), written)
+}
+
+fn Host.request(self, number: u64, action: Action, wants: Wants) -> Request {
+  from action
+
+  Request { number, action, wants, remembered: @mirror.remembered }
 }
 
 // An unanswered write's bytes aren't kept, so once it's recovered its pages are fetched again.
 fn Host.take_in(edit self, take answer: Answer?, written: Write? = none) -> Outcome fails Problem {
+  claim every change: Change {
+    every after: Packer {
+      if answer is some(:report(report))
+          and (old self).can_believe(report, written, change)
+          and report.unpacks_to(change.after, old @packer, after) {
+        succeeds and result == report.outcome and @knows(change.after) and @packer == after
+      }
+    }
+  }
+
   match answer else fail Problem.no_answer {
     :out_of_step(_) => {
       @state = :detached
@@ -327,17 +363,19 @@ fn unpacked(take report: Report, edit packer: Packer) -> Report {
 }
 
 spec fn Host.can_believe(self, report: Report, written: Write?, change: Change) -> Bool {
-  report.describes(change)
+  @mirror.agrees_with(change.before.ram.bytes)
+    and (if report.outcome is :stopped(_) { @registers == change.before.registers })
+    and report.describes(change)
     and (if written is some(write) { write.makes(change) and report.pages.is_empty() })
     and (if report.survey is some(survey) {
-      @mirror.is_digest_sound(survey, change.before.ram.bytes)
+      @mirror.is_digest_sound(survey.digest, change.before.ram.bytes)
     })
 }
 
 fn Host.apply(edit self, take report: Report, written: Write?) fails Problem {
   // A host that knew the board before a request knows it afterward.
   claim every change: Change {
-    if (old self).knows(change.before) and (old self).can_believe(report, written, change) {
+    if (old self).can_believe(report, written, change) and report.ends_at(change.after) {
       succeeds and @knows(change.after)
     }
   }

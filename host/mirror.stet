@@ -92,11 +92,11 @@ pub fn Mirror.distrust_all(edit self) {
   @held = PageSet {}
 }
 
-// Whether the survey's digest matches the remembered pages only if they're the same as in RAM. That
+// Whether a survey's digest matches the remembered pages only if they're the same as in RAM. That
 // rests on SHA-256, so no proof can show it.
-pub spec fn Mirror.is_digest_sound(self, survey: Survey, ram: [u8]) -> Bool {
+pub spec fn Mirror.is_digest_sound(self, digest: Digest?, ram: [u8]) -> Bool {
   stretches = @remembered else return true
-  @digest(stretches) != survey.digest
+  @digest(stretches) != digest
     or (ram.size == ram_size and every address in 0..ram_size {
       if covers(stretches.list(), address / page_size) { @byte(address) == ram[address] }
     })
@@ -104,7 +104,7 @@ pub spec fn Mirror.is_digest_sound(self, survey: Survey, ram: [u8]) -> Bool {
 
 pub fn Mirror.take_survey(edit self, survey: Survey) {
   claim every ram: List<u8> {
-    is_true = survey.has_true_blanks(ram) and (old self).is_digest_sound(survey, ram)
+    is_true = survey.has_true_blanks(ram) and (old self).is_digest_sound(survey.digest, ram)
     if is_true and (old self).agrees_with(ram) { @agrees_with(ram) }
   }
 

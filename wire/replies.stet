@@ -32,12 +32,11 @@ pub data Report {
   survey: Survey? = none,
 }
 
-// Whether an unpacked report tells the truth about a request. The host's proofs assume this.
+// Whether a report's outcome and survey are true of a request, all of whose changes are marked.
 pub spec fn Report.describes(self, change: Change) -> Bool {
   (before, after) = (change.before, change.after)
   before.ram.is_unmarked()
     and after.ram.accounts_for(before.ram)
-    and @ends_at(after)
     and (if @outcome is :stopped(stop) { before.runs_to(after, stop.executed) })
     and (if @survey is some(survey) { survey.has_true_blanks(before.ram.bytes) })
 }

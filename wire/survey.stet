@@ -37,7 +37,7 @@ pub spec fn Survey.is_like(self, other: Survey) -> Bool {
 }
 
 pub fn Survey.new(ram: Ram, remembered: Stretches) -> Survey {
-  claim result.has_true_blanks(ram.bytes)
+  claim result.has_true_blanks(ram.bytes) and result.digest == ram_digest(ram, remembered)
 
   var blank = PageSet {}
   for page in 0..page_count {
@@ -48,11 +48,17 @@ pub fn Survey.new(ram: Ram, remembered: Stretches) -> Survey {
     if is_blank(ram.bytes.chunk(page, page_size)) { blank.add(page) }
   }
 
-  digest = digest_of(
-    remembered,
+  Survey { blank: longest_stretches(blank), digest: ram_digest(ram, remembered) }
+}
+
+pub fn ram_digest(ram: Ram, stretches: Stretches) -> Digest? {
+  claim never panics
+  claim terminates
+
+  digest_of(
+    stretches,
     (edit hash, page) => hash_page(edit hash, page, ram.bytes.chunk(page, page_size)),
   )
-  Survey { blank: longest_stretches(blank), digest }
 }
 
 // `add` has to pass each page's bytes to `hash_page`.

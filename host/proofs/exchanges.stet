@@ -1,0 +1,131 @@
+// Laws that join the host's proofs to the agent's. A request goes straight to the real executor,
+// and its report's bytes straight to the real host, so only the channel and the cable are left out.
+part of host
+
+import ../../agent/agent { Executor }
+import ../../board/machine { Machine, core_of }
+import ../../wire/cable { Cable }
+import ../../wire/replies { decode_report }
+import ../../wire/survey { ram_digest }
+
+// Whether all that the host knows of the board and its agent is true.
+spec fn is_in_step(host: Host<Cable>, executor: Executor) -> Bool {
+  host.knows(core_of(executor.machine))
+    and host.packer == executor.packer
+    and (if host.last_limit is some(limit) { limit == executor.last_run.limit })
+    and (if host.last_breakpoints is some(known) { known == executor.last_run.breakpoints })
+}
+
+// This is false only if SHA-256 gives the remembered pages and different ones the same digest.
+spec fn has_no_collision(host: Host<Cable>, executor: Executor) -> Bool {
+  ram = executor.machine.ram
+  stretches = host.mirror.remembered else return true
+  host.mirror.is_digest_sound(ram_digest(ram, stretches), ram.bytes)
+}
+
+// An attach puts a host in step, whatever has happened to it or to the board.
+pub fn attach_in_step(edit host: Host<Cable>, edit executor: Executor, number: u64) {
+  claim succeeds and is_in_step(host, executor)
+
+  host.forget()
+  _ = exchange(edit host, edit executor, Request { number, action: :attach, wants: no_wants() })
+}
+
+// A run keeps it in step, and has the limit and breakpoints that were asked for, sent or not.
+pub fn run_in_step(
+  edit host: Host<Cable>,
+  edit executor: Executor,
+  number: u64,
+  limit: u32,
+  breakpoints: [u32],
+  wants: Wants,
+) {
+  spec was_in_step = is_in_step(old host, old executor) and has_no_collision(old host, old executor)
+  require breakpoints.size <= max_breakpoints
+  claim if was_in_step { succeeds and is_in_step(host, executor) }
+  claim before Machine.run(_, its_limit, its_breakpoints) {
+    if was_in_step { its_limit == limit and its_breakpoints == breakpoints }
+  }
+
+  action = host.run_action(limit, breakpoints)
+  _ = exchange(edit host, edit executor, host.request(number, action, wants))
+}
+
+// A write keeps it in step, and puts exactly its bytes in RAM.
+pub fn write_in_step(
+  edit host: Host<Cable>,
+  edit executor: Executor,
+  number: u64,
+  write: Write,
+  is_recovered: Bool,
+) {
+  require write.bytes.size <= max_write_size
+  claim if is_in_step(old host, old executor) and has_no_collision(old host, old executor) {
+    succeeds
+      and is_in_step(host, executor)
+      and executor.machine.ram.holds_write(old executor.machine.ram, write.address, write.bytes)
+  }
+
+  packed = host.pack(write.bytes)
+  request = host.request(number, write_action(write, packed), no_wants())
+
+  // A write that had to be recovered is taken in without its bytes.
+  _ = exchange(edit host, edit executor, request, if is_recovered { none } else { write })
+}
+
+// So does every other request.
+pub fn other_in_step(
+  edit host: Host<Cable>,
+  edit executor: Executor,
+  number: u64,
+  action: Action,
+  wants: Wants,
+) {
+  require action is not :attach | :run(_, _) | :write(_)
+  claim if is_in_step(old host, old executor) and has_no_collision(old host, old executor) {
+    succeeds and is_in_step(host, executor)
+  }
+
+  _ = exchange(edit host, edit executor, host.request(number, action, wants))
+}
+
+fn exchange(
+  edit host: Host<Cable>,
+  edit executor: Executor,
+  request: Request,
+  written: Write? = none,
+) -> Outcome fails Problem {
+  spec done = (old executor).performed(request.action)
+  claim executor.last_run == done.last_run and executor.machine.ram.bytes == done.machine.ram.bytes
+  claim if is_prepared(old host, old executor, request, written) {
+    succeeds and host.knows(core_of(executor.machine)) and host.packer == executor.packer
+  }
+
+  spec change = Change { before: core_of(executor.machine), after: core_of(done.machine) }
+  executor.run(request)
+  report = decode_report(executor.last_report.written(), host.registers) else fail :bad_reply
+  prove if is_prepared(old host, old executor, request, written) {
+    host.can_believe(report, written, change)
+      and report.unpacks_to(change.after, host.packer, executor.packer)
+  }
+
+  host.take_in(:report(report), written)
+}
+
+spec fn is_prepared(
+  host: Host<Cable>,
+  executor: Executor,
+  request: Request,
+  written: Write?,
+) -> Bool {
+  (machine, done) = (executor.machine, executor.performed(request.action))
+  host.mirror.agrees_with(machine.ram.bytes)
+    and host.registers == (if request.action is :attach { Registers {} } else { machine.registers })
+    and host.packer == done.packer
+    and (request.remembered is none
+      or (request.remembered == host.mirror.remembered and has_no_collision(host, executor)))
+    and (if written is some(write) {
+      request.wants.size == 0
+        and done.machine.ram.holds_write(machine.ram, write.address, write.bytes)
+    })
+}
