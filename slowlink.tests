@@ -103,6 +103,8 @@ fn attach(edit debugger: Host<Meter>) {
 fn recover(edit debugger: Host<Meter>) -> Outcome {
   loop {
     expect debugger.read(0, 1) fails :needs_recovery
+    expect debugger.write(heap, "refused") fails :needs_recovery
+    expect debugger.run(usual_limits[1], usual_breakpoints) fails :needs_recovery
     outcome = debugger.recover() catch :no_answer { continue }
     return outcome else panic("a request was unanswered")
   }

@@ -60,6 +60,10 @@ pub unique type Host<L: Link> {
   mirror: Mirror,
   predictor: Predictor,
 }
+  // A call that's refused isn't sent, so it mustn't teach the packer or change the remembered run.
+  claim every pub method except [attach, recover, link] {
+    if old @state is not :ready { fails and identical(self, old self) }
+  }
 
 // Sends nothing. Call `attach` next.
 pub fn Host.new(take link: L, options: Options = Options {}) -> Host<L> {
