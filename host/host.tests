@@ -371,3 +371,15 @@ test "a reply that doesn't fit its request isn't believed" {
 
   expect host.register(:pc) fails :not_attached
 }
+
+test "no report crashes the host, even if its checksum is right" (junk: List<u8>) {
+  notice = Notice { checksum: Frame(unnumbered, []).checksum, last_number: 0 }.encode()
+  replies = [framed(notice.written()), bare_report(:done, 2), bare_report(:done, 3)].list()
+  var host = Host(Script { replies: replies + [framed(junk, 4), []] }, Options { attempts: 1 })
+  host.attach()
+  host.write(0, counter() + List.filled(52, u8(0)))
+  _ = host.run(9) catch problem {
+    expect problem is :no_answer | :bad_reply
+    expect host.read(0, 4) fails :needs_recovery | :not_attached
+  }
+}

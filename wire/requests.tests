@@ -47,6 +47,29 @@ test "a request reads back the same" (number: Numbered, value: u32, wanted: List
   expect decode_request(Frame(number, message), each(number - 1, number)) == request
 }
 
+test "any register, device, breakpoints or write reads back the same" (
+  register: Register,
+  device: Device,
+  value: u32,
+  addresses: List<u32>,
+  bytes: List<u8>,
+) {
+  var breakpoints = no_breakpoints()
+  for address in addresses.first_items(max_breakpoints) { breakpoints.push(address) }
+  size = Int(value % (max_write_size + 1))
+  address = value % (ram_size - size + 1)
+  action = each(
+    Action.set_register(register, value),
+    :read_device(device),
+    :write_device(device, value),
+    :run(none, breakpoints),
+    :write(PackedWrite { address, size, packed: bytes.first_items(size) }),
+  )
+  request = Request { number: 3, action, wants: no_wants() }
+  message = encoded(request)
+  expect decode_request(Frame(3, message), 2) == request
+}
+
 test "the longest request fits" {
   bytes = List.filled(max_write_size, u8(1))
   request = Request {
