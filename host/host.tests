@@ -48,6 +48,14 @@ test "after an unanswered step, nothing is trusted until it's recovered" {
   expect host.recover() is none
 }
 
+test "a recovery counts as a resend" {
+  var host = attached(counter(), Options { attempts: 1 })
+  host.link().plan([:lost])
+  expect host.step() fails :no_answer
+  _ = host.recover()
+  expect host.traffic().round_trips == 4 and host.traffic().resends == 1
+}
+
 test "a new host takes over, whatever the last one left on the cable" {
   var first = Host(Cable(Agent.new(counter())), Options { attempts: 1 })
   first.link().plan(List.filled_by(4, _ => each(Mishap.intact, :repeated, :late)))
@@ -283,6 +291,16 @@ test "each read of a device reaches it once, however often it's sent" {
   expect host.read_word(ram_size) == 0
   expect host.read(ram_size, 4) == [1, 0, 0, 0]
   expect host.link().agent.machine().devices.next_sample == 2
+}
+
+test "each device is reached at its own address, and no other is disturbed" {
+  var host = attached([])
+
+  // A capture takes samples, so the sample register is written last.
+  for device in reverse Device.all { host.write_word(u32(device.address), u32(100 + Int(device))) }
+  device = each(Device.all)
+  expect host.read_word(u32(device.address)) == 100 + Int(device)
+  expect host.link().agent.machine().devices.next_sample == 100 + Int(device is :sample)
 }
 
 test "a read that strays out of RAM sends nothing" {

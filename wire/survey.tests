@@ -1,3 +1,5 @@
+import random
+
 // These are as many as fit, and far enough apart to take the most bits.
 pub fn widest_stretches() -> Stretches {
   var stretches = no_stretches()
@@ -30,4 +32,18 @@ test "the digest tells where a byte is, and covers only the remembered pages" {
   })
 
   expect digests[0] == digests[1] and digests[1] != digests[2] and digests[2] != digests[3]
+}
+
+// The host and the agent share this code, so they'd agree on a digest that left something out.
+test "the digest covers every byte of the remembered pages, and where it is" (seed: Int) {
+  var rng = random.new(seed), ram = Ram.new([]), hashed = List<u8>()
+  for stretch in widest_stretches().list() {
+    for page in [stretch.first, stretch.first + 1 + rng.below(254), stretch.end - 1] {
+      ram.store_byte(page * page_size + rng.below(page_size), u8(1 + rng.below(255)))
+      hashed.put_le16(u16(page))
+      hashed.extend(ram.bytes.chunk(page, page_size))
+    }
+  }
+
+  expect ram_digest(ram, widest_stretches()) == sha256.sha256(hashed)
 }

@@ -16,7 +16,7 @@ spec fn is_in_step(host: Host<Cable>, executor: Executor) -> Bool {
     and (if host.last_breakpoints is some(known) { known == executor.last_run.breakpoints })
 }
 
-// This is false only if SHA-256 gives the remembered pages and different ones the same digest.
+// This is false only if the remembered pages have changed, and yet have the same digest.
 spec fn has_no_collision(host: Host<Cable>, executor: Executor) -> Bool {
   ram = executor.machine.ram
   stretches = host.mirror.remembered else return true
