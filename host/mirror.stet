@@ -93,7 +93,7 @@ pub fn Mirror.distrust_all(edit self) {
 }
 
 // Whether a survey's digest matches the remembered pages only if they're the same as in RAM. That
-// rests on SHA-256, so no proof can show it.
+// rests on SHA-256, and on tests of what's hashed.
 pub spec fn Mirror.is_digest_sound(self, digest: Digest?, ram: [u8]) -> Bool {
   stretches = @remembered else return true
   @digest(stretches) != digest
@@ -198,6 +198,8 @@ pub fn Mirror.follow_run(
     report.changed.clear()
   }
 
+  // The mirror now shows some point in the run, and what's left of the report lists all that has
+  // changed since that point.
   prove every change: Change {
     if (old self).starts(change, known, executed) and whole.ends_at(change.after) {
       @agrees_outside(report.changed, change.after.ram.bytes)
@@ -258,7 +260,6 @@ inline fn Mirror.replay_one(edit self, edit registers: Registers) -> Bool {
         and @keeps_up_with(next.ram)
     }
   } by {
-    unfold Core { registers: old registers, ram }.next()
     cases decode(ram.word_at((old registers).get(:pc)) else 0) else :halt
   }
 

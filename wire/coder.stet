@@ -155,7 +155,6 @@ pub fn Decoder.new(code: [u8]) -> Decoder {
   for done in 0..4 {
     invariant decoder == decoder_at(code, done - 4, Interval {})
 
-    proof window_moves(code, done - 4)
     decoder.advance()
   }
 

@@ -58,11 +58,6 @@ pub fn Writer.put_bits<capacity>(edit self, value: u32, width: Width) {
       (old self).reader_of(message) is some(before)
         and next_bits(before, width) == (low_bits(value, width), after)
     }
-  } by {
-    same_bits_are_equal(
-      next_bits(Reader { message, at: min(old @bit_count, 8 * message.size) }, width).0 else 0,
-      low_bits(value, width),
-    )
   }
 
   @store_bits(value, width)
@@ -78,23 +73,7 @@ inline fn Writer.store_bits<capacity>(edit self, value: u32, width: Width) {
   }
 
   (at, used) = (@bit_count / 8, @bit_count % 8)
-  word = low_bits(@buffer[at], used) | u64(low_bits(value, width)) << used
-  prove every place in 0..64 {
-    has_bit(word, place)
-      == if place < used {
-        has_bit(@buffer[at], place)
-      } else {
-        place < used + width and has_bit(value, place - used)
-      }
-  } by bits
-
-  @buffer.store_le64(at, word)
-  prove every bit in 8 * at..8 * at + 64 {
-    bit_at(@buffer, bit) == has_bit(word, bit - 8 * at)
-  } by {
-    bit_is_in_a_byte(word, bit - 8 * at)
-  }
-
+  @buffer.store_le64(at, low_bits(@buffer[at], used) | u64(low_bits(value, width)) << used)
   @bit_count += width
 }
 
@@ -127,8 +106,8 @@ pub fn Writer.put_count<capacity>(edit self, count: Count) {
   }
 
   width = (count + 1).bit_width() - 1
-  prove low_bits(u32(1) << width, width + 1) == u32(1) << width by { cases width }
-  prove (1 << width) + low_bits(u32(count + 1), width) == count + 1 by { cases width }
+  prove low_bits(u32(1) << width, width + 1) == u32(1) << width
+  prove (1 << width) + low_bits(u32(count + 1), width) == count + 1
   @put_bits(u32(1) << width, width + 1)
   @put_bits(u32(count + 1), width)
 }
@@ -144,7 +123,6 @@ pub fn Writer.put_number<capacity>(edit self, number: u32) {
   }
 
   highest = max(number.bit_width() - 1, 0)
-  prove low_bits(u32(highest), 5) == highest
   prove number
     == if highest == 0 {
       low_bits(number, 1)
@@ -164,10 +142,6 @@ pub fn Writer.put_last_number<capacity>(edit self, number: u64) {
   width = number.bit_width()
   @store_bits(u32.wrap(number), min(width, 32))
   if width > 32 { @store_bits(u32(number >> 32), width - 32) }
-  proof halves_have_the_bits(number, u32.wrap(number), u32(number >> 32))
-  prove every place in 0..64 {
-    if place >= width { not has_bit(number, place) }
-  } by bits
 
   prove every place in 0..72 {
     bit_at(@written(), old @bit_count + place) == has_bit(number, place)
@@ -248,16 +222,9 @@ fn Reader.peek(self) -> u64 {
   }
 
   word = @message[@at / 8..].first_items(8).load_le64_padded()
-  prove every i in 0..8 { word.le_bytes()[i] == (@message.get(@at / 8 + i) else 0) }
   prove every place in 0..64 {
     has_bit(word, place) == bit_at(@message, @at / 8 * 8 + place)
-  } by {
-    bit_is_in_a_byte(word, place)
   }
-
-  prove every place in 0..64 {
-    has_bit(word >> (@at % 8), place) == (place + @at % 8 < 64 and has_bit(word, place + @at % 8))
-  } by bits
 
   word >> (@at % 8)
 }

@@ -311,7 +311,6 @@ inline fn code_evenly<C: Coder>(edit coder: C, given: u32, width: Int) -> u32 {
 
   var value: u32 = 0
   for place in 0..width {
-    invariant if C.is_encoder { value == given & ((u32(1) << place) - 1) }
     invariant every code: List<u8> {
       if coder.decoder_of(code) is some(now) {
         (old coder).decoder_of(code) is some(before) and read_evenly(before, place) == (value, now)

@@ -49,8 +49,6 @@ fn shortest_change(own: u32, value: u32, known: Registers) -> Change {
 
     if basis.bits >= best.bits() { break }
     for other in 0..if basis.names_other { register_count } else { 1 } {
-      invariant best.value(own, known) == value
-
       distance = zigzag(value -% basis.value(own, known.values[other]))
       change = Change { basis, other: u32(other), distance }
       if change.bits() < best.bits() { best = change }

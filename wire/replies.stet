@@ -206,7 +206,6 @@ fn put_pages(edit out: ReplyBuffer, pages: [Page], contents: [u8]) {
   out.put_count(pages.size)
   if pages.is_empty() { return }
   for i, page in pages {
-    invariant out.bit_count <= old out.bit_count + 32 + 16 * i
     invariant every message: List<u8> {
       if out.reader_of(message) is some(after) {
         (old out).reader_of(message) is some(before)

@@ -98,9 +98,6 @@ pub fn longest_stretches(set: PageSet) -> Stretches {
   while stretch_after(set, previous) is some(stretch) {
     decreases page_count - (previous?.end else 0)
     invariant every other in kept.list() { other.end <= (previous?.end else 0) }
-    invariant every other in kept.list() {
-      every page in other.first..other.end { set.has(page) }
-    }
 
     previous = stretch
     if kept.is_full() and kept.list().find_min_by(other => other.size()) is some(shortest) {
@@ -154,7 +151,6 @@ pub fn read_stretches(edit reader: Reader) -> Stretches? {
   spec start = reader
   for i in 0..count {
     invariant stretches.size == i and has_stretches(start, stretches.list(), 0, reader)
-    invariant are_in_order(stretches.list())
 
     prove nth_stretch(start, i + 1, 0) == next_stretch(reader, stretches.list().last(), 0)
     stretches.push(try reader.stretch(stretches.list().last(), 0))

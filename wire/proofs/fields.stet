@@ -14,13 +14,6 @@ proof fn same_bits_are_equal(a: u64, b: u64) {
   claim a == b or any place in 0..64 { has_bit(a, place) != has_bit(b, place) } by bits
 }
 
-proof fn bit_is_in_a_byte(word: u64, place: Int) {
-  require 0 <= place < 64
-  claim has_bit(word, place) == has_bit(word.le_bytes()[place / 8], place % 8)
-
-  cases place / 8
-}
-
 proof fn whole_bytes_match(a: [u8], b: [u8], size: Int) {
   claim if size <= min(a.size, b.size)
       and (every at in 0..8 * size { bit_at(a, at) == bit_at(b, at) }) {
@@ -39,8 +32,6 @@ proof fn byte_differs(a: [u8], b: [u8], i: Int) {
 
   place = (a[i] ^ b[i]).trailing_zeros()
   claim a[i] == b[i] or (place < 8 and bit_at(a, 8 * i + place) != bit_at(b, 8 * i + place))
-
-  prove a[i] == b[i] or (place < 8 and has_bit(a[i], place) != has_bit(b[i], place)) by bits
 }
 
 pub proof fn ends_where_written<capacity>(writer: Writer<capacity>) {
@@ -72,15 +63,6 @@ proof fn last_number_reads_back(reader: Reader, number: u64) {
   (high, end) = next_bits(rest, min(rest.bits_left(), 32))
   same_bits_are_equal(end.peek(), 0)
   same_bits_are_equal(u64(high else 0) <<% 32 | (low else 0), number)
-  halves_have_the_bits(u64(high else 0) <<% 32 | (low else 0), low else 0, high else 0)
-}
-
-proof fn halves_have_the_bits(number: u64, low: u32, high: u32) {
-  require number == u64(high) <<% 32 | low
-  claim every place in 0..64 {
-    has_bit(number, place)
-      == if place < 32 { has_bit(low, place) } else { has_bit(high, place - 32) }
-  } by bits
 }
 
 // Each of these is what a reader returns, and the reader afterward.

@@ -61,7 +61,6 @@ proof fn form_reads_back(
   }
 
   unfold Packer.code_form
-  cases given == model.successors[model.slot()]
 }
 
 inline spec fn coded_data<C: Coder + Copy>(
@@ -134,7 +133,6 @@ proof fn word_reads_back(
   form_reads_back(packer, encoder, word, is_instruction, code)
   data_reads_back(model, coder, word, code)
   instruction_reads_back(model, coder, word, code)
-  cases form
 }
 
 spec data Reading { word: u32, packer: Packer, decoder: Decoder }
