@@ -3,6 +3,7 @@
 // Requests are numbered, and one runs only if it's the next. The last report is kept, so a request
 // that's sent again gets the same reply without running again.
 import ../board/core { Change }
+import ../board/devices { Devices }
 import ../board/instructions { Registers }
 import ../board/machine { Machine, core_of }
 import ../board/pages { page_size, ram_size }
@@ -185,6 +186,11 @@ fn perform(edit machine: Machine, edit run: Run, edit packer: Packer, action: Ac
 
   claim if action is :fetch | :attach | :write(_) | :set_register(_, _) {
     result is :done and machine.devices == old machine.devices
+  }
+
+  claim if action is :read_device(device) {
+    Devices.read.calls.size == 1
+      and any Devices.read(_, which) returned value { which == device and result == :value(value) }
   }
 
   claim run

@@ -1,5 +1,6 @@
 // Laws that join the host's proofs to the agent's. A request goes straight to the real executor,
-// and its report's bytes straight to the real host, so only the channel and the cable are left out.
+// and its report's bytes straight to the real host. That leaves out the request's encoding, the
+// frames and the channel. The host's link is never used.
 part of host
 
 import ../../agent/agent { Executor }
@@ -43,6 +44,7 @@ pub fn run_in_step(
   spec was_in_step = is_in_step(old host, old executor) and has_no_collision(old host, old executor)
   require breakpoints.size <= max_breakpoints
   claim if was_in_step { succeeds and is_in_step(host, executor) }
+  claim Machine.run.calls.size == 1
   claim before Machine.run(_, its_limit, its_breakpoints) {
     if was_in_step { its_limit == limit and its_breakpoints == breakpoints }
   }
@@ -112,6 +114,7 @@ fn exchange(
   host.take_in(:report(report), written)
 }
 
+// The host has already packed any write, so its packer is as the agent's will be after the action.
 spec fn is_prepared(
   host: Host<Cable>,
   executor: Executor,
