@@ -69,15 +69,37 @@ On one core, bench/main.stet measures about 0.6 µs for a step, 13 ns for a word
 
 ## What's proved
 
-- Whatever an instruction, a device or the host's write changes in RAM, its page is marked as changed.
-- If the mirror is true, and a report lists the pages that changed and has true contents, the mirror is still true once it has dropped those pages and taken in those contents. It also stays true through the host's own write. A true mirror gives out only the board's bytes.
-- From when a request fails unanswered until it's recovered or the host attaches again, no read of memory or of a register succeeds.
+**The host stays in step with the board** (host/proofs/exchanges.stet). In step means that its registers and every byte that it holds are the board's, and that its compressor, and any limit and breakpoints that it remembers, are the agent's.
+
+- An attach trusts nothing from before, and puts the host in step, whatever has happened to either side.
+- Every other request keeps it in step, and a replay never contradicts the agent's report. That covers what instructions and devices store, a replay that finishes or stops part of the way, a survey's blank pages, and the report's compression and encoding.
+- A write's request puts exactly its bytes in RAM. A run's request runs the machine once, with the limit and breakpoints that were asked for.
+- If the host is in step when `read`, `read_many` or `register` returns, the RAM or register that it gives is the board's.
+
+These proofs hand each request straight to the agent, and the bytes of its report straight to the host. So they stop short of the cable: that each request and its own report arrive, once and intact, is only tested. They also assume that pages kept across an attach haven't changed if their digest hasn't.
+
+**A request runs once** (proved.stet and agent/agent.stet).
+
+- A step, a run or a read of a device makes at most one request, however often it's sent. `recover` sends only the unanswered request's own frame. Each new request but an attach has the next number.
 - Given a request whose number it has already used, the agent runs nothing and changes nothing. Running a request uses up its number, and an attached host's next request does run.
+- From when a request fails unanswered until it's recovered or the host attaches again, every read, write and run fails, and leaves the host as it was.
+
+**A device is read only when you ask.**
+
+- The host asks to read a device only in a read of exactly that register, and never answers such a read without asking. The agent then reads that device once.
 - A request that only fetches pages, attaches, or writes RAM or a register leaves the devices alone.
-- Whatever bytes arrive, the agent finishes with them, doesn't crash and doesn't use the heap.
+
+**Whatever bytes arrive,** the agent finishes with them, doesn't crash and doesn't use the heap.
 
 ## What's only tested
 
-That a replay or a survey leaves the mirror true is only tested. So are the parts that join the proofs up: that the marks and pages reach the host through encoding, compression and framing, that registers stay up to date, that attaching stops the mirror being trusted, that the host resends under the same number, and that it reads a device only when asked. The guesses, the round-trip counts and what each instruction computes are also only tested. slowlink.tests and bench/session/main.tests compare a host on a bad cable with a machine that's used directly.
+- The way over the cable: encoding requests, framing, matching a reply to its request, repeating a report, and noticing a reset.
+- That `run`, `write` and the other calls put the proved steps together as the proofs do, split long reads and writes correctly, and return the outcome that was reported.
+- The savings. A mirror that held nothing would be in step too, so the pages that it keeps, the guesses, the compression ratio and the round-trip counts are only tested.
+- What each instruction and device computes, where a run stops, that `set_register` and a write to a device store their value, and that the digest covers every remembered byte.
 
-Damage on the cable is checked at run time by a CRC-32, which misses about one badly damaged frame in four billion. Pages that are kept across an attach are checked at run time by a SHA-256.
+slowlink.tests compares a host on a bad cable with a machine that's used directly, through resets, second hosts, abandoned requests and long writes. bench/session/main.tests compares them on the benchmark's session.
+
+## What's checked at run time
+
+Damage on the cable is checked by a CRC-32, which misses about one badly damaged frame in four billion. Pages that are kept across an attach are checked by a SHA-256. A finished replay is checked against the report's registers and pages.
