@@ -337,6 +337,15 @@ test "a long write is split up" {
   expect host.read(ram_size - 4097, 4097) == bytes
 }
 
+test "recovering a long write finishes all of it" {
+  var host = attached([], Options { attempts: 1 })
+  bytes = List.filled(8192, u8(7))
+  host.link().plan([:intact, :intact, :lost])
+  expect host.write(0, bytes) fails :no_answer
+  expect host.recover() == :done
+  expect host.link().agent.machine().ram.bytes.count(byte => byte == 7) == bytes.size
+}
+
 test "a write that had to be recovered isn't hidden by the mirror" {
   var host = attached([], Options { attempts: 1 })
   expect host.read_word(8) == 0
