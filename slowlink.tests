@@ -135,17 +135,9 @@ fn check_reads(edit debugger: Host<Meter>, plain: Machine, ranges: [(u32, Size)]
   }
 }
 
-// If one request of a long write goes unanswered, the caller has to write it all again.
 fn check_write(edit debugger: Host<Meter>, edit plain: Machine, address: u32, bytes: [u8]) {
   plain.ram.store(address, bytes)
-  loop {
-    debugger.write(address, bytes) catch :no_answer {
-      expect recover(edit debugger) == :done
-      if bytes.size > 2048 { continue }
-    }
-
-    return
-  }
+  debugger.write(address, bytes) catch :no_answer { expect recover(edit debugger) == :done }
 }
 
 const heap: u32 = 0x400
@@ -266,11 +258,12 @@ fn check_session(calls: [Call], options: Options, line: CableOptions) {
       expect debugger.register(register) == plain.registers.get(register)
     }
 
+    // A call that has returned, or has been recovered, has had all of its effect.
     expect debugger.link().cable.agent.machine().devices == plain.devices
+    expect debugger.link().cable.agent.machine().ram.bytes == plain.ram.bytes
   }
 
   check_reads(edit debugger, plain, [(0, 1024), (heap, heap_size), (ram_size - 512, 512)])
-  expect debugger.link().cable.agent.machine().ram.bytes == plain.ram.bytes
   traffic = debugger.traffic()
   expect traffic.round_trips == debugger.link().sendings
   expect traffic.bytes_sent + traffic.bytes_received == debugger.link().bytes
