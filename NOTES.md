@@ -18,7 +18,7 @@
 - Device registers are never mirrored.
 - A run doesn't stop at a breakpoint that it starts on, unless it comes back to it.
 - An instruction that halts or faults changes nothing and isn't counted, and pc stays on it.
-- A write of more than 2,048 bytes is several requests. If one fails, the earlier ones stay done, and `recover` finishes only that one.
+- A write of more than 2,048 bytes is several requests. If one fails and I attach in place of recovering, the earlier ones stay done, and the later ones are never sent.
 - A resend counts as a round trip, and so does each one that `recover` makes. A sending that fails with the link's own failure isn't counted. If a request's first attempt meets damage, it's usually resent at once. An attach, and every later attempt, waits for the link's timeout.
 - Stray bytes just before a request or its reply can cost an attempt.
 - A run whose report contradicts the host's replay fails with `:bad_reply`.

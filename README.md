@@ -34,10 +34,10 @@ fn main() {
 | `read(address, size)`, `read_word(address)` | Reads RAM, or one device register | 1 for each 32 missing pages, or 1 for a device |
 | `read_many(ranges)` | Reads several ranges of RAM together | 1 for each 32 missing pages |
 | `write(address, bytes)`, `write_word(address, word)` | Writes RAM, or one device register | 1 for each 2,048 bytes |
-| `recover()` | Finishes an unanswered request, and returns its outcome | 1 |
+| `recover()` | Finishes an unanswered request, and returns its outcome | 1, and those that a long write has left |
 | `traffic()` | Counts round trips, resends and bytes | 0 |
 
-A request is sent again until it's answered, up to `Options.attempts` times. After that the call fails with `:no_answer`, and the request may or may not have run. Don't repeat the call: `recover()` finishes the request, so that it has run exactly once. Until then, the host refuses to read or change the board. If the board has been reset, the next round trip fails with `:not_attached`.
+A request is sent again until it's answered, up to `Options.attempts` times. After that the call fails with `:no_answer`, and the request may or may not have run. Don't repeat the call: `recover()` finishes the request, so that it has run exactly once, and sends the rest of a long write. Until then, the host refuses to read or change the board. Only a read of RAM has to be made again afterward. If the board has been reset, the next round trip fails with `:not_attached`.
 
 `Options.lookahead` says how much stack to fetch ahead. Guessing trades bytes for round trips, so it saves the most time where latency is high, and 0 turns it off.
 
@@ -80,9 +80,10 @@ These proofs hand each request straight to the agent, and the bytes of its repor
 
 **A request runs once** (proved.stet and agent/agent.stet).
 
-- A step, a run or a read of a device makes at most one request, however often it's sent. `recover` sends only the unanswered request's own frame. Each new request but an attach has the next number.
+- A step, a run or a read of a device makes at most one request, however often it's sent. `recover` then sends only that request's own frame. Each new request but an attach has the next number.
 - Given a request whose number it has already used, the agent runs nothing and changes nothing. Running a request uses up its number, and an attached host's next request does run.
 - From when a request fails unanswered until it's recovered or the host attaches again, every read, write and run fails, and leaves the host as it was.
+- `recover` makes no new request but a write, and doesn't succeed while part of a long write is still waiting to be sent.
 
 **A device is read only when you ask.**
 

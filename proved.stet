@@ -80,7 +80,20 @@ pub fn call_host(edit host: Host<AnyLink>, call: Call) {
 
   // Until a request is answered, only an attach makes another. Any other has the next number.
   claim before Channel<AnyLink>.ask(channel, request, _) {
-    call is :attach or ((old host).is_ready() and request.number == channel.last_number() + 1)
+    was_recovered = call is :recover and Host.take_in returned _
+    call is :attach
+      or (request.number == channel.last_number() + 1
+        and ((old host).is_ready() or (was_recovered and request.action is :write(_))))
+  }
+
+  // Only a write leaves anything unsent, and the host isn't ready again until it has all been sent
+  // or an attach has given it up.
+  claim if host.has_unsent_write() and not (old host).has_unsent_write() {
+    call is :write(_, _) | :write_word(_, _)
+  }
+
+  claim if host.is_ready() and host.has_unsent_write() {
+    (old host).is_ready() and (old host).has_unsent_write()
   }
 
   match call {
@@ -115,10 +128,13 @@ pub fn read_device_once(edit host: Host<AnyLink>, device: Device) -> List<u8> {
   host.read(u32(device.address), 4)
 }
 
-// Recovering sends only that same frame, however often it's tried.
+// Unless a write has more to send, recovering sends only that same frame, however often it's tried.
 pub fn recover_same_request(edit host: Host<AnyLink>) {
-  claim before Line.send(bytes) { (old host).is_last_request(bytes) }
-  claim every bytes: List<u8> {
+  claim before Line.send(bytes) {
+    (old host).has_unsent_write() or (old host).is_last_request(bytes)
+  }
+
+  claim (old host).has_unsent_write() or every bytes: List<u8> {
     host.is_last_request(bytes) == (old host).is_last_request(bytes)
   }
 

@@ -48,6 +48,10 @@ Problem is Shown {
 // a request is sent until the report has been taken in, however the call ends.
 type State = detached | waiting | ready
 
+// As much of a write as fits in one request.
+type Piece { address: Int, bytes: List<u8> }
+  where bytes.size <= max_write_size, is_in_ram(address, bytes.size)
+
 // It's unique because a copy wouldn't hear of the changes that the original was told about.
 pub unique type Host<L: Link> {
   channel: Channel<L>,
@@ -56,6 +60,7 @@ pub unique type Host<L: Link> {
   registers: Registers = Registers {},
   last_limit: u32? = none,
   last_breakpoints: Breakpoints? = none,
+  unsent: Deque<Piece> = Deque(),  // This is the rest of a write that was held up.
   packer: Packer = Packer(),
   mirror: Mirror,
   predictor: Predictor,
@@ -90,14 +95,18 @@ pub spec fn Host.knows_nothing(self) -> Bool {
     and @packer == Packer()
     and @last_limit is none
     and @last_breakpoints is none
+    and not @has_unsent_write()
 }
+
+pub spec fn Host.has_unsent_write(self) -> Bool { not @unsent.is_empty() }
 
 pub spec fn Host.is_ready(self) -> Bool { @state is :ready }
 
 pub spec fn Host.is_last_request(self, bytes: [u8]) -> Bool { @channel.is_last_request(bytes) }
 
 // Starts afresh, and trusts nothing that was known of the board. This takes two round trips, and
-// leaves the board's program where it was. If it fails, call it again.
+// leaves the board's program where it was. It gives up the rest of a write that failed. If it
+// fails, call it again.
 pub fn Host.attach(edit self) fails Problem | L.Failure {
   claim succeeds == (@state is :ready)
 
@@ -116,19 +125,24 @@ pub fn Host.attach(edit self) fails Problem | L.Failure {
 fn Host.forget(edit self) {
   @state = :detached
   (@registers, @last_limit, @last_breakpoints) = (Registers {}, none, none)
+  @unsent.clear()
   @packer = Packer()
   @mirror.distrust_all()
 }
 
 // Finishes a request whose call failed with `no_answer`, or with the link's own failure. The board
-// runs it now if it hasn't already, and either way this returns its outcome. Returns none if no
-// request is unanswered.
+// runs it now if it hasn't already, and either way this returns its outcome. If it was part of a
+// long write, the rest is written too. Returns none if no request is unanswered.
 pub fn Host.recover(edit self) -> Outcome? fails Problem | L.Failure {
   claim succeeds == (@state is :ready)
 
   match @state {
     :detached => fail Problem.not_attached
-    :waiting => @take_in(@channel.ask_again())
+    :waiting => {
+      outcome = @take_in(@channel.ask_again())
+      @send_unsent()
+      outcome
+    }
     :ready => none
   }
 }
@@ -225,7 +239,7 @@ pub fn Host.read_many(edit self, ranges: [(u32, Size)]) -> List<List<u8>>
 }
 
 // Writes RAM, or exactly one device register. RAM takes a round trip for each 2,048 bytes, in order
-// of address, so if a longer write fails, recover and then write it again.
+// of address.
 pub fn Host.write(edit self, address: u32, bytes: [u8]) fails Problem | L.Failure {
   if device_at(address, bytes.size) is some(device) {
     match @perform(:write_device(device, bytes.load_le32(0))) {
@@ -238,7 +252,20 @@ pub fn Host.write(edit self, address: u32, bytes: [u8]) fails Problem | L.Failur
   if not is_in_ram(address, bytes.size) { fail Problem.bad_address }
   @check_ready()
   for offset in 0..bytes.size by max_write_size {
-    write = Write { address: address + offset, bytes: bytes[offset..].first_items(max_write_size) }
+    piece = bytes[offset..].first_items(max_write_size)
+    @unsent.push_back(Piece { address: address + offset, bytes: piece })
+  }
+
+  @send_unsent()
+}
+
+// A piece leaves `unsent` as it becomes the channel's request, so `recover` can always carry on.
+fn Host.send_unsent(edit self) fails Problem | L.Failure {
+  claim if old @state is :ready { succeeds == (@state is :ready) }
+  claim if succeeds { not @has_unsent_write() }
+
+  while @unsent.pop_front() is some(piece) {
+    write = Write { address: piece.address, bytes: piece.bytes }
     packed = @pack(write.bytes)
     if @perform(write_action(write, packed), written: write) is not :done { fail @reject_reply() }
   }

@@ -346,6 +346,27 @@ test "recovering a long write finishes all of it" {
   expect host.link().agent.machine().ram.bytes.count(byte => byte == 7) == bytes.size
 }
 
+test "a long write goes on from where it stopped, however often it's held up" {
+  var host = attached([], Options { attempts: 1 })
+  bytes = List.filled_by(8192, i => u8(i % 251))
+  host.link().plan([:intact, :lost, :intact, :intact, :intact, :intact, :lost])
+  expect host.write(0, bytes) fails :no_answer
+  expect host.recover() fails :no_answer
+  expect host.read(0, 1) fails :needs_recovery
+  expect host.recover() == :done
+  expect host.traffic().round_trips == 2 + 4 + 2
+  expect host.read(0, 8192) == bytes and host.link().agent.machine().ram.bytes[..8192] == bytes
+}
+
+test "attaching gives up the rest of a long write" {
+  var host = attached([], Options { attempts: 1 })
+  host.link().plan([:intact, :lost])
+  expect host.write(0, List.filled(8192, u8(7))) fails :no_answer
+  host.attach()
+  host.write(8192, [7])
+  expect host.link().agent.machine().ram.bytes.count(byte => byte == 7) == 2048 + 1
+}
+
 test "a write that had to be recovered isn't hidden by the mirror" {
   var host = attached([], Options { attempts: 1 })
   expect host.read_word(8) == 0
