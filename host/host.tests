@@ -92,6 +92,30 @@ test "an attach doesn't believe the late answers to an earlier one" {
   expect host.register(:pc) == 0 and host.step() == one_step
 }
 
+fn board_with_r0(value: u32) -> Cable {
+  var host = attached(counter())
+  host.set_register(:r0, value)
+  host.link()
+}
+
+test "a new host doesn't believe the late answers to an earlier host's attach" {
+  // Two hosts give up on a slow link, and leave answers from its first board on their way.
+  var cable = board_with_r0(100)
+  cable.plan([:intact, :late, :intact, :late])
+  for _ in 0..2 {
+    var earlier = Host(cable, Options { attempts: 1 })
+    expect earlier.attach() fails :no_answer
+    cable = earlier.link()
+  }
+
+  cable.agent = board_with_r0(500).agent
+  var host = Host(cable)
+  host.attach()
+  _ = host.read(0, 12)
+  _ = host.run(2)
+  expect host.read_word(count_address) == 501
+}
+
 test "another request's report isn't taken for an attach's" {
   // The first host leaves word on the cable that its board has reached request 2.
   var first = Host(copy attached([]).link(), Options { attempts: 1 })
