@@ -3,7 +3,6 @@
 ## Open questions
 - **Can the board change while it's stopped?** SPEC.md doesn't say. Here it can't: the processor and the devices act only during a request. A reset is the exception. No host can see one without using the cable, so it's reported by the first call that the board answers after the reset, and until then the mirror shows the board as it was before the reset.
 - **May the host work out what a run stored?** SPEC.md has it predict and batch reads. Here the agent still runs every step and sends the changed registers and pages with each stop, but the host replays the run on its mirror where it can, in place of fetching those pages. That relies on RAM changing only through instructions and the devices that they use. A device that wrote to RAM by itself during a run would need its pages reported separately.
-- **Should a new host be given a random number?** A host tells its own attaches apart by counting them, but every new host starts from the same count, since it uses no randomness. Say that both answers to an earlier host's attach are still on the link, and the board has since been reset or swapped. A new host can take them for its own, and show the old board's registers. After a reset, its next round trip fails with `:not_attached`. But another board that happens to be near the same request number carries on. So for now, let a link go quiet before giving it both a new host and another board.
 
 ## Rules that must always hold
 1. I'm never shown memory or registers that the board has since changed, whether my program, a device or my own write changed them.
@@ -22,5 +21,4 @@
 - A resend counts as a round trip, and so does each one that `recover` makes. A sending that fails with the link's own failure isn't counted. If a request's first attempt meets damage, it's usually resent at once. An attach, and every later attempt, waits for the link's timeout.
 - Stray bytes just before a request or its reply can cost an attempt.
 - A run whose report contradicts the host's replay fails with `:bad_reply`.
-- If an earlier host left an answer on the link, a new host's first attach can fail. Call it again.
 - A link has to keep its bytes in order, and have one host at a time. A new host may take over from one that has stopped. After moving a link to another board, attach again.

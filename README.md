@@ -43,7 +43,7 @@ A request is sent again until it's answered, up to `Options.attempts` times. Aft
 
 ## The cable and the board
 
-`Cable` adds up the time that a real cable would take, in `elapsed`. It can lose, damage, repeat and delay what it carries, by chance or as you `plan`. To use a cable of your own, give a type the `send` and `receive` of `Link` (wire/link.stet), and pass the bytes at its far end to `Agent.receive`.
+`Cable` adds up the time that a real cable would take, in `elapsed`. It can lose, damage, repeat and delay what it carries, by chance or as you `plan`. To use a cable of your own, give a type the `send`, `receive` and `nonce` of `Link` (wire/link.stet), and pass the bytes at its far end to `Agent.receive`. Have `nonce` return a random number, which is how an attach tells its own answers from those to an earlier host.
 
 The board has 16 registers, 16 breakpoints and 1 MiB of RAM, with three device registers directly above that (board/devices.stet). board/instructions.stet lists its instructions, and wire/ has the protocol. The agent needs about 13 KB for its buffers and its compressor. The host and the agent have to be the same version.
 
@@ -99,7 +99,7 @@ These proofs hand each request straight to the agent, and the bytes of its repor
 - The savings. A mirror that held nothing would be in step too, so the pages that it keeps, the guesses, the compression ratio and the round-trip counts are only tested.
 - What each instruction and device computes, where a run stops, that `set_register` and a write to a device store their value, and that the digest covers every remembered byte.
 
-slowlink.tests compares a host on a bad cable with a machine that's used directly, through resets, second hosts, abandoned requests and long writes. bench/session/main.tests compares them on the benchmark's session.
+slowlink.tests compares a host on a bad cable with a machine that's used directly, through resets, second hosts, abandoned requests and long writes. It also has hosts come and go on a link that has fallen behind. bench/session/main.tests compares them on the benchmark's session.
 
 ## What's checked at run time
 

@@ -37,6 +37,7 @@ pub data LineDown {}
 pub port Line {
   send(bytes: [u8]) fails LineDown
   receive() -> List<u8> fails LineDown
+  nonce() -> u32
 }
 
 pub data AnyLink {}
@@ -45,6 +46,8 @@ pub AnyLink is Link {
   fn send(edit self, bytes: [u8]) fails LineDown { Line.send(bytes) }
 
   fn receive(edit self) -> List<u8> fails LineDown { Line.receive() }
+
+  fn nonce(edit self) -> u32 { Line.nonce() }
 }
 
 // All that a host knows after an attach comes from that attach's report.

@@ -91,6 +91,8 @@ Meter is Link {
     @bytes += bytes.size
     bytes
   }
+
+  fn nonce(edit self) -> u32 { @cable.nonce() }
 }
 
 fn attach(edit debugger: Host<Meter>) {
@@ -378,6 +380,8 @@ Backlog is Link {
     @allowance -= 1
     @replies.pop_front() else []
   }
+
+  fn nonce(edit self) -> u32 { @cable.nonce() }
 }
 
 // A board whose r0 is the mark, and that has had this many requests since it was attached to.

@@ -87,6 +87,12 @@ test "attaching shuts out a step that an earlier host left on its way" {
   expect agent.ask(3, step) == :out_of_step(4)
 }
 
+test "another request's report isn't given in answer to an attach" {
+  var agent = attached()
+  _ = agent.ask(3, step)
+  expect agent.ask(3, :attach) == :out_of_step(3)
+}
+
 test "nothing runs before a host attaches" {
   var agent = Agent.new(counter())
   expect agent.ask(each(u64(0), 1, 2), step) == :out_of_step(0)

@@ -72,6 +72,8 @@ Babbler is Link {
     @received += 1000
     List.filled(1000, u8(0x55))
   }
+
+  fn nonce(edit self) -> u32 { 0 }
 }
 
 test "a line that never goes quiet is given up on" {

@@ -56,7 +56,6 @@ type Piece { address: Int, bytes: List<u8> }
 pub unique type Host<L: Link> {
   channel: Channel<L>,
   state: State = :detached,
-  next_probe: u64 = 0,
   registers: Registers = Registers {},
   last_limit: u32? = none,
   last_breakpoints: Breakpoints? = none,
@@ -114,8 +113,8 @@ pub fn Host.attach(edit self) fails Problem | L.Failure {
 
   // Probes are numbered backward from 0, so they never run, and just ask which number the agent has
   // reached. Each has its own number, so once it's answered, no older reply is still on its way.
-  probe = Request { number: @next_probe, action: :attach, wants: no_wants() }
-  @next_probe -%= 1
+  probe_number = u64(0) -% u64(@channel.link.nonce())
+  probe = Request { number: probe_number, action: :attach, wants: no_wants() }
   answer = @channel.ask(probe) else fail Problem.no_answer
   :out_of_step(last) = answer else fail Problem.bad_reply
   number = last.checked_add(2) else fail Problem.bad_reply

@@ -116,18 +116,17 @@ test "a new host doesn't believe the late answers to an earlier host's attach" {
   expect host.read_word(count_address) == 501
 }
 
-test "another request's report isn't taken for an attach's" {
+test "a new host attaches at its first try, whatever it hears of another board" {
   // The first host leaves word on the cable that its board has reached request 2.
   var first = Host(copy attached([]).link(), Options { attempts: 1 })
   first.link().plan([:intact, :late])
   expect first.attach() fails :no_answer
 
-  // So the second will attach as request 4, which this other board has run as a step.
+  // Believing that, the second would attach as request 4, which this other board ran as a step.
   var other = attached(counter())
   for _ in 0..2 { _ = other.step() }
   var second = Host(copy first.link())
   second.link().agent = other.link().agent
-  expect second.attach() fails :no_answer
   second.attach()
   expect second.register(:pc) == 8 and second.register(:r0) == 1
 }
@@ -158,6 +157,8 @@ Flaky is Link {
     if replace(edit @will_fail, false) { fail Unplugged {} }
     bytes
   }
+
+  fn nonce(edit self) -> u32 { @cable.nonce() }
 }
 
 test "a link's own failure reaches the caller, who can recover" {
@@ -179,6 +180,8 @@ Stalling is Link {
   }
 
   fn receive(edit self) -> List<u8> { @cable.receive() }
+
+  fn nonce(edit self) -> u32 { @cable.nonce() }
 }
 
 test "a request that was cut off is recovered at the first attempt" {
@@ -199,6 +202,8 @@ Glitchy is Link {
     bytes = @cable.receive()
     if bytes.is_empty() { bytes } else { concat([[u8(0xff)], bytes]) }
   }
+
+  fn nonce(edit self) -> u32 { @cable.nonce() }
 }
 
 test "noise before every frame costs a resend, and nothing else" {
@@ -422,6 +427,8 @@ Script is Link {
   fn send(edit self, _bytes: [u8]) {}
 
   fn receive(edit self) -> List<u8> { @replies.remove(0) }
+
+  fn nonce(edit self) -> u32 { 0 }
 }
 
 fn bare_report(outcome: Outcome, number: u64) -> List<u8> {

@@ -30,6 +30,7 @@ pub type Cable {
   pub readonly elapsed: Duration = 0s,
   options: CableOptions,
   rng: random.Rng,
+  next_nonce: u32 = 0,
   planned: Deque<Mishap> = Deque(),
   to_board: Deque<Transmission> = Deque(),
   to_host: Deque<Transmission> = Deque(),
@@ -62,6 +63,9 @@ pub Cable is Link {
     @elapsed += if bytes.is_empty() { @options.timeout } else { @time_to_carry(bytes) }
     bytes
   }
+
+  // Counting is enough, since the count lasts as long as whatever is on the cable.
+  fn nonce(edit self) -> u32 { replace(edit @next_nonce, @next_nonce +% 1) }
 }
 
 fn Cable.time_to_carry(self, bytes: [u8]) -> Duration {

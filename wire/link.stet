@@ -9,4 +9,8 @@ pub trait Link {
   // Waits for some bytes, and returns none at all if the line stays quiet for too long. The host
   // then sends its request again.
   receive(edit self) -> List<u8> fails Self.Failure
+
+  // Returns a number that this line hasn't used before, even for another host or process. An attach
+  // knows its own answers by it. A real line can return `Random.bytes(4).load_le32(0)`.
+  nonce(edit self) -> u32
 }
