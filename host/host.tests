@@ -213,6 +213,28 @@ test "noise before every frame costs a resend, and nothing else" {
   expect host.read_word(count_address) == 2
 }
 
+// A cable that hands back what the host sends, as one with a single wire does.
+type Echoing { cable: Cable, echo: List<u8> = [] }
+
+Echoing is Link {
+  fn send(edit self, bytes: [u8]) {
+    @echo.extend(bytes)
+    @cable.send(bytes)
+  }
+
+  fn receive(edit self) -> List<u8> {
+    if @echo.is_empty() { @cable.receive() } else { replace(edit @echo, []) }
+  }
+
+  fn nonce(edit self) -> u32 { @cable.nonce() }
+}
+
+test "the echo of a request isn't taken for its report" {
+  var host = Host(Echoing { cable: Cable(Agent.new(counter())) })
+  host.attach()
+  expect host.run(1105, [8, 136]) == Stop { reason: :breakpoint, executed: 2 }
+}
+
 // Returns how many round trips the work took.
 pub fn round_trips(edit host: Host<Cable>, work: fn(edit Host<Cable>) fails Problem) -> Int {
   before = host.traffic()
