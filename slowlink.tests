@@ -64,9 +64,11 @@ type Unfinished = nothing | run(Usual, Usual) | write(u8) | read | attach
 // What happens to the board before the host attaches again.
 type Interruption = nothing | reset | second_host(u8)
 
-// Counts what really crosses the cable, and can hold replies back until later.
+// Counts what really crosses the cable. It can hold replies back until later, and hand the host
+// back all that it sends.
 type Meter {
   cable: Cable,
+  is_echoing: Bool = false,
   sendings: Int = 0,
   bytes: Int = 0,
   is_holding_replies: Bool = false,
@@ -77,6 +79,7 @@ Meter is Link {
   fn send(edit self, bytes: [u8]) {
     @sendings += 1
     @bytes += bytes.size
+    if @is_echoing { @held.extend(bytes) }
     if not @is_holding_replies { return @cable.send(bytes) }
 
     // With no reply to go by, the request has to be sure to arrive.
@@ -250,9 +253,9 @@ fn check_call(edit debugger: Host<Meter>, edit plain: Machine, call: Call) {
   }
 }
 
-fn check_session(calls: [Call], options: Options, line: CableOptions) {
+fn check_session(calls: [Call], options: Options, line: CableOptions, is_echoing: Bool = false) {
   var plain = Machine.new(busy_program())
-  var debugger = Host(Meter { cable: Cable(Agent.new(busy_program()), line) }, options)
+  var debugger = Host(Meter { cable: Cable(Agent.new(busy_program()), line), is_echoing }, options)
   attach(edit debugger)
   for call in calls {
     check_call(edit debugger, edit plain, call)
@@ -278,6 +281,11 @@ test "a host agrees with a machine that's used directly" (
 ) {
   options = Options { attempts: 2, lookahead: if is_eager { 256 } else { 0 } }
   check_session(calls, options, CableOptions { mishap_percent: 30, seed })
+}
+
+test "they agree on a line that echoes" (calls: List<Call>, seed: Int, is_eager: Bool) {
+  options = Options { attempts: 2, lookahead: if is_eager { 256 } else { 0 } }
+  check_session(calls, options, CableOptions { mishap_percent: 10, seed }, is_echoing: true)
 }
 
 // Generated calls soon wreck the program. These leave it running, so it keeps changing RAM.
