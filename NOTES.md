@@ -19,6 +19,6 @@
 - An instruction that halts or faults changes nothing and isn't counted, and pc stays on it.
 - A write of more than 2,048 bytes is several requests. If one fails and I attach in place of recovering, the earlier ones stay done, and the later ones are never sent.
 - A resend counts as a round trip, and so does each one that `recover` makes. A sending that fails with the link's own failure isn't counted. If a request's first attempt meets damage, it's usually resent at once. An attach, and every later attempt, waits for the link's timeout.
-- Stray bytes just before a request or its reply can cost an attempt.
+- Stray bytes just before a request or its reply can cost an attempt, and so can the request's own echo. The agent answers its own echo as it does any damage, so the board's end of a line has to keep that from it.
 - A run whose report contradicts the host's replay fails with `:bad_reply`.
 - A link has to keep its bytes in order, and have one host at a time. A new host may take over from one that has stopped. After moving a link to another board, attach again.

@@ -61,13 +61,13 @@ fn Executor.answer(edit self, arrived: Frame?, send: fn([u8])) {
       and @accept(request) {
     // The host may be asking again because only part of the report reached it.
     if @last_number == number_before { send(fresh_start) }
-    Frame(@last_number, @last_report.written()).send(send)
+    Frame(:agent, @last_number, @last_report.written()).send(send)
     return
   }
 
   notice = Notice { checksum: arrived?.checksum else 0, last_number: @last_number }
   send(fresh_start)
-  Frame(unnumbered, notice.encode().written()).send(send)
+  Frame(:agent, unnumbered, notice.encode().written()).send(send)
 }
 
 // Runs the request if it's the next one. Returns whether `last_report` is its reply.

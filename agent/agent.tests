@@ -17,12 +17,12 @@ fn Agent.reply_to(edit self, stream: [u8]) -> List<u8> {
 // A report is read as if every register had been 0, so it shows just what was sent.
 fn Agent.ask(edit self, number: u64, action: Action, wants: [Want] = []) -> Answer {
   request = Request { number, action, wants: wants_of(wants) }
-  reply = @reply_to(framed(encoded(request), request.frame_number()))
-  if messages_in(reply) is [notice] {
+  reply = @reply_to(framed(:host, encoded(request), request.frame_number()))
+  if messages_in(:agent, reply) is [notice] {
     return :out_of_step((decode_notice(notice) else panic("a bad notice")).last_number)
   }
 
-  [report] = messages_in(reply, number: number) else panic("each request has one reply")
+  [report] = messages_in(:agent, reply, number: number) else panic("each request has one reply")
   :report(decode_report(report, Registers {}) else panic("a bad report"))
 }
 
@@ -101,6 +101,6 @@ test "nothing runs before a host attaches" {
 test "the agent still answers after any bytes, framed or not" (noise: List<u8>, tag: u8) {
   var agent = Agent.new([])
   _ = agent.ask(2, :attach)
-  _ = agent.reply_to(concat([noise, fresh_start, framed([tag % 8].list() + noise, 3)]))
+  _ = agent.reply_to(concat([noise, fresh_start, framed(:host, [tag % 8].list() + noise, 3)]))
   expect agent.ask(0, :attach) is :out_of_step(2 | 3)
 }

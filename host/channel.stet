@@ -66,7 +66,7 @@ pub fn Channel.ask(edit self, request: Request, known: Registers = Registers {})
     fails L.Failure {
   var message = RequestBuffer()
   request.encode(edit message)
-  frame = Frame(request.frame_number(), message.written())
+  frame = Frame(:host, request.frame_number(), message.written())
   edit outgoing = @outgoing
   outgoing.clear()
   outgoing.extend(fresh_start)
@@ -127,11 +127,11 @@ type Arrival = answer(Answer) | late_copy | damage
 
 fn Question.classify(self, arrived: Frame?) -> Arrival {
   frame = arrived else return :damage
-  if @number != unnumbered and frame.has_number(@number) {
+  if @number != unnumbered and frame.is_from(:agent, @number) {
     return :answer(:report(decode_report(frame.message, @known) else return :damage))
   }
 
-  if frame.has_number(unnumbered) {
+  if frame.is_from(:agent, unnumbered) {
     notice = decode_notice(frame.message) else return :damage
     last = notice.last_number
     was_in_step = is_next(@number, @is_attach, last) or (@number == last and last > 0)
@@ -139,5 +139,5 @@ fn Question.classify(self, arrived: Frame?) -> Arrival {
     return :answer(:out_of_step(last))
   }
 
-  if @number > 0 and frame.has_number(@number - 1) { :late_copy } else { :damage }
+  if @number > 0 and frame.is_from(:agent, @number - 1) { :late_copy } else { :damage }
 }

@@ -454,12 +454,13 @@ Script is Link {
 }
 
 fn bare_report(outcome: Outcome, number: u64) -> List<u8> {
-  framed(encoded(Report { outcome, registers: Registers {} }), number)
+  framed(:agent, encoded(Report { outcome, registers: Registers {} }), number)
 }
 
 test "a reply that doesn't fit its request isn't believed" {
-  notice = Notice { checksum: Frame(unnumbered, []).checksum, last_number: 0 }.encode()
-  replies = [framed(notice.written()), bare_report(:done, 2), bare_report(:refused, 3)].list()
+  notice = Notice { checksum: Frame(:host, unnumbered, []).checksum, last_number: 0 }.encode()
+  replies =
+    [framed(:agent, notice.written()), bare_report(:done, 2), bare_report(:refused, 3)].list()
   var host = Host(Script { replies })
   host.attach()
   match each(0..5) {
@@ -474,9 +475,10 @@ test "a reply that doesn't fit its request isn't believed" {
 }
 
 test "no report crashes the host, even if its checksum is right" (junk: List<u8>) {
-  notice = Notice { checksum: Frame(unnumbered, []).checksum, last_number: 0 }.encode()
-  replies = [framed(notice.written()), bare_report(:done, 2), bare_report(:done, 3)].list()
-  var host = Host(Script { replies: replies + [framed(junk, 4), []] }, Options { attempts: 1 })
+  notice = Notice { checksum: Frame(:host, unnumbered, []).checksum, last_number: 0 }.encode()
+  replies = [framed(:agent, notice.written()), bare_report(:done, 2), bare_report(:done, 3)].list()
+  var host =
+    Host(Script { replies: replies + [framed(:agent, junk, 4), []] }, Options { attempts: 1 })
   host.attach()
   host.write(0, counter() + List.filled(52, u8(0)))
   _ = host.run(9) catch problem {

@@ -1,14 +1,14 @@
 import ./frames { framed, messages_in }
 
 // An attach request with the number 0, which the agent answers without running it.
-fn probe() -> List<u8> { framed([0]) }
+fn probe() -> List<u8> { framed(:host, [0]) }
 
 // Sends one request, and counts the intact replies in each of the next three waits.
 fn replies_after(mishaps: [Mishap]) -> List<Int> {
   var cable = Cable(Agent.new([]))
   cable.plan(mishaps)
   cable.send(probe())
-  List.filled_by(3, _ => messages_in(cable.receive()).size)
+  List.filled_by(3, _ => messages_in(:agent, cable.receive()).size)
 }
 
 test replies_after {

@@ -1,8 +1,8 @@
 // Carries messages over a stream of bytes that may be damaged or have gaps.
 //
 // A frame is a message and a CRC-32, and ends with a zero. The zeros inside are removed by COBS/R,
-// which usually costs a short frame nothing. The CRC also covers the number of the request, which
-// isn't sent: each side knows which numbers to expect, and tries those.
+// which usually costs a short frame nothing. The CRC also covers the sender and the number of the
+// request, which aren't sent: each side knows which numbers to expect, and tries those.
 // Nothing here uses the heap, since the agent shares it.
 import crc
 
@@ -17,14 +17,22 @@ pub const fresh_start: [u8; 1] = [0]
 // A frame has this number if its sender can't know which one the other side expects.
 pub const unnumbered: u64 = 0
 
+// The mark is mixed into a frame's number, so that neither side takes its own echo for the other.
+pub table Sender | mark: u64 {
+  host           | 0
+  agent          | 0x8000_0000_0000_0000
+}
+
 pub data Frame { message: [u8], checksum: u32 }
 
-pub fn Frame.new(number: u64, message: [u8]) -> Frame {
-  Frame { message, checksum: crc.crc32(crc.crc32(0, number.le_bytes()), message) }
+pub fn Frame.new(sender: Sender, number: u64, message: [u8]) -> Frame {
+  Frame { message, checksum: crc.crc32(crc.crc32(0, (number ^ sender.mark).le_bytes()), message) }
 }
 
 // A frame that has been damaged has no number that's expected.
-pub fn Frame.has_number(self, number: u64) -> Bool { Frame(number, @message).checksum == @checksum }
+pub fn Frame.is_from(self, sender: Sender, number: u64) -> Bool {
+  Frame(sender, number, @message).checksum == @checksum
+}
 
 // Passes the frame's bytes to `send`, in pieces, so that it needs no buffer.
 pub fn Frame.send(self, send: fn([u8])) {

@@ -1,15 +1,22 @@
-pub fn framed(message: [u8], number: u64 = unnumbered) -> List<u8> {
+pub fn framed(sender: Sender, message: [u8], number: u64 = unnumbered) -> List<u8> {
   var out = List<u8>()
-  Frame(number, message).send(piece => out.extend(piece))
+  Frame(sender, number, message).send(piece => out.extend(piece))
   out
 }
 
 // The intact messages with this number in a stream, which is received `chunk_size` bytes at a time.
-pub fn messages_in(stream: [u8], chunk_size: Int = 7, number: u64 = unnumbered) -> List<List<u8>> {
+pub fn messages_in(
+  sender: Sender,
+  stream: [u8],
+  chunk_size: Int = 7,
+  number: u64 = unnumbered,
+) -> List<List<u8>> {
   var receiver = Receiver<5000>(), messages = List<List<u8>>()
   for chunk in stream.chunks(chunk_size) {
     receiver.receive(chunk, arrived => {
-      if arrived is some(frame) and frame.has_number(number) { messages.push(copy frame.message) }
+      if arrived is some(frame) and frame.is_from(sender, number) {
+        messages.push(copy frame.message)
+      }
     })
   }
 
@@ -17,7 +24,7 @@ pub fn messages_in(stream: [u8], chunk_size: Int = 7, number: u64 = unnumbered) 
 }
 
 // The number is the digits 1 to 8, so the CRC-32 is the standard check value, 0xcbf43926.
-expect framed("9", "12345678".bytes.load_le64(0)) == [0xcb, '9', 0x26, 0x39, 0xf4, 0]
+expect framed(:host, "9", "12345678".bytes.load_le64(0)) == [0xcb, '9', 0x26, 0x39, 0xf4, 0]
 
 test "after a fresh start, a message that fits arrives, whatever noise came first" (
   noise: List<u8>,
@@ -25,8 +32,22 @@ test "after a fresh start, a message that fits arrives, whatever noise came firs
   n: u8,
   number: u64,
 ) {
-  messages = messages_in(concat([noise, fresh_start, framed(message, number)]), n + Int(1), number)
+  messages = messages_in(
+    :host,
+    concat([noise, fresh_start, framed(:host, message, number)]),
+    n + Int(1),
+    number,
+  )
   expect (messages.last() == message) == (message.size <= 4996)
+}
+
+test "neither side's frame passes for one that it expects of the other" (
+  message: List<u8>,
+  n: u16,
+) {
+  (sender, other) = each((Sender.host, Sender.agent), (:agent, :host))
+  numbers = [unnumbered, u64(n), u64(n) + 1]
+  expect not Frame(sender, each(numbers), message).is_from(other, each(numbers))
 }
 
 // Otherwise a damaged copy of one request could run as the next. A CRC is linear, so all that
@@ -34,13 +55,13 @@ test "after a fresh start, a message that fits arrives, whatever noise came firs
 test "no flipped bit makes a frame pass for the next one" {
   set_time_limit(120s)
   var message = List.filled(2400, u8(0))
-  intact = Frame(0, message).checksum
-  steps = Set.of(List.filled_by(64, i => Frame(u64.max_value() >> i, message).checksum))
+  intact = Frame(:host, 0, message).checksum
+  steps = Set.of(List.filled_by(64, i => Frame(:host, u64.max_value() >> i, message).checksum))
   expect not steps.has(intact)
   for at in 0..message.size {
     for bit in 0..8 {
       message[at] = u8(1) << bit
-      expect not steps.has(Frame(0, message).checksum)
+      expect not steps.has(Frame(:host, 0, message).checksum)
     }
 
     message[at] = 0
@@ -51,22 +72,22 @@ test "a message of any size arrives, with little overhead" {
   filler = each(u8(0), 1)
   for size in 0..800 {
     message = List.filled(size, filler)
-    frame = framed(message)
-    expect messages_in(frame) == [message]
+    frame = framed(:host, message)
+    expect messages_in(:host, frame) == [message]
     expect frame.size <= size + 6 + (size + 4) / 254
   }
 }
 
 test "a frame with a flipped bit or a missing byte is dropped" {
-  frame = framed([5, 0, 0, 200, 1])
+  frame = framed(:host, [5, 0, 0, 200, 1])
   at = each(1..frame.size - 1)
   var flipped = copy frame
   flipped[at] ^= u8(1) << each(0..8)
-  expect messages_in(flipped).is_empty()
-  expect messages_in(frame[..at] + frame[at + 1..]).is_empty()
+  expect messages_in(:host, flipped).is_empty()
+  expect messages_in(:host, frame[..at] + frame[at + 1..]).is_empty()
 }
 
 test "a frame that's too long is dropped, and the next one arrives" {
   longest = List.filled(4996, u8(3))
-  expect messages_in(framed(longest + [u8(3)]) + framed(longest)) == [longest]
+  expect messages_in(:host, framed(:host, longest + [u8(3)]) + framed(:host, longest)) == [longest]
 }

@@ -121,16 +121,16 @@ pub fn Request.encode(self, edit out: RequestBuffer) {
 // The whole request is checked here, so the agent never acts on part of a bad one. Only an attach,
 // the next request or a copy of the last one can be read.
 pub fn decode_request(frame: Frame, last_number: u64) -> Request? {
-  if last_number.checked_add(1) is some(next) and frame.has_number(next) {
+  if last_number.checked_add(1) is some(next) and frame.is_from(:host, next) {
     return decode_numbered(next, frame.message)
   }
 
-  if frame.has_number(unnumbered) {
+  if frame.is_from(:host, unnumbered) {
     var reader = Reader(frame.message)
     return Request { number: try reader.last_number(), action: :attach, wants: no_wants() }
   }
 
-  if frame.has_number(last_number) { decode_numbered(last_number, frame.message) } else { none }
+  if frame.is_from(:host, last_number) { decode_numbered(last_number, frame.message) } else { none }
 }
 
 fn decode_numbered(number: u64, message: [u8]) -> Request? {

@@ -22,7 +22,7 @@ test "a single step is no bytes, and a run like the last is one" {
 test "an attach reads back the same, whatever the agent expects" (number: u64, last_number: u64) {
   request = Request { number, action: :attach, wants: no_wants() }
   message = encoded(request)
-  expect decode_request(Frame(request.frame_number(), message), last_number) == request
+  expect decode_request(Frame(:host, request.frame_number(), message), last_number) == request
 }
 
 type Numbered = u64 where it > 0
@@ -44,7 +44,7 @@ test "a request reads back the same" (number: Numbered, value: u32, wanted: List
   remembered: Stretches? = if each(true, false) { widest_stretches() } else { none }
   request = Request { number, action, wants: wants_of(wanted.first_items(max_wants)), remembered }
   message = encoded(request)
-  expect decode_request(Frame(number, message), each(number - 1, number)) == request
+  expect decode_request(Frame(:host, number, message), each(number - 1, number)) == request
 }
 
 test "any register, device, breakpoints or write reads back the same" (
@@ -67,7 +67,7 @@ test "any register, device, breakpoints or write reads back the same" (
   )
   request = Request { number: 3, action, wants: no_wants() }
   message = encoded(request)
-  expect decode_request(Frame(3, message), 2) == request
+  expect decode_request(Frame(:host, 3, message), 2) == request
 }
 
 test "the longest request fits" {
@@ -84,7 +84,7 @@ test "the longest request fits" {
 
   message = encoded(request)
   expect message.size <= max_request_size
-  expect decode_request(Frame(request.number, message), request.number) == request
+  expect decode_request(Frame(:host, request.number, message), request.number) == request
 }
 
 test "a malformed request is refused" {
@@ -103,5 +103,5 @@ test "a malformed request is refused" {
     "100 0 1 1",                                  // This has a bit too many.
   )
   message = message_of(bits)
-  expect decode_request(Frame(3, message), 2) is none
+  expect decode_request(Frame(:host, 3, message), 2) is none
 }
