@@ -64,11 +64,14 @@ type Unfinished = nothing | run(Usual, Usual) | write(u8) | read | attach
 // What happens to the board before the host attaches again.
 type Interruption = nothing | reset | second_host(u8)
 
-// Counts what really crosses the cable. It can hold replies back until later, and hand the host
-// back all that it sends.
+// What a real line does and Cable doesn't. It can hand the host back all that it sends, or cut up
+// and mangle what it carries.
+type Quirk = nothing | echo | rough(random.Rng)
+
+// Counts what really crosses the cable, and can hold replies back until later.
 type Meter {
   cable: Cable,
-  is_echoing: Bool = false,
+  quirk: Quirk = :nothing,
   sendings: Int = 0,
   bytes: Int = 0,
   is_holding_replies: Bool = false,
@@ -79,8 +82,8 @@ Meter is Link {
   fn send(edit self, bytes: [u8]) {
     @sendings += 1
     @bytes += bytes.size
-    if @is_echoing { @held.extend(bytes) }
-    if not @is_holding_replies { return @cable.send(bytes) }
+    if @quirk is :echo { @held.extend(bytes) }
+    if not @is_holding_replies { return @cable.send(@quirk.mangled(bytes)) }
 
     // With no reply to go by, the request has to be sure to arrive.
     @cable.plan([:intact])
@@ -88,14 +91,37 @@ Meter is Link {
   }
 
   fn receive(edit self) -> List<u8> {
-    @held.append(@cable.receive())
+    @held.append(@quirk.mangled(@cable.receive()))
     if @is_holding_replies { return [] }
-    bytes = replace(edit @held, [])
+    later = @held.split_off(@quirk.read_size(@held.size))
+    bytes = replace(edit @held, later)
     @bytes += bytes.size
     bytes
   }
 
   fn nonce(edit self) -> u32 { @cable.nonce() }
+}
+
+// Zeros and ones are the likeliest bytes to be taken for framing.
+fn Quirk.mangled(edit self, take bytes: List<u8>) -> List<u8> {
+  :rough(rng) = edit self else return bytes
+  while not bytes.is_empty() and rng.below(5) == 0 {
+    at = rng.below(bytes.size)
+    match rng.below(5) {
+      0 => bytes.truncate(at)
+      1 => bytes.remove_range(0, at)
+      2 => _ = bytes.remove(at)
+      3 => bytes.insert(at, u8(rng.below(2)))
+      else => bytes[at] = u8(rng.below(2))
+    }
+  }
+
+  bytes
+}
+
+// How many of the bytes that have arrived one read returns.
+fn Quirk.read_size(edit self, arrived: Size) -> Int {
+  if edit self is :rough(rng) { min(arrived, 1 + rng.below(100)) } else { arrived }
 }
 
 fn attach(edit debugger: Host<Meter>) {
@@ -253,9 +279,9 @@ fn check_call(edit debugger: Host<Meter>, edit plain: Machine, call: Call) {
   }
 }
 
-fn check_session(calls: [Call], options: Options, line: CableOptions, is_echoing: Bool = false) {
+fn check_session(calls: [Call], options: Options, line: CableOptions, quirk: Quirk = :nothing) {
   var plain = Machine.new(busy_program())
-  var debugger = Host(Meter { cable: Cable(Agent.new(busy_program()), line), is_echoing }, options)
+  var debugger = Host(Meter { cable: Cable(Agent.new(busy_program()), line), quirk }, options)
   attach(edit debugger)
   for call in calls {
     check_call(edit debugger, edit plain, call)
@@ -285,7 +311,12 @@ test "a host agrees with a machine that's used directly" (
 
 test "they agree on a line that echoes" (calls: List<Call>, seed: Int, is_eager: Bool) {
   options = Options { attempts: 2, lookahead: if is_eager { 256 } else { 0 } }
-  check_session(calls, options, CableOptions { mishap_percent: 10, seed }, is_echoing: true)
+  check_session(calls, options, CableOptions { mishap_percent: 10, seed }, :echo)
+}
+
+test "they agree on a line that cuts up and mangles frames" (calls: List<Call>, seed: Int) {
+  line = CableOptions { mishap_percent: 10, seed }
+  check_session(calls, Options { attempts: 2 }, line, :rough(random.new(~seed)))
 }
 
 // Generated calls soon wreck the program. These leave it running, so it keeps changing RAM.
