@@ -37,7 +37,7 @@ fn main() {
 | `recover()` | Finishes an unanswered request, and returns its outcome | 1, and those that a long write has left |
 | `traffic()` | Counts round trips, resends and bytes | 0 |
 
-A request is sent again until it's answered, up to `Options.attempts` times. After that the call fails with `:no_answer`, and the request may or may not have run. Don't repeat the call: `recover()` finishes the request, so that it has run exactly once, and sends the rest of a long write. Until then, the host refuses to read or change the board. Only a read of RAM has to be made again afterward. If the board has been reset, the next round trip fails with `:not_attached`.
+A request is sent again until it's answered, up to `Options.attempts` times. After that the call fails with `:no_answer`, and the request may or may not have run. Don't repeat the call: `recover()` finishes the request, so that it has run exactly once, and sends the rest of a long write. Until then, the host refuses to read or change the board. Only a read of RAM has to be made again afterward. If the board has been reset, the next round trip fails with `:not_attached`. Until then the host can't know, and reads that need no round trip show the board as it was.
 
 `Options.lookahead` says how much stack to fetch ahead. Guessing trades bytes for round trips, so it saves the most time where latency is high, and 0 turns it off.
 
@@ -95,11 +95,11 @@ These proofs hand each request straight to the agent, and the bytes of its repor
 ## What's only tested
 
 - The way over the cable: encoding requests, framing, matching a reply to its request, repeating a report, and noticing a reset.
-- That `run`, `write` and the other calls put the proved steps together as the proofs do, split long reads and writes correctly, and return the outcome that was reported.
+- That `run`, `write` and the other calls put the proved steps together as the proofs do, split long reads and writes correctly, and return the outcome that was reported. That a recovered write ends with all of its bytes in RAM is part of this.
 - The savings. A mirror that held nothing would be in step too, so the pages that it keeps, the guesses, the compression ratio and the round-trip counts are only tested.
 - What each instruction and device computes, where a run stops, that `set_register` and a write to a device store their value, and that the digest covers every remembered byte.
 
-slowlink.tests compares a host on a bad cable with a machine that's used directly, through resets, second hosts, abandoned requests and long writes. It also has hosts come and go on a link that has fallen behind. bench/session/main.tests compares them on the benchmark's session.
+slowlink.tests compares a host on a bad cable with a machine that's used directly, through resets, second hosts, abandoned requests and long writes, and on lines that echo or mangle frames. It also has hosts come and go on a link that has fallen behind. bench/session/main.tests compares them on the benchmark's session.
 
 ## What's checked at run time
 

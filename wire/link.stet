@@ -7,7 +7,7 @@ pub trait Link {
   send(edit self, bytes: [u8]) fails Self.Failure
 
   // Waits for some bytes, and returns none at all if the line stays quiet for too long. The host
-  // then sends its request again.
+  // then sends its request again. It has no clock, so any deadline for a noisy line goes here too.
   receive(edit self) -> List<u8> fails Self.Failure
 
   // Returns a number that this line hasn't used before, even for another host or process. An attach
