@@ -39,7 +39,9 @@ fn main() {
 
 A request is sent again until it's answered, up to `Options.attempts` times. After that the call fails with `:no_answer`, and the request may or may not have run. Don't repeat the call: `recover()` finishes the request, so that it has run exactly once, and sends the rest of a long write. Until then, the host refuses to read or change the board. A read of RAM has to be made again afterward. An attach that fails needs no recovery, so just call it again.
 
-If the board has been reset, the next round trip fails with `:not_attached`. Until then the host can't know, and reads that need no round trip show the board as it was.
+If the board has been reset, the next round trip fails with `:not_attached`. Until then the host can't know, and reads that need no round trip show the board as it was. If another host has used the board since, the reset may go unseen altogether, so attach again.
+
+The host has no clock, so any deadline is the link's to keep, by returning no bytes once it has passed. Without one, a call on a line that never goes quiet takes about 730 KB to fail, which is 13 minutes at 9,600 baud.
 
 `Options.lookahead` says how much stack to fetch ahead. Guessing trades bytes for round trips, so it saves the most time where latency is high, and 0 turns it off.
 
