@@ -12,6 +12,7 @@ import ./board/machine
 import ./board/pages
 import ./board/processor
 import ./board/ram
+import ./board/watchpoints
 import ./host/channel
 import ./host/host
 import ./host/predictor
@@ -41,6 +42,10 @@ pub type Agent = agent.Agent
 pub type Machine = machine.Machine
 pub type Stop = machine.Stop
 pub type StopReason = processor.StopReason
+pub type Watchpoint = watchpoints.Watchpoint
+pub type WatchKind = watchpoints.WatchKind
+pub type Hit = watchpoints.Hit
+pub type HitMask = watchpoints.HitMask
 pub type Register = instructions.Register
 pub type Registers = instructions.Registers
 pub type Instruction = instructions.Instruction
@@ -54,6 +59,7 @@ pub type Group = pages.Group
 pub const ram_size = pages.ram_size
 pub const page_size = pages.page_size
 pub const max_breakpoints = machine.max_breakpoints
+pub const max_watchpoints = watchpoints.max_watchpoints
 
 // Returns the image of a program, for `Agent.new` or `Host.write`. An instruction takes four bytes.
 pub fn assemble(program: [Instruction]) -> List<u8> { instructions.assemble(program) }

@@ -16,6 +16,8 @@ pub table Device | address: Int {
 
 const samples_per_capture = 16
 
+pub const capture_size = 4 * samples_per_capture
+
 pub fn Device.at(address: Int) -> Device? {
   for device in Device.all {
     if device.address == address { return device }
@@ -41,7 +43,7 @@ pub fn Devices.write(edit self, device: Device, value: u32, edit ram: Ram) -> Bo
   match device {
     :sample => @next_sample = value
     :capture => {
-      if not is_in_ram(value, 4 * samples_per_capture) { return false }
+      if not is_in_ram(value, capture_size) { return false }
       @capture_address = value
       for i in 0..samples_per_capture { ram.store_word(value + 4 * i, @take_sample()) }
     }

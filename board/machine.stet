@@ -1,15 +1,18 @@
 // The invented machine: a 32-bit processor, its RAM and its devices.
+import ./accesses { access_of }
 import ./core { Core }
 import ./devices { Device, Devices }
-import ./instructions { Register, Registers, decode, register_count }
+import ./instructions { Instruction, Register, Registers, decode, register_count }
 import ./pages { ram_size }
 import ./processor { StopReason, execute, plus }
 import ./ram { Ram }
+import ./watchpoints { Hit, Overwritten, Watchpoint, find_hits, max_watchpoints }
 
 // The processor has this many address comparators.
 pub const max_breakpoints = 16
 
-pub data Stop { reason: StopReason, executed: u32 }
+pub data Stop { reason: StopReason, executed: u32, hit: Hit? = none }
+  where (reason is :watchpoint) == (hit is not none)
 
 pub data Machine { registers: Registers, ram: Ram, devices: Devices }
 
@@ -27,8 +30,26 @@ pub fn Machine.new(image: [u8]) -> Machine {
 }
 
 // Runs up to `limit` instructions, and stops on arriving at a breakpoint. So one that it starts at
-// doesn't hold it there.
-pub fn Machine.run(edit self, limit: u32, breakpoints: [u32] = []) -> Stop {
+// doesn't hold it there. It also stops just after an instruction that hits a watchpoint.
+pub fn Machine.run(
+  edit self,
+  limit: u32,
+  breakpoints: [u32] = [],
+  watchpoints: [Watchpoint] = [],
+) -> Stop {
+  require watchpoints.size <= max_watchpoints
+  claim @ram.accounts_for(old @ram)
+  claim core_of(old self).runs_to(core_of(self), result.executed)
+
+  if watchpoints.is_empty() {
+    @run_freely(limit, breakpoints)
+  } else {
+    @run_watching(limit, breakpoints, watchpoints)
+  }
+}
+
+// This is several times as fast as `run_watching`, since it needn't look at each instruction first.
+fn Machine.run_freely(edit self, limit: u32, breakpoints: [u32]) -> Stop {
   claim @ram.accounts_for(old @ram)
   claim core_of(old self).runs_to(core_of(self), result.executed)
 
@@ -39,12 +60,7 @@ pub fn Machine.run(edit self, limit: u32, breakpoints: [u32] = []) -> Stop {
   for executed in 0..limit {
     invariant core_of(old self).runs_to(core_of(self), executed)
 
-    pc = @registers.get(:pc)
-    if @execute(pc) is some(reason) {
-      @registers.set(:pc, pc)
-      return Stop { reason, executed: u32(executed) }
-    }
-
+    if @step() is some(reason) { return Stop { reason, executed: u32(executed) } }
     next = @registers.get(:pc)
     if (filter & filter_bit(next)) != 0 and breakpoints.has(next) {
       return Stop { reason: :breakpoint, executed: u32(executed + 1) }
@@ -55,6 +71,46 @@ pub fn Machine.run(edit self, limit: u32, breakpoints: [u32] = []) -> Stop {
 }
 
 fn filter_bit(address: u32) -> u64 { u64(1) << (address / 4 % 64) }
+
+fn Machine.run_watching(
+  edit self,
+  limit: u32,
+  breakpoints: [u32],
+  watchpoints: [Watchpoint],
+) -> Stop {
+  require watchpoints.size <= max_watchpoints
+
+  for done in 0..limit {
+    pc = @registers.get(:pc)
+    access = access_of(@next_instruction(), @registers)
+    overwritten = Overwritten(@ram, access)
+    if @step() is some(reason) { return Stop { reason, executed: u32(done) } }
+
+    executed = u32(done + 1)
+    mask = find_hits(watchpoints, access, overwritten, @ram)
+    if mask != 0 {
+      return Stop { reason: :watchpoint, executed, hit: Hit { instruction: pc, mask } }
+    }
+
+    if breakpoints.has(@registers.get(:pc)) { return Stop { reason: :breakpoint, executed } }
+  }
+
+  Stop { reason: :stepped, executed: limit }
+}
+
+// What can't be fetched or decoded is given as a halt, since that does nothing either.
+inline fn Machine.next_instruction(self) -> Instruction {
+  word = @ram.bytes.le32(@registers.get(:pc)) else return :halt
+  decode(word) else :halt
+}
+
+// Runs the instruction at pc, or says why it can't and changes nothing.
+inline fn Machine.step(edit self) -> StopReason? {
+  pc = @registers.get(:pc)
+  reason = try @execute(pc)
+  @registers.set(:pc, pc)
+  reason
+}
 
 // Runs the instruction at pc, or says why it can't. Then only pc may have changed.
 inline fn Machine.execute(edit self, pc: u32) -> StopReason? {

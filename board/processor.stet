@@ -3,8 +3,9 @@
 import ./instructions { Registers, decode, frame_record_size }
 import ./pages { is_in_ram }
 
-// The last three are about the instruction at pc, which hasn't run and has changed nothing.
-pub type StopReason = stepped | breakpoint | halted | illegal_instruction | bad_access
+// A halt, an illegal instruction or a bad access is about the instruction at pc, which hasn't run
+// and has changed nothing. Reports send the earlier reasons in fewer bits.
+pub type StopReason = stepped | breakpoint | halted | illegal_instruction | bad_access | watchpoint
 
 pub trait Memory {
   word_at(self, address: Int) -> u32?

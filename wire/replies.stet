@@ -15,6 +15,7 @@ import ../board/pages {
   Page, PageSet, Stretch, covers, page_count, page_size, ram_size, stretch_after,
 }
 import ../board/processor { StopReason }
+import ../board/watchpoints { Hit, max_watchpoints }
 
 part proofs/replies
 
@@ -91,7 +92,7 @@ pub fn decode_notice(message: [u8]) -> Notice? {
 }
 
 const max_flags_size = 1
-const max_outcome_size = 6
+const max_outcome_size = 11
 const max_pages_size = 8 + max_wants * (2 + page_size)
 
 // The worst case is stretches and gaps of two pages, which take three bits each.
@@ -175,6 +176,10 @@ fn put_outcome(edit out: ReplyBuffer, outcome: Outcome) {
       out.put_bits(1, 2)
       out.put_count(Int(stop.reason))
       out.put_number(stop.executed)
+      if stop.hit is some(hit) {
+        out.put_number(hit.instruction)
+        out.put_bits(hit.mask, max_watchpoints)
+      }
     }
     :value(value) => {
       out.put_bits(2, 2)
@@ -187,10 +192,19 @@ fn put_outcome(edit out: ReplyBuffer, outcome: Outcome) {
 fn read_outcome(edit reader: Reader) -> Outcome? {
   match try reader.bits(2) {
     0 => :done
-    1 => :stopped(Stop { reason: try reader.one_of(StopReason.all), executed: try reader.number() })
+    1 => :stopped(try read_stop(edit reader))
     2 => :value(try reader.number())
     else => :refused
   }
+}
+
+fn read_stop(edit reader: Reader) -> Stop? {
+  reason = try reader.one_of(StopReason.all)
+  executed = try reader.number()
+  if reason is not :watchpoint { return Stop { reason, executed } }
+  instruction = try reader.number()
+  mask = try reader.bits(max_watchpoints)
+  if mask == 0 { none } else { Stop { reason, executed, hit: Hit { instruction, mask } } }
 }
 
 fn put_pages(edit out: ReplyBuffer, pages: [Page], contents: [u8]) {

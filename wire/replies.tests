@@ -63,8 +63,13 @@ test "a step that clears a register, or changes the top of the stack, takes one 
 
 test "the longest report fits" {
   size = each(1, 2, 3, 4, page_count / 2)
+  most = u32.max_value()
+  stop = each(
+    Stop { reason: :bad_access, executed: most },
+    Stop { reason: :watchpoint, executed: most, hit: Hit { instruction: most, mask: 0b1111 } },
+  )
   report = Report {
-    outcome: :stopped(Stop { reason: :bad_access, executed: u32.max_value() }),
+    outcome: :stopped(stop),
     registers: Registers { values: [1 << 31; register_count] },
     changed: List.filled_by(page_count / size / 2, i => Stretch {
       first: (2 * i + 1) * size,
@@ -86,9 +91,10 @@ test "a notice reads back the same" (notice: Notice) {
 test "a malformed reply is refused" {
   bits = each(
     "",
-    "0 10 00101 00000 0 0 1 1",  // There's no such reason to stop.
-    "1 1 1 1 0 111",             // A register's value is missing.
-    "1 1 00001 1000 0 1",        // There's no such register.
+    "0 10 0001000 00000 0 0 1 1",             // There's no such reason to stop.
+    "0 10 00101 00000 1 00000 0 0000 0 1 1",  // This hit has no watchpoint.
+    "1 1 1 1 0 111",                          // A register's value is missing.
+    "1 1 00001 1000 0 1",                     // There's no such register.
     "1 1 1 1 1" + "1".repeat(33),
     "1 010 1 00",                        // A stretch has no size.
     "1 010 0 11111111111111 010",        // This stretch leaves RAM.

@@ -1,0 +1,71 @@
+// Decides which of a run's watchpoints an instruction has hit.
+import ./accesses { Access, Extent }
+import ./devices { capture_size }
+import ./pages { Span }
+import ./ram { Ram }
+
+pub const max_watchpoints = 4
+
+// A `write` is hit even by a store of the value that's already there, and a `change` isn't.
+pub type WatchKind = read | write | change
+
+pub data Watchpoint { address: u32, size: Size, kind: WatchKind }
+
+fn Watchpoint.extent(self) -> Extent { Extent { address: @address, size: @size } }
+
+// This has a bit for each place in a run's list of watchpoints, and the first place's is the
+// lowest.
+pub type HitMask = u32 where it < 1 << max_watchpoints
+
+// `instruction` is the address of the instruction that hit.
+pub data Hit { instruction: u32, mask: HitMask } where mask != 0
+
+// The watchpoints that were hit, by their places in the run's list, counting from 0.
+pub fn Hit.watchpoints(self) -> List<Int> {
+  List.filled_by(max_watchpoints, place => place).filter(place => (@mask >> place & 1) == 1)
+}
+
+// The bytes of RAM that an instruction writes, as they were before it. Only those can change, so a
+// watchpoint needs no copy of what it covers, which may be all of RAM.
+pub type Overwritten { span: Span, bytes: [u8; capture_size] } where span.size <= capture_size
+
+pub inline fn Overwritten.new(ram: Ram, access: Access) -> Overwritten {
+  extent = if access.captured.size > 0 { access.captured } else { access.written }
+
+  // A write that isn't all in RAM is to a device, or else it faults.
+  span = Span.in_ram(extent.address, extent.size) else Span { address: 0, size: 0 }
+  var bytes = [u8(0); capture_size]
+  bytes[..span.size].copy_from(ram.bytes[span.address..span.end()])
+  Overwritten { span, bytes }
+}
+
+fn Overwritten.has_changed(self, extent: Extent, ram: Ram) -> Bool {
+  for address in max(@span.address, extent.address)..min(@span.end(), extent.end()) {
+    if ram.bytes[address] != @bytes[address - @span.address] { return true }
+  }
+
+  false
+}
+
+// The watchpoints that were hit by an instruction that has finished, and left RAM like this.
+pub inline fn find_hits(
+  watchpoints: [Watchpoint],
+  access: Access,
+  overwritten: Overwritten,
+  ram: Ram,
+) -> HitMask {
+  require watchpoints.size <= max_watchpoints
+
+  var mask: HitMask = 0
+  for place, watchpoint in watchpoints {
+    is_hit = match watchpoint.kind {
+      :read => access.reads(watchpoint.extent())
+      :write => access.writes(watchpoint.extent())
+      :change => overwritten.has_changed(watchpoint.extent(), ram)
+    }
+
+    if is_hit { mask |= u32(1) << place }
+  }
+
+  mask
+}
