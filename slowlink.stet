@@ -40,6 +40,7 @@ pub type Mishap = cable.Mishap
 // The board.
 pub type Agent = agent.Agent
 pub type Machine = machine.Machine
+pub type Motion = machine.Motion
 pub type Stop = machine.Stop
 pub type StopReason = processor.StopReason
 pub type Watchpoint = watchpoints.Watchpoint

@@ -11,6 +11,9 @@ import ./watchpoints { Hit, Overwritten, Watchpoint, find_hits, max_watchpoints 
 // The processor has this many address comparators.
 pub const max_breakpoints = 16
 
+// A step over or out is a run that can also stop because it has `finished`.
+pub type Motion = run | step_over | step_out
+
 pub data Stop { reason: StopReason, executed: u32, hit: Hit? = none }
   where (reason is :watchpoint) == (hit is not none)
 
@@ -36,15 +39,16 @@ pub fn Machine.run(
   limit: u32,
   breakpoints: [u32] = [],
   watchpoints: [Watchpoint] = [],
+  motion: Motion = :run,
 ) -> Stop {
   require watchpoints.size <= max_watchpoints
   claim @ram.accounts_for(old @ram)
   claim core_of(old self).runs_to(core_of(self), result.executed)
 
-  if watchpoints.is_empty() {
+  if watchpoints.is_empty() and motion is :run {
     @run_freely(limit, breakpoints)
   } else {
-    @run_watching(limit, breakpoints, watchpoints)
+    @run_watching(limit, breakpoints, watchpoints, motion)
   }
 }
 
@@ -77,12 +81,16 @@ fn Machine.run_watching(
   limit: u32,
   breakpoints: [u32],
   watchpoints: [Watchpoint],
+  motion: Motion,
 ) -> Stop {
   require watchpoints.size <= max_watchpoints
 
+  // A step out begins inside the call that it has to leave.
+  var open_calls = Int(motion is :step_out)
   for done in 0..limit {
-    pc = @registers.get(:pc)
-    access = access_of(@next_instruction(), @registers)
+    // An instruction can overwrite itself, so it's looked at before it runs.
+    (pc, instruction) = (@registers.get(:pc), @next_instruction())
+    access = access_of(instruction, @registers)
     overwritten = Overwritten(@ram, access)
     if @step() is some(reason) { return Stop { reason, executed: u32(done) } }
 
@@ -92,6 +100,8 @@ fn Machine.run_watching(
       return Stop { reason: :watchpoint, executed, hit: Hit { instruction: pc, mask } }
     }
 
+    open_calls += Int(instruction is :call(_)) - Int(instruction is :leave)
+    if motion is not :run and open_calls <= 0 { return Stop { reason: :finished, executed } }
     if breakpoints.has(@registers.get(:pc)) { return Stop { reason: :breakpoint, executed } }
   }
 

@@ -74,3 +74,43 @@ test "code isn't fetched from a device" {
   machine.registers.set(:pc, ram_size)
   expect machine.run(1).reason == :bad_access and machine.devices.next_sample == 0
 }
+
+// Why the program stops, and after how many instructions, with a limit of 9 and a breakpoint at 16.
+fn stop_of(motion: Motion, program: [Instruction]) -> (StopReason, u32) {
+  var machine = Machine.new(assemble(program))
+  machine.registers.set(:fp, 100)
+  stop = machine.run(9, [16], [], motion)
+  (stop.reason, stop.executed)
+}
+
+test stop_of {
+  :step_over, [:set(:r0, 1)]               => (:finished, 1)
+  :step_over, [:leave]                     => (:finished, 1)
+  :step_over, [:jump(4)]                   => (:finished, 1)
+  :step_over, [:halt]                      => (:halted, 0)
+  :step_over, [:call(1), :leave]           => (:finished, 2)
+  :step_over, [:call(1), :call(1), :leave] => (:finished, 4)
+  :step_over, [:call(4)]                   => (:breakpoint, 1)
+  :step_over, [:call(0)]                   => (:stepped, 9)
+  :step_over, [:call(1), :call(1)]         => (:illegal_instruction, 2)
+  :step_out, [:leave]                      => (:finished, 1)
+  :step_out, [:call(1), :leave]            => (:finished, 3)
+  :step_out, [:set(:fp, -1), :leave]       => (:bad_access, 1)
+}
+
+test "calls and leaves match in the order that they run, whatever the stack holds" {
+  // This returns to its caller without a leave.
+  expect stop_of(:step_over, [:call(2), :halt, :pop(:fp), :pop(:pc)]) == (:halted, 3)
+
+  // This leave doesn't return to its caller.
+  expect stop_of(:step_over, [:call(1), :set(:fp, 200), :leave]) == (:finished, 3)
+
+  // This call's frame record overwrites the call.
+  expect stop_of(:step_out, [:set(:sp, 8), :call(1), :leave]) == (:finished, 4)
+}
+
+test "a limit of 0 runs nothing" {
+  var machine = Machine.new(counter())
+  expect machine.run(0, [0], [], each(Motion.all)) == Stop { reason: :stepped, executed: 0 }
+  expect machine == Machine.new(counter())
+}

@@ -5,7 +5,14 @@ import ./pages { is_in_ram }
 
 // A halt, an illegal instruction or a bad access is about the instruction at pc, which hasn't run
 // and has changed nothing. Reports send the earlier reasons in fewer bits.
-pub type StopReason = stepped | breakpoint | halted | illegal_instruction | bad_access | watchpoint
+pub type StopReason =
+  | stepped
+  | breakpoint
+  | halted
+  | illegal_instruction
+  | bad_access
+  | watchpoint
+  | finished
 
 pub trait Memory {
   word_at(self, address: Int) -> u32?
