@@ -1,6 +1,9 @@
 // Programs that several modules' tests run.
 import random
+import ./devices { Device }
 import ./instructions { Instruction, Register, assemble }
+import ./pages { ram_size }
+import ./watchpoints { WatchKind, Watchpoint, max_watchpoints }
 
 // Leaves n! in r1. Each call has a frame of 12 bytes, and the innermost one reaches `base_case`.
 pub fn factorial(n: i16) -> List<u8> {
@@ -68,4 +71,25 @@ fn any_instruction(edit rng: random.Rng) -> Instruction {
     20 => :call(distance)
     else => :leave
   }
+}
+
+// These are all good, and lie where `any_program` loads and stores.
+pub fn any_watchpoints(edit rng: random.Rng) -> List<Watchpoint> {
+  List.filled_by(rng.below(max_watchpoints + 1), _ => any_watchpoint(edit rng))
+}
+
+fn any_watchpoint(edit rng: random.Rng) -> Watchpoint {
+  kind = WatchKind.all[rng.below(3)]
+  if kind is not :change and rng.below(4) == 0 {
+    return Watchpoint { address: u32(Device.all[rng.below(3)].address), size: 4, kind }
+  }
+
+  address = [
+    rng.below(80),
+    rng.below(800),
+    4020 + rng.below(90),
+    ram_size - 1 - rng.below(90),
+  ][rng.below(4)]
+  size = 1 + rng.below([1, 8, 100, 5000][rng.below(4)])
+  Watchpoint { address: u32(address), size: min(size, ram_size - address), kind }
 }
