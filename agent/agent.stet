@@ -11,8 +11,8 @@ import ../wire/frames { Frame, Receiver, checksum_size, fresh_start, unnumbered 
 import ../wire/packer { Packer }
 import ../wire/replies { Notice, Outcome, ReplyBuffer, decode_report, encode_report }
 import ../wire/requests {
-  Action, Breakpoints, Request, Wants, decode_request, is_next, max_request_size, max_wants,
-  max_write_size, no_breakpoints, no_pages,
+  Action, Breakpoints, Request, RunOrder, Wants, decode_request, is_next, max_request_size,
+  max_wants, max_write_size, no_breakpoints, no_pages,
 }
 import ../wire/survey { Survey, ram_digest }
 
@@ -33,8 +33,8 @@ pub type Executor {
 
 pub data Run { limit: u32 = 0, breakpoints: Breakpoints = no_breakpoints() }
 
-fn Run.with_changes(self, limit: u32?, breakpoints: Breakpoints?) -> Run {
-  Run { limit: limit else @limit, breakpoints: breakpoints else @breakpoints }
+fn Run.with_changes(self, order: RunOrder) -> Run {
+  Run { limit: order.limit else @limit, breakpoints: order.breakpoints else @breakpoints }
 }
 
 // Starts a board, stopped at the first instruction of the image.
@@ -193,12 +193,7 @@ fn perform(edit machine: Machine, edit run: Run, edit packer: Packer, action: Ac
       and any Devices.read(_, which) returned value { which == device and result == :value(value) }
   }
 
-  claim run
-    == if action is :run(limit, breakpoints) {
-      (old run).with_changes(limit, breakpoints)
-    } else {
-      old run
-    }
+  claim run == if action is :run(order) { (old run).with_changes(order) } else { old run }
 
   claim match action {
     :attach => packer == Packer()
@@ -219,9 +214,10 @@ fn perform(edit machine: Machine, edit run: Run, edit packer: Packer, action: Ac
     :fetch => {}
     :attach => packer = Packer()
     :step => return :stopped(machine.run(1))
-    :run(limit, breakpoints) => {
-      run = run.with_changes(limit, breakpoints)
-      return :stopped(machine.run(run.limit, run.breakpoints.list()))
+    :run(order) => {
+      run = run.with_changes(order)
+      stop = machine.run(run.limit, run.breakpoints.list(), order.watchpoints.list(), order.motion)
+      return :stopped(stop)
     }
     :write(write) => {
       var bytes = [u8(0); max_write_size]

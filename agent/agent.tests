@@ -7,6 +7,7 @@ import ../wire/replies { Report, decode_notice, decode_report }
 import ../wire/requests { Want, encoded, wants_of }
 
 const step = Action.step
+const run_two = Action.run(RunOrder { limit: 2, breakpoints: no_breakpoints() })
 
 fn Agent.reply_to(edit self, stream: [u8]) -> List<u8> {
   var out = List<u8>()
@@ -37,7 +38,7 @@ test "a stop has the changed registers and pages" {
   var agent = attached(), registers = Registers {}
   registers.set(:r0, 1)
   registers.set(:pc, 8)
-  expect agent.ask(3, :run(2, no_breakpoints())) == :report(Report {
+  expect agent.ask(3, run_two) == :report(Report {
     outcome: :stopped(Stop { reason: :stepped, executed: 2 }),
     registers,
     changed: [Stretch { first: 64, end: 65 }],
@@ -53,7 +54,7 @@ test "a page that the host holds is sent only if it changed" {
     Want { page: 1, is_held: false },
     Want { page: count_address / 64, is_held: true },
   ]
-  :report(report) = agent.ask(3, :run(2, no_breakpoints()), wants) else panic("it should run")
+  :report(report) = agent.ask(3, run_two, wants) else panic("it should run")
   var packer = Packer(), contents = [u8(9); 128]
   packer.unpack(report.contents, edit contents)
   expect report.pages == [1, 64] and (contents[0], contents[64]) == (0, 1)

@@ -1,7 +1,7 @@
 // Decides which of a run's watchpoints an instruction has hit.
 import ./accesses { Access, Extent }
-import ./devices { capture_size }
-import ./pages { Span }
+import ./devices { Device, capture_size }
+import ./pages { Span, is_in_ram }
 import ./ram { Ram }
 
 pub const max_watchpoints = 4
@@ -10,6 +10,13 @@ pub const max_watchpoints = 4
 pub type WatchKind = read | write | change
 
 pub data Watchpoint { address: u32, size: Size, kind: WatchKind }
+
+// It has to cover some bytes that are all in RAM, or else watch the use of one whole device
+// register.
+pub fn Watchpoint.is_valid(self) -> Bool {
+  is_on_device = @size == 4 and Device.at(@address) is not none
+  if is_on_device { @kind is not :change } else { @size > 0 and is_in_ram(@address, @size) }
+}
 
 fn Watchpoint.extent(self) -> Extent { Extent { address: @address, size: @size } }
 

@@ -11,7 +11,8 @@ import ../wire/link { Link }
 import ../wire/packer { Packer }
 import ../wire/replies { Outcome, Report }
 import ../wire/requests {
-  Action, Breakpoints, PackedWrite, Request, Want, Wants, max_write_size, no_breakpoints, no_wants,
+  Action, Breakpoints, PackedWrite, Request, RunOrder, Want, Wants, max_write_size, no_breakpoints,
+  no_wants,
 }
 
 part proofs/exchanges
@@ -168,7 +169,10 @@ fn Host.run_action(edit self, limit: u32, breakpoints: [u32]) -> Action {
     comparators.push(address)
   }
 
-  :run(if_changed(edit @last_limit, limit), if_changed(edit @last_breakpoints, comparators))
+  :run(RunOrder {
+    limit: if_changed(edit @last_limit, limit),
+    breakpoints: if_changed(edit @last_breakpoints, comparators),
+  })
 }
 
 fn if_changed<T: Plain + Equal>(edit last: T?, take value: T) -> T? {

@@ -6,8 +6,9 @@ import ./frames { Frame, unnumbered }
 import ./survey { Stretches, max_stretches_size, put_stretches, read_stretches }
 import ../board/devices { Device }
 import ../board/instructions { Register }
-import ../board/machine { max_breakpoints }
+import ../board/machine { Motion, max_breakpoints }
 import ../board/pages { Page, is_in_ram, page_size }
+import ../board/watchpoints { WatchKind, Watchpoint, max_watchpoints }
 
 // These two limits set the size of the agent's buffers. Longer reads and writes are split up.
 pub const max_wants = 32
@@ -19,6 +20,21 @@ pub const max_request_size = 16 + max_write_size + 2 * max_wants + max_stretches
 pub type Breakpoints = Few<u32, max_breakpoints>
 
 pub fn no_breakpoints() -> Breakpoints { Breakpoints(0) }
+
+pub type Watchpoints = Few<Watchpoint, max_watchpoints>
+
+pub fn no_watchpoints() -> Watchpoints {
+  Watchpoints(Watchpoint { address: 0, size: 0, kind: :read })
+}
+
+// A run leaves out its limit or its breakpoints if they're the same as the last run's. Its
+// watchpoints and its motion are never kept for the next.
+pub data RunOrder {
+  limit: u32? = none,
+  breakpoints: Breakpoints? = none,
+  watchpoints: Watchpoints = no_watchpoints(),
+  motion: Motion = :run,
+}
 
 // If the host already holds a page, it's only sent if the action changes it.
 pub data Want { page: Page, is_held: Bool }
@@ -34,13 +50,12 @@ pub fn no_pages() -> Pages { Pages(0) }
 pub data PackedWrite { address: Int, size: Size, packed: [u8] }
   where packed.size <= size <= max_write_size, is_in_ram(address, size)
 
-// `fetch` does nothing, and is sent for its wants. `attach` asks for every register. A run leaves
-// out its limit or its breakpoints if they're the same as the last run's.
+// `fetch` does nothing, and is sent for its wants. `attach` asks for every register.
 pub type Action =
   | fetch
   | attach
   | step
-  | run(u32?, Breakpoints?)
+  | run(RunOrder)
   | write(PackedWrite)
   | set_register(Register, u32)
   | read_device(Device)
@@ -75,16 +90,7 @@ pub fn Request.encode(self, edit out: RequestBuffer) {
     :step if @wants.size == 0 and @remembered is none => return
     :step => out.put_bits(0, 3)
     :fetch => out.put_bits(1, 3)
-    :run(limit, breakpoints) => {
-      out.put_bits(2, 3)
-      out.put_flag(limit is not none)
-      if limit is some(number) { out.put_number(number) }
-      out.put_flag(breakpoints is not none)
-      if breakpoints is some(addresses) {
-        out.put_count(addresses.size)
-        for address in addresses.list() { out.put_number(address) }
-      }
-    }
+    :run(order) => put_run(edit out, order)
     :write(write) => {
       out.put_bits(3, 3)
       out.put_number(u32(write.address))
@@ -118,6 +124,28 @@ pub fn Request.encode(self, edit out: RequestBuffer) {
   }
 }
 
+// A plain run has a tag of its own, so that it spends no bits on watchpoints or a motion.
+fn put_run(edit out: RequestBuffer, order: RunOrder) {
+  is_plain = order.watchpoints.size == 0 and order.motion is :run
+  out.put_bits(if is_plain { 2 } else { 7 }, 3)
+  out.put_flag(order.limit is not none)
+  if order.limit is some(number) { out.put_number(number) }
+  out.put_flag(order.breakpoints is not none)
+  if order.breakpoints is some(addresses) {
+    out.put_count(addresses.size)
+    for address in addresses.list() { out.put_number(address) }
+  }
+
+  if is_plain { return }
+  out.put_count(Int(order.motion))
+  out.put_count(order.watchpoints.size)
+  for watchpoint in order.watchpoints.list() {
+    out.put_number(watchpoint.address)
+    out.put_number(u32(watchpoint.size))
+    out.put_count(Int(watchpoint.kind))
+  }
+}
+
 // The whole request is checked here, so the agent never acts on part of a bad one. Only an attach,
 // the next request or a copy of the last one can be read.
 pub fn decode_request(frame: Frame, last_number: u64) -> Request? {
@@ -147,18 +175,23 @@ fn read_action(edit reader: Reader) -> Action? {
   match try reader.bits(3) {
     0 => :step
     1 => :fetch
-    2 => {
-      var limit: u32? = none, breakpoints: Breakpoints? = none
-      if try reader.flag() { limit = try reader.number() }
-      if try reader.flag() { breakpoints = try read_breakpoints(edit reader) }
-      :run(limit, breakpoints)
-    }
+    2 => :run(try read_run(edit reader, is_plain: true))
     3 => :write(try read_write(edit reader))
     4 => :set_register(try reader.one_of(Register.all), try reader.number())
     5 => :read_device(try reader.one_of(Device.all))
     6 => :write_device(try reader.one_of(Device.all), try reader.number())
-    else => none
+    else => :run(try read_run(edit reader, is_plain: false))
   }
+}
+
+fn read_run(edit reader: Reader, is_plain: Bool) -> RunOrder? {
+  var order = RunOrder {}
+  if try reader.flag() { order.limit = try reader.number() }
+  if try reader.flag() { order.breakpoints = try read_breakpoints(edit reader) }
+  if is_plain { return order }
+  order.motion = try reader.one_of(Motion.all)
+  order.watchpoints = try read_watchpoints(edit reader)
+  order
 }
 
 fn read_breakpoints(edit reader: Reader) -> Breakpoints? {
@@ -167,6 +200,21 @@ fn read_breakpoints(edit reader: Reader) -> Breakpoints? {
   if count > max_breakpoints { return none }
   for _ in 0..count { breakpoints.push(try reader.number()) }
   breakpoints
+}
+
+fn read_watchpoints(edit reader: Reader) -> Watchpoints? {
+  var watchpoints = no_watchpoints()
+  count = try reader.count()
+  if count > max_watchpoints { return none }
+  for _ in 0..count {
+    address = try reader.number()
+    size = try reader.number()
+    watchpoint = Watchpoint { address, size, kind: try reader.one_of(WatchKind.all) }
+    if not watchpoint.is_valid() { return none }
+    watchpoints.push(watchpoint)
+  }
+
+  watchpoints
 }
 
 fn read_write(edit reader: Reader) -> PackedWrite? {

@@ -1,6 +1,8 @@
+import random
 import ./fields { message_of }
 import ./survey { widest_stretches }
 import ../board/pages { page_count, ram_size }
+import ../board/samples { any_watchpoints }
 
 pub fn wants_of(list: [Want]) -> Wants {
   var wants = no_wants()
@@ -16,7 +18,7 @@ pub fn encoded(request: Request) -> List<u8> {
 
 test "a single step is no bytes, and a run like the last is one" {
   expect encoded(Request { number: 300, action: :step, wants: no_wants() }).is_empty()
-  expect encoded(Request { number: 300, action: :run(none, none), wants: no_wants() }).size == 1
+  expect encoded(Request { number: 300, action: :run(RunOrder {}), wants: no_wants() }).size == 1
 }
 
 test "an attach reads back the same, whatever the agent expects" (number: u64, last_number: u64) {
@@ -33,9 +35,9 @@ test "a request reads back the same" (number: Numbered, value: u32, wanted: List
   action = each(
     Action.fetch,
     :step,
-    :run(value, breakpoints),
-    :run(none, breakpoints),
-    :run(value, none),
+    :run(RunOrder { limit: value, breakpoints }),
+    :run(RunOrder { breakpoints }),
+    :run(RunOrder { limit: value }),
     :write(PackedWrite { address: value % 1000, size: 9, packed: "abc" }),
     :set_register(:pc, value),
     :read_device(:capture),
@@ -62,12 +64,28 @@ test "any register, device, breakpoints or write reads back the same" (
     Action.set_register(register, value),
     :read_device(device),
     :write_device(device, value),
-    :run(none, breakpoints),
+    :run(RunOrder { breakpoints }),
     :write(PackedWrite { address, size, packed: bytes.first_items(size) }),
   )
   request = Request { number: 3, action, wants: no_wants() }
   message = encoded(request)
   expect decode_request(Frame(:host, 3, message), 2) == request
+}
+
+test "a run's watchpoints and motion read back the same" (seed: Int, limit: u32?, motion: Motion) {
+  var rng = random.new(seed), order = RunOrder { limit, motion }
+  for watchpoint in any_watchpoints(edit rng) { order.watchpoints.push(watchpoint) }
+  request = Request { number: 3, action: :run(order), wants: no_wants() }
+  message = encoded(request)
+  expect decode_request(Frame(:host, 3, message), 2) == request
+}
+
+test "a request with a watchpoint that the host would refuse is refused too" {
+  (address, size) = each((0, 0), (ram_size - 1, 2), (ram_size, 4))
+  var order = RunOrder {}
+  order.watchpoints.push(Watchpoint { address: u32(address), size, kind: :change })
+  message = encoded(Request { number: 3, action: :run(order), wants: no_wants() })
+  expect decode_request(Frame(:host, 3, message), 2) is none
 }
 
 test "the longest request fits" {
@@ -89,7 +107,10 @@ test "the longest request fits" {
 
 test "a malformed request is refused" {
   bits = each(
-    "111 0 1",                              // There's no such action.
+    "111 0 1",                                   // This run is cut short.
+    "111 0 0 001 00 1 0 1",                      // There's no such motion.
+    "111 0 0 1 010 00000 0 00000 1 001 00 0 1",  // There's no such kind of watchpoint.
+    "111 0 0 1 001 01" + " 00000 0 00000 1 1".repeat(5) + " 0 1",
     "100 0 010 0 1",                        // This is part of a want.
     "100 0 011 0 11111111111111 0 1 10 0",  // The second page would be the device registers.
     "100 0 000001 01000" + " 1 00 0".repeat(33),

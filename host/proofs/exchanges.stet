@@ -83,7 +83,7 @@ pub fn other_in_step(
   action: Action,
   wants: Wants,
 ) {
-  require action is not :attach | :run(_, _) | :write(_)
+  require action is not :attach | :run(_) | :write(_)
   claim if is_in_step(old host, old executor) and has_no_collision(old host, old executor) {
     succeeds and is_in_step(host, executor)
   }
