@@ -2,6 +2,8 @@
 import ./agent/agent { Agent }
 import ./board/devices { Device }
 import ./board/instructions { Register }
+import ./board/machine { Motion }
+import ./board/watchpoints { Watchpoint }
 import ./host/channel { Channel }
 import ./host/host { Host }
 import ./wire/frames { Frame }
@@ -63,7 +65,9 @@ pub type Call =
   | attach
   | recover
   | step
-  | run(u32, [u32])
+  | run(u32, [u32], [Watchpoint])
+  | step_over(u32, [u32], [Watchpoint])
+  | step_out(u32, [u32], [Watchpoint])
   | set_register(Register, u32)
   | read(u32, Size)
   | read_word(u32)
@@ -103,7 +107,9 @@ pub fn call_host(edit host: Host<AnyLink>, call: Call) {
     :attach => host.attach()
     :recover => _ = host.recover()
     :step => _ = host.step()
-    :run(limit, breakpoints) => _ = host.run(limit, breakpoints)
+    :run(limit, breakpoints, watched) => _ = host.run(limit, breakpoints, watched)
+    :step_over(limit, breakpoints, watched) => _ = host.step_over(limit, breakpoints, watched)
+    :step_out(limit, breakpoints, watched) => _ = host.step_out(limit, breakpoints, watched)
     :set_register(register, value) => host.set_register(register, value)
     :read(address, size) => _ = host.read(address, size)
     :read_word(address) => _ = host.read_word(address)
@@ -114,10 +120,20 @@ pub fn call_host(edit host: Host<AnyLink>, call: Call) {
 }
 
 // However often a step or a run is sent, it's one request, and one frame.
-pub fn run_once(edit host: Host<AnyLink>, limit: u32, breakpoints: [u32]) {
+pub fn run_once(
+  edit host: Host<AnyLink>,
+  limit: u32,
+  breakpoints: [u32],
+  watchpoints: [Watchpoint],
+  motion: Motion,
+) {
   claim Channel.ask.calls.size <= 1, Frame.send.calls.size <= 1
 
-  _ = host.run(limit, breakpoints)
+  _ = match motion {
+    :run => host.run(limit, breakpoints, watchpoints)
+    :step_over => host.step_over(limit, breakpoints, watchpoints)
+    :step_out => host.step_out(limit, breakpoints, watchpoints)
+  }
 }
 
 // So is a read of a device, which is never answered from the mirror.

@@ -5,8 +5,9 @@ import ./predictor { Lookahead, Predictor }
 import ../board/core { Change, Core }
 import ../board/devices { Device }
 import ../board/instructions { Register, Registers }
-import ../board/machine { Stop, max_breakpoints }
+import ../board/machine { Motion, Stop, max_breakpoints }
 import ../board/pages { Span, is_in_ram, page_size }
+import ../board/watchpoints { Watchpoint, max_watchpoints }
 import ../wire/link { Link }
 import ../wire/packer { Packer }
 import ../wire/replies { Outcome, Report }
@@ -30,6 +31,7 @@ pub type Problem =
   | too_many_breakpoints
   | bad_address
   | refused
+  | too_many_watchpoints
 
 Problem is Shown {
   fn text(self) -> LogLine {
@@ -39,8 +41,10 @@ Problem is Shown {
       :not_attached => "the host hasn't attached, or the board has been reset, so call attach"
       :bad_reply => "the board's reply doesn't fit the request, so call attach"
       :too_many_breakpoints => "the processor has only {max_breakpoints} breakpoints"
-      :bad_address => "those bytes aren't all in RAM, and aren't one whole device register"
+      :bad_address =>
+        "those bytes aren't all in RAM or one whole device register, or can't be watched that way"
       :refused => "the device refused that value"
+      :too_many_watchpoints => "a run can have only {max_watchpoints} watchpoints"
     }
   }
 }
@@ -149,30 +153,75 @@ pub fn Host.recover(edit self) -> Outcome? fails Problem | L.Failure {
 
 pub fn Host.step(edit self) -> Stop fails Problem | L.Failure { @run(1) }
 
-// Runs up to `limit` instructions in one round trip, and stops early on arriving at a breakpoint.
-pub fn Host.run(edit self, limit: u32, breakpoints: [u32] = []) -> Stop fails Problem | L.Failure {
+// Runs up to `limit` instructions in one round trip. It stops early on arriving at a breakpoint, or
+// just after an instruction that hits a watchpoint.
+pub fn Host.run(
+  edit self,
+  limit: u32,
+  breakpoints: [u32] = [],
+  watchpoints: [Watchpoint] = [],
+) -> Stop fails Problem | L.Failure {
+  @resume(limit, breakpoints, watchpoints, :run)
+}
+
+// Runs one instruction, and if that's a call, goes on through its matching leave. It stops sooner
+// wherever a run would.
+pub fn Host.step_over(
+  edit self,
+  limit: u32,
+  breakpoints: [u32] = [],
+  watchpoints: [Watchpoint] = [],
+) -> Stop fails Problem | L.Failure {
+  @resume(limit, breakpoints, watchpoints, :step_over)
+}
+
+// Runs through the first leave that matches no call made since it began. It stops sooner wherever a
+// run would.
+pub fn Host.step_out(
+  edit self,
+  limit: u32,
+  breakpoints: [u32] = [],
+  watchpoints: [Watchpoint] = [],
+) -> Stop fails Problem | L.Failure {
+  @resume(limit, breakpoints, watchpoints, :step_out)
+}
+
+fn Host.resume(
+  edit self,
+  limit: u32,
+  breakpoints: [u32],
+  watchpoints: [Watchpoint],
+  motion: Motion,
+) -> Stop fails Problem | L.Failure {
   if breakpoints.size > max_breakpoints { fail Problem.too_many_breakpoints }
+  if watchpoints.size > max_watchpoints { fail Problem.too_many_watchpoints }
+  if not watchpoints.all(watchpoint => watchpoint.is_valid()) { fail Problem.bad_address }
   @check_ready()
   wants = @predictor.wants_for_run(limit, @registers, @mirror)
-  :stopped(stop) = @perform(@run_action(limit, breakpoints), wants) else fail @reject_reply()
+  action = @run_action(limit, breakpoints, watchpoints, motion)
+  :stopped(stop) = @perform(action, wants) else fail @reject_reply()
   stop
 }
 
 // The agent keeps the last run's limit and breakpoints, so they're sent only if they differ. Unless
 // the host attaches again, a request that's sent does run before the next.
-fn Host.run_action(edit self, limit: u32, breakpoints: [u32]) -> Action {
-  if limit == 1 and breakpoints.is_empty() { return :step }
-  var comparators = no_breakpoints()
-  for i, address in breakpoints {
-    invariant comparators.list() == breakpoints[..i]
-
-    comparators.push(address)
+fn Host.run_action(
+  edit self,
+  limit: u32,
+  breakpoints: [u32],
+  watchpoints: [Watchpoint],
+  motion: Motion,
+) -> Action {
+  if limit == 1 and breakpoints.is_empty() and watchpoints.is_empty() and motion is :run {
+    return :step
   }
 
-  :run(RunOrder {
-    limit: if_changed(edit @last_limit, limit),
-    breakpoints: if_changed(edit @last_breakpoints, comparators),
-  })
+  var comparators = no_breakpoints(), order = RunOrder { motion }
+  comparators.extend(breakpoints)
+  order.limit = if_changed(edit @last_limit, limit)
+  order.breakpoints = if_changed(edit @last_breakpoints, comparators)
+  order.watchpoints.extend(watchpoints)
+  :run(order)
 }
 
 fn if_changed<T: Plain + Equal>(edit last: T?, take value: T) -> T? {

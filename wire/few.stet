@@ -17,6 +17,13 @@ pub fn Few.push<T: Plain, capacity>(edit self, take item: T) {
   @size += 1
 }
 
+pub fn Few.extend<T: Plain, capacity>(edit self, items: [T]) {
+  require @size + items.size <= capacity
+
+  @items[@size..@size + items.size].copy_from(items)
+  @size += items.size
+}
+
 pub fn Few.remove<T: Plain, capacity>(edit self, at: Int) {
   require 0 <= at < @size
   claim @size == old @size - 1

@@ -32,24 +32,29 @@ pub fn attach_in_step(edit host: Host<Cable>, edit executor: Executor, number: u
   _ = exchange(edit host, edit executor, Request { number, action: :attach, wants: no_wants() })
 }
 
-// A run keeps it in step, and has the limit and breakpoints that were asked for, sent or not.
+// A run keeps it in step, and has the limit and breakpoints that were asked for, sent or not. It
+// has just its own watchpoints and motion.
 pub fn run_in_step(
   edit host: Host<Cable>,
   edit executor: Executor,
   number: u64,
   limit: u32,
   breakpoints: [u32],
+  watchpoints: [Watchpoint],
+  motion: Motion,
   wants: Wants,
 ) {
   spec was_in_step = is_in_step(old host, old executor) and has_no_collision(old host, old executor)
-  require breakpoints.size <= max_breakpoints
+  require breakpoints.size <= max_breakpoints, watchpoints.size <= max_watchpoints
   claim if was_in_step { succeeds and is_in_step(host, executor) }
   claim Machine.run.calls.size == 1
-  claim before Machine.run(_, its_limit, its_breakpoints) {
-    if was_in_step { its_limit == limit and its_breakpoints == breakpoints }
+  claim before Machine.run(_, its_limit, its_breakpoints, its_watchpoints, its_motion) {
+    its_watchpoints == watchpoints
+      and its_motion == motion
+      and if was_in_step { its_limit == limit and its_breakpoints == breakpoints }
   }
 
-  action = host.run_action(limit, breakpoints)
+  action = host.run_action(limit, breakpoints, watchpoints, motion)
   _ = exchange(edit host, edit executor, host.request(number, action, wants))
 }
 
