@@ -1,7 +1,7 @@
 // Compares a host on a bad cable with the plain version: a machine that's used directly, with no
 // cable, mirror or guessing. Any stale byte, extra step or extra device read makes the two differ.
 import random
-import ./board/samples { any_program }
+import ./board/samples { any_program, any_watchpoints }
 import ./wire/frames { fresh_start }
 
 // Recurses to a depth of 24, for ever. Each call pushes a sample, stores a word that crosses two
@@ -44,6 +44,7 @@ type Call =
   | step
   | run(u8, Place)
   | usual_run(Usual, Usual)
+  | watched_run(Usual, Usual, Motion, u8)
   | read(Place, u8)
   | read_many(Place, Place, u8)
   | write(Place, u8, u8)
@@ -57,6 +58,14 @@ type Usual = Int where 0 <= it < 3
 
 const usual_limits: [u32; 3] = [1, 9, 200]
 const usual_breakpoints: [u32; 2] = [24, 44]
+
+// The program hits each of these. A watched run has those whose bits are set in its last number.
+const usual_watchpoints = [
+  Watchpoint { address: 0x1ff, size: 2, kind: :write },
+  Watchpoint { address: 0x250, size: 100, kind: :change },
+  Watchpoint { address: ram_size - 200, size: 100, kind: :read },
+  Watchpoint { address: ram_size, size: 4, kind: :read },
+]
 
 // A call whose reply is still on its way when the host gives up on it.
 type Unfinished = nothing | run(Usual, Usual) | write(u8) | read | attach
@@ -141,12 +150,23 @@ fn recover(edit debugger: Host<Meter>) -> Outcome {
   }
 }
 
-fn check_run(edit debugger: Host<Meter>, edit plain: Machine, limit: u32, breakpoints: [u32]) {
-  outcome = Outcome.stopped(debugger.run(limit, breakpoints)) catch :no_answer {
+fn check_run(
+  edit debugger: Host<Meter>,
+  edit plain: Machine,
+  limit: u32,
+  breakpoints: [u32],
+  watchpoints: [Watchpoint] = [],
+  motion: Motion = :run,
+) {
+  outcome = Outcome.stopped(match motion {
+    :run => debugger.run(limit, breakpoints, watchpoints)
+    :step_over => debugger.step_over(limit, breakpoints, watchpoints)
+    :step_out => debugger.step_out(limit, breakpoints, watchpoints)
+  }) catch :no_answer {
     recover(edit debugger)
   }
 
-  expect outcome == :stopped(plain.run(limit, breakpoints))
+  expect outcome == :stopped(plain.run(limit, breakpoints, watchpoints, motion))
 }
 
 fn check_reads(edit debugger: Host<Meter>, plain: Machine, ranges: [(u32, Size)]) {
@@ -238,6 +258,15 @@ fn check_call(edit debugger: Host<Meter>, edit plain: Machine, call: Call) {
     :run(limit, place) => check_run(edit debugger, edit plain, limit, [place.address()])
     :usual_run(limit, count) =>
       check_run(edit debugger, edit plain, usual_limits[limit], usual_breakpoints[..count])
+    :watched_run(limit, count, motion, choices) => {
+      var watchpoints = List<Watchpoint>()
+      for i, watchpoint in usual_watchpoints {
+        if (choices >> i & 1) == 1 { watchpoints.push(watchpoint) }
+      }
+
+      breakpoints = usual_breakpoints[..count]
+      check_run(edit debugger, edit plain, usual_limits[limit], breakpoints, watchpoints, motion)
+    }
     :read(:sample, _) => {
       outcome = Outcome.value(debugger.read_word(ram_size)) catch :no_answer {
         recover(edit debugger)
@@ -377,6 +406,8 @@ test "they agree on generated programs" (seed: Int) {
   for _ in 0..40 {
     check_run(edit debugger, edit plain, u32(rng.below(30)), [u32(4 * rng.below(3))])
     check_run(edit debugger, edit plain, 1, [])
+    (watchpoints, motion) = (any_watchpoints(edit rng), Motion.all[rng.below(3)])
+    check_run(edit debugger, edit plain, u32(rng.below(30)), [], watchpoints, motion)
     check_reads(edit debugger, plain, ranges.filter(_ => rng.below(3) > 0))
     if rng.below(3) == 0 {
       check_call(edit debugger, edit plain, :set_register(:pc, :code(u8(4 * rng.below(64)))))
