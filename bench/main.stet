@@ -1,5 +1,5 @@
 // Times the package's own work at the board's full size, and says what the cable would add.
-import slowlink { Agent, Cable, CableOptions, Host, Problem, assemble, ram_size }
+import slowlink { Agent, Cable, CableOptions, Host, Problem, Watchpoint, assemble, ram_size }
 
 fn measure(title: Str, edit host: Host<Cable>, work: fn(edit Host<Cable>) fails Problem) {
   (traffic, elapsed, start) = (host.traffic(), host.link().elapsed, Clock.monotonic())
@@ -35,5 +35,18 @@ fn main() {
 
   measure("The longest run", edit host, (edit h) => {
     Console.print("{h.run(u32.max_value(), [0x100, 0x204]).executed} instructions ran.")
+  })
+
+  // The program keeps writing the last of these, but never changes it.
+  watchpoints = [
+    Watchpoint { address: 0, size: 4096, kind: :read },
+    Watchpoint { address: 0, size: 4096, kind: :write },
+    Watchpoint { address: 0, size: ram_size - 64, kind: :change },
+    Watchpoint { address: ram_size - 8, size: 8, kind: :change },
+  ]
+  measure("The longest run, with four watchpoints", edit host, (edit h) => {
+    Console.print(
+      "{h.run(u32.max_value(), [0x100, 0x204], watchpoints).executed} instructions ran."
+    )
   })
 }
