@@ -8,6 +8,8 @@ import ./processor { StopReason, execute, plus }
 import ./ram { Ram }
 import ./watchpoints { Hit, Overwritten, Watchpoint, find_hits, max_watchpoints }
 
+part proofs/machine
+
 // The processor has this many address comparators.
 pub const max_breakpoints = 16
 
@@ -45,6 +47,9 @@ pub fn Machine.run(
   claim @ram.accounts_for(old @ram)
   claim core_of(old self).runs_to(core_of(self), result.executed)
 
+  // Wherever it stops, the board is left as that many single steps would leave it.
+  claim result.executed <= limit and self == (old self).after_steps(result.executed)
+
   if watchpoints.is_empty() and motion is :run {
     @run_freely(limit, breakpoints)
   } else {
@@ -63,6 +68,7 @@ fn Machine.run_freely(edit self, limit: u32, breakpoints: [u32]) -> Stop {
 
   for executed in 0..limit {
     invariant core_of(old self).runs_to(core_of(self), executed)
+    invariant self == (old self).after_steps(executed)
 
     if @step() is some(reason) { return Stop { reason, executed: u32(executed) } }
     next = @registers.get(:pc)
@@ -84,10 +90,14 @@ fn Machine.run_watching(
   motion: Motion,
 ) -> Stop {
   require watchpoints.size <= max_watchpoints
+  claim core_of(old self).runs_to(core_of(self), result.executed)
 
   // A step out begins inside the call that it has to leave.
   var open_calls = Int(motion is :step_out)
   for done in 0..limit {
+    invariant core_of(old self).runs_to(core_of(self), done)
+    invariant self == (old self).after_steps(done)
+
     // An instruction can overwrite itself, so it's looked at before it runs.
     (pc, instruction) = (@registers.get(:pc), @next_instruction())
     access = access_of(instruction, @registers)
@@ -116,6 +126,10 @@ inline fn Machine.next_instruction(self) -> Instruction {
 
 // Runs the instruction at pc, or says why it can't and changes nothing.
 inline fn Machine.step(edit self) -> StopReason? {
+  claim if result is some(reason) {
+    self == old self and reason is :halted | :illegal_instruction | :bad_access
+  }
+
   pc = @registers.get(:pc)
   reason = try @execute(pc)
   @registers.set(:pc, pc)
