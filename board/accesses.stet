@@ -9,7 +9,7 @@ pub data Extent { address: u32 = 0, size: Size = 0 }
 
 pub fn Extent.end(self) -> Int { @address + @size }
 
-pub fn Extent.has(self, address: Int) -> Bool { @address <= address < @end() }
+pub spec fn Extent.has(self, address: Int) -> Bool { @address <= address < @end() }
 
 pub fn Extent.overlaps(self, other: Extent) -> Bool {
   max(@address, other.address) < min(@end(), other.end())

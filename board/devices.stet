@@ -39,6 +39,7 @@ pub fn Devices.read(edit self, device: Device) -> u32 {
 // Returns false, and changes nothing, if a capture wouldn't fit in RAM.
 pub fn Devices.write(edit self, device: Device, value: u32, edit ram: Ram) -> Bool {
   claim ram.accounts_for(old ram)
+  claim ram.differs_only_in(old ram, value, if device is :capture { capture_size } else { 0 })
 
   match device {
     :sample => @next_sample = value

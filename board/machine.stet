@@ -1,9 +1,9 @@
 // The invented machine: a 32-bit processor, its RAM and its devices.
-import ./accesses { access_of }
+import ./accesses { Access, access_of }
 import ./core { Core }
-import ./devices { Device, Devices }
+import ./devices { Device, Devices, capture_size }
 import ./instructions { Instruction, Register, Registers, decode, register_count }
-import ./pages { ram_size }
+import ./pages { is_in_ram, ram_size }
 import ./processor { StopReason, execute, plus }
 import ./ram { Ram }
 import ./watchpoints { Hit, Overwritten, Watchpoint, find_hits, max_watchpoints }
@@ -50,6 +50,9 @@ pub fn Machine.run(
   // Wherever it stops, the board is left as that many single steps would leave it.
   claim result.executed <= limit and self == (old self).after_steps(result.executed)
 
+  // It never goes past a hit, and never reports one that didn't happen.
+  claim (old self).heeds(watchpoints, result)
+
   if watchpoints.is_empty() and motion is :run {
     @run_freely(limit, breakpoints)
   } else {
@@ -91,21 +94,31 @@ fn Machine.run_watching(
 ) -> Stop {
   require watchpoints.size <= max_watchpoints
   claim core_of(old self).runs_to(core_of(self), result.executed)
+  claim (old self).heeds(watchpoints, result)
 
   // A step out begins inside the call that it has to leave.
   var open_calls = Int(motion is :step_out)
   for done in 0..limit {
     invariant core_of(old self).runs_to(core_of(self), done)
     invariant self == (old self).after_steps(done)
+    invariant every past in 0..done { not (old self).after_steps(past).hits_any(watchpoints) }
 
     // An instruction can overwrite itself, so it's looked at before it runs.
     (pc, instruction) = (@registers.get(:pc), @next_instruction())
     access = access_of(instruction, @registers)
     overwritten = Overwritten(@ram, access)
+    spec before = self
+    proof changes_only_what_it_writes(before)
     if @step() is some(reason) { return Stop { reason, executed: u32(done) } }
 
     executed = u32(done + 1)
     mask = find_hits(watchpoints, access, overwritten, @ram)
+    prove before.stepped() == (none, self)
+    prove overwritten.covers(before.ram, @ram)
+    prove every place in 0..max_watchpoints {
+      has_bit(mask, place) == (place < watchpoints.size and before.hits(watchpoints[place]))
+    }
+
     if mask != 0 {
       return Stop { reason: :watchpoint, executed, hit: Hit { instruction: pc, mask } }
     }
@@ -155,6 +168,11 @@ inline fn Machine.execute(edit self, pc: u32) -> StopReason? {
 fn Machine.use_device(edit self, pc: u32) -> Bool {
   claim @ram.accounts_for(old @ram)
   claim result or self == old self
+  claim @ram == old @ram
+    or (decode((old @ram).bytes.le32(pc) else 0) is some(:store(a, b, offset))
+      and plus((old @registers).get(b), offset) == Device.capture.address
+      and is_in_ram((old @registers).get(a), capture_size)
+      and @ram.differs_only_in(old @ram, (old @registers).get(a), capture_size))
 
   match decode(@ram.bytes.le32(pc) else return false) {
     some(:load(a, b, offset)) => {

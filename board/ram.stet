@@ -15,6 +15,13 @@ pub spec fn Ram.accounts_for(self, before: Ram) -> Bool {
   }
 }
 
+// Whether it's as it was before, apart from these bytes.
+pub spec fn Ram.differs_only_in(self, before: Ram, address: Int, size: Int) -> Bool {
+  every at in 0..ram_size {
+    address <= at < address + size or @bytes[at] == before.bytes[at]
+  }
+}
+
 pub spec fn Ram.is_unmarked(self) -> Bool {
   every page: Page { not @changed.has(page) }
 }
@@ -37,7 +44,7 @@ pub fn Ram.new(image: [u8]) -> Ram {
 
 pub fn Ram.store_byte(edit self, address: Int, byte: u8) {
   require is_in_ram(address, 1)
-  claim @accounts_for(old self)
+  claim @accounts_for(old self) and @differs_only_in(old self, address, 1)
 
   @changed.add(address / page_size)
   @bytes[address] = byte
@@ -45,7 +52,7 @@ pub fn Ram.store_byte(edit self, address: Int, byte: u8) {
 
 pub fn Ram.store_word(edit self, address: Int, word: u32) {
   require is_in_ram(address, 4)
-  claim @accounts_for(old self)
+  claim @accounts_for(old self) and @differs_only_in(old self, address, 4)
 
   @changed.add(address / page_size)
   @changed.add((address + 3) / page_size)

@@ -1,7 +1,7 @@
 // Decides which of a run's watchpoints an instruction has hit.
 import ./accesses { Access, Extent }
 import ./devices { Device, capture_size }
-import ./pages { Span, is_in_ram }
+import ./pages { Span, is_in_ram, ram_size }
 import ./ram { Ram }
 
 pub const max_watchpoints = 4
@@ -20,6 +20,19 @@ pub fn Watchpoint.is_valid(self) -> Bool {
 
 fn Watchpoint.extent(self) -> Extent { Extent { address: @address, size: @size } }
 
+// Whether a watchpoint is hit by an instruction that makes this access, and changes RAM like this.
+pub spec fn is_hit_by(watchpoint: Watchpoint, access: Access, before: Ram, after: Ram) -> Bool {
+  opaque
+
+  any at in watchpoint.address..watchpoint.address + watchpoint.size {
+    match watchpoint.kind {
+      :read => access.loaded.has(at)
+      :write => access.written.has(at) or access.captured.has(at)
+      :change => at < ram_size and after.bytes[at] != before.bytes[at]
+    }
+  }
+}
+
 // This has a bit for each place in a run's list of watchpoints, and the first place's is the
 // lowest.
 pub type HitMask = u32 where it < 1 << max_watchpoints
@@ -35,6 +48,14 @@ pub fn Hit.watchpoints(self) -> List<Int> {
 // The bytes of RAM that an instruction writes, as they were before it. Only those can change, so a
 // watchpoint needs no copy of what it covers, which may be all of RAM.
 pub type Overwritten { span: Span, bytes: [u8; capture_size] } where span.size <= capture_size
+
+// Whether it has the old value of every byte that differs.
+pub spec fn Overwritten.covers(self, before: Ram, after: Ram) -> Bool {
+  every at in 0..ram_size {
+    is_kept = @span.address <= at < @span.end()
+    before.bytes[at] == if is_kept { @bytes[at - @span.address] } else { after.bytes[at] }
+  }
+}
 
 pub inline fn Overwritten.new(ram: Ram, access: Access) -> Overwritten {
   extent = if access.captured.size > 0 { access.captured } else { access.written }
@@ -62,17 +83,37 @@ pub inline fn find_hits(
   ram: Ram,
 ) -> HitMask {
   require watchpoints.size <= max_watchpoints
+  claim every place in 0..max_watchpoints {
+    has_bit(result, place)
+      == (place < watchpoints.size and is_hit(watchpoints[place], access, overwritten, ram))
+  }
 
   var mask: HitMask = 0
   for place, watchpoint in watchpoints {
-    is_hit = match watchpoint.kind {
-      :read => access.reads(watchpoint.extent())
-      :write => access.writes(watchpoint.extent())
-      :change => overwritten.has_changed(watchpoint.extent(), ram)
+    invariant every other in 0..max_watchpoints {
+      has_bit(mask, other)
+        == (other < place and is_hit(watchpoints[other], access, overwritten, ram))
     }
 
-    if is_hit { mask |= u32(1) << place }
+    if is_hit(watchpoint, access, overwritten, ram) { mask |= u32(1) << place }
   }
 
   mask
+}
+
+inline fn is_hit(
+  watchpoint: Watchpoint,
+  access: Access,
+  overwritten: Overwritten,
+  ram: Ram,
+) -> Bool {
+  claim every before: Ram {
+    if overwritten.covers(before, ram) { result == is_hit_by(watchpoint, access, before, ram) }
+  }
+
+  match watchpoint.kind {
+    :read => access.reads(watchpoint.extent())
+    :write => access.writes(watchpoint.extent())
+    :change => overwritten.has_changed(watchpoint.extent(), ram)
+  }
 }

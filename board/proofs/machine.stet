@@ -1,6 +1,8 @@
 // Terms for the claims that compare a run with single steps.
 part of machine
 
+import ../watchpoints { is_hit_by }
+
 // Why the instruction at pc can't run, if it can't, and the machine after a step.
 spec fn Machine.stepped(self) -> (StopReason?, Machine) {
   opaque
@@ -12,4 +14,44 @@ spec fn Machine.stepped(self) -> (StopReason?, Machine) {
 
 pub spec fn Machine.after_steps(self, count: Int) -> Machine {
   if count <= 0 { self } else { @after_steps(count - 1).stepped().1 }
+}
+
+// Whether the instruction at pc runs, and hits the watchpoint.
+pub spec fn Machine.hits(self, watchpoint: Watchpoint) -> Bool {
+  opaque
+
+  (reason, next) = @stepped()
+  reason is none and is_hit_by(watchpoint, @next_access(), @ram, next.ram)
+}
+
+spec fn Machine.next_access(self) -> Access { access_of(@next_instruction(), @registers) }
+
+pub spec fn Machine.hits_any(self, watchpoints: [Watchpoint]) -> Bool {
+  any watchpoint in watchpoints { @hits(watchpoint) }
+}
+
+// Whether the hit is of the instruction at pc, and gives exactly the watchpoints that it hits.
+pub spec fn Machine.makes(self, hit: Hit, watchpoints: [Watchpoint]) -> Bool {
+  hit.instruction == @registers.get(:pc) and every place in 0..max_watchpoints {
+    has_bit(hit.mask, place) == (place < watchpoints.size and @hits(watchpoints[place]))
+  }
+}
+
+// Whether a run from here to this stop went past no hit, and has a true hit if it has any.
+pub spec fn Machine.heeds(self, watchpoints: [Watchpoint], stop: Stop) -> Bool {
+  passed = stop.executed - Int(stop.hit is not none)
+  (every done in 0..passed { not @after_steps(done).hits_any(watchpoints) })
+    and if stop.hit is some(hit) { passed >= 0 and @after_steps(passed).makes(hit, watchpoints) }
+}
+
+proof fn changes_only_what_it_writes(machine: Machine) {
+  (access, next) = (machine.next_access(), machine.stepped().1)
+  claim Overwritten(machine.ram, access).covers(machine.ram, next.ram)
+
+  extent = if access.captured.size > 0 { access.captured } else { access.written }
+  size = if is_in_ram(extent.address, extent.size) { extent.size } else { 0 }
+  prove next.ram.differs_only_in(machine.ram, extent.address, size) by {
+    unfold machine.stepped()
+    cases machine.next_instruction()
+  }
 }
