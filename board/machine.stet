@@ -53,6 +53,10 @@ pub fn Machine.run(
   // It never goes past a hit, and never reports one that didn't happen.
   claim (old self).heeds(watchpoints, result)
 
+  // It stops at the first reason that there is to stop, and no sooner.
+  claim (old self).stops_in_time(breakpoints, motion, result)
+  claim (old self).explains(limit, breakpoints, motion, result)
+
   if watchpoints.is_empty() and motion is :run {
     @run_freely(limit, breakpoints)
   } else {
@@ -64,14 +68,21 @@ pub fn Machine.run(
 fn Machine.run_freely(edit self, limit: u32, breakpoints: [u32]) -> Stop {
   claim @ram.accounts_for(old @ram)
   claim core_of(old self).runs_to(core_of(self), result.executed)
+  claim (old self).stops_in_time(breakpoints, :run, result)
+  claim (old self).explains(limit, breakpoints, :run, result)
 
   // One bit test rules out most addresses, without a search of the list.
   var filter: u64 = 0
-  for address in breakpoints { filter |= filter_bit(address) }
+  for i, address in breakpoints {
+    invariant every added in breakpoints[..i] { (filter & filter_bit(added)) != 0 }
+
+    filter |= filter_bit(address)
+  }
 
   for executed in 0..limit {
     invariant core_of(old self).runs_to(core_of(self), executed)
     invariant self == (old self).after_steps(executed)
+    invariant every count in 1..=executed { not (old self).breaks_after(count, breakpoints) }
 
     if @step() is some(reason) { return Stop { reason, executed: u32(executed) } }
     next = @registers.get(:pc)
@@ -95,6 +106,8 @@ fn Machine.run_watching(
   require watchpoints.size <= max_watchpoints
   claim core_of(old self).runs_to(core_of(self), result.executed)
   claim (old self).heeds(watchpoints, result)
+  claim (old self).stops_in_time(breakpoints, motion, result)
+  claim (old self).explains(limit, breakpoints, motion, result)
 
   // A step out begins inside the call that it has to leave.
   var open_calls = Int(motion is :step_out)
@@ -102,6 +115,10 @@ fn Machine.run_watching(
     invariant core_of(old self).runs_to(core_of(self), done)
     invariant self == (old self).after_steps(done)
     invariant every past in 0..done { not (old self).after_steps(past).hits_any(watchpoints) }
+    invariant every count in 1..=done { not (old self).breaks_after(count, breakpoints) }
+    invariant every count in 1..=done { not (old self).finishes_after(count, motion) }
+    invariant open_calls == Int(motion is :step_out) + (old self).depth_after(done)
+    invariant motion is :run or done == 0 or open_calls > 0
 
     // An instruction can overwrite itself, so it's looked at before it runs.
     (pc, instruction) = (@registers.get(:pc), @next_instruction())

@@ -55,3 +55,57 @@ proof fn changes_only_what_it_writes(machine: Machine) {
     cases machine.next_instruction()
   }
 }
+
+// How many more calls than leaves there are in that many steps.
+spec fn Machine.depth_after(self, count: Int) -> Int {
+  if count <= 0 { return 0 }
+  depth = @depth_after(count - 1)
+  match @after_steps(count - 1).next_instruction() {
+    :call(_) => depth + 1
+    :leave => depth - 1
+    else => depth
+  }
+}
+
+// A motion finishes at the first count, from 1 up, for which this is true.
+spec fn Machine.finishes_after(self, count: Int, motion: Motion) -> Bool {
+  match motion {
+    :run => false
+    :step_over => @next_instruction() is not :call(_) or @depth_after(count) == 0
+    :step_out => @depth_after(count) < 0
+  }
+}
+
+spec fn Machine.breaks_after(self, count: Int, breakpoints: [u32]) -> Bool {
+  breakpoints.has(@after_steps(count).registers.get(:pc))
+}
+
+// Whether a run from here to this stop went past neither a breakpoint nor the end of its motion.
+pub spec fn Machine.stops_in_time(self, breakpoints: [u32], motion: Motion, stop: Stop) -> Bool {
+  every count in 1..stop.executed {
+    not @finishes_after(count, motion) and not @breaks_after(count, breakpoints)
+  }
+}
+
+// Whether the stop's reason is true, and comes first among those that are. `heeds` covers hits.
+pub spec fn Machine.explains(
+  self,
+  limit: u32,
+  breakpoints: [u32],
+  motion: Motion,
+  stop: Stop,
+) -> Bool {
+  is_finished = stop.executed > 0 and @finishes_after(stop.executed, motion)
+  is_at_breakpoint = stop.executed > 0 and @breaks_after(stop.executed, breakpoints)
+  match stop.reason {
+    :watchpoint => true
+    :finished => is_finished
+    :breakpoint => is_at_breakpoint and not is_finished
+    :stepped => stop.executed == limit and not is_finished and not is_at_breakpoint
+    :halted | :illegal_instruction | :bad_access => @after_steps(stop.executed).stepped().0
+        == stop.reason
+      and stop.executed < limit
+      and not is_finished
+      and not is_at_breakpoint
+  }
+}
