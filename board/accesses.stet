@@ -4,6 +4,8 @@ import ./devices { Device, capture_size }
 import ./instructions { Instruction, Register, Registers, frame_record_size }
 import ./processor { plus }
 
+part proofs/accesses
+
 // Some bytes, which needn't be in RAM.
 pub data Extent { address: u32 = 0, size: Size = 0 }
 
