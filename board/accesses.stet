@@ -13,8 +13,16 @@ pub fn Extent.end(self) -> Int { @address + @size }
 
 pub spec fn Extent.has(self, address: Int) -> Bool { @address <= address < @end() }
 
-pub fn Extent.overlaps(self, other: Extent) -> Bool {
-  max(@address, other.address) < min(@end(), other.end())
+pub spec fn Extent.shares_a_byte(self, other: Extent) -> Bool {
+  any address: Int { @has(address) and other.has(address) }
+}
+
+fn Extent.overlaps(self, other: Extent) -> Bool {
+  claim result == other.shares_a_byte(self)
+
+  first = max(@address, other.address)
+  prove (@has(first) and other.has(first)) == (first < min(@end(), other.end()))
+  first < min(@end(), other.end())
 }
 
 // An instruction that starts a capture has `written` the capture register, and the sensor fills

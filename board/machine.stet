@@ -35,7 +35,8 @@ pub fn Machine.new(image: [u8]) -> Machine {
 }
 
 // Runs up to `limit` instructions, and stops on arriving at a breakpoint. So one that it starts at
-// doesn't hold it there. It also stops just after an instruction that hits a watchpoint.
+// doesn't hold it there. It also stops just after an instruction that hits a watchpoint, or that
+// finishes its motion.
 pub fn Machine.run(
   edit self,
   limit: u32,
@@ -68,6 +69,8 @@ pub fn Machine.run(
 fn Machine.run_freely(edit self, limit: u32, breakpoints: [u32]) -> Stop {
   claim @ram.accounts_for(old @ram)
   claim core_of(old self).runs_to(core_of(self), result.executed)
+  claim result.executed <= limit and self == (old self).after_steps(result.executed)
+  claim result.hit is none
   claim (old self).stops_in_time(breakpoints, :run, result)
   claim (old self).explains(limit, breakpoints, :run, result)
 
@@ -105,6 +108,7 @@ fn Machine.run_watching(
 ) -> Stop {
   require watchpoints.size <= max_watchpoints
   claim core_of(old self).runs_to(core_of(self), result.executed)
+  claim result.executed <= limit and self == (old self).after_steps(result.executed)
   claim (old self).heeds(watchpoints, result)
   claim (old self).stops_in_time(breakpoints, motion, result)
   claim (old self).explains(limit, breakpoints, motion, result)

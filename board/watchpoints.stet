@@ -24,12 +24,11 @@ fn Watchpoint.extent(self) -> Extent { Extent { address: @address, size: @size }
 pub spec fn is_hit_by(watchpoint: Watchpoint, access: Access, before: Ram, after: Ram) -> Bool {
   opaque
 
-  any at in watchpoint.address..watchpoint.address + watchpoint.size {
-    match watchpoint.kind {
-      :read => access.loaded.has(at)
-      :write => access.written.has(at) or access.captured.has(at)
-      :change => at < ram_size and after.bytes[at] != before.bytes[at]
-    }
+  extent = watchpoint.extent()
+  match watchpoint.kind {
+    :read => extent.shares_a_byte(access.loaded)
+    :write => extent.shares_a_byte(access.written) or extent.shares_a_byte(access.captured)
+    :change => any at in 0..ram_size { extent.has(at) and after.bytes[at] != before.bytes[at] }
   }
 }
 
