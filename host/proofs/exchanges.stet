@@ -33,7 +33,7 @@ pub fn attach_in_step(edit host: Host<Cable>, edit executor: Executor, number: u
 }
 
 // A run keeps it in step, and has the limit and breakpoints that were asked for, sent or not. It
-// has just its own watchpoints and motion.
+// has just its own watchpoints and motion, and the host is given the machine's whole stop.
 pub fn run_in_step(
   edit host: Host<Cable>,
   edit executor: Executor,
@@ -43,7 +43,7 @@ pub fn run_in_step(
   watchpoints: [Watchpoint],
   motion: Motion,
   wants: Wants,
-) {
+) -> Outcome {
   spec was_in_step = is_in_step(old host, old executor) and has_no_collision(old host, old executor)
   require breakpoints.size <= max_breakpoints, watchpoints.size <= max_watchpoints
   claim if was_in_step { succeeds and is_in_step(host, executor) }
@@ -54,8 +54,12 @@ pub fn run_in_step(
       and if was_in_step { its_limit == limit and its_breakpoints == breakpoints }
   }
 
+  claim if was_in_step and succeeds {
+    any Machine.run(_, _, _, _, _) returned stop { result == :stopped(stop) }
+  }
+
   action = host.run_action(limit, breakpoints, watchpoints, motion)
-  _ = exchange(edit host, edit executor, host.request(number, action, wants))
+  exchange(edit host, edit executor, host.request(number, action, wants))
 }
 
 // A write keeps it in step, and puts exactly its bytes in RAM.
@@ -105,7 +109,10 @@ fn exchange(
   spec done = (old executor).performed(request.action)
   claim executor.last_run == done.last_run and executor.machine.ram.bytes == done.machine.ram.bytes
   claim if is_prepared(old host, old executor, request, written) {
-    succeeds and host.knows(core_of(executor.machine)) and host.packer == executor.packer
+    succeeds
+      and result == done.outcome
+      and host.knows(core_of(executor.machine))
+      and host.packer == executor.packer
   }
 
   spec change = Change { before: core_of(executor.machine), after: core_of(done.machine) }
