@@ -28,7 +28,8 @@ fn main() {
 | Call | What it does | Round trips |
 |-|-|-|
 | `attach()` | Stops trusting all that's known, and joins the board where it is | 2 |
-| `step()`, `run(limit, breakpoints)` | Runs instructions, and says why it stopped | 1 |
+| `step()`, `run(limit, breakpoints, watchpoints)` | Runs instructions, and says why it stopped | 1 |
+| `step_over(…)`, `step_out(…)` | The same, but also stops at the end of a call | 1 |
 | `register(r)` | Reads a register | 0 |
 | `set_register(r, value)` | Writes a register | 1 |
 | `read(address, size)`, `read_word(address)` | Reads RAM, or one device register | 1 for each 32 missing pages, or 1 for a device |
@@ -44,6 +45,54 @@ If the board has been reset, the next round trip fails with `:not_attached`. Unt
 The host has no clock, so any deadline is the link's to keep, by returning no bytes once it has passed. Without one, a call on a line that never goes quiet takes about 730 KB to fail, which is 13 minutes at 9,600 baud.
 
 `Options.lookahead` says how much stack to fetch ahead. Guessing trades bytes for round trips, so it saves the most time where latency is high, and 0 turns it off.
+
+## Finding what overwrote a variable
+
+Give a run a watchpoint, and the board finds the instruction itself, in one round trip:
+
+```stet
+import debug/slowlink { Agent, Cable, Host, Watchpoint, assemble }
+
+fn main() {
+  // This keeps 42 at 4136, and then clears ten words from 4096, but goes one too far.
+  program = assemble([
+    :set(:r0, 42),
+    :set(:r1, 4136),
+    :store(:r0, :r1, 0),
+    :set(:r2, 4092),
+    :add_number(:r2, :r2, 4),
+    :store(:r3, :r2, 0),
+    :jump_if_less(:r2, :r1, -2),
+    :halt,
+  ])
+  var host = Host(Cable(Agent(program)))
+  host.attach()
+
+  variable = Watchpoint { address: 4136, size: 4, kind: :change }
+  while host.run(1_000_000, watchpoints: [variable]).hit is some(hit) {
+    Console.print("The instruction at {hit.instruction} made it {host.read_word(4136)}")
+  }
+}
+```
+
+`stet run demo/overwrite/main.stet` runs this, and prints:
+
+```text
+The instruction at 8 made it 42
+The instruction at 20 made it 0
+```
+
+A run takes up to four watchpoints, which hold for that run only. An instruction hits one if it reads, writes or changes the value of any of its bytes, as its kind is `:read`, `:write` or `:change`. A watchpoint covers one or more bytes, all in RAM, and a read or write watchpoint may instead cover exactly one device register. Any other range fails with `:bad_address`, and a fifth watchpoint with `:too_many_watchpoints`. Neither sends anything.
+
+The run stops just after the instruction that hit, with the reason `:watchpoint`. The stop's `hit.instruction` is that instruction's address, and `hit.watchpoints()` lists every watchpoint that it hit, by its place in your list, counting from 0.
+
+Push, pop, call and leave can all hit. A capture's 64 bytes are written by the instruction that starts it, and its samples aren't reads of the sample register. Fetching an instruction isn't a read. An instruction that halts or faults hits nothing, and nor does anything that the host reads or writes.
+
+## Stepping over and out
+
+`step_over` runs one instruction, and if that's a call, goes on through its matching leave. `step_out` goes on through the first leave that matches no call made since it began. Both then stop with the reason `:finished`. Calls and leaves match as brackets do, in the order that they run, so neither recursion nor a damaged stack misleads them.
+
+They take a limit, breakpoints and watchpoints, and stop sooner wherever a run would, with nothing left pending. Where reasons fall on the same instruction, the order is watchpoint, finished, breakpoint, limit.
 
 ## The cable and the board
 
@@ -69,7 +118,7 @@ bench/session/main.stet times a long session. It writes a 64 KB program, stops 2
 
 Of the usual session, 36 s is the latency of its 2,236 round trips, and 50 ms is the package's own work. The mirror takes 4 KB for each 4 KB of RAM in which it has seen anything but zeros.
 
-On one core, bench/main.stet measures about 0.6 µs for a step, 13 ns for a word from the mirror, 60 ms to compress and move all of RAM, and up to 340 million instructions a second. At 115,200 baud, the cable adds 17 ms to that step.
+On one core, bench/main.stet measures about 0.6 µs for a step, 13 ns for a word from the mirror, 60 ms to compress and move all of RAM, and up to 340 million instructions a second. At 115,200 baud, the cable adds 17 ms to that step. Watching and stepping over or out look at each instruction first, so with four watchpoints the board runs at about a third of that speed.
 
 ## What's proved
 
@@ -77,14 +126,22 @@ On one core, bench/main.stet measures about 0.6 µs for a step, 13 ns for a word
 
 - An attach trusts nothing from before, and puts the host in step, whatever has happened to either side.
 - Every other request keeps it in step, and a replay never contradicts the agent's report. That covers what instructions and devices store, a replay that finishes or stops part of the way, a survey's blank pages, and the report's compression and encoding.
-- A write's request puts exactly its bytes in RAM. A run's request runs the machine once, with the limit and breakpoints that were asked for.
+- A write's request puts exactly its bytes in RAM. A run's request runs the machine once, with the limit, breakpoints, watchpoints and kind of step that were asked for, and the host is given the machine's whole stop.
 - If the host is in step when `read`, `read_many` or `register` returns, the RAM or register that it gives is the board's.
 
 These proofs hand each request straight to the agent, and the bytes of its report straight to the host. So they stop short of the cable: that each request and its own report arrive, once and intact, is only tested. They also assume that pages kept across an attach haven't changed if their digest hasn't.
 
+**A run stops where it should** (board/machine.stet). This covers stepping over and out too.
+
+- It leaves the board exactly as that many single steps would.
+- It never goes past an instruction that hits a watchpoint. A hit that it reports is its last instruction's, and has exactly the watchpoints which that instruction hit.
+- It never goes past a breakpoint, the end of its step or its limit. The reason that it gives is true, and is the first in the order above.
+
+A change is judged by comparing RAM before and after the instruction. Reads and writes are judged by board/accesses.stet, which is proved to name exactly the bytes of RAM that the processor uses. What it names for an instruction that uses a device, or reads its own four bytes, is only tested.
+
 **A request runs once** (proved.stet and agent/agent.stet).
 
-- A step, a run or a read of a device makes at most one request, however often it's sent. `recover` then sends only that request's own frame. Each new request but an attach has the next number.
+- A step of any kind, a run or a read of a device makes at most one request, however often it's sent. `recover` then sends only that request's own frame. Each new request but an attach has the next number.
 - Given a request whose number it has already used, the agent runs nothing and changes nothing. Running a request uses up its number, and an attached host's next request does run.
 - From when a request fails unanswered until it's recovered or the host attaches again, every read, write and run fails, and leaves the host as it was.
 - `recover` makes no new request but a write, and doesn't succeed while part of a long write is still waiting to be sent.
@@ -101,9 +158,9 @@ These proofs hand each request straight to the agent, and the bytes of its repor
 - The way over the cable: encoding requests, framing, matching a reply to its request, repeating a report, and noticing a reset.
 - That `run`, `write` and the other calls put the proved steps together as the proofs do, split long reads and writes correctly, and return the outcome that was reported. That a recovered write ends with all of its bytes in RAM is part of this.
 - The savings. A mirror that held nothing would be in step too, so the pages that it keeps, the guesses, the compression ratio and the round-trip counts are only tested.
-- What each instruction and device computes, where a run stops, that `set_register` and a write to a device store their value, and that the digest covers every remembered byte.
+- What each instruction and device computes, which watchpoints are refused, the list that `hit.watchpoints()` makes of a hit, that `set_register` and a write to a device store their value, and that the digest covers every remembered byte.
 
-slowlink.tests compares a host on a bad cable with a machine that's used directly, through resets, second hosts, abandoned requests and long writes, and on lines that echo or mangle frames. It also has hosts come and go on a link that has fallen behind. bench/session/main.tests compares them on the benchmark's session.
+board/processor.tests compares runs, watchpoints and steps with a plain processor that notes each byte as it uses it. slowlink.tests compares a host on a bad cable with a machine that's used directly, through resets, second hosts, abandoned requests and long writes, and on lines that echo or mangle frames. It also has hosts come and go on a link that has fallen behind. bench/session/main.tests compares them on the benchmark's session.
 
 ## What's checked at run time
 
