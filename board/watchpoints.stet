@@ -89,11 +89,6 @@ pub inline fn find_hits(
 
   var mask: HitMask = 0
   for place, watchpoint in watchpoints {
-    invariant every other in 0..max_watchpoints {
-      has_bit(mask, other)
-        == (other < place and is_hit(watchpoints[other], access, overwritten, ram))
-    }
-
     if is_hit(watchpoint, access, overwritten, ram) { mask |= u32(1) << place }
   }
 

@@ -47,7 +47,5 @@ pub proof fn access_is_exact(registers: Registers, ram: Ram, address: u32) {
   claim if Probe { ram, address, is_hidden: false }.after(registers) is some(probe) {
     probe.is_written == (access.written.has(address) or access.captured.has(address))
       and is_read == (access.loaded.has(address) or pc <= address < pc + 4)
-  } by {
-    cases instruction
   }
 }
