@@ -1,5 +1,8 @@
 # Notes
 
+## Open questions
+- Should a watchpoint on a device register have values? The ticket for old and new values makes no exception for one, but getting them would take two reads of the register that I didn't ask for, and a read of the sample register uses up a sample. Rule 2 outranks the ticket, so for now it hits and has no values. To give them, the board would need a way to look at a device that doesn't count as a read.
+
 ## Rules that must always hold
 1. I'm never shown memory or registers that the board has since changed, whether my program, a device or my own write changed them.
 2. A device register is read only when I ask for it, and once each time that I ask.
@@ -9,6 +12,8 @@
 6. The round trips that I'm told about are the ones that were made.
 7. A run never goes past an instruction that hits one of my watchpoints, and never reports a hit that didn't happen.
 8. Watching, stepping over and stepping out change only where my program stops. The board is left exactly as that many single steps would leave it.
+9. The values that a hit gives are those from just before and just after the instruction that hit.
+10. Giving them never costs another round trip.
 
 ## Other rules
 - RAM changes only through instructions, the devices that they use, and the host's requests. So the host may replay runs.
