@@ -41,7 +41,7 @@ Problem is Shown {
       :not_attached => "the host hasn't attached, or the board has been reset, so call attach"
       :bad_reply => "the board's reply doesn't fit the request, so call attach"
       :too_many_breakpoints => "the processor has only {max_breakpoints} breakpoints"
-      :bad_address => "those bytes aren't all in RAM, and aren't one whole device register"
+      :bad_address => "the bytes have to be all in RAM or one whole device register, a watchpoint needs at least one, and read_many and change watchpoints take only RAM"
       :refused => "the device refused that value"
       :too_many_watchpoints => "a run can have only {max_watchpoints} watchpoints"
     }

@@ -1,5 +1,5 @@
 // Watchpoints, step over and step out, as a user of the package sees them.
-import slowlink { Agent, Cable, Host, Options, Stop, StopReason, assemble, ram_size }
+import slowlink { Agent, Cable, Host, Options, Problem, Stop, StopReason, assemble, ram_size }
 import ../board/samples { factorial }
 import ../board/watchpoints { hit_after, watch }
 
@@ -99,6 +99,13 @@ test "a bad watchpoint, or a fifth, sends nothing" {
   expect host.run(1000, [], [one_of_each[0]; 5]) fails :too_many_watchpoints
   expect host.traffic().round_trips == 2
   expect host.run(1000, [], [one_of_each[0]; 4]) == hit_after(4, 12, [0, 1, 2, 3])
+}
+
+test "a bad address's message covers an empty watchpoint, and a change watchpoint on a device" {
+  message = "{Problem.bad_address}"
+  expect message.contains("all in RAM or one whole device register")
+  expect message.contains("a watchpoint needs at least one")
+  expect message.contains("change watchpoints take only RAM")
 }
 
 test "stepping over a call runs all of it" {
