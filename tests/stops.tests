@@ -164,6 +164,18 @@ test "recovering gives the whole stop" {
   expect host.run(1000, [8], one_of_each) == hit_after(1, 8, [2])
 }
 
+test "stops with no hit keep their size on the cable" {
+  var host = attached(factorial(12), Options { lookahead: 0 })
+  start = host.traffic()
+  expect host.step().reason == :stepped
+  expect host.run(1000, [32], one_of_each).reason == :breakpoint
+  expect host.step_over(1000, [], one_of_each).reason == :finished
+  expect host.step_out(1000, [], one_of_each).reason == :finished
+  expect host.run(1000, [], one_of_each).reason == :halted
+  cost = host.traffic().since(start)
+  expect cost.bytes_sent == 77 and cost.bytes_received == 68
+}
+
 // Reads the next instruction, and each frame's record.
 fn look_around(edit host: Host<Cable>) {
   _ = host.read_word(host.register(:pc))
