@@ -47,6 +47,7 @@ pub type Watchpoint = watchpoints.Watchpoint
 pub type WatchKind = watchpoints.WatchKind
 pub type Hit = watchpoints.Hit
 pub type HitMask = watchpoints.HitMask
+pub type Values = watchpoints.Values
 pub type Register = instructions.Register
 pub type Registers = instructions.Registers
 pub type Instruction = instructions.Instruction

@@ -36,8 +36,16 @@ pub spec fn is_hit_by(watchpoint: Watchpoint, access: Access, before: Ram, after
 // lowest.
 pub type HitMask = u32 where it < 1 << max_watchpoints
 
-// `instruction` is the address of the instruction that hit.
-pub data Hit { instruction: u32, mask: HitMask } where mask != 0
+// All of a watchpoint's bytes as one number, lowest byte first, on each side of an instruction.
+pub data Values { before: u32, after: u32 }
+
+// `instruction` is the address of the instruction that hit, and `values` goes by place in the run's
+// list. A watchpoint has values only if it was hit, and covers at most four bytes of RAM.
+pub data Hit {
+  instruction: u32,
+  mask: HitMask,
+  values: [Values?; max_watchpoints] = [none; max_watchpoints],
+} where mask != 0
 
 // The watchpoints that were hit, by their places in the run's list, counting from 0.
 pub fn Hit.watchpoints(self) -> List<Int> {

@@ -1,8 +1,8 @@
 // What the agent sends. Whatever the action was, its report has the registers and pages that it
 // changed, and the contents of the pages that were wanted. Most steps' reports take 1 to 5 bytes.
 import ./fields {
-  Count, Reader, Writer, has_stretches, next_bytes, next_count, next_page, next_stretch,
-  nth_stretch, slack, spells_stretches,
+  Count, Reader, Writer, has_stretches, max_number_bits, next_bytes, next_count, next_page,
+  next_stretch, nth_stretch, slack, spells_stretches,
 }
 import ./packer { Packer }
 import ./register_changes { max_registers_size, put_registers, read_registers }
@@ -15,7 +15,7 @@ import ../board/pages {
   Page, PageSet, Stretch, covers, page_count, page_size, ram_size, stretch_after,
 }
 import ../board/processor { StopReason }
-import ../board/watchpoints { Hit, max_watchpoints }
+import ../board/watchpoints { Hit, Values, max_watchpoints }
 
 part proofs/replies
 
@@ -92,7 +92,8 @@ pub fn decode_notice(message: [u8]) -> Notice? {
 }
 
 const max_flags_size = 1
-const max_outcome_size = 11
+const max_values_bits = 1 + 2 * max_number_bits
+const max_outcome_size = 11 + (max_watchpoints * max_values_bits + 7) / 8
 const max_pages_size = 8 + max_wants * (2 + page_size)
 
 // The worst case is stretches and gaps of two pages, which take three bits each.
@@ -179,6 +180,7 @@ fn put_outcome(edit out: ReplyBuffer, outcome: Outcome) {
       if stop.hit is some(hit) {
         out.put_number(hit.instruction)
         out.put_bits(hit.mask, max_watchpoints)
+        for values in hit.values { put_values(edit out, values) }
       }
     }
     :value(value) => {
@@ -186,6 +188,16 @@ fn put_outcome(edit out: ReplyBuffer, outcome: Outcome) {
       out.put_number(value)
     }
     :refused => out.put_bits(3, 2)
+  }
+}
+
+fn put_values(edit out: ReplyBuffer, values: Values?) {
+  require max_values_bits <= out.room()
+
+  out.put_flag(values is not none)
+  if values is some(pair) {
+    out.put_number(pair.before)
+    out.put_number(pair.after)
   }
 }
 
@@ -204,7 +216,15 @@ fn read_stop(edit reader: Reader) -> Stop? {
   if reason is not :watchpoint { return Stop { reason, executed } }
   instruction = try reader.number()
   mask = try reader.bits(max_watchpoints)
-  if mask == 0 { none } else { Stop { reason, executed, hit: Hit { instruction, mask } } }
+  if mask == 0 { return none }
+  var hit = Hit { instruction, mask }
+  for place in 0..max_watchpoints {
+    if try reader.flag() {
+      hit.values[place] = Values { before: try reader.number(), after: try reader.number() }
+    }
+  }
+
+  Stop { reason, executed, hit }
 }
 
 fn put_pages(edit out: ReplyBuffer, pages: [Page], contents: [u8]) {

@@ -48,6 +48,14 @@ test "a report reads back the same" (
   expect decode_report(encoded(report, known), known) == report
 }
 
+test "a hit's values read back in their places, and zeros aren't taken for none" (pair: Values) {
+  var hit = Hit { instruction: 4, mask: 0b1111 }
+  hit.values[each(0..max_watchpoints)] = each(pair, Values { before: 0, after: 0 })
+  stop = Stop { reason: :watchpoint, executed: 2, hit }
+  report = Report { outcome: :stopped(stop), registers: Registers {} }
+  expect decode_report(encoded(report), Registers {}) == report
+}
+
 test "a step that clears a register, or changes the top of the stack, takes one byte" {
   known = Registers { values: [0x8000; register_count] }
   var report = Report { outcome: one_step, registers: known }
@@ -64,9 +72,14 @@ test "a step that clears a register, or changes the top of the stack, takes one 
 test "the longest report fits" {
   size = each(1, 2, 3, 4, page_count / 2)
   most = u32.max_value()
+  values: [Values?; max_watchpoints] = [Values { before: most, after: most }; max_watchpoints]
   stop = each(
     Stop { reason: :bad_access, executed: most },
-    Stop { reason: :watchpoint, executed: most, hit: Hit { instruction: most, mask: 0b1111 } },
+    Stop {
+      reason: :watchpoint,
+      executed: most,
+      hit: Hit { instruction: most, mask: 0b1111, values },
+    },
   )
   report = Report {
     outcome: :stopped(stop),
@@ -91,10 +104,11 @@ test "a notice reads back the same" (notice: Notice) {
 test "a malformed reply is refused" {
   bits = each(
     "",
-    "0 10 0001000 00000 0 0 1 1",             // There's no such reason to stop.
-    "0 10 00101 00000 1 00000 0 0000 0 1 1",  // This hit has no watchpoint.
-    "1 1 1 1 0 111",                          // A register's value is missing.
-    "1 1 00001 1000 0 1",                     // There's no such register.
+    "0 10 0001000 00000 0 0 1 1",                  // There's no such reason to stop.
+    "0 10 00101 00000 1 00000 0 0000 0000 0 1 1",  // This hit has no watchpoint.
+    "0 10 00101 00000 1 00000 0 1000 1 00000 1",   // This hit has only one value of a pair.
+    "1 1 1 1 0 111",                               // A register's value is missing.
+    "1 1 00001 1000 0 1",                          // There's no such register.
     "1 1 1 1 1" + "1".repeat(33),
     "1 010 1 00",                        // A stretch has no size.
     "1 010 0 11111111111111 010",        // This stretch leaves RAM.
