@@ -6,7 +6,7 @@ import ./instructions { Instruction, Register, Registers, decode, register_count
 import ./pages { is_in_ram, ram_size }
 import ./processor { StopReason, execute, plus }
 import ./ram { Ram }
-import ./watchpoints { Hit, Overwritten, Watchpoint, find_hits, max_watchpoints }
+import ./watchpoints { Hit, Overwritten, Watchpoint, find_hits, find_values, max_watchpoints }
 
 part proofs/machine
 
@@ -141,7 +141,8 @@ fn Machine.run_watching(
     }
 
     if mask != 0 {
-      return Stop { reason: :watchpoint, executed, hit: Hit { instruction: pc, mask } }
+      values = find_values(watchpoints, mask, overwritten, @ram)
+      return Stop { reason: :watchpoint, executed, hit: Hit { instruction: pc, mask, values } }
     }
 
     open_calls += Int(instruction is :call(_)) - Int(instruction is :leave)

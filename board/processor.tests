@@ -4,7 +4,7 @@ import ./devices { Device }
 import ./instructions { Instruction }
 import ./machine { Machine, Motion, Stop }
 import ./samples { any_program, any_watchpoints }
-import ./watchpoints { Watchpoint, hit_after }
+import ./watchpoints { Values, Watchpoint, hit_after }
 
 test "the processor agrees with the plain one" (seed: Int) {
   var rng = random.new(seed)
@@ -74,7 +74,8 @@ fn Machine.plain_run(
       if @plain_is_hit(watchpoint, values[place], done) { places.push(place) }
     }
 
-    if not places.is_empty() { return hit_after(executed, pc, places) }
+    pairs = places.map(place => @plain_pair(watchpoints[place], values[place]))
+    if not places.is_empty() { return hit_after(executed, pc, places, pairs) }
 
     (is_call, is_leave) = (done.instruction is :call(_), done.instruction is :leave)
     if is_call { unmatched_calls.push(turn) }
@@ -101,8 +102,19 @@ fn Machine.plain_is_hit(self, watchpoint: Watchpoint, value_before: [u8], done: 
   }
 }
 
+fn Machine.plain_pair(self, watchpoint: Watchpoint, value_before: [u8]) -> Values? {
+  if watchpoint.size > 4 or Device.at(watchpoint.address) is not none { return none }
+  Values { before: plain_number(value_before), after: plain_number(@plain_value(watchpoint)) }
+}
+
+fn plain_number(bytes: [u8]) -> u32 {
+  var number: u32 = 0
+  for byte in reverse bytes { number = 256 * number + byte }
+  number
+}
+
 fn Machine.plain_value(self, watchpoint: Watchpoint) -> List<u8> {
-  if watchpoint.kind is not :change { return [] }
+  if Device.at(watchpoint.address) is not none { return [] }
   @ram.bytes[watchpoint.address..watchpoint.address + watchpoint.size]
 }
 

@@ -39,6 +39,8 @@ pub type HitMask = u32 where it < 1 << max_watchpoints
 // All of a watchpoint's bytes as one number, lowest byte first, on each side of an instruction.
 pub data Values { before: u32, after: u32 }
 
+const max_value_size = 4
+
 // `instruction` is the address of the instruction that hit, and `values` goes by place in the run's
 // list. A watchpoint has values only if it was hit, and covers at most four bytes of RAM.
 pub data Hit {
@@ -82,6 +84,12 @@ fn Overwritten.has_changed(self, extent: Extent, ram: Ram) -> Bool {
   false
 }
 
+fn Overwritten.byte_before(self, address: Int, ram: Ram) -> u8 {
+  require is_in_ram(address, 1)
+
+  @bytes[..@span.size].get(address - @span.address) else ram.bytes[address]
+}
+
 // The watchpoints that were hit by an instruction that has finished, and left RAM like this.
 pub inline fn find_hits(
   watchpoints: [Watchpoint],
@@ -118,4 +126,35 @@ inline fn is_hit(
     :write => access.writes(watchpoint.extent())
     :change => overwritten.has_changed(watchpoint.extent(), ram)
   }
+}
+
+// The values of the watchpoints that were hit by an instruction that left RAM like this.
+pub fn find_values(
+  watchpoints: [Watchpoint],
+  mask: HitMask,
+  overwritten: Overwritten,
+  ram: Ram,
+) -> [Values?; max_watchpoints] {
+  require watchpoints.size <= max_watchpoints
+
+  var values: [Values?; max_watchpoints] = [none; max_watchpoints]
+  for place, watchpoint in watchpoints {
+    if (mask >> place & 1) == 1 { values[place] = values_of(watchpoint, overwritten, ram) }
+  }
+
+  values
+}
+
+fn values_of(watchpoint: Watchpoint, overwritten: Overwritten, ram: Ram) -> Values? {
+  // A device register has no values, since it's read only when the user asks for that.
+  span = Span.in_ram(watchpoint.address, watchpoint.size) else return none
+  if span.size > max_value_size { return none }
+
+  var before = [u8(0); max_value_size], after = [u8(0); max_value_size]
+  for i in 0..span.size {
+    before[i] = overwritten.byte_before(span.address + i, ram)
+    after[i] = ram.bytes[span.address + i]
+  }
+
+  Values { before: before.load_le32(0), after: after.load_le32(0) }
 }

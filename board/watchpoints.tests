@@ -8,10 +8,14 @@ pub fn watch(kind: WatchKind, address: Int, size: Size = 4) -> Watchpoint {
 }
 
 // The stop after that many instructions, of which the last hit the watchpoints in these places.
-pub fn hit_after(executed: u32, instruction: u32, places: [Int]) -> Stop {
-  mask = u32(places.sum(place => 1 << place))
-  Stop { reason: :watchpoint, executed, hit: Hit { instruction, mask } }
+// `values` has an item for each of those.
+pub fn hit_after(executed: u32, instruction: u32, places: [Int], values: [Values?]) -> Stop {
+  var hit = Hit { instruction, mask: u32(places.sum(place => 1 << place)) }
+  for i, place in places { hit.values[place] = values[i] }
+  Stop { reason: :watchpoint, executed, hit }
 }
+
+pub fn pair(before: u32, after: u32) -> Values? { Values { before, after } }
 
 expect Hit { instruction: 0, mask: 0b1101 }.watchpoints() == [0, 2, 3]
 
@@ -93,5 +97,28 @@ test "a watchpoint comes before a breakpoint and the limit, and every hit is giv
     watch(:change, 0, ram_size),
     watch(:write, 39),
   ]
-  expect machine.run(1, [4], watchpoints) == hit_after(1, 0, [0, 2, 3])
+  expect machine.run(1, [4], watchpoints)
+    == hit_after(1, 0, [0, 2, 3], [pair(0, 7), none, pair(0, 7)])
+}
+
+// Each byte from 4 to 199 starts out holding its own address.
+fn values_given(instruction: Instruction, watchpoint: Watchpoint) -> Values? {
+  var machine = about_to(instruction)
+  machine.ram.store(4, addresses(4, 196).map(address => u8(address)))
+  hit = machine.run(1, [], [watchpoint]).hit else panic("each case hits")
+  hit.values[0]
+}
+
+test values_given {
+  :load_byte(:r0, :r1, 1), watch(:read, 100)           => pair(0x6766_6564, 0x6766_6564)
+  :leave, watch(:read, 67, 2)                          => pair(0x4443, 0x4443)
+  :leave, watch(:read, 60, 8)                          => none
+  :store_byte(:r2, :r1, 0), watch(:write, 100, 1)      => pair(0x64, 0)
+  :store_byte(:r2, :r1, 0), watch(:change, 99, 3)      => pair(0x65_6463, 0x65_0063)
+  :store(:r2, :r1, 96), watch(:write, 196)             => pair(0xc7c6_c5c4, 0x0700_0700)
+  :store(:r2, :r3, -4), watch(:write, ram_size - 1, 1) => pair(0, 7)
+  :push(:r2), watch(:change, 36, 5)                    => none
+  :call(1), watch(:write, 34)                          => pair(0x2524_2322, 0x0004_0000)
+  :store(:r1, :r3, 4), watch(:write, 98)               => pair(0x6564_6362, 0x0000_6362)
+  :store(:r1, :r3, 4), watch(:change, 163)             => pair(0xa6a5_a4a3, 0xa6a5_a400)
 }

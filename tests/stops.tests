@@ -1,7 +1,7 @@
 // Watchpoints, step over and step out, as a user of the package sees them.
 import slowlink { Agent, Cable, Host, Options, Problem, Stop, StopReason, assemble, ram_size }
 import ../board/samples { factorial }
-import ../board/watchpoints { hit_after, watch }
+import ../board/watchpoints { hit_after, pair, watch }
 
 const sample_register = ram_size
 const leds_register = ram_size + 8
@@ -23,12 +23,14 @@ const store_twice: List<u8> = assemble([
 ])
 
 const one_of_each = [watch(:read, 4096), watch(:change, 4096), watch(:write, 4099, 1)]
+const first_store = hit_after(2, 4, [1, 2], [pair(0, 7), pair(0, 0)])
+const second_store = hit_after(1, 8, [2], [pair(0, 0)])
 
 test "each kind of watchpoint stops a run just after the instruction that hits it" {
   var host = attached(store_twice)
-  expect host.run(1000, [8], one_of_each) == hit_after(2, 4, [1, 2]) and host.register(:pc) == 8
-  expect host.run(1000, [8], one_of_each) == hit_after(1, 8, [2])
-  expect host.run(1000, [8], one_of_each) == hit_after(1, 12, [0])
+  expect host.run(1000, [8], one_of_each) == first_store and host.register(:pc) == 8
+  expect host.run(1000, [8], one_of_each) == second_store
+  expect host.run(1000, [8], one_of_each) == hit_after(1, 12, [0], [pair(7, 7)])
   expect host.run(1000, [8], one_of_each) == stop_after(0, :halted) and host.register(:pc) == 16
 }
 
@@ -40,14 +42,14 @@ test "bytes that keep their value, fetches and neighboring bytes aren't hits" {
 
 test "a watchpoint holds for one run only" {
   var host = attached(store_twice)
-  expect host.run(1000, [], [watch(:write, 0, ram_size)]) == hit_after(2, 4, [0])
+  expect host.run(1000, [], [watch(:write, 0, ram_size)]) == hit_after(2, 4, [0], [none])
   expect host.run(1000) == stop_after(2, :halted)
 }
 
 test "a run of one instruction has its watchpoints too" {
   var host = attached(store_twice)
   expect host.run(1, [], one_of_each) == stop_after(1, :stepped)
-  expect host.run(1, [], one_of_each) == hit_after(1, 4, [1, 2])
+  expect host.run(1, [], one_of_each) == hit_after(1, 4, [1, 2], [pair(0, 7), pair(0, 0)])
 }
 
 test "a capture writes its bytes, and doesn't read the sample register" {
@@ -59,8 +61,10 @@ test "a capture writes its bytes, and doesn't read the sample register" {
     :halt,
   ]))
   watchpoints = [watch(:change, 4156), watch(:read, sample_register)]
-  expect host.run(1000, [], watchpoints) == hit_after(3, 8, [0]) and host.read_word(4156) == 15
-  expect host.run(1000, [], watchpoints) == hit_after(1, 12, [1]) and host.register(:r1) == 16
+  expect host.run(1000, [], watchpoints) == hit_after(3, 8, [0], [pair(0, 15)])
+  expect host.read_word(4156) == 15
+  expect host.run(1000, [], watchpoints) == hit_after(1, 12, [1], [none])
+  expect host.register(:r1) == 16
 }
 
 test "a store that faults hits nothing" {
@@ -98,7 +102,7 @@ test "a bad watchpoint, or a fifth, sends nothing" {
   expect host.step_out(0, [], [bad]) fails :bad_address
   expect host.run(1000, [], [one_of_each[0]; 5]) fails :too_many_watchpoints
   expect host.traffic().round_trips == 2
-  expect host.run(1000, [], [one_of_each[0]; 4]) == hit_after(4, 12, [0, 1, 2, 3])
+  expect host.run(1000, [], [one_of_each[0]; 4]) == hit_after(4, 12, [0, 1, 2, 3], [pair(7, 7); 4])
 }
 
 test "a bad address's message covers an empty watchpoint, and a change watchpoint on a device" {
@@ -136,7 +140,7 @@ test "a step that's stopped early leaves nothing pending" {
   expect host.step_out(1000) == stop_after(1, :finished) and host.register(:pc) == 36
   expect host.step_out(2) == stop_after(2, :stepped) and host.register(:pc) == 44
   expect host.step_out(1) == stop_after(1, :finished) and host.register(:pc) == 36
-  expect host.step_out(1000, [], [watch(:read, 1_048_452)]) == hit_after(3, 44, [0])
+  expect host.step_out(1000, [], [watch(:read, 1_048_452)]) == hit_after(3, 44, [0], [pair(36, 36)])
   expect host.register(:pc) == 36 and host.register(:r1) == 2
   expect host.run(1000).reason == :halted
 }
@@ -151,7 +155,8 @@ test "a write after 100,000 instructions is found in one round trip" {
     :store(:r0, :r2, 8192),
     :halt,
   ]))
-  expect host.run(1_000_000, [], [watch(:write, 8192)]) == hit_after(100_002, 20, [0])
+  expect host.run(1_000_000, [], [watch(:write, 8192)])
+    == hit_after(100_002, 20, [0], [pair(0, 25_000)])
   expect host.traffic().round_trips == 2 + 1
   expect host.read_word(8192) == 25_000
 }
@@ -160,8 +165,8 @@ test "recovering gives the whole stop" {
   var host = attached(store_twice, Options { attempts: 1 })
   host.link().plan(if each(true, false) { [:intact, :lost] } else { [:lost] })
   expect host.run(1000, [8], one_of_each) fails :no_answer
-  expect host.recover() == :stopped(hit_after(2, 4, [1, 2])) and host.register(:pc) == 8
-  expect host.run(1000, [8], one_of_each) == hit_after(1, 8, [2])
+  expect host.recover() == :stopped(first_store) and host.register(:pc) == 8
+  expect host.run(1000, [8], one_of_each) == second_store
 }
 
 test "stops with no hit keep their size on the cable" {
