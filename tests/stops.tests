@@ -6,7 +6,7 @@ import ../board/watchpoints { hit_after, pair, watch }
 const sample_register = ram_size
 const leds_register = ram_size + 8
 
-fn attached(image: [u8], options: Options = Options {}) -> Host<Cable> {
+pub fn attached(image: [u8], options: Options = Options {}) -> Host<Cable> {
   var host = Host(Cable(Agent(image)), options)
   host.attach()
   host
@@ -14,7 +14,7 @@ fn attached(image: [u8], options: Options = Options {}) -> Host<Cable> {
 
 fn stop_after(executed: u32, reason: StopReason) -> Stop { Stop { reason, executed } }
 
-const store_twice: List<u8> = assemble([
+pub const store_twice: List<u8> = assemble([
   :set(:r0, 7),
   :store(:r0, :r1, 4096),
   :store(:r0, :r1, 4096),
@@ -22,7 +22,7 @@ const store_twice: List<u8> = assemble([
   :halt,
 ])
 
-const one_of_each = [watch(:read, 4096), watch(:change, 4096), watch(:write, 4099, 1)]
+pub const one_of_each = [watch(:read, 4096), watch(:change, 4096), watch(:write, 4099, 1)]
 const first_store = hit_after(2, 4, [1, 2], [pair(0, 7), pair(0, 0)])
 const second_store = hit_after(1, 8, [2], [pair(0, 0)])
 
