@@ -53,38 +53,45 @@ Give a run a watchpoint, and the board finds the instruction itself, in one roun
 ```stet
 import debug/slowlink { Agent, Cable, Host, Watchpoint, assemble }
 
-fn main() {
-  // This keeps 42 at 4136, and then clears ten words from 4096, but goes one too far.
-  program = assemble([
-    :set(:r0, 42),
-    :set(:r1, 4136),
-    :store(:r0, :r1, 0),
-    :set(:r2, 4092),
-    :add_number(:r2, :r2, 4),
-    :store(:r3, :r2, 0),
-    :jump_if_less(:r2, :r1, -2),
-    :halt,
-  ])
-  var host = Host(Cable(Agent(program)))
-  host.attach()
+// This keeps 42 at 4136, and then clears ten words from 4096, but goes one too far.
+const program = assemble([
+  :set(:r0, 42),
+  :set(:r1, 4136),
+  :store(:r0, :r1, 0),
+  :set(:r2, 4092),
+  :add_number(:r2, :r2, 4),
+  :store(:r3, :r2, 0),
+  :jump_if_less(:r2, :r1, -2),
+  :halt,
+])
 
+fn print_changes(edit host: Host<Cable>) {
   variable = Watchpoint { address: 4136, size: 4, kind: :change }
   while host.run(1_000_000, watchpoints: [variable]).hit is some(hit) {
-    Console.print("The instruction at {hit.instruction} made it {host.read_word(4136)}")
+    values = hit.values[0] else panic("a word of RAM that's hit has values")
+    Console.print("Instruction at {hit.instruction}: was {values.before}, now {values.after}")
   }
+}
+
+fn main() {
+  var host = Host(Cable(Agent(program)))
+  host.attach()
+  print_changes(edit host)
 }
 ```
 
 `stet run demo/overwrite/main.stet` runs this, and prints:
 
 ```text
-The instruction at 8 made it 42
-The instruction at 20 made it 0
+Instruction at 8: was 0, now 42
+Instruction at 20: was 42, now 0
 ```
 
 A run takes up to four watchpoints, which hold for that run only. An instruction hits one if it reads, writes or changes the value of any of its bytes, as its kind is `:read`, `:write` or `:change`. A watchpoint covers one or more bytes, all in RAM, and a read or write watchpoint may instead cover exactly one device register. Any other range fails with `:bad_address`, and a fifth watchpoint with `:too_many_watchpoints`. Neither sends anything.
 
 The run stops just after the instruction that hit, with the reason `:watchpoint`. The stop's `hit.instruction` is that instruction's address, and `hit.watchpoints()` lists every watchpoint that it hit, by its place in your list, counting from 0.
+
+`hit.values[place]` has that watchpoint's value just `before` the instruction and just `after` it, whatever its kind, so the two may be equal. A value is all of the watchpoint's bytes as one unsigned number, lowest byte first, even if the instruction touched only some. The values come with the stop, from `recover` too, and cost no round trip. The place has none if its watchpoint wasn't hit, has more than four bytes, or is on a device register, since a device is read only when you ask.
 
 Push, pop, call and leave can all hit. A capture's 64 bytes are written by the instruction that starts it, and its samples aren't reads of the sample register. Fetching an instruction isn't a read. An instruction that halts or faults hits nothing, and nor does anything that the host reads or writes.
 
