@@ -54,6 +54,9 @@ pub fn Machine.run(
   // It never goes past a hit, and never reports one that didn't happen.
   claim (old self).heeds(watchpoints, result)
 
+  // A hit's values are those from just before and just after the instruction that hit.
+  claim (old self).has_true_values(watchpoints, result)
+
   // It stops at the first reason that there is to stop, and no sooner.
   claim (old self).stops_in_time(breakpoints, motion, result)
   claim (old self).explains(limit, breakpoints, motion, result)
@@ -110,6 +113,7 @@ fn Machine.run_watching(
   claim core_of(old self).runs_to(core_of(self), result.executed)
   claim result.executed <= limit and self == (old self).after_steps(result.executed)
   claim (old self).heeds(watchpoints, result)
+  claim (old self).has_true_values(watchpoints, result)
   claim (old self).stops_in_time(breakpoints, motion, result)
   claim (old self).explains(limit, breakpoints, motion, result)
 

@@ -41,6 +41,24 @@ pub data Values { before: u32, after: u32 }
 
 const max_value_size = 4
 
+// Whether a watchpoint that's hit has these values, if the instruction changes RAM like this.
+pub spec fn has_values(watchpoint: Watchpoint, values: Values?, before: Ram, after: Ram) -> Bool {
+  opaque
+
+  (first, end) = (watchpoint.address, watchpoint.address + watchpoint.size)
+  if watchpoint.size > 4 or end > ram_size { return values is none }
+  values is some(pair)
+    and pair.before == number_in(before.bytes[first..end])
+    and pair.after == number_in(after.bytes[first..end])
+}
+
+spec fn number_in(bytes: [u8]) -> Int {
+  (bytes.get(0) else 0)
+    + 0x100 * (bytes.get(1) else 0)
+    + 0x1_0000 * (bytes.get(2) else 0)
+    + 0x100_0000 * (bytes.get(3) else 0)
+}
+
 // `instruction` is the address of the instruction that hit, and `values` goes by place in the run's
 // list. A watchpoint has values only if it was hit, and covers at most four bytes of RAM.
 pub data Hit {
@@ -136,6 +154,17 @@ pub fn find_values(
   ram: Ram,
 ) -> [Values?; max_watchpoints] {
   require watchpoints.size <= max_watchpoints
+  claim every before: Ram {
+    if overwritten.covers(before, ram) {
+      every place in 0..max_watchpoints {
+        if place < watchpoints.size and has_bit(mask, place) {
+          has_values(watchpoints[place], result[place], before, ram)
+        } else {
+          result[place] is none
+        }
+      }
+    }
+  }
 
   var values: [Values?; max_watchpoints] = [none; max_watchpoints]
   for place, watchpoint in watchpoints {
@@ -146,6 +175,10 @@ pub fn find_values(
 }
 
 fn values_of(watchpoint: Watchpoint, overwritten: Overwritten, ram: Ram) -> Values? {
+  claim every earlier: Ram {
+    if overwritten.covers(earlier, ram) { has_values(watchpoint, result, earlier, ram) }
+  }
+
   // A device register has no values, since it's read only when the user asks for that.
   span = Span.in_ram(watchpoint.address, watchpoint.size) else return none
   if span.size > max_value_size { return none }

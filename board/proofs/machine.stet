@@ -1,7 +1,7 @@
 // Terms for the claims that compare a run with single steps.
 part of machine
 
-import ../watchpoints { is_hit_by }
+import ../watchpoints { has_values, is_hit_by }
 
 // Why the instruction at pc can't run, if it can't, and the machine after a step.
 spec fn Machine.stepped(self) -> (StopReason?, Machine) {
@@ -42,6 +42,25 @@ pub spec fn Machine.heeds(self, watchpoints: [Watchpoint], stop: Stop) -> Bool {
   passed = stop.executed - Int(stop.hit is not none)
   (every done in 0..passed { not @after_steps(done).hits_any(watchpoints) })
     and if stop.hit is some(hit) { passed >= 0 and @after_steps(passed).makes(hit, watchpoints) }
+}
+
+// Whether the hit's values are from just before and just after the instruction at pc, and only the
+// watchpoints that it hits have any.
+spec fn Machine.gives_values(self, hit: Hit, watchpoints: [Watchpoint]) -> Bool {
+  every place in 0..max_watchpoints {
+    if place < watchpoints.size and @hits(watchpoints[place]) {
+      has_values(watchpoints[place], hit.values[place], @ram, @stepped().1.ram)
+    } else {
+      hit.values[place] is none
+    }
+  }
+}
+
+// Whether any hit that ends a run from here has the values of that run's last instruction.
+pub spec fn Machine.has_true_values(self, watchpoints: [Watchpoint], stop: Stop) -> Bool {
+  if stop.hit is some(hit) {
+    @after_steps(stop.executed - 1).gives_values(hit, watchpoints)
+  }
 }
 
 proof fn changes_only_what_it_writes(machine: Machine) {
