@@ -1,8 +1,8 @@
 // What the agent sends. Whatever the action was, its report has the registers and pages that it
 // changed, and the contents of the pages that were wanted. Most steps' reports take 1 to 5 bytes.
 import ./fields {
-  Count, Reader, Writer, has_stretches, max_number_bits, next_bytes, next_count, next_page,
-  next_stretch, nth_stretch, slack, spells_stretches,
+  Count, Reader, Writer, has_stretches, max_number_bits, next_bytes, next_count, next_flag,
+  next_number, next_page, next_stretch, nth_stretch, slack, spells_stretches,
 }
 import ./packer { Packer }
 import ./register_changes { max_registers_size, put_registers, read_registers }
@@ -92,8 +92,8 @@ pub fn decode_notice(message: [u8]) -> Notice? {
 }
 
 const max_flags_size = 1
-const max_values_bits = 1 + 2 * max_number_bits
-const max_outcome_size = 11 + (max_watchpoints * max_values_bits + 7) / 8
+const max_values_bits = max_watchpoints * (1 + 2 * max_number_bits)
+const max_outcome_size = 11 + (max_values_bits + 7) / 8
 const max_pages_size = 8 + max_wants * (2 + page_size)
 
 // The worst case is stretches and gaps of two pages, which take three bits each.
@@ -180,7 +180,7 @@ fn put_outcome(edit out: ReplyBuffer, outcome: Outcome) {
       if stop.hit is some(hit) {
         out.put_number(hit.instruction)
         out.put_bits(hit.mask, max_watchpoints)
-        for values in hit.values { put_values(edit out, values) }
+        put_values(edit out, hit.values)
       }
     }
     :value(value) => {
@@ -188,16 +188,6 @@ fn put_outcome(edit out: ReplyBuffer, outcome: Outcome) {
       out.put_number(value)
     }
     :refused => out.put_bits(3, 2)
-  }
-}
-
-fn put_values(edit out: ReplyBuffer, values: Values?) {
-  require max_values_bits <= out.room()
-
-  out.put_flag(values is not none)
-  if values is some(pair) {
-    out.put_number(pair.before)
-    out.put_number(pair.after)
   }
 }
 
@@ -217,14 +207,56 @@ fn read_stop(edit reader: Reader) -> Stop? {
   instruction = try reader.number()
   mask = try reader.bits(max_watchpoints)
   if mask == 0 { return none }
-  var hit = Hit { instruction, mask }
-  for place in 0..max_watchpoints {
-    if try reader.flag() {
-      hit.values[place] = Values { before: try reader.number(), after: try reader.number() }
+  Stop { reason, executed, hit: Hit { instruction, mask, values: try read_values(edit reader) } }
+}
+
+// Each place has a flag, and then its two values if it has any.
+fn put_values(edit out: ReplyBuffer, values: [Values?; max_watchpoints]) {
+  require max_values_bits <= out.room()
+  claim out.bit_count <= old out.bit_count + max_values_bits
+  claim every message: List<u8> {
+    if out.reader_of(message) is some(after) {
+      (old out).reader_of(message) is some(before) and spells_values(before, values, after)
     }
   }
 
-  Stop { reason, executed, hit }
+  for place in 0..max_watchpoints {
+    invariant out.bit_count <= old out.bit_count + place * (1 + 2 * max_number_bits)
+    invariant every message: List<u8> {
+      if out.reader_of(message) is some(after) {
+        (old out).reader_of(message) is some(before)
+          and spells_values(before, values[..place], after)
+      }
+    }
+
+    out.put_flag(values[place] is not none)
+    if values[place] is some(pair) {
+      out.put_number(pair.before)
+      out.put_number(pair.after)
+    }
+  }
+}
+
+fn read_values(edit reader: Reader) -> [Values?; max_watchpoints]? {
+  claim every sent: [Values?; max_watchpoints] {
+    every end: Reader {
+      if spells_values(old reader, sent, end) { result == sent and reader == end }
+    }
+  }
+
+  var values: [Values?; max_watchpoints] = [none; max_watchpoints]
+  for place in 0..max_watchpoints {
+    invariant spells_values(old reader, values[..place], reader)
+
+    prove nth_values(old reader, place + 1) == next_values(reader)
+    values[place] = if try reader.flag() {
+      Values { before: try reader.number(), after: try reader.number() }
+    } else {
+      none
+    }
+  }
+
+  values
 }
 
 fn put_pages(edit out: ReplyBuffer, pages: [Page], contents: [u8]) {

@@ -7,6 +7,27 @@ inline spec fn next_outcome(reader: Reader) -> (Outcome?, Reader) {
   (value, rest)
 }
 
+// One place's values and the reader after them, or none if the message ends too soon.
+spec fn next_values(reader: Reader) -> (Values?, Reader)? {
+  (has_any, first) = next_flag(reader)
+  if not (try has_any) { return (none, first) }
+  (before, second) = next_number(first)
+  (after, rest) = next_number(second)
+  (Values { before: try before, after: try after }, rest)
+}
+
+// The same, for the last of the first `count` places.
+spec fn nth_values(reader: Reader, count: Int) -> (Values?, Reader)? {
+  if count <= 0 { return (none, reader) }
+  next_values((try nth_values(reader, count - 1)).1)
+}
+
+spec fn spells_values(start: Reader, values: [Values?], end: Reader) -> Bool {
+  nth_values(start, values.size) is some((_, rest)) and rest == end and every i in 0..values.size {
+    nth_values(start, i + 1) is some((found, _)) and found == values[i]
+  }
+}
+
 // The last of the first `count` pages, and the reader after it.
 spec fn nth_page(reader: Reader, count: Int) -> (Page?, Reader) {
   if count <= 0 { return (none, reader) }
