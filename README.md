@@ -42,7 +42,7 @@ A request is sent again until it's answered, up to `Options.attempts` times. Aft
 
 If the board has been reset, the next round trip fails with `:not_attached`. Until then the host can't know, and reads that need no round trip show the board as it was. If another host has used the board since, the reset may go unseen altogether, so attach again.
 
-The host has no clock, so any deadline is the link's to keep, by returning no bytes once it has passed. Without one, a call on a line that never goes quiet takes about 730 KB to fail, which is 13 minutes at 9,600 baud.
+The host has no clock, so any deadline is the link's to keep, by returning no bytes once it has passed. Without one, a call on a line that never goes quiet takes about 740 KB to fail, which is 13 minutes at 9,600 baud.
 
 `Options.lookahead` says how much stack to fetch ahead. Guessing trades bytes for round trips, so it saves the most time where latency is high, and 0 turns it off.
 
@@ -125,7 +125,7 @@ bench/session/main.stet times a long session. It writes a 64 KB program, stops 2
 
 Of the usual session, 36 s is the latency of its 2,236 round trips, and 50 ms is the package's own work. The mirror takes 4 KB for each 4 KB of RAM in which it has seen anything but zeros.
 
-On one core, bench/main.stet measures about 0.6 µs for a step, 13 ns for a word from the mirror, 60 ms to compress and move all of RAM, and up to 340 million instructions a second. At 115,200 baud, the cable adds 17 ms to that step. Watching and stepping over or out look at each instruction first, so with four watchpoints the board runs at about a third of that speed.
+On one core, bench/main.stet measures about 0.6 µs for a step, 13 ns for a word from the mirror, 60 ms to compress and move all of RAM, and up to 340 million instructions a second. At 115,200 baud, the cable adds 17 ms to that step. Watching and stepping over or out look at each instruction first, so with four watchpoints the board runs at about a third of that speed. Each pair of values adds at most 9 bytes to its stop's report.
 
 ## What's proved
 
@@ -142,6 +142,7 @@ These proofs hand each request straight to the agent, and the bytes of its repor
 
 - It leaves the board exactly as that many single steps would.
 - It never goes past an instruction that hits a watchpoint. A hit that it reports is its last instruction's, and has exactly the watchpoints which that instruction hit.
+- Each of those that covers at most four bytes of RAM has their values from just before and just after that instruction. No other watchpoint has any.
 - It never goes past a breakpoint, the end of its step or its limit. The reason that it gives is true, and is the first in the order above.
 
 A change is judged by comparing RAM before and after the instruction. Reads and writes are judged by board/accesses.stet, which is proved to name exactly the bytes of RAM that the processor uses. What it names for an instruction that uses a device, or reads its own four bytes, is only tested.
@@ -167,7 +168,7 @@ A change is judged by comparing RAM before and after the instruction. Reads and 
 - The savings. A mirror that held nothing would be in step too, so the pages that it keeps, the guesses, the compression ratio and the round-trip counts are only tested.
 - What each instruction and device computes, which watchpoints are refused, the list that `hit.watchpoints()` makes of a hit, that `set_register` and a write to a device store their value, and that the digest covers every remembered byte.
 
-board/processor.tests compares runs, watchpoints and steps with a plain processor that notes each byte as it uses it. slowlink.tests compares a host on a bad cable with a machine that's used directly, through resets, second hosts, abandoned requests and long writes, and on lines that echo or mangle frames. It also has hosts come and go on a link that has fallen behind. bench/session/main.tests compares them on the benchmark's session.
+board/processor.tests compares runs, watchpoints, their values and steps with a plain processor that notes each byte as it uses it. slowlink.tests compares a host on a bad cable with a machine that's used directly, through resets, second hosts, abandoned requests and long writes, and on lines that echo or mangle frames. It also has hosts come and go on a link that has fallen behind. bench/session/main.tests compares them on the benchmark's session.
 
 ## What's checked at run time
 
