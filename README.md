@@ -129,6 +129,8 @@ On one core, bench/main.stet measures about 0.6 µs for a step, 13 ns for a word
 
 ## What's proved
 
+The proofs stop short of the cable. That each request and its own report arrive intact, and that the agent recognizes a copy of a request, is only tested. So are `step()` and `read_word`, which are shorthand for `run` and `read`.
+
 **The host stays in step with the board** (host/proofs/exchanges.stet). In step means that its registers and every byte that it holds are the board's, and that its compressor, and any limit and breakpoints that it remembers, are the agent's.
 
 - An attach trusts nothing from before, and puts the host in step, whatever has happened to either side.
@@ -136,20 +138,21 @@ On one core, bench/main.stet measures about 0.6 µs for a step, 13 ns for a word
 - A write's request puts exactly its bytes in RAM. A run's request runs the machine once, with the limit, breakpoints, watchpoints and kind of step that were asked for, and the host is given the machine's whole stop.
 - If the host is in step when `read`, `read_many` or `register` returns, the RAM or register that it gives is the board's.
 
-These proofs hand each request straight to the agent, and the bytes of its report straight to the host. So they stop short of the cable: that each request and its own report arrive, once and intact, is only tested. They also assume that pages kept across an attach haven't changed if their digest hasn't.
+These proofs assume that the board hasn't been reset, or used by another host, since the attach. They also assume that pages kept across an attach haven't changed if their digest hasn't.
 
 **A run stops where it should** (board/machine.stet). This covers stepping over and out too.
 
 - It leaves the board exactly as that many single steps would.
 - It never goes past an instruction that hits a watchpoint. A hit that it reports is its last instruction's, and has exactly the watchpoints which that instruction hit.
-- Each of those that covers at most four bytes of RAM has their values from just before and just after that instruction. No other watchpoint has any.
-- It never goes past a breakpoint, the end of its step or its limit. The reason that it gives is true, and is the first in the order above.
+- A watchpoint that's hit, and covers at most four bytes of RAM, has its values from just before and just after that instruction. No other watchpoint has any.
+- It never goes past a breakpoint, the end of its step or its limit. The reason that it gives is the first that applies of watchpoint, finished, breakpoint and limit.
+- A halt or a fault that it reports is real. That it reports every one, and doesn't count that instruction as run, is only tested.
 
-A change is judged by comparing RAM before and after the instruction. Reads and writes are judged by board/accesses.stet, which is proved to name exactly the bytes of RAM that the processor uses. What it names for an instruction that uses a device, or reads its own four bytes, is only tested.
+A change is judged by comparing RAM before and after the instruction. Reads and writes are judged by board/accesses.stet, which is proved to name exactly the bytes of RAM that the processor uses. What it names for an instruction that uses a device, or reads its own four bytes, is only tested. So are two helpers that these proofs share with the code: one says which instruction is next, and the other which bytes a watchpoint covers.
 
 **A request runs once** (proved.stet and agent/agent.stet).
 
-- A step of any kind, a run or a read of a device makes at most one request, however often it's sent. `recover` then sends only that request's own frame. Each new request but an attach has the next number.
+- A `run`, a `step_over`, a `step_out` or a `read` of a device makes at most one request, however often it's sent. `recover` then sends only that request's own frame. Each new request but an attach has the next number.
 - Given a request whose number it has already used, the agent runs nothing and changes nothing. Running a request uses up its number, and an attached host's next request does run.
 - From when a request fails unanswered until it's recovered or the host attaches again, every read, write and run fails, and leaves the host as it was.
 - `recover` makes no new request but a write, and doesn't succeed while part of a long write is still waiting to be sent.
@@ -158,6 +161,8 @@ A change is judged by comparing RAM before and after the instruction. Reads and 
 
 - The host asks to read a device only in a read of exactly that register, and never answers such a read without asking. The agent then reads that device once.
 - A request that only fetches pages, attaches, or writes RAM or a register leaves the devices alone.
+
+That the agent adds no read of its own to a step, a run or a write to a device is only tested.
 
 **Whatever bytes arrive,** the agent finishes with them, doesn't crash and doesn't use the heap.
 
