@@ -1,8 +1,5 @@
 # Notes
 
-## Open questions
-- Should a watchpoint on a device register have values? The ticket for old and new values makes no exception for one, but getting them would take two reads of the register that I didn't ask for, and a read of the sample register uses up a sample. Rule 2 outranks the ticket, so for now it hits and has no values. To give them, the board would need a way to look at a device that doesn't count as a read.
-
 ## Rules that must always hold
 1. I'm never shown memory or registers that the board has since changed, whether my program, a device or my own write changed them.
 2. A device register is read only when I ask for it, and once each time that I ask.
