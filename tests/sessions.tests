@@ -1,5 +1,6 @@
 // What a user sees once the board has been reset, exchanged or taken over.
-import slowlink { Agent, Cable, CableOptions, Host, Options }
+import random
+import slowlink { Agent, Cable, CableOptions, Host, Mishap, Options, Problem, ram_size }
 import ../board/samples { counter }
 
 fn attached(agent: Agent, seed: Int = 0, options: Options = Options {}) -> Host<Cable> {
@@ -40,4 +41,80 @@ test "a late copy of an attach doesn't join a board that has since been reset" {
   host.attach()
   host.link().agent = Agent(counter())
   expect host.step() fails :not_attached
+}
+
+type Call = step | set_register | read_sample | write
+
+fn Call.make(self, edit host: Host<Cable>) {
+  match self {
+    :step => _ = host.step()
+    :set_register => host.set_register(:r2, 1 + host.register(:r2))
+    :read_sample => _ = host.read_word(ram_size)
+    :write => host.write_word(8192, 5 + host.register(:r2))
+  }
+}
+
+// A new board that nobody has used is the same as a reset.
+type Upset = reset | takeover | reset_and_takeover | exchange
+
+// Returns the other host, if there is one. It has made these calls.
+fn Upset.befall(self, edit cable: Cable, calls: [Call]) -> Host<Cable>? {
+  if self is :reset | :reset_and_takeover { cable.agent = Agent(counter()) }
+  if self is :reset { return none }
+  is_shared = self is not :exchange
+  var other =
+    Host(if is_shared { cable } else { Cable(Agent(counter()), CableOptions { seed: 1 }) })
+  other.attach()
+  for call in calls { call.make(edit other) }
+  if is_shared { cable = copy other.link() } else { cable.agent = other.link().agent }
+  other
+}
+
+// The host's work has to fail and leave the board alone, and the other host has to be undisturbed.
+fn check_refusal(
+  edit host: Host<Cable>,
+  upset: Upset,
+  other_calls: [Call],
+  work: fn(edit Host<Cable>) fails Problem,
+) {
+  var other = upset.befall(edit host.link(), other_calls)
+  before = copy host.link().agent.machine()
+  expect work(edit host) fails :not_attached
+  expect host.link().agent.machine() == before
+  if edit other is some(owner) {
+    owner.link().agent = host.link().agent
+    _ = owner.step()
+    expect owner.register(:pc) == owner.link().agent.machine().registers.get(:pc)
+  }
+}
+
+test "the next call is refused, however many requests each host has made" {
+  set_time_limit(120s)
+  var host = attached(Agent(counter()))
+  (upset, call) = (each(Upset.all), each(Call.all))
+  for _ in 0..each(0..6) { call.make(edit host) }
+  check_refusal(edit host, upset, List.filled(each(0..6), call), (edit h) => call.make(edit h))
+}
+
+fn any_calls(edit rng: random.Rng, count: Size) -> List<Call> {
+  List.filled_by(count, _ => Call.all[rng.below(Call.all.size)])
+}
+
+// Late transmissions are the ones that can outlast a call.
+fn any_mishaps(edit rng: random.Rng, count: Size) -> List<Mishap> {
+  likely = [Mishap.intact, :intact, :intact, :late, :late].list() + Mishap.all
+  List.filled_by(count, _ => likely[rng.below(likely.size)])
+}
+
+test "the next call is refused, whatever is still on the cable" (seed: Int) {
+  var rng = random.new(seed)
+  for upset in Upset.all.list().repeat(5) {
+    var host = Host(Cable(Agent(counter())))
+    host.link().plan(any_mishaps(edit rng, 6))
+    host.attach()
+    (earlier, others) = (rng.below(2), rng.below(3))
+    for call in any_calls(edit rng, earlier) { call.make(edit host) }
+    next = any_calls(edit rng, 1)[0]
+    check_refusal(edit host, upset, any_calls(edit rng, others), (edit h) => next.make(edit h))
+  }
 }

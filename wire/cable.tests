@@ -38,3 +38,14 @@ test "an unplugged cable carries nothing" {
   cable.is_plugged_in = true
   expect cable.receive().is_empty()
 }
+
+test "cables with different seeds give different nonces" {
+  stride = each(1, -1, 1000, 1 << 16, 1 << 32, 1 << 56)
+  var nonces = Set<u32>()
+  for i in 0..50 {
+    var cable = Cable(Agent.new([]), CableOptions { seed: i * stride })
+    for _ in 0..100 { nonces.add(cable.nonce()) }
+  }
+
+  expect nonces.size == 5000
+}
