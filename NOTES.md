@@ -11,6 +11,7 @@
 8. Watching, stepping over and stepping out change only where my program stops. The board is left exactly as that many single steps would leave it.
 9. The values that a hit gives are those from just before and just after the instruction that hit.
 10. Giving them never costs another round trip.
+11. If the board has been reset, exchanged or taken over since I attached, the next call that I begin which uses the cable, other than attaching, doesn't succeed, and changes nothing on that board.
 
 ## Other rules
 - RAM changes only through instructions, the devices that they use, and the host's requests. So the host may replay runs.
@@ -25,4 +26,5 @@
 - A resend counts as a round trip, and so does each one that `recover` makes. A sending that fails with the link's own failure isn't counted. If a request's first attempt meets damage, it's usually resent at once. An attach, and every later attempt, waits for the link's timeout.
 - Stray bytes just before a request or its reply can cost an attempt, and so can the request's own echo. The agent answers its own echo as it does any damage, so the board's end of a line has to keep that from it.
 - A run whose report contradicts the host's replay fails with `:bad_reply`.
-- A link has to keep its bytes in order, and have one host at a time. A new host may take over from one that has stopped. Attach again after moving a link to another board, or after another host has used the board. Otherwise I can be shown stale bytes, and no call need fail.
+- A link has to keep its bytes in order, and have one host at a time. A new host may take over from one that has stopped.
+- An attach fails if the board is reset between its two round trips.

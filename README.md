@@ -40,7 +40,7 @@ fn main() {
 
 A request is sent again until it's answered, up to `Options.attempts` times. After that the call fails with `:no_answer`, and the request may or may not have run. Don't repeat the call: `recover()` finishes the request, so that it has run exactly once, and sends the rest of a long write. Until then, the host refuses to read or change the board. A read of RAM has to be made again afterward. An attach that fails needs no recovery, so just call it again.
 
-If the board has been reset, the next round trip fails with `:not_attached`. Until then the host can't know, and reads that need no round trip show the board as it was. If another host has used the board since, the reset may go unseen altogether, so attach again.
+If the board has been reset, exchanged for another or taken over by another host, the next call that uses the cable fails with `:not_attached`, and changes nothing on that board. Until then the host can't know, and reads that need no round trip show the board as it was. This rests on different attaches having different nonces, which the link supplies.
 
 The host has no clock, so any deadline is the link's to keep, by returning no bytes once it has passed. Without one, a call on a line that never goes quiet takes about 740 KB to fail, which is 13 minutes at 9,600 baud.
 
@@ -103,7 +103,7 @@ They take a limit, breakpoints and watchpoints, and stop sooner wherever a run w
 
 ## The cable and the board
 
-`Cable` adds up the time that a real cable would take, in `elapsed`. It can lose, damage, repeat and delay what it carries, by chance or as you `plan`. To use a cable of your own, give a type the `send`, `receive` and `nonce` of `Link` (wire/link.stet), and pass the bytes at its far end to `Agent.receive`. Have `nonce` return a random number, which is how an attach tells its own answers from those to an earlier host.
+`Cable` adds up the time that a real cable would take, in `elapsed`. It can lose, damage, repeat and delay what it carries, by chance or as you `plan`. To use a cable of your own, give a type the `send`, `receive` and `nonce` of `Link` (wire/link.stet), and pass the bytes at its far end to `Agent.receive`. Have `nonce` return a random number, which is how a host and a board know each other. A `Cable` counts its nonces from a start that its `seed` picks, so give different seeds to cables that may meet the same board.
 
 The board has 16 registers, 16 breakpoints and 1 MiB of RAM, with three device registers directly above that (board/devices.stet). board/instructions.stet lists its instructions, and wire/ has the protocol. The agent needs about 13 KB for its buffers and its compressor. The host and the agent have to be the same version.
 

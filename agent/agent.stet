@@ -1,18 +1,18 @@
 // The part that runs on the board. It has a fixed size and no heap, and never speaks first.
 //
-// Requests are numbered, and one runs only if it's the next. The last report is kept, so a request
-// that's sent again gets the same reply without running again.
+// Requests are numbered, and one runs only if it's the next of the latest attach's session. The
+// last report is kept, so a request that's sent again gets its reply without running again.
 import ../board/core { Change }
 import ../board/devices { Devices }
 import ../board/instructions { Registers }
 import ../board/machine { Machine, core_of }
 import ../board/pages { page_size, ram_size }
-import ../wire/frames { Frame, Receiver, checksum_size, fresh_start, unnumbered }
+import ../wire/frames { Frame, Receiver, Stamp, checksum_size, fresh_start, unnumbered }
 import ../wire/packer { Packer }
 import ../wire/replies { Notice, Outcome, ReplyBuffer, decode_report, encode_report }
 import ../wire/requests {
   Action, Breakpoints, Request, RunOrder, Wants, decode_request, is_next, max_request_size,
-  max_wants, max_write_size, no_breakpoints, no_pages,
+  max_wants, max_write_size, no_breakpoints, no_pages, probe_number,
 }
 import ../wire/survey { Survey, ram_digest }
 
@@ -23,6 +23,8 @@ pub type Agent { inbox: Receiver<inbox_size>, executor: Executor }
 // Only a request can change the machine, so every change is in some request's report.
 pub type Executor {
   pub readonly machine: Machine,
+  session: u32 = 0,
+  last_probe: u32? = none,  // This is the one session that may attach.
   last_number: u64,
   pub readonly last_report: ReplyBuffer,
   was_last_an_attach: Bool = false,
@@ -57,17 +59,33 @@ pub fn Agent.receive(edit self, bytes: [u8], send: fn([u8])) {
 fn Executor.answer(edit self, arrived: Frame?, send: fn([u8])) {
   number_before = @last_number
   if arrived is some(frame)
-      and decode_request(frame, number_before) is some(request)
-      and @accept(request) {
-    // The host may be asking again because only part of the report reached it.
-    if @last_number == number_before { send(fresh_start) }
-    Frame(:agent, @last_number, @last_report.written()).send(send)
-    return
+      and decode_request(frame, Stamp(@session, number_before)) is some(request) {
+    if request.action is :attach and request.number == probe_number {
+      @last_probe = request.session
+    }
+
+    if @accept(request) {
+      // The host may be asking again because only part of the report reached it.
+      if @last_number == number_before { send(fresh_start) }
+      Frame(:agent, Stamp(@session, @last_number), @last_report.written()).send(send)
+      return
+    }
   }
 
-  notice = Notice { checksum: arrived?.checksum else 0, last_number: @last_number }
+  checksum = arrived?.checksum else 0
+  notice = Notice { checksum, session: @session, last_number: @last_number }
   send(fresh_start)
   Frame(:agent, unnumbered, notice.encode().written()).send(send)
+}
+
+// An attach has to follow its own probe. Otherwise a late copy of it could join a board that has
+// since been reset, and its host would never know.
+fn Executor.is_own(self, request: Request) -> Bool {
+  if request.action is :attach {
+    @last_probe == request.session
+  } else {
+    @session == request.session
+  }
 }
 
 // Runs the request if it's the next one. Returns whether `last_report` is its reply.
@@ -77,8 +95,17 @@ fn Executor.accept(edit self, request: Request) -> Bool {
   claim identical(self, old self) or @last_number == request.number
   claim @last_number >= old @last_number
 
+  // Another session's request does nothing and gets no report, unless it attaches.
+  claim if request.session != old @session and request.action is not :attach {
+    identical(self, old self)
+  }
+
+  claim if result { @session == request.session }
+
   // Once a host has attached, its next request does run.
-  claim if old @last_number > 0 and request.number == old @last_number + 1 {
+  claim if old @last_number > 0
+      and (old self).is_own(request)
+      and request.number == old @last_number + 1 {
     result and Executor.run.calls.size == 1
   }
 
@@ -91,8 +118,9 @@ fn Executor.accept(edit self, request: Request) -> Bool {
   }
 
   is_attach = request.action is :attach
-  if is_next(request.number, is_attach, @last_number) { @run(request) }
-  request.number == @last_number and @last_number > 0 and is_attach == @was_last_an_attach
+  if @is_own(request) and is_next(request.number, is_attach, @last_number) { @run(request) }
+  is_last = request.session == @session and request.number == @last_number
+  is_last and @last_number > 0 and is_attach == @was_last_an_attach
 }
 
 // How things stand after an action, and before its report.
@@ -126,6 +154,7 @@ pub fn Executor.run(edit self, request: Request) {
   claim @machine.registers == done.machine.registers and @machine.devices == done.machine.devices
   claim @machine.ram.bytes == done.machine.ram.bytes and @last_run == done.last_run
   claim @last_number == request.number and @was_last_an_attach == (request.action is :attach)
+  claim @session == request.session
 
   known = @known_before(request.action)
   survey = request.remembered.map(stretches => Survey(@machine.ram, stretches))
@@ -139,7 +168,8 @@ pub fn Executor.run(edit self, request: Request) {
     request.wants,
     survey,
   )
-  (@last_number, @was_last_an_attach) = (request.number, request.action is :attach)
+  (@session, @last_number) = (request.session, request.number)
+  @was_last_an_attach = request.action is :attach
 }
 
 fn write_report(

@@ -6,6 +6,7 @@ import ../wire/frames { framed, messages_in }
 import ../wire/replies { Report, decode_notice, decode_report }
 import ../wire/requests { Want, encoded, wants_of }
 
+const session: u32 = 0  // A new board has this too, so only its numbers can refuse a request.
 const step = Action.step
 const run_two = Action.run(RunOrder { limit: 2, breakpoints: no_breakpoints() })
 
@@ -17,19 +18,21 @@ fn Agent.reply_to(edit self, stream: [u8]) -> List<u8> {
 
 // A report is read as if every register had been 0, so it shows just what was sent.
 fn Agent.ask(edit self, number: u64, action: Action, wants: [Want] = []) -> Answer {
-  request = Request { number, action, wants: wants_of(wants) }
-  reply = @reply_to(framed(:host, encoded(request), request.frame_number()))
+  request = Request { session, number, action, wants: wants_of(wants) }
+  reply = @reply_to(framed(:host, encoded(request), request.frame_stamp()))
   if messages_in(:agent, reply) is [notice] {
     return :out_of_step((decode_notice(notice) else panic("a bad notice")).last_number)
   }
 
-  [report] = messages_in(:agent, reply, number: number) else panic("each request has one reply")
+  stamp = Stamp(session, number)
+  [report] = messages_in(:agent, reply, stamp: stamp) else panic("each request has one reply")
   :report(decode_report(report, Registers {}) else panic("a bad report"))
 }
 
 // The next request is number 3.
 fn attached() -> Agent {
   var agent = Agent.new(counter())
+  expect agent.ask(0, :attach) == :out_of_step(0)
   expect agent.ask(2, :attach) is :report(report) and report.registers == agent.machine().registers
   agent
 }
@@ -101,7 +104,8 @@ test "nothing runs before a host attaches" {
 
 test "the agent still answers after any bytes, framed or not" (noise: List<u8>, tag: u8) {
   var agent = Agent.new([])
-  _ = agent.ask(2, :attach)
-  _ = agent.reply_to(concat([noise, fresh_start, framed(:host, [tag % 8].list() + noise, 3)]))
+  for number in [u64(0), 2] { _ = agent.ask(number, :attach) }
+  frame = framed(:host, [tag % 8].list() + noise, Stamp(session, 3))
+  _ = agent.reply_to(concat([noise, fresh_start, frame]))
   expect agent.ask(0, :attach) is :out_of_step(2 | 3)
 }

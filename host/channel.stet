@@ -1,9 +1,9 @@
 // Sends one request at a time until it's answered, and counts what that costs.
 import ../board/instructions { Registers }
-import ../wire/frames { Frame, Receiver, checksum_size, fresh_start, unnumbered }
+import ../wire/frames { Frame, Receiver, Stamp, checksum_size, fresh_start, unnumbered }
 import ../wire/link { Link }
-import ../wire/replies { Report, decode_notice, decode_report, max_reply_size }
-import ../wire/requests { Request, RequestBuffer, is_next }
+import ../wire/replies { Notice, Report, decode_notice, decode_report, max_reply_size }
+import ../wire/requests { Request, RequestBuffer, is_next, probe_number }
 
 pub type Attempts = Int where it >= 1
 
@@ -36,6 +36,7 @@ pub type Answer = report(Report) | out_of_step(u64)
 
 // What's needed to recognize and read the answer to a request.
 data Question {
+  session: u32 = 0,
   number: u64 = 0,
   is_attach: Bool = true,
   checksum: u32 = 0,
@@ -54,6 +55,8 @@ pub type Channel<L: Link> {
 
 pub fn Channel.new(take link: L, attempts: Attempts) -> Channel<L> { Channel { link, attempts } }
 
+pub fn Channel.session(self) -> u32 { @question.session }
+
 pub fn Channel.last_number(self) -> u64 { @question.number }
 
 // Whether these bytes are the last request's frame, with or without a fresh start.
@@ -66,13 +69,13 @@ pub fn Channel.ask(edit self, request: Request, known: Registers = Registers {})
     fails L.Failure {
   var message = RequestBuffer()
   request.encode(edit message)
-  frame = Frame(:host, request.frame_number(), message.written())
+  frame = Frame(:host, request.frame_stamp(), message.written())
   edit outgoing = @outgoing
   outgoing.clear()
   outgoing.extend(fresh_start)
   frame.send(piece => outgoing.extend(piece))
-  is_attach = request.action is :attach
-  @question = Question { number: request.number, is_attach, checksum: frame.checksum, known }
+  (session, number, is_attach) = (request.session, request.number, request.action is :attach)
+  @question = Question { session, number, is_attach, checksum: frame.checksum, known }
   @times_sent = 0
 
   // An attach may follow anything, but any other request follows one that was answered.
@@ -127,17 +130,23 @@ type Arrival = answer(Answer) | late_copy | damage
 
 fn Question.classify(self, arrived: Frame?) -> Arrival {
   frame = arrived else return :damage
-  if @number != unnumbered and frame.is_from(:agent, @number) {
+  if @number != probe_number and frame.is_from(:agent, Stamp(@session, @number)) {
     return :answer(:report(decode_report(frame.message, @known) else return :damage))
   }
 
   if frame.is_from(:agent, unnumbered) {
     notice = decode_notice(frame.message) else return :damage
-    last = notice.last_number
-    was_in_step = is_next(@number, @is_attach, last) or (@number == last and last > 0)
-    if was_in_step or notice.checksum != @checksum { return :damage }
-    return :answer(:out_of_step(last))
+    if @was_in_step(notice) or notice.checksum != @checksum { return :damage }
+    return :answer(:out_of_step(notice.last_number))
   }
 
-  if @number > 0 and frame.is_from(:agent, @number - 1) { :late_copy } else { :damage }
+  is_late = @number > 0 and frame.is_from(:agent, Stamp(@session, @number - 1))
+  if is_late { :late_copy } else { :damage }
+}
+
+// Whether the request is the next or the last one of the agent that sent the notice.
+fn Question.was_in_step(self, notice: Notice) -> Bool {
+  (is_same_session, last) = (notice.session == @session, notice.last_number)
+  if is_next(@number, @is_attach, last) { return is_same_session or @is_attach }
+  is_same_session and @number == last and last > 0
 }

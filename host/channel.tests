@@ -2,11 +2,20 @@ import ../agent/agent { Agent }
 import ../wire/cable { Cable, CableOptions, Mishap }
 import ../wire/requests { no_wants }
 
-fn attach(number: u64) -> Request { Request { number, action: :attach, wants: no_wants() } }
+fn attach(number: u64) -> Request {
+  Request { session: 7, number, action: :attach, wants: no_wants() }
+}
+
+// A board that has had the probe, so that it will take the attach.
+fn probed() -> Agent {
+  var channel = Channel(Cable(Agent([])), 1)
+  expect channel.ask(attach(probe_number)) == :out_of_step(0)
+  channel.link.agent
+}
 
 // Returns whether a request was answered within three attempts, its round trips and its resends.
 fn cost_with(mishaps: [Mishap]) -> (Bool, Int, Int) {
-  var channel = Channel(Cable(Agent.new([])), 3)
+  var channel = Channel(Cable(probed()), 3)
   channel.link.plan(mishaps)
   answer = channel.ask(attach(2))
   (answer is some(:report(_)), channel.traffic.round_trips, channel.traffic.resends)
@@ -22,7 +31,7 @@ test cost_with {
 }
 
 test "a late copy of one reply isn't taken for the next" {
-  var channel = Channel(Cable(Agent.new([])), 3)
+  var channel = Channel(Cable(probed()), 3)
   channel.link.plan([:intact, :repeated])
   expect channel.ask(attach(2)) is some(:report(_))
   before = channel.traffic
@@ -37,7 +46,7 @@ test "damage is usually mended without a timeout" {
   mishaps = each([Mishap.damaged].list(), [:intact, :damaged])
   var timeouts = 0
   for seed in 0..60 {
-    var channel = Channel(Cable(Agent.new([]), CableOptions { timeout: 1h, seed }), 2)
+    var channel = Channel(Cable(probed(), CableOptions { timeout: 1h, seed }), 2)
     _ = channel.ask(attach(2))
     channel.link.plan(mishaps)
     expect channel.ask(fetch(3)) is some(:report(_)) and channel.traffic.resends == 1
@@ -48,7 +57,7 @@ test "damage is usually mended without a timeout" {
 }
 
 test "a late copy of a report isn't taken for damage" {
-  var channel = Channel(Cable(Agent.new([])), 3)
+  var channel = Channel(Cable(probed()), 3)
   channel.link.plan([:intact, :repeated, :repeated, :repeated])
   _ = channel.ask(attach(2))
   for number in 3..6 { expect channel.ask(fetch(u64(number))) is some(:report(_)) }
@@ -56,7 +65,7 @@ test "a late copy of a report isn't taken for damage" {
 }
 
 test "a late copy of a notice about noise isn't taken for a reset" {
-  var channel = Channel(Cable(Agent.new([])), 3)
+  var channel = Channel(Cable(probed()), 3)
   channel.link.send("some noise")
   channel.link.plan([:intact, :repeated])
   expect channel.ask(attach(2)) is some(:report(_))

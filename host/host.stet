@@ -13,7 +13,7 @@ import ../wire/packer { Packer }
 import ../wire/replies { Outcome, Report }
 import ../wire/requests {
   Action, Breakpoints, PackedWrite, Request, RunOrder, Want, Wants, max_write_size, no_breakpoints,
-  no_wants,
+  no_wants, probe_number,
 }
 
 part proofs/exchanges
@@ -115,10 +115,9 @@ pub fn Host.attach(edit self) fails Problem | L.Failure {
 
   @forget()
 
-  // Probes are numbered backward from 0, so they never run, and just ask which number the agent has
-  // reached. Each has its own number, so once it's answered, no older reply is still on its way.
-  probe_number = u64(0) -% u64(@channel.link.nonce())
-  probe = Request { number: probe_number, action: :attach, wants: no_wants() }
+  // Each probe has its own session, so once it's answered, no older reply is still on its way.
+  session = @channel.link.nonce()
+  probe = Request { session, number: probe_number, action: :attach, wants: no_wants() }
   answer = @channel.ask(probe) else fail Problem.no_answer
   :out_of_step(last) = answer else fail Problem.bad_reply
   number = last.checked_add(2) else fail Problem.bad_reply
@@ -397,7 +396,7 @@ fn Host.perform(
 fn Host.request(self, number: u64, action: Action, wants: Wants) -> Request {
   from action
 
-  Request { number, action, wants, remembered: @mirror.remembered }
+  Request { session: @channel.session(), number, action, wants, remembered: @mirror.remembered }
 }
 
 // An unanswered write's bytes aren't kept, so once it's recovered its pages are fetched again.

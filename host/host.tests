@@ -3,7 +3,7 @@ import ../board/instructions { assemble }
 import ../board/pages { ram_size }
 import ../board/samples { base_case, count_address, counter, factorial }
 import ../wire/cable { Cable, Mishap }
-import ../wire/frames { Frame, framed, unnumbered }
+import ../wire/frames { Frame, Stamp, framed, unnumbered }
 import ../wire/replies { Notice, Report, encoded }
 
 pub fn attached(image: [u8], options: Options = Options {}) -> Host<Cable> {
@@ -453,14 +453,18 @@ Script is Link {
   fn nonce(edit self) -> u32 { 0 }
 }
 
+// A new board's answer to a probe whose nonce is 0.
+fn probe_notice() -> List<u8> {
+  checksum = Frame(:host, unnumbered, [0]).checksum
+  framed(:agent, Notice { checksum, session: 0, last_number: 0 }.encode().written())
+}
+
 fn bare_report(outcome: Outcome, number: u64) -> List<u8> {
-  framed(:agent, encoded(Report { outcome, registers: Registers {} }), number)
+  framed(:agent, encoded(Report { outcome, registers: Registers {} }), Stamp(0, number))
 }
 
 test "a reply that doesn't fit its request isn't believed" {
-  notice = Notice { checksum: Frame(:host, unnumbered, []).checksum, last_number: 0 }.encode()
-  replies =
-    [framed(:agent, notice.written()), bare_report(:done, 2), bare_report(:refused, 3)].list()
+  replies = [probe_notice(), bare_report(:done, 2), bare_report(:refused, 3)].list()
   var host = Host(Script { replies })
   host.attach()
   match each(0..5) {
@@ -475,10 +479,11 @@ test "a reply that doesn't fit its request isn't believed" {
 }
 
 test "no report crashes the host, even if its checksum is right" (junk: List<u8>) {
-  notice = Notice { checksum: Frame(:host, unnumbered, []).checksum, last_number: 0 }.encode()
-  replies = [framed(:agent, notice.written()), bare_report(:done, 2), bare_report(:done, 3)].list()
-  var host =
-    Host(Script { replies: replies + [framed(:agent, junk, 4), []] }, Options { attempts: 1 })
+  replies = [probe_notice(), bare_report(:done, 2), bare_report(:done, 3)].list()
+  var host = Host(
+    Script { replies: replies + [framed(:agent, junk, Stamp(0, 4)), []] },
+    Options { attempts: 1 },
+  )
   host.attach()
   host.write(0, counter() + List.filled(52, u8(0)))
   _ = host.run(9) catch problem {

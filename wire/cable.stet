@@ -16,7 +16,7 @@ pub data CableOptions {
   latency: Duration = 8ms,  // This is in each direction.
   timeout: Duration = 200ms,
   mishap_percent: Percent = 0,
-  seed: Int = 0,
+  seed: Int = 0,  // This picks the nonces too, so cables that may meet one board need their own.
 }
 
 // A byte has a start bit and a stop bit.
@@ -30,14 +30,16 @@ pub type Cable {
   pub readonly elapsed: Duration = 0s,
   options: CableOptions,
   rng: random.Rng,
-  next_nonce: u32 = 0,
+  next_nonce: u32,
   planned: Deque<Mishap> = Deque(),
   to_board: Deque<Transmission> = Deque(),
   to_host: Deque<Transmission> = Deque(),
 }
 
 pub fn Cable.new(take agent: Agent, options: CableOptions = CableOptions {}) -> Cable {
-  Cable { agent, options, rng: random.new(options.seed) }
+  // Multiplying by the golden ratio starts each seed's nonces far from those of the seeds near it.
+  next_nonce = u32((u64.wrap(options.seed) *% 0x9e37_79b9_7f4a_7c15) >> 32)
+  Cable { agent, options, rng: random.new(options.seed), next_nonce }
 }
 
 // Says what happens to the next few transmissions, in either direction, in place of chance.

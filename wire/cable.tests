@@ -27,8 +27,8 @@ test "time passes for bytes, latency and timeouts" {
   var cable = Cable(Agent.new([]), CableOptions { baud: 10_000, latency: 5ms, timeout: 1s })
   cable.send(probe())
   expect probe().size == 6 and cable.elapsed == 11ms
-  expect cable.receive().size == 10 and cable.elapsed == 26ms
-  expect cable.receive().is_empty() and cable.elapsed == 1026ms
+  expect cable.receive().size == 11 and cable.elapsed == 27ms
+  expect cable.receive().is_empty() and cable.elapsed == 1027ms
 }
 
 test "an unplugged cable carries nothing" {

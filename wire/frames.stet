@@ -1,8 +1,8 @@
 // Carries messages over a stream of bytes that may be damaged or have gaps.
 //
 // A frame is a message and a CRC-32, and ends with a zero. The zeros inside are removed by COBS/R,
-// which usually costs a short frame nothing. The CRC also covers the sender and the number of the
-// request, which aren't sent: each side knows which numbers to expect, and tries those.
+// which usually costs a short frame nothing. The checksum also covers the sender and the request's
+// stamp, which aren't sent: each side knows which stamps to expect, and tries those.
 // Nothing here uses the heap, since the agent shares it.
 import crc
 
@@ -14,8 +14,14 @@ const longest_block = 255
 // This goes before a frame that may follow noise, which would otherwise be taken as part of it.
 pub const fresh_start: [u8; 1] = [0]
 
-// A frame has this number if its sender can't know which one the other side expects.
-pub const unnumbered: u64 = 0
+// Says which request a frame is or answers. Every board counts from the same start, so a number
+// means something only within a session, which is named by the nonce of the attach that began it.
+pub data Stamp { session: u32, number: u64 }
+
+pub fn Stamp.new(session: u32, number: u64) -> Stamp { Stamp { session, number } }
+
+// A frame has this stamp if its sender can't know which one the other side expects.
+pub const unnumbered = Stamp(0, 0)
 
 // The mark is mixed into a frame's number, so that neither side takes its own echo for the other.
 pub table Sender | mark: u64 {
@@ -25,13 +31,54 @@ pub table Sender | mark: u64 {
 
 pub data Frame { message: [u8], checksum: u32 }
 
-pub fn Frame.new(sender: Sender, number: u64, message: [u8]) -> Frame {
-  Frame { message, checksum: crc.crc32(crc.crc32(0, (number ^ sender.mark).le_bytes()), message) }
+pub fn Frame.new(sender: Sender, stamp: Stamp, message: [u8]) -> Frame {
+  plain = Frame { message, checksum: crc_of(sender, stamp.number, message) }
+  plain.scrambled(stamp.session)
 }
 
-// A frame that has been damaged has no number that's expected.
-pub fn Frame.is_from(self, sender: Sender, number: u64) -> Bool {
-  Frame(sender, number, @message).checksum == @checksum
+// A frame that has been damaged has no stamp that's expected.
+pub fn Frame.is_from(self, sender: Sender, stamp: Stamp) -> Bool {
+  Frame(sender, stamp, @message).checksum == @checksum
+}
+
+fn crc_of(sender: Sender, number: u64, message: [u8]) -> u32 {
+  crc.crc32(crc.crc32(0, (number ^ sender.mark).le_bytes()), message)
+}
+
+// It takes two shuffles on average, and 256 for the rarest size, so this only bounds the loop.
+const max_shuffles = 1 << 16
+
+// A frame's size depends on its checksum, and a key mustn't cost a byte. So this shuffles the
+// checksum until the size is as it was. That's cycle walking, which keeps different checksums
+// apart.
+fn Frame.scrambled(self, key: u32) -> Frame {
+  open_block = send_whole_blocks(@message, _ => {}).size
+  counts = counts_needed(open_block, @checksum)
+  var checksum = @checksum
+  for _ in 0..max_shuffles {
+    checksum = shuffled(checksum ^ key)
+    if counts_needed(open_block, checksum) == counts { break }
+  }
+
+  Frame { message: @message, checksum }
+}
+
+// This is MurmurHash3's finalizer, which is one to one.
+fn shuffled(take word: u32) -> u32 {
+  word = (word ^ word >> 16) *% 0x85eb_ca6b
+  word = (word ^ word >> 13) *% 0xc2b2_ae35
+  word ^ word >> 16
+}
+
+// How many bytes `send` adds for counts, if the checksum follows this many bytes of a block.
+fn counts_needed(open_block: Size, checksum: u32) -> Int {
+  var size: Int = open_block, full_blocks = 0
+  for byte in checksum.le_bytes() {
+    size = if byte == 0 { 0 } else { size + 1 }
+    if size == longest_block - 1 { (size, full_blocks) = (0, 1) }
+  }
+
+  full_blocks + Int(size == 0 or (checksum >> 24) <= size)
 }
 
 // Passes the frame's bytes to `send`, in pieces, so that it needs no buffer.

@@ -10,7 +10,7 @@ pub trait Link {
   // then sends its request again. It has no clock, so any deadline for a noisy line goes here too.
   receive(edit self) -> List<u8> fails Self.Failure
 
-  // Returns a number that this line hasn't used before, even for another host or process. An attach
-  // knows its own answers by it. A real line can return `Random.bytes(4).load_le32(0)`.
+  // Returns a number that no other attach has used, even on another line. It's how a host and a
+  // board know each other. A real line can return `Random.bytes(4).load_le32(0)`.
   nonce(edit self) -> u32
 }

@@ -75,20 +75,22 @@ pub spec fn Report.has_true_contents(self, ram: [u8]) -> Bool {
 
 // Says that the frame with this checksum didn't run, since it was damaged or out of step. A
 // notice's own frame is unnumbered.
-pub data Notice { checksum: u32, last_number: u64 }
+pub data Notice { checksum: u32, session: u32, last_number: u64 }
 
-const notice_buffer_size = 4 + 8 + slack
+const notice_buffer_size = 4 + 5 + 8 + slack
 
 pub fn Notice.encode(self) -> Writer<notice_buffer_size> {
   var out = Writer<notice_buffer_size>()
   out.put_bits(@checksum, 32)
+  out.put_number(@session)
   out.put_last_number(@last_number)
   out
 }
 
 pub fn decode_notice(message: [u8]) -> Notice? {
   var reader = Reader(message)
-  Notice { checksum: try reader.bits(32), last_number: try reader.last_number() }
+  checksum = try reader.bits(32)
+  Notice { checksum, session: try reader.number(), last_number: try reader.last_number() }
 }
 
 const max_flags_size = 1

@@ -2,7 +2,7 @@
 // back once the action is done. So a step and the reads that follow it can share a round trip.
 import ./few { Few }
 import ./fields { Reader, Writer, slack }
-import ./frames { Frame, unnumbered }
+import ./frames { Frame, Stamp, unnumbered }
 import ./survey { Stretches, max_stretches_size, put_stretches, read_stretches }
 import ../board/devices { Device }
 import ../board/instructions { Register }
@@ -62,7 +62,17 @@ pub type Action =
   | write_device(Device, u32)
 
 // A request asks for a survey by saying which pages the host remembers, which may be no pages.
-pub data Request { number: u64, action: Action, wants: Wants, remembered: Stretches? = none }
+pub data Request {
+  session: u32,
+  number: u64,
+  action: Action,
+  wants: Wants,
+  remembered: Stretches? = none,
+}
+
+// A probe is an attach with this number. It never runs, and just asks which number the agent has
+// reached.
+pub const probe_number: u64 = 0
 
 // Whether a request runs. A host attaches by skipping a number. That shuts out any request that an
 // earlier host left on its way, and means that a board that has been reset runs nothing more until
@@ -77,15 +87,18 @@ const buffer_size = max_request_size + slack
 
 pub type RequestBuffer = Writer<buffer_size>
 
-// The agent can't know which number an attach will have, so that's all that its message holds.
-pub fn Request.frame_number(self) -> u64 {
-  if @action is :attach { unnumbered } else { @number }
+// The agent can't know an attach's session or number, so those are all that its message holds.
+pub fn Request.frame_stamp(self) -> Stamp {
+  if @action is :attach { unnumbered } else { Stamp(@session, @number) }
 }
 
 pub fn Request.encode(self, edit out: RequestBuffer) {
   out.clear()
   match @action {
-    :attach => return out.put_last_number(@number)
+    :attach => {
+      out.put_number(@session)
+      return out.put_last_number(@number)
+    }
     // The commonest request is an empty message.
     :step if @wants.size == 0 and @remembered is none => return
     :step => out.put_bits(0, 3)
@@ -148,27 +161,32 @@ fn put_run(edit out: RequestBuffer, order: RunOrder) {
 
 // The whole request is checked here, so the agent never acts on part of a bad one. Only an attach,
 // the next request or a copy of the last one can be read.
-pub fn decode_request(frame: Frame, last_number: u64) -> Request? {
-  if last_number.checked_add(1) is some(next) and frame.is_from(:host, next) {
-    return decode_numbered(next, frame.message)
+pub fn decode_request(frame: Frame, last: Stamp) -> Request? {
+  if last.number.checked_add(1) is some(next) and frame.is_from(:host, Stamp(last.session, next)) {
+    return decode_numbered(last.session, next, frame.message)
   }
 
   if frame.is_from(:host, unnumbered) {
     var reader = Reader(frame.message)
-    return Request { number: try reader.last_number(), action: :attach, wants: no_wants() }
+    session = try reader.number()
+    return Request { session, number: try reader.last_number(), action: :attach, wants: no_wants() }
   }
 
-  if frame.is_from(:host, last_number) { decode_numbered(last_number, frame.message) } else { none }
+  if not frame.is_from(:host, last) { return none }
+  decode_numbered(last.session, last.number, frame.message)
 }
 
-fn decode_numbered(number: u64, message: [u8]) -> Request? {
-  if message.is_empty() { return Request { number, action: :step, wants: no_wants() } }
+fn decode_numbered(session: u32, number: u64, message: [u8]) -> Request? {
+  if message.is_empty() {
+    return Request { session, number, action: :step, wants: no_wants() }
+  }
+
   var reader = Reader(message)
   action = try read_action(edit reader)
   var remembered: Stretches? = none
   if try reader.flag() { remembered = try read_stretches(edit reader) }
   wants = try read_wants(edit reader)
-  if reader.is_finished() { Request { number, action, wants, remembered } } else { none }
+  if reader.is_finished() { Request { session, number, action, wants, remembered } } else { none }
 }
 
 fn read_action(edit reader: Reader) -> Action? {

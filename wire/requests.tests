@@ -4,6 +4,8 @@ import ./survey { widest_stretches }
 import ../board/pages { page_count, ram_size }
 import ../board/samples { any_watchpoints }
 
+const session: u32 = 7
+
 pub fn wants_of(list: [Want]) -> Wants {
   var wants = no_wants()
   for want in list { wants.push(want) }
@@ -16,15 +18,24 @@ pub fn encoded(request: Request) -> List<u8> {
   copy out.written()
 }
 
-test "a single step is no bytes, and a run like the last is one" {
-  expect encoded(Request { number: 300, action: :step, wants: no_wants() }).is_empty()
-  expect encoded(Request { number: 300, action: :run(RunOrder {}), wants: no_wants() }).size == 1
+fn decoded(message: [u8], number: u64, last_number: u64) -> Request? {
+  decode_request(Frame(:host, Stamp(session, number), message), Stamp(session, last_number))
 }
 
-test "an attach reads back the same, whatever the agent expects" (number: u64, last_number: u64) {
-  request = Request { number, action: :attach, wants: no_wants() }
+test "a single step is no bytes, and a run like the last is one" {
+  expect encoded(Request { session, number: 300, action: :step, wants: no_wants() }).is_empty()
+  expect encoded(Request {
+    session,
+    number: 300,
+    action: :run(RunOrder {}),
+    wants: no_wants(),
+  }).size == 1
+}
+
+test "an attach reads back the same, whatever the agent expects" (own: Stamp, last: Stamp) {
+  request = Request { session: own.session, number: own.number, action: :attach, wants: no_wants() }
   message = encoded(request)
-  expect decode_request(Frame(:host, request.frame_number(), message), last_number) == request
+  expect decode_request(Frame(:host, request.frame_stamp(), message), last) == request
 }
 
 type Numbered = u64 where it > 0
@@ -44,9 +55,16 @@ test "a request reads back the same" (number: Numbered, value: u32, wanted: List
     :write_device(:leds, value),
   )
   remembered: Stretches? = if each(true, false) { widest_stretches() } else { none }
-  request = Request { number, action, wants: wants_of(wanted.first_items(max_wants)), remembered }
+  request = Request {
+    session,
+    number,
+    action,
+    wants: wants_of(wanted.first_items(max_wants)),
+    remembered,
+  }
+
   message = encoded(request)
-  expect decode_request(Frame(:host, number, message), each(number - 1, number)) == request
+  expect decoded(message, number, each(number - 1, number)) == request
 }
 
 test "any register, device, breakpoints or write reads back the same" (
@@ -67,30 +85,31 @@ test "any register, device, breakpoints or write reads back the same" (
     :run(RunOrder { breakpoints }),
     :write(PackedWrite { address, size, packed: bytes.first_items(size) }),
   )
-  request = Request { number: 3, action, wants: no_wants() }
+  request = Request { session, number: 3, action, wants: no_wants() }
   message = encoded(request)
-  expect decode_request(Frame(:host, 3, message), 2) == request
+  expect decoded(message, 3, 2) == request
 }
 
 test "a run's watchpoints and motion read back the same" (seed: Int, limit: u32?, motion: Motion) {
   var rng = random.new(seed), order = RunOrder { limit, motion }
   for watchpoint in any_watchpoints(edit rng) { order.watchpoints.push(watchpoint) }
-  request = Request { number: 3, action: :run(order), wants: no_wants() }
+  request = Request { session, number: 3, action: :run(order), wants: no_wants() }
   message = encoded(request)
-  expect decode_request(Frame(:host, 3, message), 2) == request
+  expect decoded(message, 3, 2) == request
 }
 
 test "a request with a watchpoint that the host would refuse is refused too" {
   (address, size) = each((0, 0), (ram_size - 1, 2), (ram_size, 4))
   var order = RunOrder {}
   order.watchpoints.push(Watchpoint { address: u32(address), size, kind: :change })
-  message = encoded(Request { number: 3, action: :run(order), wants: no_wants() })
-  expect decode_request(Frame(:host, 3, message), 2) is none
+  message = encoded(Request { session, number: 3, action: :run(order), wants: no_wants() })
+  expect decoded(message, 3, 2) is none
 }
 
 test "the longest request fits" {
   bytes = List.filled(max_write_size, u8(1))
   request = Request {
+    session,
     number: u64.max_value(),
     action: :write(PackedWrite { address: ram_size - bytes.size, size: bytes.size, packed: bytes }),
     remembered: widest_stretches(),
@@ -102,7 +121,7 @@ test "the longest request fits" {
 
   message = encoded(request)
   expect message.size <= max_request_size
-  expect decode_request(Frame(:host, request.number, message), request.number) == request
+  expect decoded(message, request.number, request.number) == request
 }
 
 test "a malformed request is refused" {
@@ -124,5 +143,5 @@ test "a malformed request is refused" {
     "100 0 1 1",                                  // This has a bit too many.
   )
   message = message_of(bits)
-  expect decode_request(Frame(:host, 3, message), 2) is none
+  expect decoded(message, 3, 2) is none
 }

@@ -25,11 +25,12 @@ spec fn has_no_collision(host: Host<Cable>, executor: Executor) -> Bool {
 }
 
 // An attach puts a host in step, whatever has happened to it or to the board.
-pub fn attach_in_step(edit host: Host<Cable>, edit executor: Executor, number: u64) {
+pub fn attach_in_step(edit host: Host<Cable>, edit executor: Executor, session: u32, number: u64) {
   claim succeeds and is_in_step(host, executor)
 
   host.forget()
-  _ = exchange(edit host, edit executor, Request { number, action: :attach, wants: no_wants() })
+  request = Request { session, number, action: :attach, wants: no_wants() }
+  _ = exchange(edit host, edit executor, request)
 }
 
 // A run keeps it in step, and has the limit and breakpoints that were asked for, sent or not. It
