@@ -1,6 +1,6 @@
 // What a user sees once the board has been reset, exchanged or taken over.
 import random
-import slowlink { Agent, Cable, CableOptions, Host, Mishap, Options, Problem, ram_size }
+import slowlink { Agent, Cable, CableOptions, Host, Mishap, Options, Problem, Stop, ram_size }
 import ../board/samples { counter }
 
 fn attached(agent: Agent, seed: Int = 0, options: Options = Options {}) -> Host<Cable> {
@@ -116,5 +116,37 @@ test "the next call is refused, whatever is still on the cable" (seed: Int) {
     for call in any_calls(edit rng, earlier) { call.make(edit host) }
     next = any_calls(edit rng, 1)[0]
     check_refusal(edit host, upset, any_calls(edit rng, others), (edit h) => next.make(edit h))
+  }
+}
+
+test "recovering a run whose reply was late fails if the board has been reset" {
+  var host = attached(Agent(counter()))
+  _ = host.read(0, 12)
+  host.link().plan(List.filled(7, Mishap.lost))
+  host.link().plan([:intact, :late])
+  expect host.run(30) fails :no_answer
+  if each(true, false) {
+    host.link().agent = Agent(counter())
+    expect host.recover() fails :not_attached
+    host.attach()
+    expect host.register(:r0) == 0
+  } else {
+    expect host.recover() == :stopped(Stop { reason: :stepped, executed: 30 })
+    expect host.register(:r0) == 10
+  }
+}
+
+test "recovering a write whose reply was late fails if the board has been reset" {
+  var host = attached(Agent(counter()), options: Options { attempts: 1 })
+  _ = host.read(0, 12)
+  host.link().plan([:intact, :late])
+  expect host.write_word(4096, 77) fails :no_answer
+  if each(true, false) {
+    host.link().agent = Agent(counter())
+    expect host.recover() fails :not_attached
+    host.attach()
+    expect host.read_word(4096) == 0
+  } else {
+    expect host.recover() == :done and host.read_word(4096) == 77
   }
 }
