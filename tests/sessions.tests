@@ -150,3 +150,38 @@ test "recovering a write whose reply was late fails if the board has been reset"
     expect host.recover() == :done and host.read_word(4096) == 77
   }
 }
+
+// With one attempt, each of these leaves a call unanswered.
+const holdups: List<List<Mishap>> = [[:lost], [:late], [:intact, :lost], [:intact, :late]]
+
+test "recovering is refused, whatever the call and earlier recoveries left on the cable" (
+  seed: Int,
+) {
+  var rng = random.new(seed)
+  for upset in Upset.all.list().repeat(5) {
+    var host = attached(Agent(counter()), options: Options { attempts: 1 })
+    var failures_left = 1 + rng.below(4), is_waiting = false
+    while failures_left > 0 {
+      host.link().plan(holdups[rng.below(holdups.size)])
+      is_waiting =
+        goes_unanswered(edit host, if is_waiting { none } else { any_calls(edit rng, 1)[0] })
+      failures_left -= Int(is_waiting)
+    }
+
+    others = rng.below(3)
+    check_refusal(edit host, upset, any_calls(edit rng, others), (edit h) => {
+      while goes_unanswered(edit h, none) {}
+    })
+  }
+}
+
+// Makes the call, or recovers if there's none.
+fn goes_unanswered(edit host: Host<Cable>, call: Call?) -> Bool {
+  {
+    if call is some(new) { new.make(edit host) } else { _ = host.recover() }
+  } catch :no_answer {
+    return true
+  }
+
+  false
+}
