@@ -40,7 +40,7 @@ fn main() {
 
 A request is sent again until it's answered, up to `Options.attempts` times. After that the call fails with `:no_answer`, and the request may or may not have run. Don't repeat the call: `recover()` finishes the request, so that it has run exactly once, and sends the rest of a long write. Until then, the host refuses to read or change the board. A read of RAM has to be made again afterward. An attach that fails needs no recovery, so just call it again.
 
-If the board has been reset, exchanged for another or taken over by another host, the next call that uses the cable fails with `:not_attached`, and changes nothing on that board. Until then the host can't know, and reads that need no round trip show the board as it was. This rests on different attaches having different nonces, which the link supplies.
+If the board has been reset, exchanged for another or taken over by another host, the next call that uses the cable fails with `:not_attached`, and changes nothing on that board. That goes for `recover()` too, even if a reply from before is still on its way. Until then the host can't know, and reads that need no round trip show the board as it was. This rests on different attaches having different nonces, which the link supplies.
 
 The host has no clock, so any deadline is the link's to keep, by returning no bytes once it has passed. Without one, a call on a line that never goes quiet takes about 740 KB to fail, which is 13 minutes at 9,600 baud.
 
@@ -152,7 +152,7 @@ A change is judged by comparing RAM before and after the instruction. Reads and 
 
 **A request runs once** (proved.stet and agent/agent.stet).
 
-- A `run`, a `step_over`, a `step_out` or a `read` of a device makes at most one request, however often it's sent. `recover` then sends only that request's own frame. Each new request but an attach has the next number.
+- A `run`, a `step_over`, a `step_out` or a `read` of a device makes at most one request, however often it's sent. `recover` then sends only that request, and every sending of a request has its session and number. Each new request but an attach has the next number.
 - Given a request whose number it has already used, the agent runs nothing and changes nothing. Running a request uses up its number, and an attached host's next request does run.
 - From when a request fails unanswered until it's recovered or the host attaches again, every read, write and run fails, and leaves the host as it was.
 - `recover` makes no new request but a write, and doesn't succeed while part of a long write is still waiting to be sent.

@@ -6,7 +6,7 @@ import ./board/machine { Motion }
 import ./board/watchpoints { Watchpoint }
 import ./host/channel { Channel }
 import ./host/host { Host }
-import ./wire/frames { Frame }
+import ./host/outgoing { Outgoing }
 import ./wire/link { Link }
 import ./wire/packer { Packer, max_packed_size }
 
@@ -85,6 +85,11 @@ pub fn call_host(edit host: Host<AnyLink>, call: Call) {
     if request.action is :read_device(device) { call.reads(device) }
   }
 
+  // Nothing goes on the line but a sending of a request.
+  claim before Line.send(bytes) {
+    last Outgoing.sending returned sending and bytes == sending.bytes
+  }
+
   // Until a request is answered, only an attach makes another. Any other has the next number.
   claim before Channel<AnyLink>.ask(channel, request, _) {
     was_recovered = call is :recover and Host.take_in returned _
@@ -119,7 +124,7 @@ pub fn call_host(edit host: Host<AnyLink>, call: Call) {
   }
 }
 
-// However often a step or a run is sent, it's one request, and one frame.
+// However often a step or a run is sent, it's one request, with one stamp.
 pub fn run_once(
   edit host: Host<AnyLink>,
   limit: u32,
@@ -127,7 +132,7 @@ pub fn run_once(
   watchpoints: [Watchpoint],
   motion: Motion,
 ) {
-  claim Channel.ask.calls.size <= 1, Frame.send.calls.size <= 1
+  claim Channel.ask.calls.size <= 1, Outgoing.set.calls.size <= 1
 
   _ = match motion {
     :run => host.run(limit, breakpoints, watchpoints)
@@ -138,7 +143,7 @@ pub fn run_once(
 
 // So is a read of a device, which is never answered from the mirror.
 pub fn read_device_once(edit host: Host<AnyLink>, device: Device) -> List<u8> {
-  claim Channel.ask.calls.size <= 1, Frame.send.calls.size <= 1
+  claim Channel.ask.calls.size <= 1, Outgoing.set.calls.size <= 1
   claim if succeeds { Channel.ask returned _ }
   claim before Channel<AnyLink>.ask(_, request, _) {
     request.action is :read_device(asked) and asked == device
@@ -147,15 +152,13 @@ pub fn read_device_once(edit host: Host<AnyLink>, device: Device) -> List<u8> {
   host.read(u32(device.address), 4)
 }
 
-// Unless a write has more to send, recovering sends only that same frame, however often it's tried.
+// Unless a write has more to send, recovering sends only that request, however often it's tried.
 pub fn recover_same_request(edit host: Host<AnyLink>) {
   claim before Line.send(bytes) {
     (old host).has_unsent_write() or (old host).is_last_request(bytes)
   }
 
-  claim (old host).has_unsent_write() or every bytes: List<u8> {
-    host.is_last_request(bytes) == (old host).is_last_request(bytes)
-  }
+  claim (old host).has_unsent_write() or host.has_same_request(old host)
 
   _ = host.recover()
 }

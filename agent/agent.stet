@@ -67,7 +67,8 @@ fn Executor.answer(edit self, arrived: Frame?, send: fn([u8])) {
     if @accept(request) {
       // The host may be asking again because only part of the report reached it.
       if @last_number == number_before { send(fresh_start) }
-      Frame(:agent, Stamp(@session, @last_number), @last_report.written()).send(send)
+      stamp = Stamp { session: @session, number: @last_number, round: request.retry?.round else 0 }
+      Frame(:agent, stamp, @last_report.written()).send(send)
       return
     }
   }

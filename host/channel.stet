@@ -1,9 +1,10 @@
 // Sends one request at a time until it's answered, and counts what that costs.
+import ./outgoing { Outgoing }
 import ../board/instructions { Registers }
-import ../wire/frames { Frame, Receiver, Stamp, checksum_size, fresh_start, unnumbered }
+import ../wire/frames { Frame, Receiver, Stamp, checksum_size, unnumbered }
 import ../wire/link { Link }
 import ../wire/replies { Notice, Report, decode_notice, decode_report, max_reply_size }
-import ../wire/requests { Request, RequestBuffer, is_next, probe_number }
+import ../wire/requests { Request, Retry, is_next, probe_number }
 
 pub type Attempts = Int where it >= 1
 
@@ -36,10 +37,10 @@ pub type Answer = report(Report) | out_of_step(u64)
 
 // What's needed to recognize and read the answer to a request.
 data Question {
-  session: u32 = 0,
-  number: u64 = 0,
+  stamp: Stamp = unnumbered,
+  previous: Stamp = unnumbered,  // This was the stamp of the last request's answer.
   is_attach: Bool = true,
-  checksum: u32 = 0,
+  checksum: u32 = 0,  // This is the latest sending's.
   known: Registers = Registers {},
 }
 
@@ -48,42 +49,33 @@ pub type Channel<L: Link> {
   pub readonly traffic: Traffic = Traffic {},
   attempts: Attempts,
   question: Question = Question {},
-  outgoing: List<u8> = [],  // This is a fresh start, and then the last request's frame.
+  pub readonly outgoing: Outgoing = Outgoing(),
   times_sent: Int = 0,
   inbox: Receiver<inbox_size> = Receiver<inbox_size>(),
 }
 
 pub fn Channel.new(take link: L, attempts: Attempts) -> Channel<L> { Channel { link, attempts } }
 
-pub fn Channel.session(self) -> u32 { @question.session }
+pub fn Channel.session(self) -> u32 { @question.stamp.session }
 
-pub fn Channel.last_number(self) -> u64 { @question.number }
-
-// Whether these bytes are the last request's frame, with or without a fresh start.
-pub spec fn Channel.is_last_request(self, bytes: [u8]) -> Bool {
-  bytes == @outgoing or (@outgoing.size > 0 and bytes == @outgoing[fresh_start.size..])
-}
+pub fn Channel.last_number(self) -> u64 { @question.stamp.number }
 
 // `known` is the registers before the request. Returns none if every attempt goes unanswered.
 pub fn Channel.ask(edit self, request: Request, known: Registers = Registers {}) -> Answer?
     fails L.Failure {
-  var message = RequestBuffer()
-  request.encode(edit message)
-  frame = Frame(:host, request.frame_stamp(), message.written())
-  edit outgoing = @outgoing
-  outgoing.clear()
-  outgoing.extend(fresh_start)
-  frame.send(piece => outgoing.extend(piece))
-  (session, number, is_attach) = (request.session, request.number, request.action is :attach)
-  @question = Question { session, number, is_attach, checksum: frame.checksum, known }
+  @outgoing.set(request)
+  (stamp, is_attach) = (Stamp(request.session, request.number), request.action is :attach)
+  @question = Question { stamp, previous: @question.stamp, is_attach, known }
   @times_sent = 0
 
   // An attach may follow anything, but any other request follows one that was answered.
   @send_until_answered(starts_clean: not is_attach)
 }
 
-// Sends the last request's very same frame. Its number tells the agent not to run it twice.
+// Sends the last request again. A reply that's already on its way won't do, since the board may
+// have been reset after sending it.
 pub fn Channel.ask_again(edit self) -> Answer? fails L.Failure {
+  @question.stamp.round +%= 1
   @send_until_answered(starts_clean: false)
 }
 
@@ -92,17 +84,28 @@ fn Channel.send_until_answered(edit self, starts_clean: Bool) -> Answer? fails L
     // On a clean line, a frame needs no fresh start, and damage is a reason to resend at once.
     // Other attempts wait out the timeout, so that a burst of noise can't use them all up.
     is_line_clean = starts_clean and attempt == 0
-    bytes = if is_line_clean { @outgoing[fresh_start.size..] } else { @outgoing[..] }
-    @link.send(bytes)
-    @traffic.round_trips += 1
-    @traffic.resends += Int(@times_sent > 0)
-    @traffic.bytes_sent += bytes.size
-    @times_sent += 1
+    @send(is_line_clean)
     ends_on_damage = is_line_clean and attempt + 1 < @attempts
     if @wait_for_answer(ends_on_damage) is some(answer) { return answer }
   }
 
   none
+}
+
+fn Channel.send(edit self, is_line_clean: Bool) fails L.Failure {
+  sending = @outgoing.sending(@next_retry(), is_line_clean)
+  @question.checksum = sending.checksum
+  @link.send(sending.bytes)
+  @traffic.round_trips += 1
+  @traffic.resends += Int(@times_sent > 0)
+  @traffic.bytes_sent += sending.bytes.size
+  @times_sent += 1
+}
+
+// Returns none if the request's own frame will do.
+fn Channel.next_retry(self) -> Retry? {
+  round = @question.stamp.round
+  if round == 0 { none } else { Retry { round } }
 }
 
 fn Channel.wait_for_answer(edit self, ends_on_damage: Bool) -> Answer? fails L.Failure {
@@ -130,7 +133,7 @@ type Arrival = answer(Answer) | late_copy | damage
 
 fn Question.classify(self, arrived: Frame?) -> Arrival {
   frame = arrived else return :damage
-  if @number != probe_number and frame.is_from(:agent, Stamp(@session, @number)) {
+  if @stamp.number != probe_number and frame.is_from(:agent, @stamp) {
     return :answer(:report(decode_report(frame.message, @known) else return :damage))
   }
 
@@ -140,13 +143,12 @@ fn Question.classify(self, arrived: Frame?) -> Arrival {
     return :answer(:out_of_step(notice.last_number))
   }
 
-  is_late = @number > 0 and frame.is_from(:agent, Stamp(@session, @number - 1))
-  if is_late { :late_copy } else { :damage }
+  if frame.is_from(:agent, @previous) { :late_copy } else { :damage }
 }
 
 // Whether the request is the next or the last one of the agent that sent the notice.
 fn Question.was_in_step(self, notice: Notice) -> Bool {
-  (is_same_session, last) = (notice.session == @session, notice.last_number)
-  if is_next(@number, @is_attach, last) { return is_same_session or @is_attach }
-  is_same_session and @number == last and last > 0
+  (is_same_session, last) = (notice.session == @stamp.session, notice.last_number)
+  if is_next(@stamp.number, @is_attach, last) { return is_same_session or @is_attach }
+  is_same_session and @stamp.number == last and last > 0
 }

@@ -105,7 +105,11 @@ pub spec fn Host.has_unsent_write(self) -> Bool { not @unsent.is_empty() }
 
 pub spec fn Host.is_ready(self) -> Bool { @state is :ready }
 
-pub spec fn Host.is_last_request(self, bytes: [u8]) -> Bool { @channel.is_last_request(bytes) }
+pub spec fn Host.is_last_request(self, bytes: [u8]) -> Bool { @channel.outgoing.is_sent_as(bytes) }
+
+pub spec fn Host.has_same_request(self, other: Host<L>) -> Bool {
+  @channel.outgoing == other.channel.outgoing
+}
 
 // Starts afresh, and trusts nothing that was known of the board. This takes two round trips, and
 // leaves the board's program where it was. It gives up the rest of a write that failed. If it

@@ -16,7 +16,8 @@ pub const fresh_start: [u8; 1] = [0]
 
 // Says which request a frame is or answers. Every board counts from the same start, so a number
 // means something only within a session, which is named by the nonce of the attach that began it.
-pub data Stamp { session: u32, number: u64 }
+// The answer to a retry has that retry's round too.
+pub data Stamp { session: u32, number: u64, round: u32 = 0 }
 
 pub fn Stamp.new(session: u32, number: u64) -> Stamp { Stamp { session, number } }
 
@@ -33,7 +34,7 @@ pub data Frame { message: [u8], checksum: u32 }
 
 pub fn Frame.new(sender: Sender, stamp: Stamp, message: [u8]) -> Frame {
   plain = Frame { message, checksum: crc_of(sender, stamp.number, message) }
-  plain.scrambled(stamp.session)
+  plain.scrambled(stamp.session ^ shuffled(stamp.round))
 }
 
 // A frame that has been damaged has no stamp that's expected.

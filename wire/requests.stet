@@ -14,8 +14,11 @@ import ../board/watchpoints { WatchKind, Watchpoint, max_watchpoints }
 pub const max_wants = 32
 pub const max_write_size = max_wants * page_size
 
+const max_retry_size = 5
+
 // The longest action is a write, which has a tag, an address and two sizes before its bytes.
-pub const max_request_size = 16 + max_write_size + 2 * max_wants + max_stretches_size
+pub const max_request_size =
+  16 + max_write_size + 2 * max_wants + max_stretches_size + max_retry_size
 
 pub type Breakpoints = Few<u32, max_breakpoints>
 
@@ -61,6 +64,10 @@ pub type Action =
   | read_device(Device)
   | write_device(Device, u32)
 
+// A request that's sent again may end with this. The host starts a new round whenever the replies
+// that are already on their way will no longer do.
+pub data Retry { round: u32 }
+
 // A request asks for a survey by saying which pages the host remembers, which may be no pages.
 pub data Request {
   session: u32,
@@ -68,6 +75,7 @@ pub data Request {
   action: Action,
   wants: Wants,
   remembered: Stretches? = none,
+  retry: Retry? = none,
 }
 
 // A probe is an attach with this number. It never runs, and just asks which number the agent has
@@ -93,14 +101,23 @@ pub fn Request.frame_stamp(self) -> Stamp {
 }
 
 pub fn Request.encode(self, edit out: RequestBuffer) {
+  // The commonest request is an empty message.
+  if @action is :step and @wants.size == 0 and @remembered is none and @retry is none {
+    return out.clear()
+  }
+
+  @encode_for_retry(edit out)
+  if @retry is some(retry) { retry.encode(edit out) }
+}
+
+// Writes all that comes before a retry. An attach is never sent with one.
+pub fn Request.encode_for_retry(self, edit out: RequestBuffer) {
   out.clear()
   match @action {
     :attach => {
       out.put_number(@session)
       return out.put_last_number(@number)
     }
-    // The commonest request is an empty message.
-    :step if @wants.size == 0 and @remembered is none => return
     :step => out.put_bits(0, 3)
     :fetch => out.put_bits(1, 3)
     :run(order) => put_run(edit out, order)
@@ -135,6 +152,11 @@ pub fn Request.encode(self, edit out: RequestBuffer) {
     out.put_page(want.page, replace(edit previous, want.page))
     out.put_flag(want.is_held)
   }
+}
+
+pub fn Retry.encode(self, edit out: RequestBuffer) {
+  out.put_flag(true)  // Without this, it could pass for the zeros that fill the last byte.
+  out.put_number(@round)
 }
 
 // A plain run has a tag of its own, so that it spends no bits on watchpoints or a motion.
@@ -186,7 +208,15 @@ fn decode_numbered(session: u32, number: u64, message: [u8]) -> Request? {
   var remembered: Stretches? = none
   if try reader.flag() { remembered = try read_stretches(edit reader) }
   wants = try read_wants(edit reader)
-  if reader.is_finished() { Request { session, number, action, wants, remembered } } else { none }
+  var retry: Retry? = none
+  if not reader.is_finished() { retry = try read_retry(edit reader) }
+  if not reader.is_finished() { return none }
+  Request { session, number, action, wants, remembered, retry }
+}
+
+fn read_retry(edit reader: Reader) -> Retry? {
+  if not (try reader.flag()) { return none }
+  Retry { round: try reader.number() }
 }
 
 fn read_action(edit reader: Reader) -> Action? {

@@ -40,7 +40,12 @@ test "an attach reads back the same, whatever the agent expects" (own: Stamp, la
 
 type Numbered = u64 where it > 0
 
-test "a request reads back the same" (number: Numbered, value: u32, wanted: List<Want>) {
+test "a request reads back the same" (
+  number: Numbered,
+  value: u32,
+  wanted: List<Want>,
+  retry: Retry?,
+) {
   var breakpoints = no_breakpoints()
   for _ in 0..value % 17 { breakpoints.push(value) }
   action = each(
@@ -61,6 +66,7 @@ test "a request reads back the same" (number: Numbered, value: u32, wanted: List
     action,
     wants: wants_of(wanted.first_items(max_wants)),
     remembered,
+    retry,
   }
 
   message = encoded(request)
@@ -113,6 +119,7 @@ test "the longest request fits" {
     number: u64.max_value(),
     action: :write(PackedWrite { address: ram_size - bytes.size, size: bytes.size, packed: bytes }),
     remembered: widest_stretches(),
+    retry: Retry { round: u32.max_value() },
     wants: wants_of(List.filled_by(max_wants, i => Want {
       page: page_count - 1 - i,
       is_held: true,
