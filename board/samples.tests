@@ -38,6 +38,21 @@ pub fn sampler() -> List<u8> {
   assemble([:set_high(:r2, 0x10), :load(:r0, :r2, 0), :store(:r0, :r1, count_address), :jump(-3)])
 }
 
+// Keeps refilling this many bytes at 4096, with numbers that don't compress.
+pub fn table_filler(size: i16) -> List<u8> {
+  assemble([
+    :set(:r1, size),
+    :set(:r3, 31),
+    :set(:r0, 0),
+    :multiply(:r2, :r3),
+    :add_number(:r2, :r2, 1),
+    :store(:r2, :r0, 4096),
+    :add_number(:r0, :r0, 4),
+    :jump_if_less(:r0, :r1, -4),
+    :jump(-6),
+  ])
+}
+
 // Has every kind of instruction. Its loads and stores cross pages and groups, and reach its own
 // code, its stack and the devices.
 pub fn any_program(edit rng: random.Rng) -> List<u8> {
