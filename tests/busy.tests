@@ -1,5 +1,5 @@
 // What it costs to wait for a board that's busy with a long run.
-import slowlink { Agent, Host, Link, Machine, Outcome, Stop }
+import slowlink { Agent, Host, Link, Machine, Options, Outcome, Stop, assemble }
 import ../board/samples { table_filler }
 
 // A line that loses nothing. While the board is busy, each wait times out and what's sent queues
@@ -26,15 +26,15 @@ BusyLine is Link {
 
 const whole_queue = 1 << 30
 
-// Runs, and recovers until it has the outcome.
-fn run_to_end(edit host: Host<BusyLine>, limit: u32) -> Outcome? {
-  var outcome: Outcome? = none
-  { outcome = :stopped(host.run(limit)) } catch :no_answer {}
-  while outcome is none {
+fn recovered(edit host: Host<BusyLine>) -> Outcome {
+  loop {
     outcome = host.recover() catch :no_answer { continue }
+    return outcome else panic("a request was unanswered")
   }
+}
 
-  outcome
+fn run_to_end(edit host: Host<BusyLine>, limit: u32) -> Outcome {
+  Outcome.stopped(host.run(limit)) catch :no_answer { recovered(edit host) }
 }
 
 test "the step after a long run isn't held up by copies of the run's report" {
@@ -56,4 +56,53 @@ test "the step after a long run isn't held up by copies of the run's report" {
   var plain = Machine(table_filler(1024))
   _ = plain.run(20_000_001)
   expect host.link().agent.machine().registers == plain.registers
+}
+
+// Keeps filling 2 KB at 4096 with samples. The host can't replay that, so its stops bring pages.
+const sample_logger = assemble([
+  :set_high(:r4, 0x10),
+  :set(:r1, 2048),
+  :set(:r0, 0),
+  :load(:r2, :r4, 0),
+  :store(:r2, :r0, 4096),
+  :add_number(:r0, :r0, 4),
+  :jump_if_less(:r0, :r1, -3),
+  :jump(-5),
+])
+
+type Wait = run | read | attach
+
+// The bytes that come back for a call that keeps the board busy, and for the step after it.
+fn bytes_back(wait: Wait, options: Options, chunk_size: Size, timeouts: Size) -> Int {
+  var host = Host(BusyLine { agent: Agent(sample_logger), chunk_size }, options)
+  host.attach()
+  _ = host.run(3000)
+  _ = host.read(4096, 1024)
+
+  before = host.traffic()
+  host.link().busy_for = timeouts
+  match wait {
+    :run =>
+      expect run_to_end(edit host, 3000) == :stopped(Stop { reason: :stepped, executed: 3000 })
+    :read => _ = host.read(5120, 1024) catch :no_answer { expect recovered(edit host) == :done }
+    :attach => loop {
+      host.attach() catch :no_answer { continue }
+      break
+    }
+  }
+
+  _ = host.step()
+  expect host.register(:r2) == host.link().agent.machine().registers.get(:r2)
+  host.traffic().since(before).bytes_received
+}
+
+test "beyond four copies of any answer, a timeout adds at most 20 bytes" (
+  wait: Wait,
+  timeouts: u8,
+  extra_attempts: u8,
+  extra_chunk: u16,
+) {
+  (options, chunk_size) = (Options { attempts: 1 + Int(extra_attempts) }, 1 + Int(extra_chunk))
+  expect bytes_back(wait, options, chunk_size, timeouts)
+    <= 4 * bytes_back(wait, options, chunk_size, 0) + 20 * Int(timeouts)
 }
