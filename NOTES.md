@@ -12,6 +12,8 @@
 9. The values that a hit gives are those from just before and just after the instruction that hit.
 10. Giving them never costs another round trip.
 11. If the board has been reset, exchanged or taken over since I attached, the next call that I begin which uses the cable, other than attaching, doesn't succeed, and changes nothing on that board.
+12. However long I wait and however often I recover, my request runs once, and the outcome that I'm given is its own.
+13. Waiting for a busy board never queues up a whole report for each timeout.
 
 ## Other rules
 - RAM changes only through instructions, the devices that they use, and the host's requests. So the host may replay runs.
@@ -24,6 +26,8 @@
 - A run's lists are checked before the host's state is: first for too many breakpoints, then for too many watchpoints, and then for a bad address.
 - A write of more than 2,048 bytes is several requests. If one fails and I attach in place of recovering, the earlier ones stay done, and the later ones are never sent.
 - A resend counts as a round trip, and so does each one that `recover` makes. A sending that fails with the link's own failure isn't counted. If a request's first attempt meets damage, it's usually resent at once. An attach, and every later attempt, waits for the link's timeout.
+- Beyond four copies of a report, each timeout spent waiting for a busy board adds at most 20 bytes to what comes back.
+- A receipt starts the attempts over, once for each request. So a call can send a request up to twice `Options.attempts` times.
 - Stray bytes just before a request or its reply can cost an attempt, and so can the request's own echo. The agent answers its own echo as it does any damage, so the board's end of a line has to keep that from it.
 - A run whose report contradicts the host's replay fails with `:bad_reply`.
 - A link has to keep its bytes in order, and have one host at a time. A new host may take over from one that has stopped.

@@ -35,10 +35,12 @@ fn main() {
 | `read(address, size)`, `read_word(address)` | Reads RAM, or one device register | 1 for each 32 missing pages, or 1 for a device |
 | `read_many(ranges)` | Reads several ranges of RAM together | 1 for each 32 missing pages |
 | `write(address, bytes)`, `write_word(address, word)` | Writes RAM, or one device register | 1 for each 2,048 bytes |
-| `recover()` | Finishes an unanswered request, and returns its outcome | 1, and those that a long write has left |
+| `recover()` | Finishes an unanswered request, and returns its outcome | 1 or 2, and those that a long write has left |
 | `traffic()` | Counts round trips, resends and bytes | 0 |
 
 A request is sent again until it's answered, up to `Options.attempts` times. After that the call fails with `:no_answer`, and the request may or may not have run. Don't repeat the call: `recover()` finishes the request, so that it has run exactly once, and sends the rest of a long write. Until then, the host refuses to read or change the board. A read of RAM has to be made again afterward. An attach that fails needs no recovery, so just call it again.
+
+A run may outlast any number of your link's timeouts, so just keep recovering. After two sendings, the host asks a silent board only for a receipt of 6 or 7 bytes, and asks for the report again once it has one.
 
 If the board has been reset, exchanged for another or taken over by another host, the next call that uses the cable fails with `:not_attached`, and changes nothing on that board. That goes for `recover()` too, even if a reply from before is still on its way. Until then the host can't know, and reads that need no round trip show the board as it was. This rests on different attaches having different nonces, which the link supplies.
 

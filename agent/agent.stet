@@ -65,11 +65,7 @@ fn Executor.answer(edit self, arrived: Frame?, send: fn([u8])) {
     }
 
     if @accept(request) {
-      // The host may be asking again because only part of the report reached it.
-      if @last_number == number_before { send(fresh_start) }
-      stamp = Stamp { session: @session, number: @last_number, round: request.retry?.round else 0 }
-      Frame(:agent, stamp, @last_report.written()).send(send)
-      return
+      return @reply(request, is_copy: @last_number == number_before, send: send)
     }
   }
 
@@ -77,6 +73,17 @@ fn Executor.answer(edit self, arrived: Frame?, send: fn([u8])) {
   notice = Notice { checksum, session: @session, last_number: @last_number }
   send(fresh_start)
   Frame(:agent, unnumbered, notice.encode().written()).send(send)
+}
+
+fn Executor.reply(self, request: Request, is_copy: Bool, send: fn([u8])) {
+  // The host may be asking again because only part of the report reached it.
+  if is_copy { send(fresh_start) }
+  stamp = Stamp { session: @session, number: @last_number, round: request.retry?.round else 0 }
+  if is_copy and request.retry is some(retry) and retry.wants_receipt {
+    return Frame(:agent, stamp, []).send(send)
+  }
+
+  Frame(:agent, stamp, @last_report.written()).send(send)
 }
 
 // An attach has to follow its own probe. Otherwise a late copy of it could join a board that has

@@ -32,6 +32,9 @@ const inbox_size = max_reply_size + checksum_size
 // room for late copies of earlier replies.
 const max_bytes_per_attempt = 16 * inbox_size
 
+// With two, a report that's lost once costs only one more round trip.
+const max_queued_reports = 2
+
 // `out_of_step` means that the request didn't run, and has the number of the last one that did.
 pub type Answer = report(Report) | out_of_step(u64)
 
@@ -40,7 +43,8 @@ data Question {
   stamp: Stamp = unnumbered,
   previous: Stamp = unnumbered,  // This was the stamp of the last request's answer.
   is_attach: Bool = true,
-  checksum: u32 = 0,  // This is the latest sending's.
+  has_run: Bool = false,  // A receipt has said so.
+  checksum: u32 = 0,      // This is the latest sending's.
   known: Registers = Registers {},
 }
 
@@ -80,13 +84,24 @@ pub fn Channel.ask_again(edit self) -> Answer? fails L.Failure {
 }
 
 fn Channel.send_until_answered(edit self, starts_clean: Bool) -> Answer? fails L.Failure {
+  var news = @send_until_heard(starts_clean)
+  if news is some(:receipt) {
+    @question.has_run = true
+    news = @send_until_heard(starts_clean: false)
+  }
+
+  :answer(answer) = take (try news) else return none
+  answer
+}
+
+fn Channel.send_until_heard(edit self, starts_clean: Bool) -> News? fails L.Failure {
   for attempt in 0..@attempts {
     // On a clean line, a frame needs no fresh start, and damage is a reason to resend at once.
     // Other attempts wait out the timeout, so that a burst of noise can't use them all up.
     is_line_clean = starts_clean and attempt == 0
     @send(is_line_clean)
     ends_on_damage = is_line_clean and attempt + 1 < @attempts
-    if @wait_for_answer(ends_on_damage) is some(answer) { return answer }
+    if @wait_for_news(ends_on_damage) is some(news) { return news }
   }
 
   none
@@ -102,16 +117,19 @@ fn Channel.send(edit self, is_line_clean: Bool) fails L.Failure {
   @times_sent += 1
 }
 
-// Returns none if the request's own frame will do.
+// Returns none if the request's own frame will do. A silent board may just be busy, and will then
+// answer all that has queued up. So until it's known to be done, it's mostly asked for a receipt.
 fn Channel.next_retry(self) -> Retry? {
   round = @question.stamp.round
-  if round == 0 { none } else { Retry { round } }
+  may_be_busy = not @question.is_attach and not @question.has_run
+  wants_receipt = may_be_busy and @times_sent >= max_queued_reports
+  if round == 0 and not wants_receipt { none } else { Retry { round, wants_receipt } }
 }
 
-fn Channel.wait_for_answer(edit self, ends_on_damage: Bool) -> Answer? fails L.Failure {
+fn Channel.wait_for_news(edit self, ends_on_damage: Bool) -> News? fails L.Failure {
   question = @question
-  var answer: Answer? = none, is_damaged = false, bytes_left = max_bytes_per_attempt
-  while answer is none and bytes_left > 0 and not (is_damaged and ends_on_damage) {
+  var news: News? = none, is_damaged = false, bytes_left = max_bytes_per_attempt
+  while news is none and bytes_left > 0 and not (is_damaged and ends_on_damage) {
     decreases bytes_left
 
     bytes = @link.receive()
@@ -119,28 +137,34 @@ fn Channel.wait_for_answer(edit self, ends_on_damage: Bool) -> Answer? fails L.F
     bytes_left -= bytes.size
     @traffic.bytes_received += bytes.size
     @inbox.receive(bytes, frame => match question.classify(frame) {
-      :answer(found) => if answer is none { answer = found }
+      :news(found) => if news is not some(:answer(_)) { news = found }
       :late_copy => {}
       :damage => is_damaged = true
     })
   }
 
-  answer
+  news
 }
 
+type News = answer(Answer) | receipt
+
 // `damage` may have been to the request or to its reply.
-type Arrival = answer(Answer) | late_copy | damage
+type Arrival = news(News) | late_copy | damage
 
 fn Question.classify(self, arrived: Frame?) -> Arrival {
   frame = arrived else return :damage
   if @stamp.number != probe_number and frame.is_from(:agent, @stamp) {
-    return :answer(:report(decode_report(frame.message, @known) else return :damage))
+    if frame.message.is_empty() {
+      return if @has_run { :late_copy } else { :news(:receipt) }
+    }
+
+    return :news(:answer(:report(decode_report(frame.message, @known) else return :damage)))
   }
 
   if frame.is_from(:agent, unnumbered) {
     notice = decode_notice(frame.message) else return :damage
     if @was_in_step(notice) or notice.checksum != @checksum { return :damage }
-    return :answer(:out_of_step(notice.last_number))
+    return :news(:answer(:out_of_step(notice.last_number)))
   }
 
   if frame.is_from(:agent, @previous) { :late_copy } else { :damage }

@@ -95,3 +95,14 @@ test "a line that never goes quiet is given up on" {
     bytes_received: channel.link.received,
   }
 }
+
+test "one recovery on a good line is enough, however many replies were lost" {
+  var channel = Channel(Cable(probed()), 1)
+  _ = channel.ask(attach(2))
+  losses = each(1..5)
+  channel.link.plan([Mishap.intact, :lost].list().repeat(losses))
+  expect channel.ask(fetch(3)) is none
+  for _ in 1..losses { expect channel.ask_again() is none }
+  expect channel.ask_again() is some(:report(_))
+  expect channel.traffic.resends == losses + Int(losses > 1)
+}

@@ -65,8 +65,9 @@ pub type Action =
   | write_device(Device, u32)
 
 // A request that's sent again may end with this. The host starts a new round whenever the replies
-// that are already on their way will no longer do.
-pub data Retry { round: u32 }
+// that are already on their way will no longer do. If the request has already run, `wants_receipt`
+// has the agent just say so, with an empty message, and not repeat its report.
+pub data Retry { round: u32, wants_receipt: Bool }
 
 // A request asks for a survey by saying which pages the host remembers, which may be no pages.
 pub data Request {
@@ -157,6 +158,7 @@ pub fn Request.encode_for_retry(self, edit out: RequestBuffer) {
 pub fn Retry.encode(self, edit out: RequestBuffer) {
   out.put_flag(true)  // Without this, it could pass for the zeros that fill the last byte.
   out.put_number(@round)
+  out.put_flag(@wants_receipt)
 }
 
 // A plain run has a tag of its own, so that it spends no bits on watchpoints or a motion.
@@ -216,7 +218,7 @@ fn decode_numbered(session: u32, number: u64, message: [u8]) -> Request? {
 
 fn read_retry(edit reader: Reader) -> Retry? {
   if not (try reader.flag()) { return none }
-  Retry { round: try reader.number() }
+  Retry { round: try reader.number(), wants_receipt: try reader.flag() }
 }
 
 fn read_action(edit reader: Reader) -> Action? {

@@ -119,7 +119,7 @@ test "the longest request fits" {
     number: u64.max_value(),
     action: :write(PackedWrite { address: ram_size - bytes.size, size: bytes.size, packed: bytes }),
     remembered: widest_stretches(),
-    retry: Retry { round: u32.max_value() },
+    retry: Retry { round: u32.max_value(), wants_receipt: true },
     wants: wants_of(List.filled_by(max_wants, i => Want {
       page: page_count - 1 - i,
       is_held: true,
