@@ -53,6 +53,18 @@ pub fn table_filler(size: i16) -> List<u8> {
   ])
 }
 
+// Keeps filling 2 KB at 4096 with samples. The host can't replay that, so its stops bring pages.
+pub const sample_logger = assemble([
+  :set_high(:r4, 0x10),
+  :set(:r1, 2048),
+  :set(:r0, 0),
+  :load(:r2, :r4, 0),
+  :store(:r2, :r0, 4096),
+  :add_number(:r0, :r0, 4),
+  :jump_if_less(:r0, :r1, -3),
+  :jump(-5),
+])
+
 // Has every kind of instruction. Its loads and stores cross pages and groups, and reach its own
 // code, its stack and the devices.
 pub fn any_program(edit rng: random.Rng) -> List<u8> {

@@ -1,6 +1,6 @@
 // What it costs to wait for a board that's busy with a long run.
-import slowlink { Agent, Host, Link, Machine, Options, Outcome, Stop, assemble }
-import ../board/samples { table_filler }
+import slowlink { Agent, Host, Link, Machine, Options, Outcome, Stop }
+import ../board/samples { sample_logger, table_filler }
 
 // A line that loses nothing. While the board is busy, each wait times out and what's sent queues
 // up.
@@ -57,18 +57,6 @@ test "the step after a long run isn't held up by copies of the run's report" {
   _ = plain.run(20_000_001)
   expect host.link().agent.machine().registers == plain.registers
 }
-
-// Keeps filling 2 KB at 4096 with samples. The host can't replay that, so its stops bring pages.
-const sample_logger = assemble([
-  :set_high(:r4, 0x10),
-  :set(:r1, 2048),
-  :set(:r0, 0),
-  :load(:r2, :r4, 0),
-  :store(:r2, :r0, 4096),
-  :add_number(:r0, :r0, 4),
-  :jump_if_less(:r0, :r1, -3),
-  :jump(-5),
-])
 
 type Wait = run | read | attach
 

@@ -1,14 +1,21 @@
 // Guessing mustn't keep a user from an answer that the line could carry.
 import random
-import slowlink { Agent, Cable, Host, Link, Machine, Outcome, Register }
-import ../board/samples { table_filler }
+import slowlink {
+  Agent, Cable, Host, Link, Lookahead, Machine, Options, Outcome, Register, ram_size,
+}
+import ../board/samples { sample_logger, table_filler }
 
-// `flips` damages one byte in 200.
-type Fault = nothing | flips(random.Rng)
+// This has room for one page, or for a stop.
+const longest_intact = 90
+
+// `flips` damages one byte in 200. The other two spoil every transmission that's too long.
+type Fault = nothing | flips(random.Rng) | loses_long | cuts_long
 
 fn Fault.applied(edit self, take bytes: List<u8>) -> List<u8> {
   match edit self {
     :nothing => {}
+    :loses_long => if bytes.size > longest_intact { bytes.clear() }
+    :cuts_long => if bytes.size > longest_intact { bytes.remove_range(0, longest_intact / 2) }
     :flips(rng) => for edit byte in bytes {
       if rng.below(200) == 0 { byte ^= u8(1) << rng.below(8) }
     }
@@ -70,4 +77,26 @@ test "a run's stop gets through a line that damages one byte in 200" {
   check_run(edit host, edit plain, 10_000_000)
   expect host.traffic().since(before).bytes_received <= 30_000
   check_table(edit host, plain)
+}
+
+test "runs and small reads get through a line that can carry nothing more" (
+  seed: Int,
+  lookahead: Lookahead,
+) {
+  // The scattered pages make for long lists of guesses, and long surveys.
+  var rng = random.new(seed), image = copy sample_logger
+  image.grow_to(ram_size, 0)
+  scattered = List.filled_by(40, i => ram_size - 64 - 20_480 * i)
+  for address in scattered { image[address..address + 64].copy_from(rng.bytes(64)) }
+
+  options = Options { attempts: [1, 2, 3, 8][rng.below(4)], lookahead }
+  var plain = Machine(image), host = Host(BadLine { cable: Cable(Agent(image)) }, options)
+  host.attach()
+  for _ in 0..8 {
+    host.link().fault = [Fault.nothing, :loses_long, :cuts_long][rng.below(3)]
+    if rng.below(4) == 0 { host.attach() }
+    check_run(edit host, edit plain, u32(rng.below(5000)))
+    if rng.below(2) == 0 { check_table(edit host, plain) }
+    for address in scattered.first_items(rng.below(41)) { check_read(edit host, plain, address) }
+  }
 }
