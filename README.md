@@ -46,7 +46,7 @@ If the board has been reset, exchanged for another or taken over by another host
 
 The host has no clock, so any deadline is the link's to keep, by returning no bytes once it has passed. Without one, a call on a line that never goes quiet takes about 740 KB to fail, which is 13 minutes at 9,600 baud.
 
-`Options.lookahead` says how much stack to fetch ahead. Guessing trades bytes for round trips, so it saves the most time where latency is high, and 0 turns it off.
+`Options.lookahead` says how much stack to fetch ahead. Guessing trades bytes for round trips, so it saves the most time where latency is high, and 0 turns it off. Only a call's first two sendings ask for guesses or a survey, so on a noisy line they can't keep you from an outcome.
 
 ## Finding what overwrote a variable
 
@@ -107,7 +107,7 @@ They take a limit, breakpoints and watchpoints, and stop sooner wherever a run w
 
 `Cable` adds up the time that a real cable would take, in `elapsed`. It can lose, damage, repeat and delay what it carries, by chance or as you `plan`. To use a cable of your own, give a type the `send`, `receive` and `nonce` of `Link` (wire/link.stet), and pass the bytes at its far end to `Agent.receive`. Have `nonce` return a random number, which is how a host and a board know each other. A `Cable` counts its nonces from a start that its `seed` picks, so give different seeds to cables that may meet the same board.
 
-The board has 16 registers, 16 breakpoints and 1 MiB of RAM, with three device registers directly above that (board/devices.stet). board/instructions.stet lists its instructions, and wire/ has the protocol. The agent needs about 13 KB for its buffers and its compressor. The host and the agent have to be the same version.
+The board has 16 registers, 16 breakpoints and 1 MiB of RAM, with three device registers directly above that (board/devices.stet). board/instructions.stet lists its instructions, and wire/ has the protocol. The agent needs about 20 KB for its buffers and its compressor. The host and the agent have to be the same version.
 
 ## Speed
 

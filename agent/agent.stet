@@ -2,11 +2,11 @@
 //
 // Requests are numbered, and one runs only if it's the next of the latest attach's session. The
 // last report is kept, so a request that's sent again gets its reply without running again.
-import ../board/core { Change }
+import ../board/core { Change, Core }
 import ../board/devices { Devices }
 import ../board/instructions { Registers }
 import ../board/machine { Machine, core_of }
-import ../board/pages { page_size, ram_size }
+import ../board/pages { PageSet, page_size, ram_size }
 import ../wire/frames { Frame, Receiver, Stamp, checksum_size, fresh_start, unnumbered }
 import ../wire/packer { Packer }
 import ../wire/replies { Notice, Outcome, ReplyBuffer, decode_report, encode_report }
@@ -27,11 +27,28 @@ pub type Executor {
   last_probe: u32? = none,  // This is the one session that may attach.
   last_number: u64,
   pub readonly last_report: ReplyBuffer,
+  pub readonly last_effect: Effect = Effect {},
   was_last_an_attach: Bool = false,
   pub readonly last_run: Run = Run {},
   pub readonly packer: Packer = Packer(),
 }
   claim @machine.ram.is_unmarked()
+
+// What a report is written from, besides the machine. `known` is the registers that the host had,
+// and `packer` hasn't yet learned from the report's pages.
+pub data Effect {
+  outcome: Outcome = :done,
+  known: Registers = Registers {},
+  changed: PageSet = PageSet {},
+  packer: Packer = Packer(),
+}
+
+// Whether `end` is this machine, with the marks that the action left.
+pub spec fn Effect.left(self, machine: Machine, end: Core) -> Bool {
+  end.registers == machine.registers
+    and end.ram.bytes == machine.ram.bytes
+    and end.ram.changed == @changed
+}
 
 pub data Run { limit: u32 = 0, breakpoints: Breakpoints = no_breakpoints() }
 
@@ -75,12 +92,15 @@ fn Executor.answer(edit self, arrived: Frame?, send: fn([u8])) {
   Frame(:agent, unnumbered, notice.encode().written()).send(send)
 }
 
-fn Executor.reply(self, request: Request, is_copy: Bool, send: fn([u8])) {
+fn Executor.reply(edit self, request: Request, is_copy: Bool, send: fn([u8])) {
+  claim identical(self, Executor { ..old self, last_report: @last_report, packer: @packer })
+
   // The host may be asking again because only part of the report reached it.
   if is_copy { send(fresh_start) }
   stamp = Stamp { session: @session, number: @last_number, round: request.retry?.round else 0 }
-  if is_copy and request.retry is some(retry) and retry.wants_receipt {
-    return Frame(:agent, stamp, []).send(send)
+  if is_copy and request.retry is some(retry) {
+    if retry.wants_receipt { return Frame(:agent, stamp, []).send(send) }
+    @rewrite_report(request.wants)
   }
 
   Frame(:agent, stamp, @last_report.written()).send(send)
@@ -163,42 +183,55 @@ pub fn Executor.run(edit self, request: Request) {
   claim @machine.ram.bytes == done.machine.ram.bytes and @last_run == done.last_run
   claim @last_number == request.number and @was_last_an_attach == (request.action is :attach)
   claim @session == request.session
+  claim @last_effect.outcome == done.outcome
+    and @last_effect.known == (old self).known_before(request.action)
+    and @last_effect.packer == done.packer
+    and @last_effect.left(@machine, change.after)
 
-  known = @known_before(request.action)
+  @last_effect.known = @known_before(request.action)
   survey = request.remembered.map(stretches => Survey(@machine.ram, stretches))
-  outcome = perform(edit @machine, edit @last_run, edit @packer, request.action)
-  write_report(
-    edit @last_report,
-    edit @machine,
-    edit @packer,
-    outcome,
-    known,
-    request.wants,
-    survey,
-  )
+  @last_effect.outcome = perform(edit @machine, edit @last_run, edit @packer, request.action)
+  @last_effect.changed = @machine.ram.take_changes()
+  @last_effect.packer = @packer
+  write_report(edit @last_report, edit @packer, @machine, @last_effect, request.wants, survey)
   (@session, @last_number) = (request.session, request.number)
   @was_last_an_attach = request.action is :attach
 }
 
+// Writes the last report as it would have been with just these wants, and no survey.
+pub fn Executor.rewrite_report(edit self, wants: Wants) {
+  claim decode_report(@last_report.written(), @last_effect.known) is some(report)
+    and report.outcome == @last_effect.outcome
+    and report.survey is none
+    and report.pages.size <= wants.size
+    and every end: Core {
+      if @last_effect.left(@machine, end) { report.unpacks_to(end, @last_effect.packer, @packer) }
+    }
+
+  claim identical(self, Executor { ..old self, last_report: @last_report, packer: @packer })
+
+  @packer = @last_effect.packer
+  write_report(edit @last_report, edit @packer, @machine, @last_effect, wants, none)
+}
+
 fn write_report(
   edit out: ReplyBuffer,
-  edit machine: Machine,
   edit packer: Packer,
-  outcome: Outcome,
-  known: Registers,
+  machine: Machine,
+  effect: Effect,
   wants: Wants,
   survey: Survey?,
 ) {
   // What the host will read from these bytes is the truth about the machine.
-  claim decode_report(out.written(), known) is some(report)
-    and report.outcome == outcome
+  claim decode_report(out.written(), effect.known) is some(report)
+    and report.outcome == effect.outcome
     and report.has_survey(survey)
-    and report.unpacks_to(core_of(old machine), old packer, packer)
     and report.pages.size <= wants.size
+    and every end: Core {
+      if effect.left(machine, end) { report.unpacks_to(end, old packer, packer) }
+    }
 
-  claim machine.ram.is_unmarked() and machine.ram.bytes == old machine.ram.bytes
-
-  changed = machine.ram.take_changes()
+  (outcome, known, changed) = (effect.outcome, effect.known, effect.changed)
   var pages = no_pages(), contents = [u8(0); max_wants * page_size]
   for done, want in wants.list() {
     invariant pages.size <= done

@@ -64,10 +64,17 @@ pub fn Channel.session(self) -> u32 { @question.stamp.session }
 
 pub fn Channel.last_number(self) -> u64 { @question.stamp.number }
 
-// `known` is the registers before the request. Returns none if every attempt goes unanswered.
-pub fn Channel.ask(edit self, request: Request, known: Registers = Registers {}) -> Answer?
-    fails L.Failure {
-  @outgoing.set(request)
+// `known` is the registers before the request, and `guesses` is how many of its last wants the
+// caller can do without. Returns none if every attempt goes unanswered.
+pub fn Channel.ask(
+  edit self,
+  request: Request,
+  known: Registers = Registers {},
+  guesses: Size = 0,
+) -> Answer? fails L.Failure {
+  require guesses <= request.wants.size
+
+  @outgoing.set(request, guesses)
   (stamp, is_attach) = (Stamp(request.session, request.number), request.action is :attach)
   @question = Question { stamp, previous: @question.stamp, is_attach, known }
   @times_sent = 0
@@ -86,6 +93,8 @@ pub fn Channel.ask_again(edit self) -> Answer? fails L.Failure {
 fn Channel.send_until_answered(edit self, starts_clean: Bool) -> Answer? fails L.Failure {
   var news = @send_until_heard(starts_clean)
   if news is some(:receipt) {
+    // The agent will now rewrite its report, so an earlier one would put the packers out of step.
+    @question.stamp.round +%= 1
     @question.has_run = true
     news = @send_until_heard(starts_clean: false)
   }

@@ -10,10 +10,12 @@ pub type Outgoing {
 
 pub fn Outgoing.new() -> Outgoing { Outgoing {} }
 
-pub fn Outgoing.set(edit self, request: Request) {
+pub fn Outgoing.set(edit self, request: Request, guesses: Size) {
+  require guesses <= request.wants.size
+
   @stamp = request.frame_stamp()
   request.encode(edit @message)
-  request.encode_for_retry(edit @retry_start)
+  request.encode_for_retry(edit @retry_start, guesses)
 }
 
 // A frame's bytes, and the checksum by which a notice would name it.

@@ -64,9 +64,9 @@ pub type Action =
   | read_device(Device)
   | write_device(Device, u32)
 
-// A request that's sent again may end with this. The host starts a new round whenever the replies
-// that are already on their way will no longer do. If the request has already run, `wants_receipt`
-// has the agent just say so, with an empty message, and not repeat its report.
+// A request that's sent again may end with this. If it has already run, the agent either sends a
+// receipt, which is an empty message, or rewrites its report for the retry's wants. The host starts
+// a new round whenever the replies that are already on their way will no longer do.
 pub data Retry { round: u32, wants_receipt: Bool }
 
 // A request asks for a survey by saying which pages the host remembers, which may be no pages.
@@ -107,12 +107,19 @@ pub fn Request.encode(self, edit out: RequestBuffer) {
     return out.clear()
   }
 
-  @encode_for_retry(edit out)
+  @encode_with(edit out, @wants.list(), @remembered)
   if @retry is some(retry) { retry.encode(edit out) }
 }
 
-// Writes all that comes before a retry. An attach is never sent with one.
-pub fn Request.encode_for_retry(self, edit out: RequestBuffer) {
+// Writes all that comes before a retry. That leaves out the survey, and the guesses at the end of
+// the wants, since the line may be too noisy for them. An attach is never sent with a retry.
+pub fn Request.encode_for_retry(self, edit out: RequestBuffer, guesses: Size) {
+  require guesses <= @wants.size
+
+  @encode_with(edit out, @wants.list()[..@wants.size - guesses], none)
+}
+
+fn Request.encode_with(self, edit out: RequestBuffer, wants: [Want], remembered: Stretches?) {
   out.clear()
   match @action {
     :attach => {
@@ -145,11 +152,11 @@ pub fn Request.encode_for_retry(self, edit out: RequestBuffer) {
     }
   }
 
-  out.put_flag(@remembered is not none)
-  if @remembered is some(stretches) { put_stretches(edit out, stretches) }
-  out.put_count(@wants.size)
+  out.put_flag(remembered is not none)
+  if remembered is some(stretches) { put_stretches(edit out, stretches) }
+  out.put_count(wants.size)
   var previous: Page = 0
-  for want in @wants.list() {
+  for want in wants {
     out.put_page(want.page, replace(edit previous, want.page))
     out.put_flag(want.is_held)
   }
