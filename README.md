@@ -131,16 +131,16 @@ On one core, bench/main.stet measures about 0.6 µs for a step, 13 ns for a word
 
 ## What's proved
 
-The proofs stop short of the cable. That each request and its own report arrive intact, and that the agent recognizes a copy of a request, is only tested. So are `step()` and `read_word`, which are shorthand for `run` and `read`.
+The proofs stop short of the cable. That each request and its own report arrive intact, that the agent recognizes a copy of a request, and that the host never takes a report which has since been rewritten, is only tested. So are `step()` and `read_word`, which are shorthand for `run` and `read`.
 
 **The host stays in step with the board** (host/proofs/exchanges.stet). In step means that its registers and every byte that it holds are the board's, and that its compressor, and any limit and breakpoints that it remembers, are the agent's.
 
 - An attach trusts nothing from before, and puts the host in step, whatever has happened to either side.
-- Every other request keeps it in step, and a replay never contradicts the agent's report. That covers what instructions and devices store, a replay that finishes or stops part of the way, a survey's blank pages, and the report's compression and encoding.
+- Every other request keeps it in step, and a replay never contradicts the agent's report. That covers what instructions and devices store, a replay that finishes or stops part of the way, a survey's blank pages, a report that's rewritten without its guesses, and the report's compression and encoding.
 - A write's request puts exactly its bytes in RAM. A run's request runs the machine once, with the limit, breakpoints, watchpoints and kind of step that were asked for, and the host is given the machine's whole stop.
 - If the host is in step when `read`, `read_many` or `register` returns, the RAM or register that it gives is the board's.
 
-These proofs assume that the board hasn't been reset, or used by another host, since the attach. They also assume that pages kept across an attach haven't changed if their digest hasn't.
+These proofs assume that the board hasn't been reset, exchanged or used by another host since the attach. They also assume that pages kept across an attach haven't changed if their digest hasn't.
 
 **A run stops where it should** (board/machine.stet). This covers stepping over and out too.
 
@@ -155,7 +155,7 @@ A change is judged by comparing RAM before and after the instruction. Reads and 
 **A request runs once** (proved.stet and agent/agent.stet).
 
 - A `run`, a `step_over`, a `step_out` or a `read` of a device makes at most one request, however often it's sent. `recover` then sends only that request, and every sending of a request has its session and number. Each new request but an attach has the next number.
-- Given a request whose number it has already used, the agent runs nothing and changes nothing. Running a request uses up its number, and an attached host's next request does run.
+- Given a request whose number it has already used, the agent runs nothing, and at most rewrites its last report. Running a request uses up its number, and an attached host's next request does run.
 - From when a request fails unanswered until it's recovered or the host attaches again, every read, write and run fails, and leaves the host as it was.
 - `recover` makes no new request but a write, and doesn't succeed while part of a long write is still waiting to be sent.
 
@@ -170,13 +170,14 @@ That the agent adds no read of its own to a step, a run or a write to a device i
 
 ## What's only tested
 
-- The way over the cable: encoding requests, framing, matching a reply to its request, repeating a report, and noticing a reset.
+- The way over the cable: encoding requests, framing, matching a reply to its request, repeating a report, and noticing a reset, another board or another host.
+- What waiting for a busy board costs, and that an outcome gets through a noisy line.
 - That `run`, `write` and the other calls put the proved steps together as the proofs do, split long reads and writes correctly, and return the outcome that was reported. That a recovered write ends with all of its bytes in RAM is part of this.
 - The savings. A mirror that held nothing would be in step too, so the pages that it keeps, the guesses, the compression ratio and the round-trip counts are only tested.
 - What each instruction and device computes, which watchpoints are refused, the list that `hit.watchpoints()` makes of a hit, that `set_register` and a write to a device store their value, and that the digest covers every remembered byte.
 
-board/processor.tests compares runs, watchpoints, their values and steps with a plain processor that notes each byte as it uses it. slowlink.tests compares a host on a bad cable with a machine that's used directly, through resets, second hosts, abandoned requests and long writes, and on lines that echo or mangle frames. It also has hosts come and go on a link that has fallen behind. bench/session/main.tests compares them on the benchmark's session.
+board/processor.tests compares runs, watchpoints, their values and steps with a plain processor that notes each byte as it uses it. slowlink.tests compares a host on a bad cable with a machine that's used directly, through resets, second hosts, abandoned requests and long writes, and on lines that echo or mangle frames. It also has hosts come and go on a link that has fallen behind. bench/session/main.tests compares them on the benchmark's session. tests/ has boards that are exchanged, taken over or busy, and lines that spoil long frames.
 
 ## What's checked at run time
 
-Damage on the cable is checked by a CRC-32, which misses about one badly damaged frame in four billion. Pages that are kept across an attach are checked by a SHA-256. A finished replay is checked against the report's registers and pages.
+Damage on the cable is checked by a CRC-32, which misses about one badly damaged frame in four billion. It's scrambled by the attach's nonce, so a frame that was meant for another board or an earlier recovery is about as unlikely to pass. Pages that are kept across an attach are checked by a SHA-256. A finished replay is checked against the report's registers and pages.

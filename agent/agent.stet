@@ -74,6 +74,9 @@ pub fn Agent.receive(edit self, bytes: [u8], send: fn([u8])) {
 }
 
 fn Executor.answer(edit self, arrived: Frame?, send: fn([u8])) {
+  // Whatever the frame is, the board changes only if a new number is used up.
+  claim @last_number > old @last_number or identical(@machine, old @machine)
+
   number_before = @last_number
   if arrived is some(frame)
       and decode_request(frame, Stamp(@session, number_before)) is some(request) {

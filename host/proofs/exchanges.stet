@@ -24,13 +24,21 @@ spec fn has_no_collision(host: Host<Cable>, executor: Executor) -> Bool {
   host.mirror.is_digest_sound(ram_digest(ram, stretches), ram.bytes)
 }
 
+// How the report that the host takes came to be written. A retry has no survey. It may be what runs
+// the request, or may have the report rewritten for its own wants.
+pub type Delivery = own_frame | retry | rewritten(Wants)
+
+fn Delivery.has_no_wants(self) -> Bool {
+  if self is :rewritten(wants) { wants.size == 0 } else { true }
+}
+
 // An attach puts a host in step, whatever has happened to it or to the board.
 pub fn attach_in_step(edit host: Host<Cable>, edit executor: Executor, session: u32, number: u64) {
   claim succeeds and is_in_step(host, executor)
 
   host.forget()
   request = Request { session, number, action: :attach, wants: no_wants() }
-  _ = exchange(edit host, edit executor, request)
+  _ = exchange(edit host, edit executor, request, :own_frame)
 }
 
 // A run keeps it in step, and has the limit and breakpoints that were asked for, sent or not. It
@@ -44,6 +52,7 @@ pub fn run_in_step(
   watchpoints: [Watchpoint],
   motion: Motion,
   wants: Wants,
+  delivery: Delivery,
 ) -> Outcome {
   spec was_in_step = is_in_step(old host, old executor) and has_no_collision(old host, old executor)
   require breakpoints.size <= max_breakpoints, watchpoints.size <= max_watchpoints
@@ -60,7 +69,7 @@ pub fn run_in_step(
   }
 
   action = host.run_action(limit, breakpoints, watchpoints, motion)
-  exchange(edit host, edit executor, host.request(number, action, wants))
+  exchange(edit host, edit executor, host.request(number, action, wants), delivery)
 }
 
 // A write keeps it in step, and puts exactly its bytes in RAM.
@@ -70,8 +79,9 @@ pub fn write_in_step(
   number: u64,
   write: Write,
   is_recovered: Bool,
+  delivery: Delivery,
 ) {
-  require write.bytes.size <= max_write_size
+  require write.bytes.size <= max_write_size, delivery.has_no_wants()
   claim if is_in_step(old host, old executor) and has_no_collision(old host, old executor) {
     succeeds
       and is_in_step(host, executor)
@@ -82,7 +92,7 @@ pub fn write_in_step(
   request = host.request(number, write_action(write, packed), no_wants())
 
   // A write that had to be recovered is taken in without its bytes.
-  _ = exchange(edit host, edit executor, request, if is_recovered { none } else { write })
+  _ = exchange(edit host, edit executor, request, delivery, if is_recovered { none } else { write })
 }
 
 // So does every other request.
@@ -92,24 +102,26 @@ pub fn other_in_step(
   number: u64,
   action: Action,
   wants: Wants,
+  delivery: Delivery,
 ) {
   require action is not :attach | :run(_) | :write(_)
   claim if is_in_step(old host, old executor) and has_no_collision(old host, old executor) {
     succeeds and is_in_step(host, executor)
   }
 
-  _ = exchange(edit host, edit executor, host.request(number, action, wants))
+  _ = exchange(edit host, edit executor, host.request(number, action, wants), delivery)
 }
 
 fn exchange(
   edit host: Host<Cable>,
   edit executor: Executor,
   request: Request,
+  delivery: Delivery,
   written: Write? = none,
 ) -> Outcome fails Problem {
   spec done = (old executor).performed(request.action)
   claim executor.last_run == done.last_run and executor.machine.ram.bytes == done.machine.ram.bytes
-  claim if is_prepared(old host, old executor, request, written) {
+  claim if is_prepared(old host, old executor, request, delivery, written) {
     succeeds
       and result == done.outcome
       and host.knows(core_of(executor.machine))
@@ -117,9 +129,10 @@ fn exchange(
   }
 
   spec change = Change { before: core_of(executor.machine), after: core_of(done.machine) }
-  executor.run(request)
+  executor.run(if delivery is :retry { Request { ..request, remembered: none } } else { request })
+  if delivery is :rewritten(wants) { executor.rewrite_report(wants) }
   report = decode_report(executor.last_report.written(), host.registers) else fail :bad_reply
-  prove if is_prepared(old host, old executor, request, written) {
+  prove if is_prepared(old host, old executor, request, delivery, written) {
     host.can_believe(report, written, change)
       and report.unpacks_to(change.after, host.packer, executor.packer)
   }
@@ -132,6 +145,7 @@ spec fn is_prepared(
   host: Host<Cable>,
   executor: Executor,
   request: Request,
+  delivery: Delivery,
   written: Write?,
 ) -> Bool {
   (machine, done) = (executor.machine, executor.performed(request.action))
@@ -142,6 +156,7 @@ spec fn is_prepared(
       or (request.remembered == host.mirror.remembered and has_no_collision(host, executor)))
     and (if written is some(write) {
       request.wants.size == 0
+        and delivery.has_no_wants()
         and done.machine.ram.holds_write(machine.ram, write.address, write.bytes)
     })
 }
