@@ -5,6 +5,7 @@ test "each step of the demo, with its backtrace, takes one round trip" {
 
   // Attaching takes two, and the last step finds the halt.
   expect session.round_trips == 2 + session.views.size + 1
+  expect session.views.size == 90 and session.views.sum(view => view.reads) == 1286
 }
 
 test "neither guessing nor noise changes what the demo shows" {
