@@ -27,6 +27,7 @@
 - A write of more than 2,048 bytes is several requests. If one fails and I attach in place of recovering, the earlier ones stay done, and the later ones are never sent.
 - A resend counts as a round trip, and so does each one that `recover` makes. A sending that fails with the link's own failure isn't counted. If a request's first attempt meets damage, it's usually resent at once. An attach, and every later attempt, waits for the link's timeout.
 - Beyond four copies of a report, each timeout spent waiting for a busy board adds at most 20 bytes to what comes back.
+- A recovery takes only an answer to its own sendings. So it can't succeed while every reply takes longer than all of its attempts' timeouts.
 - A receipt starts the attempts over, once for each request. So a call can send a request up to twice `Options.attempts` times.
 - Guessed pages and the survey never keep me from the outcome of a run or of a small read. What I did ask for is never cut short, so a line can still be too noisy for a long read or write, or for a run's list of hundreds of scattered changes.
 - Stray bytes just before a request or its reply can cost an attempt, and so can the request's own echo. The agent answers its own echo as it does any damage, so the board's end of a line has to keep that from it.

@@ -38,7 +38,7 @@ fn main() {
 | `recover()` | Finishes an unanswered request, and returns its outcome | 1 or 2, and those that a long write has left |
 | `traffic()` | Counts round trips, resends and bytes | 0 |
 
-A request is sent again until it's answered, up to `Options.attempts` times. After that the call fails with `:no_answer`, and the request may or may not have run. Don't repeat the call: `recover()` finishes the request, so that it has run exactly once, and sends the rest of a long write. Until then, the host refuses to read or change the board. A read of RAM has to be made again afterward. An attach that fails needs no recovery, so just call it again.
+A request is sent again until it's answered, or until `Options.attempts` sendings in a row have had no answer. After that the call fails with `:no_answer`, and the request may or may not have run. Don't repeat the call: `recover()` finishes the request, so that it has run exactly once, and sends the rest of a long write. Until then, the host refuses to read or change the board. A read of RAM has to be made again afterward. An attach that fails needs no recovery, so just call it again.
 
 A run may outlast any number of your link's timeouts, so just keep recovering. After two sendings, the host asks a silent board only for a receipt of 6 or 7 bytes, and asks for the report again once it has one.
 
@@ -127,7 +127,7 @@ bench/session/main.stet times a long session. It writes a 64 KB program, stops 2
 
 Of the usual session, 36 s is the latency of its 2,236 round trips, and 50 ms is the package's own work. The mirror takes 4 KB for each 4 KB of RAM in which it has seen anything but zeros.
 
-On one core, bench/main.stet measures about 0.6 µs for a step, 13 ns for a word from the mirror, 60 ms to compress and move all of RAM, and up to 340 million instructions a second. At 115,200 baud, the cable adds 17 ms to that step. Watching and stepping over or out look at each instruction first, so with four watchpoints the board runs at about a third of that speed. Each pair of values adds at most 9 bytes to its stop's report.
+On one core, bench/main.stet measures about 0.8 µs for a step, 13 ns for a word from the mirror, 60 ms to compress and move all of RAM, and up to 340 million instructions a second. At 115,200 baud, the cable adds 17 ms to that step. Watching and stepping over or out look at each instruction first, so with four watchpoints the board runs at about a third of that speed. Each pair of values adds at most 9 bytes to its stop's report.
 
 ## What's proved
 

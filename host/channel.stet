@@ -32,10 +32,11 @@ const inbox_size = max_reply_size + checksum_size
 // room for late copies of earlier replies.
 const max_bytes_per_attempt = 16 * inbox_size
 
-// With two, a report that's lost once costs only one more round trip.
+// This many sendings may bring a report before the board is known to be done. With two, a report
+// that's lost once costs only one more round trip.
 const max_queued_reports = 2
 
-// `out_of_step` means that the request didn't run, and has the number of the last one that did.
+// `out_of_step` means that this board won't run the request, and has the number of its last one.
 pub type Answer = report(Report) | out_of_step(u64)
 
 // What's needed to recognize and read the answer to a request.
@@ -127,7 +128,7 @@ fn Channel.send(edit self, is_line_clean: Bool) fails L.Failure {
 }
 
 // Returns none if the request's own frame will do. A silent board may just be busy, and will then
-// answer all that has queued up. So until it's known to be done, it's mostly asked for a receipt.
+// answer all that has queued up. So until it's known to be done, later sendings ask for a receipt.
 fn Channel.next_retry(self) -> Retry? {
   round = @question.stamp.round
   may_be_busy = not @question.is_attach and not @question.has_run

@@ -12,6 +12,7 @@ pub fn Outgoing.new() -> Outgoing { Outgoing {} }
 
 pub fn Outgoing.set(edit self, request: Request, guesses: Size) {
   require guesses <= request.wants.size
+  claim request.action is :attach or @stamp == Stamp(request.session, request.number)
 
   @stamp = request.frame_stamp()
   request.encode(edit @message)
