@@ -2,6 +2,7 @@
 // cable, mirror or guessing. Any stale byte, extra step or extra device read makes the two differ.
 import random
 import ./board/samples { any_program, any_watchpoints }
+import ./tests/helpers { attach_until_answered, check_run, recovered }
 import ./wire/frames { fresh_start }
 
 // Recurses to a depth of 24, for ever. Each call pushes a sample, stores a word that crosses two
@@ -133,42 +134,6 @@ fn Quirk.read_size(edit self, arrived: Size) -> Int {
   if edit self is :rough(rng) { min(arrived, 1 + rng.below(100)) } else { arrived }
 }
 
-fn attach(edit debugger: Host<Meter>) {
-  loop {
-    debugger.attach() catch :no_answer { continue }
-    return
-  }
-}
-
-fn recover(edit debugger: Host<Meter>) -> Outcome {
-  loop {
-    expect debugger.read(0, 1) fails :needs_recovery
-    expect debugger.write(heap, "refused") fails :needs_recovery
-    expect debugger.run(usual_limits[1], usual_breakpoints) fails :needs_recovery
-    outcome = debugger.recover() catch :no_answer { continue }
-    return outcome else panic("a request was unanswered")
-  }
-}
-
-fn check_run(
-  edit debugger: Host<Meter>,
-  edit plain: Machine,
-  limit: u32,
-  breakpoints: [u32],
-  watchpoints: [Watchpoint] = [],
-  motion: Motion = :run,
-) {
-  outcome = Outcome.stopped(match motion {
-    :run => debugger.run(limit, breakpoints, watchpoints)
-    :step_over => debugger.step_over(limit, breakpoints, watchpoints)
-    :step_out => debugger.step_out(limit, breakpoints, watchpoints)
-  }) catch :no_answer {
-    recover(edit debugger)
-  }
-
-  expect outcome == :stopped(plain.run(limit, breakpoints, watchpoints, motion))
-}
-
 fn check_reads(edit debugger: Host<Meter>, plain: Machine, ranges: [(u32, Size)]) {
   if ranges.any(((address, size)) => address + size > ram_size) {
     expect debugger.read_many(ranges) fails :bad_address
@@ -177,7 +142,7 @@ fn check_reads(edit debugger: Host<Meter>, plain: Machine, ranges: [(u32, Size)]
 
   loop {
     found = debugger.read_many(ranges) catch :no_answer {
-      expect recover(edit debugger) == :done
+      expect recovered(edit debugger) == :done
       continue
     }
 
@@ -188,7 +153,7 @@ fn check_reads(edit debugger: Host<Meter>, plain: Machine, ranges: [(u32, Size)]
 
 fn check_write(edit debugger: Host<Meter>, edit plain: Machine, address: u32, bytes: [u8]) {
   plain.ram.store(address, bytes)
-  debugger.write(address, bytes) catch :no_answer { expect recover(edit debugger) == :done }
+  debugger.write(address, bytes) catch :no_answer { expect recovered(edit debugger) == :done }
 }
 
 const heap: u32 = 0x400
@@ -239,7 +204,7 @@ fn interrupt(edit debugger: Host<Meter>, edit plain: Machine, interruption: Inte
     }
     :second_host(choices) => {
       var second = Host(copy debugger.link())
-      attach(edit second)
+      attach_until_answered(edit second)
       calls = [Call.usual_run(2, 1), :write(:variables(choices), 1, 7), :long_write(choices, 900)]
       for i, call in calls {
         if (choices >> i & 1) == 1 { check_call(edit second, edit plain, call) }
@@ -269,7 +234,7 @@ fn check_call(edit debugger: Host<Meter>, edit plain: Machine, call: Call) {
     }
     :read(:sample, _) => {
       outcome = Outcome.value(debugger.read_word(ram_size)) catch :no_answer {
-        recover(edit debugger)
+        recovered(edit debugger)
       }
 
       expect outcome == :value(plain.devices.read(:sample))
@@ -279,7 +244,7 @@ fn check_call(edit debugger: Host<Meter>, edit plain: Machine, call: Call) {
       check_reads(edit debugger, plain, [(a.address(), size), (b.address(), 4)])
     :write(:capture, _, offset) => {
       debugger.write_word(ram_size + 4, 0x1c0 + u32(offset)) catch :no_answer {
-        _ = recover(edit debugger)
+        _ = recovered(edit debugger)
       }
 
       expect plain.devices.write(:capture, 0x1c0 + u32(offset), edit plain.ram)
@@ -294,16 +259,16 @@ fn check_call(edit debugger: Host<Meter>, edit plain: Machine, call: Call) {
     }
     :set_register(register, place) => {
       debugger.set_register(register, place.address()) catch :no_answer {
-        _ = recover(edit debugger)
+        _ = recovered(edit debugger)
       }
 
       plain.registers.set(register, place.address())
     }
-    :attach => attach(edit debugger)
+    :attach => attach_until_answered(edit debugger)
     :interrupt(unfinished, interruption) => {
       leave_unfinished(edit debugger, edit plain, unfinished)
       interrupt(edit debugger, edit plain, interruption)
-      attach(edit debugger)
+      attach_until_answered(edit debugger)
     }
   }
 }
@@ -311,7 +276,7 @@ fn check_call(edit debugger: Host<Meter>, edit plain: Machine, call: Call) {
 fn check_session(calls: [Call], options: Options, line: CableOptions, quirk: Quirk = :nothing) {
   var plain = Machine.new(busy_program())
   var debugger = Host(Meter { cable: Cable(Agent.new(busy_program()), line), quirk }, options)
-  attach(edit debugger)
+  attach_until_answered(edit debugger)
   for call in calls {
     check_call(edit debugger, edit plain, call)
     for register in Register.all {
@@ -399,7 +364,7 @@ test "they agree on generated programs" (seed: Int) {
   image = rng.bytes(4200)
   line = CableOptions { mishap_percent: 10, seed }
   var plain = Machine.new(image), debugger = Host(Meter { cable: Cable(Agent.new(image), line) })
-  attach(edit debugger)
+  attach_until_answered(edit debugger)
   program = any_program(edit rng)
   check_write(edit debugger, edit plain, 0, program)
   ranges: List<(u32, Size)> = [(0, 1024), (3968, 64), (4032, 64), (4096, 64), (ram_size - 512, 512)]
@@ -413,7 +378,7 @@ test "they agree on generated programs" (seed: Int) {
       check_call(edit debugger, edit plain, :set_register(:pc, :code(u8(4 * rng.below(64)))))
     }
 
-    if rng.below(20) == 0 { attach(edit debugger) }
+    if rng.below(20) == 0 { attach_until_answered(edit debugger) }
   }
 
   check_reads(edit debugger, plain, [(0, ram_size)])

@@ -3,7 +3,7 @@ import random
 import ./devices { Device }
 import ./instructions { Instruction, Register, assemble }
 import ./pages { ram_size }
-import ./watchpoints { WatchKind, Watchpoint, max_watchpoints }
+import ./watchpoints { WatchKind, Watchpoint, max_watchpoints, watch }
 
 // Leaves n! in r1. Each call has a frame of 12 bytes, and the innermost one reaches `base_case`.
 pub fn factorial(n: i16) -> List<u8> {
@@ -37,6 +37,18 @@ pub const count_address = 0x1000
 pub fn sampler() -> List<u8> {
   assemble([:set_high(:r2, 0x10), :load(:r0, :r2, 0), :store(:r0, :r1, count_address), :jump(-3)])
 }
+
+// Stores 7 at 4096 twice, and then loads it.
+pub const store_twice: List<u8> = assemble([
+  :set(:r0, 7),
+  :store(:r0, :r1, 4096),
+  :store(:r0, :r1, 4096),
+  :load(:r2, :r1, 4096),
+  :halt,
+])
+
+// A watchpoint of each kind, on the word that `store_twice` uses.
+pub const one_of_each = [watch(:read, 4096), watch(:change, 4096), watch(:write, 4099, 1)]
 
 // Keeps refilling this many bytes at 4096, with numbers that don't compress.
 pub fn table_filler(size: i16) -> List<u8> {

@@ -2,17 +2,10 @@ import ../agent/agent { Agent }
 import ../board/instructions { assemble }
 import ../board/pages { ram_size }
 import ../board/samples { base_case, count_address, counter, factorial }
+import ../tests/helpers { attached, one_step, round_trips }
 import ../wire/cable { Cable, Mishap }
 import ../wire/frames { Frame, Stamp, framed, unnumbered }
 import ../wire/replies { Notice, Report, encoded }
-
-pub fn attached(image: [u8], options: Options = Options {}) -> Host<Cable> {
-  var host = Host(Cable(Agent.new(image)), options)
-  host.attach()
-  host
-}
-
-const one_step = Stop { reason: :stepped, executed: 1 }
 
 test "a run and its registers take one round trip" {
   var host = attached(factorial(3))
@@ -233,13 +226,6 @@ test "the echo of a request isn't taken for its report" {
   var host = Host(Echoing { cable: Cable(Agent.new(counter())) })
   host.attach()
   expect host.run(1105, [8, 136]) == Stop { reason: :breakpoint, executed: 2 }
-}
-
-// Returns how many round trips the work took.
-pub fn round_trips(edit host: Host<Cable>, work: fn(edit Host<Cable>) fails Problem) -> Int {
-  before = host.traffic()
-  work(edit host)
-  host.traffic().since(before).round_trips
 }
 
 test "a page is read from the mirror until the program changes it" {

@@ -1,6 +1,7 @@
-import ./host { Host, Options, attached, round_trips }
+import ./host { Host, Options }
 import ../board/instructions { Instruction, Register, assemble }
 import ../board/samples { base_case, count_address, factorial, sampler }
+import ../tests/helpers { attached, round_trips }
 import ../wire/cable { Cable }
 
 // Follows the frame records with ordinary reads, as a debugger would, and returns their number.

@@ -1,5 +1,6 @@
 // What it costs to wait for a board that's busy with a long run.
 import slowlink { Agent, Host, Link, Machine, Options, Outcome, Stop }
+import ./helpers { attach_until_answered, recovered }
 import ../board/samples { sample_logger, table_filler }
 
 // A line that loses nothing. While the board is busy, each wait times out and what's sent queues
@@ -25,13 +26,6 @@ BusyLine is Link {
 }
 
 const whole_queue = 1 << 30
-
-fn recovered(edit host: Host<BusyLine>) -> Outcome {
-  loop {
-    outcome = host.recover() catch :no_answer { continue }
-    return outcome else panic("a request was unanswered")
-  }
-}
 
 fn run_to_end(edit host: Host<BusyLine>, limit: u32) -> Outcome {
   Outcome.stopped(host.run(limit)) catch :no_answer { recovered(edit host) }
@@ -73,10 +67,7 @@ fn bytes_back(wait: Wait, options: Options, chunk_size: Size, timeouts: Size) ->
     :run =>
       expect run_to_end(edit host, 3000) == :stopped(Stop { reason: :stepped, executed: 3000 })
     :read => _ = host.read(5120, 1024) catch :no_answer { expect recovered(edit host) == :done }
-    :attach => loop {
-      host.attach() catch :no_answer { continue }
-      break
-    }
+    :attach => attach_until_answered(edit host)
   }
 
   _ = host.step()

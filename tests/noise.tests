@@ -1,8 +1,7 @@
 // Guessing mustn't keep a user from an answer that the line could carry.
 import random
-import slowlink {
-  Agent, Cable, Host, Link, Lookahead, Machine, Options, Outcome, Register, ram_size,
-}
+import slowlink { Agent, Cable, Host, Link, Lookahead, Machine, Options, ram_size }
+import ./helpers { check_run, recovered }
 import ../board/samples { sample_logger, table_filler }
 
 // This has room for one page, or for a stop.
@@ -34,26 +33,12 @@ BadLine is Link {
   fn nonce(edit self) -> u32 { @cable.nonce() }
 }
 
-fn recovered(edit host: Host<BadLine>) -> Outcome {
-  for _ in 0..20 {
-    outcome = host.recover() catch :no_answer { continue }
-    return outcome else panic("a request was unanswered")
-  }
-
-  panic("the outcome never got through")
-}
-
-fn check_run(edit host: Host<BadLine>, edit plain: Machine, limit: u32) {
-  outcome = Outcome.stopped(host.run(limit)) catch :no_answer { recovered(edit host) }
-  expect outcome == :stopped(plain.run(limit))
-  for register in Register.all {
-    expect host.register(register) == plain.registers.get(register)
-  }
-}
+// An outcome has to get through within this many recoveries.
+const max_recoveries = 20
 
 fn check_read(edit host: Host<BadLine>, plain: Machine, address: Int) {
   bytes = host.read(u32(address), 64) catch :no_answer {
-    expect recovered(edit host) == :done
+    expect recovered(edit host, max_recoveries) == :done
     host.read(u32(address), 64)
   }
 
@@ -69,12 +54,12 @@ test "a run's stop gets through a line that damages one byte in 200" {
   var plain = Machine(table_filler(2048))
   var host = Host(BadLine { cable: Cable(Agent(table_filler(2048))) })
   host.attach()
-  check_run(edit host, edit plain, 10_000_000)
+  check_run(edit host, edit plain, 10_000_000, max_recoveries: max_recoveries)
   check_table(edit host, plain)
 
   before = host.traffic()
   host.link().fault = :flips(random.new(each(0..20)))
-  check_run(edit host, edit plain, 10_000_000)
+  check_run(edit host, edit plain, 10_000_000, max_recoveries: max_recoveries)
   expect host.traffic().since(before).bytes_received <= 30_000
   check_table(edit host, plain)
 }
@@ -95,7 +80,7 @@ test "runs and small reads get through a line that can carry nothing more" (
   for _ in 0..8 {
     host.link().fault = [Fault.nothing, :loses_long, :cuts_long][rng.below(3)]
     if rng.below(4) == 0 { host.attach() }
-    check_run(edit host, edit plain, u32(rng.below(5000)))
+    check_run(edit host, edit plain, u32(rng.below(5000)), max_recoveries: max_recoveries)
     if rng.below(2) == 0 { check_table(edit host, plain) }
     for address in scattered.first_items(rng.below(41)) { check_read(edit host, plain, address) }
   }

@@ -1,16 +1,14 @@
 // What a user sees once the board has been reset, exchanged or taken over.
 import random
 import slowlink { Agent, Cable, CableOptions, Host, Mishap, Options, Problem, Stop, ram_size }
+import ./helpers { attached }
 import ../board/samples { counter }
 
-fn attached(agent: Agent, seed: Int = 0, options: Options = Options {}) -> Host<Cable> {
-  var host = Host(Cable(agent, CableOptions { seed }), options)
-  host.attach()
-  host
-}
+// This has a new board, and its own nonces.
+fn another_cable() -> Cable { Cable(Agent(counter()), CableOptions { seed: 1 }) }
 
 test "a write fails if the board was reset, and another host has used it" {
-  var host = attached(Agent(counter()))
+  var host = attached(counter())
   _ = host.read(0, 12)
   host.link().agent = Agent(counter())
   var other = Host(copy host.link())
@@ -24,7 +22,8 @@ test "a write fails if the board was reset, and another host has used it" {
 }
 
 test "a step fails if the cable was moved to another board" {
-  var host = attached(Agent(counter())), other = attached(Agent(counter()), seed: 1)
+  var host = attached(counter()), other = Host(another_cable())
+  other.attach()
   _ = host.run(30)
   _ = other.run(150)
   host.link().agent = other.link().agent
@@ -62,8 +61,7 @@ fn Upset.befall(self, edit cable: Cable, calls: [Call]) -> Host<Cable>? {
   if self is :reset | :reset_and_takeover { cable.agent = Agent(counter()) }
   if self is :reset { return none }
   is_shared = self is not :exchange
-  var other =
-    Host(if is_shared { cable } else { Cable(Agent(counter()), CableOptions { seed: 1 }) })
+  var other = Host(if is_shared { cable } else { another_cable() })
   other.attach()
   for call in calls { call.make(edit other) }
   if is_shared { cable = copy other.link() } else { cable.agent = other.link().agent }
@@ -90,7 +88,7 @@ fn check_refusal(
 
 test "the next call is refused, however many requests each host has made" {
   set_time_limit(120s)
-  var host = attached(Agent(counter()))
+  var host = attached(counter())
   (upset, call) = (each(Upset.all), each(Call.all))
   for _ in 0..each(0..6) { call.make(edit host) }
   check_refusal(edit host, upset, List.filled(each(0..6), call), (edit h) => call.make(edit h))
@@ -120,7 +118,7 @@ test "the next call is refused, whatever is still on the cable" (seed: Int) {
 }
 
 test "recovering a run whose reply was late fails if the board has been reset" {
-  var host = attached(Agent(counter()))
+  var host = attached(counter())
   _ = host.read(0, 12)
   host.link().plan(List.filled(7, Mishap.lost))
   host.link().plan([:intact, :late])
@@ -137,7 +135,7 @@ test "recovering a run whose reply was late fails if the board has been reset" {
 }
 
 test "recovering a write whose reply was late fails if the board has been reset" {
-  var host = attached(Agent(counter()), options: Options { attempts: 1 })
+  var host = attached(counter(), Options { attempts: 1 })
   _ = host.read(0, 12)
   host.link().plan([:intact, :late])
   expect host.write_word(4096, 77) fails :no_answer
@@ -159,7 +157,7 @@ test "recovering is refused, whatever the call and earlier recoveries left on th
 ) {
   var rng = random.new(seed)
   for upset in Upset.all.list().repeat(5) {
-    var host = attached(Agent(counter()), options: Options { attempts: 1 })
+    var host = attached(counter(), Options { attempts: 1 })
     var failures_left = 1 + rng.below(4), is_waiting = false
     while failures_left > 0 {
       host.link().plan(holdups[rng.below(holdups.size)])

@@ -1,28 +1,14 @@
 // Watchpoints, step over and step out, as a user of the package sees them.
-import slowlink { Agent, Cable, Host, Options, Problem, Stop, StopReason, assemble, ram_size }
-import ../board/samples { factorial }
+import slowlink { Cable, Host, Options, Problem, Stop, StopReason, assemble, ram_size }
+import ./helpers { attached }
+import ../board/samples { factorial, one_of_each, store_twice }
 import ../board/watchpoints { hit_after, pair, watch }
 
 const sample_register = ram_size
 const leds_register = ram_size + 8
 
-pub fn attached(image: [u8], options: Options = Options {}) -> Host<Cable> {
-  var host = Host(Cable(Agent(image)), options)
-  host.attach()
-  host
-}
-
 fn stop_after(executed: u32, reason: StopReason) -> Stop { Stop { reason, executed } }
 
-pub const store_twice: List<u8> = assemble([
-  :set(:r0, 7),
-  :store(:r0, :r1, 4096),
-  :store(:r0, :r1, 4096),
-  :load(:r2, :r1, 4096),
-  :halt,
-])
-
-pub const one_of_each = [watch(:read, 4096), watch(:change, 4096), watch(:write, 4099, 1)]
 const first_store = hit_after(2, 4, [1, 2], [pair(0, 7), pair(0, 0)])
 const second_store = hit_after(1, 8, [2], [pair(0, 0)])
 

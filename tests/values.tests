@@ -1,7 +1,7 @@
 // A hit's old and new values, as a user of the package sees them.
 import slowlink { Cable, Device, Host, Options, Stop, Values, assemble, ram_size }
-import ./stops { attached, one_of_each, store_twice }
-import ../board/samples { count_address, factorial, sampler }
+import ./helpers { attached }
+import ../board/samples { count_address, factorial, one_of_each, sampler, store_twice }
 import ../board/watchpoints { hit_after, pair, watch }
 
 fn values_at(stop: Stop) -> List<Values?> { (stop.hit else return []).values.list() }
