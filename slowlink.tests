@@ -1,5 +1,8 @@
 // Compares a host on a bad cable with the plain version: a machine that's used directly, with no
 // cable, mirror or guessing. Any stale byte, extra step or extra device read makes the two differ.
+//
+// A reset or a second host is here only as one of the generated calls. Tests that are about those
+// go in tests/sessions.tests.
 import random
 import ./board/samples { any_program, any_watchpoints }
 import ./tests/helpers { attach_until_answered, check_run, recovered }
@@ -399,57 +402,4 @@ test "a run that changes every page leaves nothing stale" {
   expect debugger.run(100_000) == plain.run(100_000)
   expect debugger.read(0, ram_size) == plain.ram.bytes
   expect debugger.read_word(ram_size - 4) == ram_size - 64
-}
-
-// A link that has fallen behind. The board answers at once, but only so many replies get through.
-type Backlog { cable: Cable, replies: Deque<List<u8>> = Deque(), allowance: Int = 0 }
-
-Backlog is Link {
-  fn send(edit self, bytes: [u8]) {
-    @cable.send(bytes)
-    @replies.push_back(@cable.receive())
-  }
-
-  fn receive(edit self) -> List<u8> {
-    if @allowance == 0 { return [] }
-    @allowance -= 1
-    @replies.pop_front() else []
-  }
-
-  fn nonce(edit self) -> u32 { @cable.nonce() }
-}
-
-// A board whose r0 is the mark, and that has had this many requests since it was attached to.
-fn used_board(mark: u32, requests: Int) -> Agent {
-  var debugger = Host(Cable(Agent(busy_program())))
-  debugger.attach()
-  for _ in 0..requests { debugger.set_register(:r0, mark) }
-  debugger.link().agent
-}
-
-test "whatever earlier hosts left on the link, a host is told only of the board that's there" (
-  seed: Int,
-) {
-  var rng = random.new(seed), debugger = Host(Backlog { cable: Cable(used_board(0, 1)) })
-  for turn in 1..30 {
-    if rng.below(4) > 0 {
-      debugger = Host(copy debugger.link(), Options { attempts: 1 })
-    }
-
-    match rng.below(4) {
-      0 => debugger.link().cable.agent = Agent(busy_program())
-      1 => debugger.link().cable.agent = used_board(u32(turn), rng.below(3))
-      else => {}
-    }
-
-    debugger.link().allowance = rng.below(5)
-    debugger.attach() catch :no_answer { continue }
-    expect debugger.register(:r0) == debugger.link().cable.agent.machine().registers.get(:r0)
-    debugger.set_register(:r0, u32(turn)) catch :no_answer { continue }
-    expect debugger.link().cable.agent.machine().registers.get(:r0) == turn
-  }
-
-  // Once the link catches up, the next attach succeeds.
-  debugger.link().allowance = 1000
-  debugger.attach()
 }

@@ -1,3 +1,4 @@
+// The host's calls. Tests of resets, takeovers and other boards go in tests/sessions.tests.
 import ../agent/agent { Agent }
 import ../board/instructions { assemble }
 import ../board/pages { ram_size }
@@ -47,81 +48,6 @@ test "a recovery counts as a resend" {
   expect host.step() fails :no_answer
   _ = host.recover()
   expect host.traffic().round_trips == 4 and host.traffic().resends == 1
-}
-
-test "a new host takes over, whatever the last one left on the cable" {
-  var first = Host(Cable(Agent.new(counter())), Options { attempts: 1 })
-  first.link().plan(List.filled_by(4, _ => each(Mishap.intact, :repeated, :late)))
-  first.link().plan([each(Mishap.intact, :late), :late])
-  first.attach() catch _ {}
-  _ = first.step() catch _ {}
-
-  var second = Host(copy first.link())
-  second.attach()
-  pc = second.register(:pc)
-  expect pc == second.link().agent.machine().registers.get(:pc)
-  expect second.step() == one_step and second.register(:pc) == pc + 4
-}
-
-test "a board that was reset runs nothing until the host attaches again" {
-  var host = attached(counter())
-  for _ in 0..each(0..3) { _ = host.step() }
-  host.link().agent = Agent.new(counter())
-  expect host.step() fails :not_attached
-  expect host.register(:pc) fails :not_attached
-  host.attach()
-  expect host.register(:pc) == 0 and host.register(:r0) == 0
-}
-
-test "an attach doesn't believe the late answers to an earlier one" {
-  var host = attached(counter(), Options { attempts: 1 })
-  _ = host.step()
-
-  // These leave answers from before the reset on their way.
-  host.link().plan([:intact, :late, :intact, :late])
-  for _ in 0..2 { expect host.attach() fails :no_answer }
-  host.link().agent = Agent.new(counter())
-  host.attach()
-  expect host.register(:pc) == 0 and host.step() == one_step
-}
-
-fn board_with_r0(value: u32) -> Cable {
-  var host = attached(counter())
-  host.set_register(:r0, value)
-  host.link()
-}
-
-test "a new host doesn't believe the late answers to an earlier host's attach" {
-  // Two hosts give up on a slow link, and leave answers from its first board on their way.
-  var cable = board_with_r0(100)
-  cable.plan([:intact, :late, :intact, :late])
-  for _ in 0..2 {
-    var earlier = Host(cable, Options { attempts: 1 })
-    expect earlier.attach() fails :no_answer
-    cable = earlier.link()
-  }
-
-  cable.agent = board_with_r0(500).agent
-  var host = Host(cable)
-  host.attach()
-  _ = host.read(0, 12)
-  _ = host.run(2)
-  expect host.read_word(count_address) == 501
-}
-
-test "a new host attaches at its first try, whatever it hears of another board" {
-  // The first host leaves word on the cable that its board has reached request 2.
-  var first = Host(copy attached([]).link(), Options { attempts: 1 })
-  first.link().plan([:intact, :late])
-  expect first.attach() fails :no_answer
-
-  // Believing that, the second would attach as request 4, which this other board ran as a step.
-  var other = attached(counter())
-  for _ in 0..2 { _ = other.step() }
-  var second = Host(copy first.link())
-  second.link().agent = other.link().agent
-  second.attach()
-  expect second.register(:pc) == 8 and second.register(:r0) == 1
 }
 
 test "a host has to attach first" {
@@ -265,7 +191,7 @@ test "a replay that differs from the report isn't believed" {
   var host = attached(counter())
   _ = host.read(0, 12)
 
-  // This board is in step with the host, but counts by twos, or at another address.
+  // This board has the host's session and number, but counts by twos, or at another address.
   (increment, address) = each((i16(2), i16(count_address)), (1, 0x2000))
   var other = attached(assemble([:add_number(:r0, :r0, increment), :store(:r0, :r1, address)]))
   _ = other.read(0, 12)

@@ -1,8 +1,9 @@
-// What a user sees once the board has been reset, exchanged or taken over.
+// What a user sees once the board has been reset, exchanged or taken over. Every test that's about
+// one of those, or about what an earlier host left on the cable, goes here.
 import random
-import slowlink { Agent, Cable, CableOptions, Host, Mishap, Options, Problem, Stop, ram_size }
-import ./helpers { attached }
-import ../board/samples { counter }
+import slowlink { Agent, Cable, CableOptions, Host, Link, Mishap, Options, Problem, Stop, ram_size }
+import ./helpers { attached, one_step }
+import ../board/samples { count_address, counter }
 
 // This has a new board, and its own nonces.
 fn another_cable() -> Cable { Cable(Agent(counter()), CableOptions { seed: 1 }) }
@@ -182,4 +183,123 @@ fn goes_unanswered(edit host: Host<Cable>, call: Call?) -> Bool {
   }
 
   false
+}
+
+test "a new host takes over, whatever the last one left on the cable" {
+  var first = Host(Cable(Agent(counter())), Options { attempts: 1 })
+  first.link().plan(List.filled_by(4, _ => each(Mishap.intact, :repeated, :late)))
+  first.link().plan([each(Mishap.intact, :late), :late])
+  first.attach() catch _ {}
+  _ = first.step() catch _ {}
+
+  var second = Host(copy first.link())
+  second.attach()
+  pc = second.register(:pc)
+  expect pc == second.link().agent.machine().registers.get(:pc)
+  expect second.step() == one_step and second.register(:pc) == pc + 4
+}
+
+test "a board that was reset runs nothing until the host attaches again" {
+  var host = attached(counter())
+  for _ in 0..each(0..3) { _ = host.step() }
+  host.link().agent = Agent(counter())
+  expect host.step() fails :not_attached
+  expect host.register(:pc) fails :not_attached
+  host.attach()
+  expect host.register(:pc) == 0 and host.register(:r0) == 0
+}
+
+test "an attach doesn't believe the late answers to an earlier one" {
+  var host = attached(counter(), Options { attempts: 1 })
+  _ = host.step()
+
+  // These leave answers from before the reset on their way.
+  host.link().plan([:intact, :late, :intact, :late])
+  for _ in 0..2 { expect host.attach() fails :no_answer }
+  host.link().agent = Agent(counter())
+  host.attach()
+  expect host.register(:pc) == 0 and host.step() == one_step
+}
+
+// The cable to a board whose r0 has been set to the mark, this many times since it was attached to.
+fn used_board(mark: u32, requests: Int = 1) -> Cable {
+  var host = attached(counter())
+  for _ in 0..requests { host.set_register(:r0, mark) }
+  host.link()
+}
+
+test "a new host doesn't believe the late answers to an earlier host's attach" {
+  // Two hosts give up on a slow link, and leave answers from its first board on their way.
+  var cable = used_board(100)
+  cable.plan([:intact, :late, :intact, :late])
+  for _ in 0..2 {
+    var earlier = Host(cable, Options { attempts: 1 })
+    expect earlier.attach() fails :no_answer
+    cable = earlier.link()
+  }
+
+  cable.agent = used_board(500).agent
+  var host = Host(cable)
+  host.attach()
+  _ = host.read(0, 12)
+  _ = host.run(2)
+  expect host.read_word(count_address) == 501
+}
+
+test "a new host attaches at its first try, whatever it hears of another board" {
+  // The first host leaves word on the cable that its board has reached request 2.
+  var first = Host(copy attached([]).link(), Options { attempts: 1 })
+  first.link().plan([:intact, :late])
+  expect first.attach() fails :no_answer
+
+  // Believing that, the second would attach as request 4, which this other board ran as a step.
+  var other = attached(counter())
+  for _ in 0..2 { _ = other.step() }
+  var second = Host(copy first.link())
+  second.link().agent = other.link().agent
+  second.attach()
+  expect second.register(:pc) == 8 and second.register(:r0) == 1
+}
+
+// A link that has fallen behind. The board answers at once, but only so many replies get through.
+type Backlog { cable: Cable, replies: Deque<List<u8>> = Deque(), allowance: Int = 0 }
+
+Backlog is Link {
+  fn send(edit self, bytes: [u8]) {
+    @cable.send(bytes)
+    @replies.push_back(@cable.receive())
+  }
+
+  fn receive(edit self) -> List<u8> {
+    if @allowance == 0 { return [] }
+    @allowance -= 1
+    @replies.pop_front() else []
+  }
+
+  fn nonce(edit self) -> u32 { @cable.nonce() }
+}
+
+test "whatever earlier hosts left on the link, a host is told only of the board that's there" (
+  seed: Int,
+) {
+  var rng = random.new(seed), host = Host(Backlog { cable: Cable(used_board(0).agent) })
+  for turn in 1..30 {
+    if rng.below(4) > 0 { host = Host(copy host.link(), Options { attempts: 1 }) }
+
+    match rng.below(4) {
+      0 => host.link().cable.agent = Agent(counter())
+      1 => host.link().cable.agent = used_board(u32(turn), rng.below(3)).agent
+      else => {}
+    }
+
+    host.link().allowance = rng.below(5)
+    host.attach() catch :no_answer { continue }
+    expect host.register(:r0) == host.link().cable.agent.machine().registers.get(:r0)
+    host.set_register(:r0, u32(turn)) catch :no_answer { continue }
+    expect host.link().cable.agent.machine().registers.get(:r0) == turn
+  }
+
+  // Once the link catches up, the next attach succeeds.
+  host.link().allowance = 1000
+  host.attach()
 }
