@@ -65,15 +65,22 @@ test "there are 16 breakpoints" {
 
 type Unplugged {}
 
-// A cable whose driver fails once when it's told to, after the request has gone out.
-type Flaky { cable: Cable, will_fail: Bool = false }
+// How much of a request has gone out when a driver fails.
+type Gone = nothing | two_bytes | everything
+
+// A cable whose driver fails once, when it's told to.
+type Flaky { cable: Cable, fails_after: Gone? = none }
 
 Flaky is Link {
-  fn send(edit self, bytes: [u8]) { @cable.send(bytes) }
+  fn send(edit self, bytes: [u8]) fails Unplugged {
+    if @fails_after is none | some(:everything) { return @cable.send(bytes) }
+    if @fails_after.take() == :two_bytes { @cable.send(bytes[..2]) }
+    fail Unplugged {}
+  }
 
   fn receive(edit self) -> List<u8> fails Unplugged {
     bytes = @cable.receive()
-    if replace(edit @will_fail, false) { fail Unplugged {} }
+    if @fails_after.take() is not none { fail Unplugged {} }
     bytes
   }
 
@@ -83,32 +90,28 @@ Flaky is Link {
 test "a link's own failure reaches the caller, who can recover" {
   var host = Host(Flaky { cable: Cable(Agent.new(counter())) })
   host.attach()
-  host.link().will_fail = true
+  host.link().fails_after = :everything
   expect host.step() fails Unplugged {}
   expect host.register(:pc) fails Problem.needs_recovery
   expect host.recover() == :stopped(one_step) and host.register(:pc) == 4
 }
 
-// A cable whose driver fails once when it's told to, after the first two bytes of a request.
-type Stalling { cable: Cable, will_fail: Bool = false }
-
-Stalling is Link {
-  fn send(edit self, bytes: [u8]) fails Unplugged {
-    @cable.send(if @will_fail { bytes[..2] } else { bytes })
-    if replace(edit @will_fail, false) { fail Unplugged {} }
-  }
-
-  fn receive(edit self) -> List<u8> { @cable.receive() }
-
-  fn nonce(edit self) -> u32 { @cable.nonce() }
-}
-
 test "a request that was cut off is recovered at the first attempt" {
-  var host = Host(Stalling { cable: Cable(Agent.new(counter())) }, Options { attempts: 1 })
+  var host = Host(Flaky { cable: Cable(Agent.new(counter())) }, Options { attempts: 1 })
   host.attach()
-  host.link().will_fail = true
+  host.link().fails_after = :two_bytes
   expect host.step() fails Unplugged {}
   expect host.recover() == :stopped(one_step) and host.register(:pc) == 4
+}
+
+test "a sending that the link fails to make is no round trip, and the next is no resend" {
+  var host = Host(Flaky { cable: Cable(Agent.new(counter())) })
+  host.attach()
+  host.link().fails_after = :nothing
+  expect host.step() fails Unplugged {}
+  expect host.traffic().round_trips == 2
+  expect host.recover() == :stopped(one_step) and host.register(:r0) == 1
+  expect host.traffic().round_trips == 3 and host.traffic().resends == 0
 }
 
 // A cable that adds a stray byte whenever it changes direction.
