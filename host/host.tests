@@ -50,11 +50,46 @@ test "a recovery counts as a resend" {
   expect host.traffic().round_trips == 4 and host.traffic().resends == 1
 }
 
+// A host with three attempts, whose next request gets two lost replies and then a receipt. After
+// that, this many of its sendings are lost.
+fn with_losses_after_receipt(losses: Size) -> Host<Cable> {
+  var host = attached(counter(), Options { attempts: 3 })
+  host.link().plan([:intact, :lost, :intact, :lost, :intact, :intact])
+  host.link().plan(List.filled(losses, Mishap.lost))
+  host
+}
+
+const thirty_steps = Stop { reason: :stepped, executed: 30 }
+
+test "a receipt starts the attempts over" {
+  (losses, trips) = each((0, 4), (2, 6))
+  var host = with_losses_after_receipt(losses)
+  expect round_trips(edit host, (edit h) => { expect h.run(30) == thirty_steps }) == trips
+  expect host.register(:r0) == 10
+}
+
+test "the attempts can run out after a receipt, and recovering then takes one round trip" {
+  var host = with_losses_after_receipt(3)
+  expect round_trips(edit host, (edit h) => { expect h.run(30) fails :no_answer }) == 6
+  expect round_trips(edit host, (edit h) => { expect h.recover() == :stopped(thirty_steps) }) == 1
+  expect host.register(:r0) == 10
+}
+
 test "a host has to attach first" {
   var host = Host(Cable(Agent.new([])))
   expect host.step() fails :not_attached
   expect host.recover() fails :not_attached
   expect host.traffic().round_trips == 0
+}
+
+test "a run's breakpoints are checked first, then its watchpoints, and then the host's state" {
+  var host = Host(Cable(Agent.new(counter())))
+  empty = Watchpoint { address: count_address, size: 0, kind: :write }
+  expect host.run(9, [u32(8); 17], [empty; 5]) fails :too_many_breakpoints
+  expect host.run(9, [u32(8); 16], [empty; 5]) fails :too_many_watchpoints
+  expect host.run(9, [u32(8); 16], [empty; 4]) fails :bad_address
+  expect host.run(9, [u32(8); 16]) fails :not_attached
+  expect host.traffic() == Traffic {}
 }
 
 test "there are 16 breakpoints" {
@@ -212,12 +247,44 @@ test "blank RAM is learned of in one round trip" {
   }) == 1
 }
 
+test "a survey that a retry leaves out goes with the next request" {
+  var host = attached(counter())
+  host.link().plan([:lost, :lost])
+  expect round_trips(edit host, (edit h) => { expect h.step() == one_step }) == 3
+  expect host.register(:pc) == 4
+  expect round_trips(edit host, (edit h) => {
+    expect h.read(0, ram_size) == h.link().agent.machine().ram.bytes
+  }) == 1
+}
+
 test "after attaching again, pages that haven't changed aren't fetched again" {
   image = List.filled_by(50_000, i => u8(i % 251))
   var host = attached(image)
   _ = host.read(0, image.size)
   for _ in 0..each(1, 2) { host.attach() }
   expect round_trips(edit host, (edit h) => { expect h.read(0, image.size) == image }) == 1
+}
+
+// Returns the round trips for reading this many scattered words again, after a second attach.
+fn cost_of_rereading(words: Size) -> Int {
+  image = List.filled_by(100_000, i => u8(1 + i % 251))
+  var host = attached(image)
+  check_scattered_words(edit host, image, words)
+  host.attach()
+  round_trips(edit host, (edit h) => check_scattered_words(edit h, image, words))
+}
+
+fn check_scattered_words(edit host: Host<Cable>, image: [u8], words: Size) {
+  for address in 0..2048 * words by 2048 {
+    expect host.read_word(u32(address)) == image.load_le32(address)
+  }
+}
+
+// A survey covers 32 of the stretches that were held.
+test cost_of_rereading {
+  32 => 1
+  33 => 2
+  40 => 9
 }
 
 test "after attaching again, a change to any byte is seen" {
@@ -282,6 +349,16 @@ test "a read that strays out of RAM sends nothing" {
   expect host.read(u32(address), size) fails :bad_address
   expect host.read_many([(0, 4), (ram_size, 4)]) fails :bad_address
   expect host.traffic().round_trips == 2
+}
+
+test "reading or writing nothing sends nothing, though its address is checked" {
+  var host = attached(counter())
+  before = host.traffic()
+  host.write(count_address, [])
+  expect host.read(ram_size, 0).is_empty()
+  expect host.read_many([]).is_empty()
+  expect host.read(ram_size + 1, 0) fails :bad_address
+  expect host.traffic() == before
 }
 
 test "a write keeps the pages that were held, and those that it covers" {

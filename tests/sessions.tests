@@ -43,6 +43,31 @@ test "a late copy of an attach doesn't join a board that has since been reset" {
   expect host.step() fails :not_attached
 }
 
+// A cable whose board is reset just before the host's second sending.
+type Resetting { cable: Cable, sendings: Int = 0 }
+
+Resetting is Link {
+  fn send(edit self, bytes: [u8]) {
+    @sendings += 1
+    if @sendings == 2 { @cable.agent = Agent(counter()) }
+    @cable.send(bytes)
+  }
+
+  fn receive(edit self) -> List<u8> { @cable.receive() }
+
+  fn nonce(edit self) -> u32 { @cable.nonce() }
+}
+
+test "an attach fails if the board is reset between its two round trips" {
+  var host = Host(Resetting { cable: Cable(Agent(counter())) })
+  expect host.attach() fails :no_answer
+  before = host.traffic()
+  expect host.step() fails :not_attached
+  expect host.traffic() == before
+  host.attach()
+  expect host.traffic().since(before).round_trips == 2 and host.register(:pc) == 0
+}
+
 type Call = step | set_register | read_sample | write
 
 fn Call.make(self, edit host: Host<Cable>) {
@@ -148,6 +173,18 @@ test "recovering a write whose reply was late fails if the board has been reset"
   } else {
     expect host.recover() == :done and host.read_word(4096) == 77
   }
+}
+
+test "the rest of a long write doesn't reach a board that has been reset" {
+  var host = attached(counter(), Options { attempts: 1 })
+  host.link().plan([:intact, :intact, :lost])
+  expect host.write(8192, List.filled(5000, u8(7))) fails :no_answer
+  expect host.link().agent.machine().ram.bytes[8192..].count(byte => byte == 7) == 2048
+  host.link().agent = Agent(counter())
+  expect host.recover() fails :not_attached
+  host.attach()
+  expect host.recover() is none
+  expect host.read(8192, 5000) == List.filled(5000, u8(0))
 }
 
 // With one attempt, each of these leaves a call unanswered.
