@@ -81,7 +81,7 @@ spec fn Call.reads(self, device: Device) -> Bool {
 
 pub fn call_host(edit host: Host<AnyLink>, call: Call) {
   // A device is read only by a call that asks for exactly its register.
-  claim before Channel<AnyLink>.ask(_, request, _, _) {
+  claim before Channel<AnyLink>.ask(_, request, _) {
     if request.action is :read_device(device) { call.reads(device) }
   }
 
@@ -91,7 +91,7 @@ pub fn call_host(edit host: Host<AnyLink>, call: Call) {
   }
 
   // Until a request is answered, only an attach makes another. Any other has the next number.
-  claim before Channel<AnyLink>.ask(channel, request, _, _) {
+  claim before Channel<AnyLink>.ask(channel, request, _) {
     was_recovered = call is :recover and Host.take_in returned _
     call is :attach
       or (request.number == channel.last_number() + 1
@@ -145,7 +145,7 @@ pub fn run_once(
 pub fn read_device_once(edit host: Host<AnyLink>, device: Device) -> List<u8> {
   claim Channel.ask.calls.size <= 1, Outgoing.set.calls.size <= 1
   claim if succeeds { Channel.ask returned _ }
-  claim before Channel<AnyLink>.ask(_, request, _, _) {
+  claim before Channel<AnyLink>.ask(_, request, _) {
     request.action is :read_device(asked) and asked == device
   }
 

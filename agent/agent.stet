@@ -11,8 +11,8 @@ import ../wire/frames { Frame, Receiver, Stamp, checksum_size, fresh_start, unnu
 import ../wire/packer { Packer }
 import ../wire/replies { Notice, Outcome, ReplyBuffer, decode_report, encode_report }
 import ../wire/requests {
-  Action, Breakpoints, Request, RunOrder, Wants, decode_request, is_next, max_request_size,
-  max_wants, max_write_size, no_breakpoints, no_pages, probe_number,
+  Action, Breakpoints, Received, Request, Retry, RunOrder, Wants, decode_request, is_next,
+  max_request_size, max_wants, max_write_size, no_breakpoints, no_pages, probe_number,
 }
 import ../wire/survey { Survey, ram_digest }
 
@@ -79,13 +79,14 @@ fn Executor.answer(edit self, arrived: Frame?, send: fn([u8])) {
 
   number_before = @last_number
   if arrived is some(frame)
-      and decode_request(frame, Stamp(@session, number_before)) is some(request) {
+      and decode_request(frame, Stamp(@session, number_before))
+        is some(Received { request, retry }) {
     if request.action is :attach and request.number == probe_number {
       @last_probe = request.session
     }
 
     if @accept(request) {
-      return @reply(request, is_copy: @last_number == number_before, send: send)
+      return @reply(request, retry, is_copy: @last_number == number_before, send: send)
     }
   }
 
@@ -95,14 +96,14 @@ fn Executor.answer(edit self, arrived: Frame?, send: fn([u8])) {
   Frame(:agent, unnumbered, notice.encode().written()).send(send)
 }
 
-fn Executor.reply(edit self, request: Request, is_copy: Bool, send: fn([u8])) {
+fn Executor.reply(edit self, request: Request, retry: Retry?, is_copy: Bool, send: fn([u8])) {
   claim identical(self, Executor { ..old self, last_report: @last_report, packer: @packer })
 
   // The host may be asking again because only part of the report reached it.
   if is_copy { send(fresh_start) }
-  stamp = Stamp { session: @session, number: @last_number, round: request.retry?.round else 0 }
-  if is_copy and request.retry is some(retry) {
-    if retry.wants_receipt { return Frame(:agent, stamp, []).send(send) }
+  stamp = Stamp { session: @session, number: @last_number, round: retry?.round else 0 }
+  if is_copy and retry is some(again) {
+    if again.wants_receipt { return Frame(:agent, stamp, []).send(send) }
     @rewrite_report(request.wants)
   }
 

@@ -65,17 +65,10 @@ pub fn Channel.session(self) -> u32 { @question.stamp.session }
 
 pub fn Channel.last_number(self) -> u64 { @question.stamp.number }
 
-// `known` is the registers before the request, and `guesses` is how many of its last wants the
-// caller can do without. Returns none if every attempt goes unanswered.
-pub fn Channel.ask(
-  edit self,
-  request: Request,
-  known: Registers = Registers {},
-  guesses: Size = 0,
-) -> Answer? fails L.Failure {
-  require guesses <= request.wants.size
-
-  @outgoing.set(request, guesses)
+// `known` is the registers before the request. Returns none if every attempt goes unanswered.
+pub fn Channel.ask(edit self, request: Request, known: Registers = Registers {}) -> Answer?
+    fails L.Failure {
+  @outgoing.set(request)
   (stamp, is_attach) = (Stamp(request.session, request.number), request.action is :attach)
   @question = Question { stamp, previous: @question.stamp, is_attach, known }
   @times_sent = 0

@@ -201,7 +201,7 @@ fn Host.resume(
   @check_ready()
   wants = @predictor.wants_for_run(limit, @registers, @mirror)
   action = @run_action(limit, breakpoints, watchpoints, motion)
-  :stopped(stop) = @perform(action, wants, guesses: wants.size) else fail @reject_reply()
+  :stopped(stop) = @perform(action, wants) else fail @reject_reply()
   stop
 }
 
@@ -363,9 +363,8 @@ fn Host.fetch(edit self, spans: [Span]) fails Problem | L.Failure {
   }
 
   if wants.size == 0 { return }
-  needed = wants.size
   @predictor.top_up(edit wants, @registers, @mirror)
-  _ = @perform(:fetch, wants, guesses: wants.size - needed)
+  _ = @perform(:fetch, wants)
 }
 
 fn Host.fetched(edit self, span: Span) -> List<u8> fails Problem {
@@ -388,16 +387,14 @@ fn Host.perform(
   edit self,
   action: Action,
   wants: Wants = no_wants(),
-  guesses: Size = 0,
   written: Write? = none,
 ) -> Outcome fails Problem | L.Failure {
-  require guesses <= wants.size
   claim succeeds == (@state is :ready)
 
   @check_ready()
   number = @channel.last_number().checked_add(1) else fail @reject_reply()
   @state = :waiting
-  @take_in(@channel.ask(@request(number, action, wants), @registers, guesses), written)
+  @take_in(@channel.ask(@request(number, action, wants), @registers), written)
 }
 
 fn Host.request(self, number: u64, action: Action, wants: Wants) -> Request {

@@ -1,22 +1,16 @@
 // The host's latest request, kept so that it can be sent again.
 import ../wire/frames { Frame, Stamp, fresh_start, unnumbered }
-import ../wire/requests { Request, RequestBuffer, Retry }
+import ../wire/requests { Encoded, Request, Retry }
 
-pub type Outgoing {
-  stamp: Stamp = unnumbered,
-  message: RequestBuffer = RequestBuffer(),
-  retry_start: RequestBuffer = RequestBuffer(),
-}
+pub type Outgoing { stamp: Stamp = unnumbered, encoded: Encoded = Encoded() }
 
 pub fn Outgoing.new() -> Outgoing { Outgoing {} }
 
-pub fn Outgoing.set(edit self, request: Request, guesses: Size) {
-  require guesses <= request.wants.size
+pub fn Outgoing.set(edit self, request: Request) {
   claim request.action is :attach or @stamp == Stamp(request.session, request.number)
 
   @stamp = request.frame_stamp()
-  request.encode(edit @message)
-  request.encode_for_retry(edit @retry_start, guesses)
+  @encoded.set(request)
 }
 
 // A frame's bytes, and the checksum by which a notice would name it.
@@ -34,9 +28,8 @@ pub fn Outgoing.sending(self, retry: Retry?, is_line_clean: Bool) -> Sending {
   claim Frame.send.calls.size == 1
   claim before Frame.send(frame, _) { frame.is_from(:host, @stamp) }
 
-  ending = retry else return Sending(Frame(:host, @stamp, @message.written()), is_line_clean)
-  var message = copy @retry_start
-  ending.encode(edit message)
+  ending = retry else return Sending(Frame(:host, @stamp, @encoded.message()), is_line_clean)
+  message = @encoded.with_retry(ending)
   Sending(Frame(:host, @stamp, message.written()), is_line_clean)
 }
 

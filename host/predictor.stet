@@ -108,17 +108,17 @@ fn add_missing(edit wants: Wants, from: Int, to: Int, mirror: Mirror) {
 }
 
 fn add_if_missing(edit wants: Wants, page: Page, mirror: Mirror) {
-  if not mirror.held.has(page) { add(edit wants, Want { page, is_held: false }) }
+  if not mirror.held.has(page) { add_guess(edit wants, page, is_held: false) }
 }
 
 // Sees that a page will be up to date after the run.
 fn watch(edit wants: Wants, page: Page, mirror: Mirror, will_follow: Bool) {
   is_held = mirror.held.has(page)
-  if not (is_held and will_follow) { add(edit wants, Want { page, is_held }) }
+  if not (is_held and will_follow) { add_guess(edit wants, page, is_held) }
 }
 
 // Once a request is full, the later and less likely guesses are dropped.
-fn add(edit wants: Wants, want: Want) {
-  if wants.is_full() or wants.list().any(other => other.page == want.page) { return }
-  wants.push(want)
+fn add_guess(edit wants: Wants, page: Page, is_held: Bool) {
+  if wants.is_full() or wants.list().any(other => other.page == page) { return }
+  wants.push(Want { page, is_held, is_guess: true })
 }

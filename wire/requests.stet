@@ -39,8 +39,9 @@ pub data RunOrder {
   motion: Motion = :run,
 }
 
-// If the host already holds a page, it's only sent if the action changes it.
-pub data Want { page: Page, is_held: Bool }
+// If the host already holds a page, it's only sent if the action changes it. A guess is a page that
+// the host can do without. The agent isn't told which those are.
+pub data Want { page: Page, is_held: Bool, is_guess: Bool = false }
 
 pub type Wants = Few<Want, max_wants>
 
@@ -76,8 +77,10 @@ pub data Request {
   action: Action,
   wants: Wants,
   remembered: Stretches? = none,
-  retry: Retry? = none,
 }
+
+// What the agent reads from a frame.
+pub data Received { request: Request, retry: Retry? = none }
 
 // A probe is an attach with this number. It never runs, and just asks which number the agent has
 // reached.
@@ -94,33 +97,44 @@ pub fn is_next(number: u64, is_attach: Bool, last_number: u64) -> Bool {
 
 const buffer_size = max_request_size + slack
 
-pub type RequestBuffer = Writer<buffer_size>
+type RequestBuffer = Writer<buffer_size>
 
 // The agent can't know an attach's session or number, so those are all that its message holds.
 pub fn Request.frame_stamp(self) -> Stamp {
   if @action is :attach { unnumbered } else { Stamp(@session, @number) }
 }
 
-pub fn Request.encode(self, edit out: RequestBuffer) {
-  // The commonest request is an empty message.
-  if @action is :step and @wants.size == 0 and @remembered is none and @retry is none {
-    return out.clear()
-  }
-
-  @encode_with(edit out, @wants.list(), @remembered)
-  if @retry is some(retry) { retry.encode(edit out) }
+// A request's message, kept in such a way that it can be sent whole or with any retry.
+pub type Encoded {
+  whole: RequestBuffer = RequestBuffer(),
+  before_retry: RequestBuffer = RequestBuffer(),
 }
 
-// Writes all that comes before a retry. That leaves out the survey, and the guesses at the end of
-// the wants, since the line may be too noisy for them. An attach is never sent with a retry.
-pub fn Request.encode_for_retry(self, edit out: RequestBuffer, guesses: Size) {
-  require guesses <= @wants.size
+pub fn Encoded.new() -> Encoded { Encoded {} }
 
-  @encode_with(edit out, @wants.list()[..@wants.size - guesses], none)
+pub fn Encoded.set(edit self, request: Request) {
+  request.encode(edit @whole, is_whole: true)
+  request.encode(edit @before_retry, is_whole: false)
 }
 
-fn Request.encode_with(self, edit out: RequestBuffer, wants: [Want], remembered: Stretches?) {
+pub fn Encoded.message(self) -> [u8] { @whole.written() }
+
+// An attach is never sent with a retry.
+pub fn Encoded.with_retry(self, retry: Retry) -> RequestBuffer {
+  var out = copy @before_retry
+  out.put_flag(true)  // Without this, it could pass for the zeros that fill the last byte.
+  out.put_number(retry.round)
+  out.put_flag(retry.wants_receipt)
+  out
+}
+
+// What goes before a retry isn't whole. It leaves out the survey and the guesses, since the line
+// may be too noisy for them.
+fn Request.encode(self, edit out: RequestBuffer, is_whole: Bool) {
   out.clear()
+
+  // The commonest request is an empty message.
+  if is_whole and @action is :step and @wants.size == 0 and @remembered is none { return }
   match @action {
     :attach => {
       out.put_number(@session)
@@ -152,20 +166,19 @@ fn Request.encode_with(self, edit out: RequestBuffer, wants: [Want], remembered:
     }
   }
 
-  out.put_flag(remembered is not none)
-  if remembered is some(stretches) { put_stretches(edit out, stretches) }
-  out.put_count(wants.size)
+  out.put_flag(is_whole and @remembered is not none)
+  if is_whole and @remembered is some(stretches) { put_stretches(edit out, stretches) }
+  put_wants(edit out, @wants.list(), want => is_whole or not want.is_guess)
+}
+
+fn put_wants(edit out: RequestBuffer, wants: [Want], is_sent: fn(Want) -> Bool) {
+  out.put_count(wants.count(is_sent))
   var previous: Page = 0
   for want in wants {
+    if not is_sent(want) { continue }
     out.put_page(want.page, replace(edit previous, want.page))
     out.put_flag(want.is_held)
   }
-}
-
-pub fn Retry.encode(self, edit out: RequestBuffer) {
-  out.put_flag(true)  // Without this, it could pass for the zeros that fill the last byte.
-  out.put_number(@round)
-  out.put_flag(@wants_receipt)
 }
 
 // A plain run has a tag of its own, so that it spends no bits on watchpoints or a motion.
@@ -192,7 +205,7 @@ fn put_run(edit out: RequestBuffer, order: RunOrder) {
 
 // The whole request is checked here, so the agent never acts on part of a bad one. Only an attach,
 // the next request or a copy of the last one can be read.
-pub fn decode_request(frame: Frame, last: Stamp) -> Request? {
+pub fn decode_request(frame: Frame, last: Stamp) -> Received? {
   if last.number.checked_add(1) is some(next) and frame.is_from(:host, Stamp(last.session, next)) {
     return decode_numbered(last.session, next, frame.message)
   }
@@ -200,16 +213,17 @@ pub fn decode_request(frame: Frame, last: Stamp) -> Request? {
   if frame.is_from(:host, unnumbered) {
     var reader = Reader(frame.message)
     session = try reader.number()
-    return Request { session, number: try reader.last_number(), action: :attach, wants: no_wants() }
+    number = try reader.last_number()
+    return Received { request: Request { session, number, action: :attach, wants: no_wants() } }
   }
 
   if not frame.is_from(:host, last) { return none }
   decode_numbered(last.session, last.number, frame.message)
 }
 
-fn decode_numbered(session: u32, number: u64, message: [u8]) -> Request? {
+fn decode_numbered(session: u32, number: u64, message: [u8]) -> Received? {
   if message.is_empty() {
-    return Request { session, number, action: :step, wants: no_wants() }
+    return Received { request: Request { session, number, action: :step, wants: no_wants() } }
   }
 
   var reader = Reader(message)
@@ -220,7 +234,7 @@ fn decode_numbered(session: u32, number: u64, message: [u8]) -> Request? {
   var retry: Retry? = none
   if not reader.is_finished() { retry = try read_retry(edit reader) }
   if not reader.is_finished() { return none }
-  Request { session, number, action, wants, remembered, retry }
+  Received { request: Request { session, number, action, wants, remembered }, retry }
 }
 
 fn read_retry(edit reader: Reader) -> Retry? {

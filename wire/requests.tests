@@ -12,13 +12,13 @@ pub fn wants_of(list: [Want]) -> Wants {
   wants
 }
 
-pub fn encoded(request: Request) -> List<u8> {
-  var out = RequestBuffer()
-  request.encode(edit out)
-  copy out.written()
+pub fn encoded(request: Request, retry: Retry? = none) -> List<u8> {
+  var kept = Encoded()
+  kept.set(request)
+  if retry is some(ending) { copy kept.with_retry(ending).written() } else { copy kept.message() }
 }
 
-fn decoded(message: [u8], number: u64, last_number: u64) -> Request? {
+fn decoded(message: [u8], number: u64, last_number: u64) -> Received? {
   decode_request(Frame(:host, Stamp(session, number), message), Stamp(session, last_number))
 }
 
@@ -35,12 +35,12 @@ test "a single step is no bytes, and a run like the last is one" {
 test "an attach reads back the same, whatever the agent expects" (own: Stamp, last: Stamp) {
   request = Request { session: own.session, number: own.number, action: :attach, wants: no_wants() }
   message = encoded(request)
-  expect decode_request(Frame(:host, request.frame_stamp(), message), last) == request
+  expect decode_request(Frame(:host, request.frame_stamp(), message), last) == Received { request }
 }
 
 type Numbered = u64 where it > 0
 
-test "a request reads back the same" (
+test "a request reads back the same, but for the survey and guesses that a retry leaves out" (
   number: Numbered,
   value: u32,
   wanted: List<Want>,
@@ -60,17 +60,18 @@ test "a request reads back the same" (
     :write_device(:leds, value),
   )
   remembered: Stretches? = if each(true, false) { widest_stretches() } else { none }
-  request = Request {
-    session,
-    number,
-    action,
-    wants: wants_of(wanted.first_items(max_wants)),
-    remembered,
-    retry,
+  wants = wanted.first_items(max_wants)
+  request = Request { session, number, action, wants: wants_of(wants), remembered }
+  message = encoded(request, retry)
+
+  sent = wants.filter(want => retry is none or not want.is_guess)
+  expected = Request {
+    ..request,
+    wants: wants_of(sent.map(want => Want { ..want, is_guess: false })),
+    remembered: if retry is none { remembered } else { none },
   }
 
-  message = encoded(request)
-  expect decoded(message, number, each(number - 1, number)) == request
+  expect decoded(message, number, each(number - 1, number)) == Received { request: expected, retry }
 }
 
 test "any register, device, breakpoints or write reads back the same" (
@@ -93,7 +94,7 @@ test "any register, device, breakpoints or write reads back the same" (
   )
   request = Request { session, number: 3, action, wants: no_wants() }
   message = encoded(request)
-  expect decoded(message, 3, 2) == request
+  expect decoded(message, 3, 2) == Received { request }
 }
 
 test "a run's watchpoints and motion read back the same" (seed: Int, limit: u32?, motion: Motion) {
@@ -101,7 +102,7 @@ test "a run's watchpoints and motion read back the same" (seed: Int, limit: u32?
   for watchpoint in any_watchpoints(edit rng) { order.watchpoints.push(watchpoint) }
   request = Request { session, number: 3, action: :run(order), wants: no_wants() }
   message = encoded(request)
-  expect decoded(message, 3, 2) == request
+  expect decoded(message, 3, 2) == Received { request }
 }
 
 test "a request with a watchpoint that the host would refuse is refused too" {
@@ -112,14 +113,13 @@ test "a request with a watchpoint that the host would refuse is refused too" {
   expect decoded(message, 3, 2) is none
 }
 
-test "the longest request fits" {
+test "the longest request fits, and so does its retry" {
   bytes = List.filled(max_write_size, u8(1))
   request = Request {
     session,
     number: u64.max_value(),
     action: :write(PackedWrite { address: ram_size - bytes.size, size: bytes.size, packed: bytes }),
     remembered: widest_stretches(),
-    retry: Retry { round: u32.max_value(), wants_receipt: true },
     wants: wants_of(List.filled_by(max_wants, i => Want {
       page: page_count - 1 - i,
       is_held: true,
@@ -127,8 +127,14 @@ test "the longest request fits" {
   }
 
   message = encoded(request)
-  expect message.size <= max_request_size
-  expect decoded(message, request.number, request.number) == request
+  expect message.size + max_retry_size <= max_request_size
+  expect decoded(message, request.number, request.number) == Received { request }
+
+  retry = Retry { round: u32.max_value(), wants_receipt: true }
+  again = encoded(request, retry)
+  expect again.size <= max_request_size
+  expect decoded(again, request.number, request.number)
+    == Received { request: Request { ..request, remembered: none }, retry }
 }
 
 test "a malformed request is refused" {
