@@ -21,7 +21,7 @@ fn Agent.ask(edit self, number: u64, action: Action, wants: [Want] = []) -> Answ
   request = Request { session, number, action, wants: wants_of(wants) }
   reply = @reply_to(framed(:host, encoded(request), request.frame_stamp()))
   if messages_in(:agent, reply) is [notice] {
-    return :out_of_step((decode_notice(notice) else panic("a bad notice")).last_number)
+    return :rejected((decode_notice(notice) else panic("a bad notice")).last_number)
   }
 
   stamp = Stamp(session, number)
@@ -32,7 +32,7 @@ fn Agent.ask(edit self, number: u64, action: Action, wants: [Want] = []) -> Answ
 // The next request is number 3.
 fn attached() -> Agent {
   var agent = Agent.new(counter())
-  expect agent.ask(0, :attach) == :out_of_step(0)
+  expect agent.ask(0, :attach) == :rejected(0)
   expect agent.ask(2, :attach) is :report(report) and report.registers == agent.machine().registers
   agent
 }
@@ -71,7 +71,7 @@ test "a request that's sent twice runs once, and gets the same reply" {
   expect once != Machine.new(counter())
 
   // A stray request in between doesn't cost the host its reply.
-  expect agent.ask(0, :attach) == :out_of_step(3)
+  expect agent.ask(0, :attach) == :rejected(3)
   expect agent.ask(3, action) == first
   expect agent.machine() == once
 }
@@ -80,26 +80,26 @@ test "an old request, or one that's too far ahead, doesn't run" {
   var agent = attached()
   _ = agent.ask(3, :fetch)
   _ = agent.ask(4, :fetch)
-  expect agent.ask(each(u64(0), 3, 6, u64.max_value()), step) == :out_of_step(4)
-  expect agent.ask(7, :attach) == :out_of_step(4)
+  expect agent.ask(each(u64(0), 3, 6, u64.max_value()), step) == :rejected(4)
+  expect agent.ask(7, :attach) == :rejected(4)
   expect agent.machine().registers.get(:pc) == 0
 }
 
 test "attaching shuts out a step that an earlier host left on its way" {
   var agent = attached()
   expect agent.ask(4, :attach) is :report(_)
-  expect agent.ask(3, step) == :out_of_step(4)
+  expect agent.ask(3, step) == :rejected(4)
 }
 
 test "another request's report isn't given in answer to an attach" {
   var agent = attached()
   _ = agent.ask(3, step)
-  expect agent.ask(3, :attach) == :out_of_step(3)
+  expect agent.ask(3, :attach) == :rejected(3)
 }
 
 test "nothing runs before a host attaches" {
   var agent = Agent.new(counter())
-  expect agent.ask(each(u64(0), 1, 2), step) == :out_of_step(0)
+  expect agent.ask(each(u64(0), 1, 2), step) == :rejected(0)
 }
 
 test "the agent still answers after any bytes, framed or not" (noise: List<u8>, tag: u8) {
@@ -107,5 +107,5 @@ test "the agent still answers after any bytes, framed or not" (noise: List<u8>, 
   for number in [u64(0), 2] { _ = agent.ask(number, :attach) }
   frame = framed(:host, [tag % 8].list() + noise, Stamp(session, 3))
   _ = agent.reply_to(concat([noise, fresh_start, frame]))
-  expect agent.ask(0, :attach) is :out_of_step(2 | 3)
+  expect agent.ask(0, :attach) is :rejected(2 | 3)
 }

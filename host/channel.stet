@@ -1,5 +1,5 @@
 // Sends one request at a time until it's answered, and counts what that costs.
-import ./outgoing { Outgoing }
+import ./outgoing { Form, Outgoing }
 import ../board/instructions { Registers }
 import ../wire/frames { Frame, Receiver, Stamp, checksum_size, unnumbered }
 import ../wire/link { Link }
@@ -32,22 +32,45 @@ const inbox_size = max_reply_size + checksum_size
 // room for late copies of earlier replies.
 const max_bytes_per_attempt = 16 * inbox_size
 
-// This many sendings may bring a report before the board is known to be done. With two, a report
-// that's lost once costs only one more round trip.
-const max_queued_reports = 2
+// `rejected` means that this board won't run the request, and has the number of its last one.
+pub type Answer = report(Report) | rejected(u64)
 
-// `out_of_step` means that this board won't run the request, and has the number of its last one.
-pub type Answer = report(Report) | out_of_step(u64)
+// How far a request has got. It's `sent_again` from its second sending on, until a receipt says
+// that it `has_run`.
+type Stage = unsent | sent_once | sent_again | has_run
 
-// What's needed to recognize and read the answer to a request.
+table stage_after_sending(stage: Stage) -> Stage {
+  :unsent                   => :sent_once
+  :sent_once or :sent_again => :sent_again
+  :has_run                  => :has_run
+}
+
+// What's sent next. The round is 0 until there's a recovery or a receipt.
+table next_form(stage: Stage, is_attach: Bool, round: u32) -> Form {
+  // An attach may follow anything, but any other request follows one that was answered.
+  :unsent     | false | 0 => :first
+
+  // A silent board may just be busy, and will then answer all that has queued up. So only two
+  // sendings ask it for the report. With two, one that's lost costs only one more round trip.
+  :sent_again | false | _ => :retry(Retry { round, wants_receipt: true })
+
+  // The rest ask for the report. Only a retry can carry a round other than 0.
+  _           | _     | 0 => :plain
+  _           | _     | _ => :retry(Retry { round, wants_receipt: false })
+}
+
+// What's needed to ask a request again, and to recognize and read its answer.
 data Question {
   stamp: Stamp = unnumbered,
   previous: Stamp = unnumbered,  // This was the stamp of the last request's answer.
   is_attach: Bool = true,
-  has_run: Bool = false,  // A receipt has said so.
-  checksum: u32 = 0,      // This is the latest sending's.
+  stage: Stage = :unsent,
+  checksum: u32 = 0,  // This is the latest sending's.
   known: Registers = Registers {},
 }
+
+// After this, no reply that's already on its way is taken as the answer.
+fn Question.start_round(edit self) { @stamp.round +%= 1 }
 
 pub type Channel<L: Link> {
   pub link: L,
@@ -55,7 +78,6 @@ pub type Channel<L: Link> {
   attempts: Attempts,
   question: Question = Question {},
   pub readonly outgoing: Outgoing = Outgoing(),
-  times_sent: Int = 0,
   inbox: Receiver<inbox_size> = Receiver<inbox_size>(),
 }
 
@@ -71,110 +93,106 @@ pub fn Channel.ask(edit self, request: Request, known: Registers = Registers {})
   @outgoing.set(request)
   (stamp, is_attach) = (Stamp(request.session, request.number), request.action is :attach)
   @question = Question { stamp, previous: @question.stamp, is_attach, known }
-  @times_sent = 0
-
-  // An attach may follow anything, but any other request follows one that was answered.
-  @send_until_answered(starts_clean: not is_attach)
+  @send_until_answered()
 }
 
 // Sends the last request again. A reply that's already on its way won't do, since the board may
 // have been reset after sending it.
 pub fn Channel.ask_again(edit self) -> Answer? fails L.Failure {
-  @question.stamp.round +%= 1
-  @send_until_answered(starts_clean: false)
+  @question.start_round()
+  @send_until_answered()
 }
 
-fn Channel.send_until_answered(edit self, starts_clean: Bool) -> Answer? fails L.Failure {
-  var news = @send_until_heard(starts_clean)
-  if news is some(:receipt) {
-    // The agent will now rewrite its report, so an earlier one would put the packers out of step.
-    @question.stamp.round +%= 1
-    @question.has_run = true
-    news = @send_until_heard(starts_clean: false)
-  }
+fn Channel.send_until_answered(edit self) -> Answer? fails L.Failure {
+  var attempts_left: Int = @attempts
+  while attempts_left > 0 {
+    decreases attempts_left + if @question.stage is :has_run { 0 } else { @attempts }
 
-  :answer(answer) = take (try news) else return none
-  answer
-}
+    attempts_left -= 1
+    form = next_form(@question.stage, @question.is_attach, @question.stamp.round)
+    @send(form)
 
-fn Channel.send_until_heard(edit self, starts_clean: Bool) -> News? fails L.Failure {
-  for attempt in 0..@attempts {
-    // On a clean line, a frame needs no fresh start, and damage is a reason to resend at once.
-    // Other attempts wait out the timeout, so that a burst of noise can't use them all up.
-    is_line_clean = starts_clean and attempt == 0
-    @send(is_line_clean)
-    ends_on_damage = is_line_clean and attempt + 1 < @attempts
-    if @wait_for_news(ends_on_damage) is some(news) { return news }
+    // On a clean line, damage is a reason to resend at once. Other attempts wait out the timeout,
+    // so that a burst of noise can't use them all up.
+    match @listen(ends_on_damage: form is :first and attempts_left > 0) {
+      :answer(answer) => return answer
+      :receipt => {
+        // The agent will now rewrite its report, so taking an earlier one would make the two
+        // packers differ.
+        @question.start_round()
+        @question.stage = :has_run
+        attempts_left = @attempts
+      }
+      :damage | :nothing => {}
+    }
   }
 
   none
 }
 
-fn Channel.send(edit self, is_line_clean: Bool) fails L.Failure {
-  sending = @outgoing.sending(@next_retry(), is_line_clean)
+fn Channel.send(edit self, form: Form) fails L.Failure {
+  sending = @outgoing.sending(form)
   @question.checksum = sending.checksum
   @link.send(sending.bytes)
   @traffic.round_trips += 1
-  @traffic.resends += Int(@times_sent > 0)
+  @traffic.resends += Int(@question.stage is not :unsent)
   @traffic.bytes_sent += sending.bytes.size
-  @times_sent += 1
+  @question.stage = stage_after_sending(@question.stage)
 }
 
-// Returns none if the request's own frame will do. A silent board may just be busy, and will then
-// answer all that has queued up. So until it's known to be done, later sendings ask for a receipt.
-fn Channel.next_retry(self) -> Retry? {
-  round = @question.stamp.round
-  may_be_busy = not @question.is_attach and not @question.has_run
-  wants_receipt = may_be_busy and @times_sent >= max_queued_reports
-  if round == 0 and not wants_receipt { none } else { Retry { round, wants_receipt } }
+// What the host hears of its request. A late copy of an earlier reply is `nothing`, and `damage`
+// may have been to the request or to its reply.
+type Heard = nothing | damage | receipt | answer(Answer)
+
+// Of several frames, the first with the highest rank is the one that counts.
+table rank(heard: Heard) -> Int {
+  :nothing   => 0
+  :damage    => 1
+  :receipt   => 2
+  :answer(_) => 3
 }
 
-fn Channel.wait_for_news(edit self, ends_on_damage: Bool) -> News? fails L.Failure {
+// Reads until there's an answer or a receipt, or the line goes quiet.
+fn Channel.listen(edit self, ends_on_damage: Bool) -> Heard fails L.Failure {
   question = @question
-  var news: News? = none, is_damaged = false, bytes_left = max_bytes_per_attempt
-  while news is none and bytes_left > 0 and not (is_damaged and ends_on_damage) {
+  var heard = Heard.nothing, bytes_left = max_bytes_per_attempt
+  while bytes_left > 0 and (heard is :nothing or (heard is :damage and not ends_on_damage)) {
     decreases bytes_left
 
     bytes = @link.receive()
     if bytes.is_empty() { break }
     bytes_left -= bytes.size
     @traffic.bytes_received += bytes.size
-    @inbox.receive(bytes, frame => match question.classify(frame) {
-      :news(found) => if news is not some(:answer(_)) { news = found }
-      :late_copy => {}
-      :damage => is_damaged = true
+    @inbox.receive(bytes, frame => {
+      found = question.classify(frame)
+      if rank(found) > rank(heard) { heard = found }
     })
   }
 
-  news
+  heard
 }
 
-type News = answer(Answer) | receipt
-
-// `damage` may have been to the request or to its reply.
-type Arrival = news(News) | late_copy | damage
-
-fn Question.classify(self, arrived: Frame?) -> Arrival {
+fn Question.classify(self, arrived: Frame?) -> Heard {
   frame = arrived else return :damage
   if @stamp.number != probe_number and frame.is_from(:agent, @stamp) {
     if frame.message.is_empty() {
-      return if @has_run { :late_copy } else { :news(:receipt) }
+      return if @stage is :has_run { :nothing } else { :receipt }
     }
 
-    return :news(:answer(:report(decode_report(frame.message, @known) else return :damage)))
+    return :answer(:report(decode_report(frame.message, @known) else return :damage))
   }
 
   if frame.is_from(:agent, unnumbered) {
     notice = decode_notice(frame.message) else return :damage
-    if @was_in_step(notice) or notice.checksum != @checksum { return :damage }
-    return :news(:answer(:out_of_step(notice.last_number)))
+    if @was_acceptable(notice) or notice.checksum != @checksum { return :damage }
+    return :answer(:rejected(notice.last_number))
   }
 
-  if frame.is_from(:agent, @previous) { :late_copy } else { :damage }
+  if frame.is_from(:agent, @previous) { :nothing } else { :damage }
 }
 
 // Whether the request is the next or the last one of the agent that sent the notice.
-fn Question.was_in_step(self, notice: Notice) -> Bool {
+fn Question.was_acceptable(self, notice: Notice) -> Bool {
   (is_same_session, last) = (notice.session == @stamp.session, notice.last_number)
   if is_next(@stamp.number, @is_attach, last) { return is_same_session or @is_attach }
   is_same_session and @stamp.number == last and last > 0

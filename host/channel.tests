@@ -9,7 +9,7 @@ fn attach(number: u64) -> Request {
 // A board that has had the probe, so that it will take the attach.
 fn probed() -> Agent {
   var channel = Channel(Cable(Agent([])), 1)
-  expect channel.ask(attach(probe_number)) == :out_of_step(0)
+  expect channel.ask(attach(probe_number)) == :rejected(0)
   channel.link.agent
 }
 
@@ -35,7 +35,7 @@ test "a late copy of one reply isn't taken for the next" {
   channel.link.plan([:intact, :repeated])
   expect channel.ask(attach(2)) is some(:report(_))
   before = channel.traffic
-  expect channel.ask(attach(9)) == :out_of_step(2)
+  expect channel.ask(attach(9)) == :rejected(2)
   expect channel.traffic.since(before).round_trips == 1
 }
 

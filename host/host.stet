@@ -123,7 +123,7 @@ pub fn Host.attach(edit self) fails Problem | L.Failure {
   session = @channel.link.nonce()
   probe = Request { session, number: probe_number, action: :attach, wants: no_wants() }
   answer = @channel.ask(probe) else fail Problem.no_answer
-  :out_of_step(last) = answer else fail Problem.bad_reply
+  :rejected(last) = answer else fail Problem.bad_reply
   number = last.checked_add(2) else fail Problem.bad_reply
   _ = @take_in(@channel.ask(Request { ..probe, number }))
 }
@@ -416,7 +416,7 @@ fn Host.take_in(edit self, take answer: Answer?, written: Write? = none) -> Outc
   }
 
   match answer else fail Problem.no_answer {
-    :out_of_step(_) => {
+    :rejected(_) => {
       @state = :detached
       fail :not_attached
     }

@@ -13,29 +13,30 @@ pub fn Outgoing.set(edit self, request: Request) {
   @encoded.set(request)
 }
 
+// The first two are the request's own frame. `first` is for a line that's known to be clean, so it
+// saves the byte of a fresh start.
+pub type Form = first | plain | retry(Retry)
+
 // A frame's bytes, and the checksum by which a notice would name it.
 pub data Sending { bytes: List<u8>, checksum: u32 }
 
 pub spec fn Outgoing.is_sent_as(self, bytes: [u8]) -> Bool {
-  any retry: Retry? {
-    any is_line_clean: Bool { bytes == @sending(retry, is_line_clean).bytes }
-  }
+  any form: Form { bytes == @sending(form).bytes }
 }
 
-// With no retry, this is the request's own frame.
-pub fn Outgoing.sending(self, retry: Retry?, is_line_clean: Bool) -> Sending {
+pub fn Outgoing.sending(self, form: Form) -> Sending {
   // However it's sent, it has the request's stamp, which tells the agent not to run it twice.
   claim Frame.send.calls.size == 1
   claim before Frame.send(frame, _) { frame.is_from(:host, @stamp) }
 
-  ending = retry else return Sending(Frame(:host, @stamp, @encoded.message()), is_line_clean)
-  message = @encoded.with_retry(ending)
-  Sending(Frame(:host, @stamp, message.written()), is_line_clean)
+  :retry(retry) = form else return Sending(Frame(:host, @stamp, @encoded.message()), form)
+  message = @encoded.with_retry(retry)
+  Sending(Frame(:host, @stamp, message.written()), form)
 }
 
-fn Sending.new(frame: Frame, is_line_clean: Bool) -> Sending {
+fn Sending.new(frame: Frame, form: Form) -> Sending {
   var bytes = List<u8>()
-  if not is_line_clean { bytes.extend(fresh_start) }
+  if form is not :first { bytes.extend(fresh_start) }
   frame.send(piece => bytes.extend(piece))
   Sending { bytes, checksum: frame.checksum }
 }

@@ -73,8 +73,8 @@ pub spec fn Report.has_true_contents(self, ram: [u8]) -> Bool {
   }
 }
 
-// Says that the frame with this checksum didn't run, since it was damaged or out of step. A
-// notice's own frame is unnumbered.
+// Says that the frame with this checksum didn't run, since it was damaged or had the wrong session
+// or number. A notice's own frame is unnumbered.
 pub data Notice { checksum: u32, session: u32, last_number: u64 }
 
 const notice_buffer_size = 4 + 5 + 8 + slack
