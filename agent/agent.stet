@@ -1,7 +1,8 @@
 // The part that runs on the board. It has a fixed size and no heap, and never speaks first.
 //
-// Requests are numbered, and one runs only if it's the next of the latest attach's session. The
-// last report is kept, so a request that's sent again gets its reply without running again.
+// Requests are numbered, and one runs only if it's the next of the latest attach's session. A copy
+// of the last request never runs. It gets the report that was kept, or if it has a retry, either a
+// receipt or a report that's rewritten for its wants. Any other frame gets a notice.
 import ../board/core { Change, Core }
 import ../board/devices { Devices }
 import ../board/instructions { Registers }
@@ -23,16 +24,22 @@ pub type Agent { inbox: Receiver<inbox_size>, executor: Executor }
 // Only a request can change the machine, so every change is in some request's report.
 pub type Executor {
   pub readonly machine: Machine,
-  session: u32 = 0,
   last_probe: u32? = none,  // This is the one session that may attach.
-  last_number: u64,
-  pub readonly last_report: ReplyBuffer,
-  pub readonly last_effect: Effect = Effect {},
-  was_last_an_attach: Bool = false,
+  pub readonly last: LastRequest = LastRequest {},
   pub readonly last_run: Run = Run {},
   pub readonly packer: Packer = Packer(),
 }
   claim @machine.ram.is_unmarked()
+
+// The last request that ran, with all that's needed to know a copy of it and to answer that. Its
+// number is 0 until a host attaches.
+pub data LastRequest {
+  session: u32 = 0,
+  number: u64 = 0,
+  is_attach: Bool = false,
+  effect: Effect = Effect {},
+  report: ReplyBuffer = ReplyBuffer(),
+}
 
 // What a report is written from, besides the machine. `known` is the registers that the host had,
 // and `packer` hasn't yet learned from the report's pages.
@@ -60,8 +67,7 @@ fn Run.with_changes(self, order: RunOrder) -> Run {
 pub fn Agent.new(image: [u8]) -> Agent {
   require image.size <= ram_size
 
-  executor = Executor { machine: Machine.new(image), last_number: 0, last_report: ReplyBuffer() }
-  Agent { inbox: Receiver<inbox_size>(), executor }
+  Agent { inbox: Receiver<inbox_size>(), executor: Executor { machine: Machine.new(image) } }
 }
 
 // Shows what's really on the board, for comparing with what a host says.
@@ -75,84 +81,106 @@ pub fn Agent.receive(edit self, bytes: [u8], send: fn([u8])) {
 
 fn Executor.answer(edit self, arrived: Frame?, send: fn([u8])) {
   // Whatever the frame is, the board changes only if a new number is used up.
-  claim @last_number > old @last_number or identical(@machine, old @machine)
+  claim @last.number > old @last.number or identical(@machine, old @machine)
 
-  number_before = @last_number
-  if arrived is some(frame)
-      and decode_request(frame, Stamp(@session, number_before))
-        is some(Received { request, retry }) {
-    if request.action is :attach and request.number == probe_number {
+  frame = arrived else return @send_notice(0, send)
+  Received { request, retry } = decode_request(frame, Stamp(@last.session, @last.number))
+    else return @send_notice(frame.checksum, send)
+  match @accept(request) {
+    :next => @reply(@last.report.written(), retry, send)
+    :repeat => @answer_copy(request.wants, retry, send)
+    :probe => {
       @last_probe = request.session
+      @send_notice(frame.checksum, send)
     }
-
-    if @accept(request) {
-      return @reply(request, retry, is_copy: @last_number == number_before, send: send)
-    }
-  }
-
-  checksum = arrived?.checksum else 0
-  notice = Notice { checksum, session: @session, last_number: @last_number }
-  send(fresh_start)
-  Frame(:agent, unnumbered, notice.encode().written()).send(send)
-}
-
-fn Executor.reply(edit self, request: Request, retry: Retry?, is_copy: Bool, send: fn([u8])) {
-  claim identical(self, Executor { ..old self, last_report: @last_report, packer: @packer })
-
-  // The host may be asking again because only part of the report reached it.
-  if is_copy { send(fresh_start) }
-  stamp = Stamp { session: @session, number: @last_number, round: retry?.round else 0 }
-  if is_copy and retry is some(again) {
-    if again.wants_receipt { return Frame(:agent, stamp, []).send(send) }
-    @rewrite_report(request.wants)
-  }
-
-  Frame(:agent, stamp, @last_report.written()).send(send)
-}
-
-// An attach has to follow its own probe. Otherwise a late copy of it could join a board that has
-// since been reset, and its host would never know.
-fn Executor.is_own(self, request: Request) -> Bool {
-  if request.action is :attach {
-    @last_probe == request.session
-  } else {
-    @session == request.session
+    :stranger => @send_notice(frame.checksum, send)
   }
 }
 
-// Runs the request if it's the next one. Returns whether `last_report` is its reply.
-fn Executor.accept(edit self, request: Request) -> Bool {
+// What a request is to this agent. A `repeat` is a copy of the last one. A `stranger` has another
+// session, or a number that's too old or too far ahead.
+type Standing = probe | next | repeat | stranger
+
+fn Executor.standing_of(self, request: Request) -> Standing {
+  is_attach = request.action is :attach
+  if is_attach and request.number == probe_number { return :probe }
+
+  // An attach has to follow its own probe. Otherwise a late copy of it could join a board that has
+  // since been reset, and its host would never know.
+  is_same_session = request.session == @last.session
+  may_run = if is_attach { @last_probe == request.session } else { is_same_session }
+  if may_run and is_next(request.number, is_attach, @last.number) { return :next }
+
+  is_last = is_same_session and request.number == @last.number and is_attach == @last.is_attach
+  if is_last and @last.number > 0 { :repeat } else { :stranger }
+}
+
+// Runs the request if it's the next one, and says what it was.
+fn Executor.accept(edit self, request: Request) -> Standing {
+  spec gets_report = result is :next | :repeat
+
   // A number that has been used does nothing at all, and whatever runs uses up its number.
-  claim if request.number <= old @last_number { identical(self, old self) }
-  claim identical(self, old self) or @last_number == request.number
-  claim @last_number >= old @last_number
+  claim if request.number <= old @last.number { identical(self, old self) }
+  claim identical(self, old self) or @last.number == request.number
+  claim @last.number >= old @last.number
 
   // Another session's request does nothing and gets no report, unless it attaches.
-  claim if request.session != old @session and request.action is not :attach {
+  claim if request.session != old @last.session and request.action is not :attach {
     identical(self, old self)
   }
 
-  claim if result { @session == request.session }
+  claim if gets_report { @last.session == request.session }
 
   // Once a host has attached, its next request does run.
-  claim if old @last_number > 0
-      and (old self).is_own(request)
-      and request.number == old @last_number + 1 {
-    result and Executor.run.calls.size == 1
+  claim if old @last.number > 0
+      and request.session
+        == (if request.action is :attach { old @last_probe } else { old @last.session })
+      and request.number == old @last.number + 1 {
+    result is :next and Executor.run.calls.size == 1
   }
 
   // Only an attach's report has every register, so no other is given in answer to one.
-  claim if result { (request.action is :attach) == @was_last_an_attach }
+  claim if gets_report { (request.action is :attach) == @last.is_attach }
 
   // No page that's wanted, whether it was guessed or asked for, disturbs a device.
   claim if request.action is :fetch | :attach | :write(_) | :set_register(_, _) {
     @machine.devices == old @machine.devices
   }
 
-  is_attach = request.action is :attach
-  if @is_own(request) and is_next(request.number, is_attach, @last_number) { @run(request) }
-  is_last = request.session == @session and request.number == @last_number
-  is_last and @last_number > 0 and is_attach == @was_last_an_attach
+  standing = @standing_of(request)
+  if standing is :next { @run(request) }
+  standing
+}
+
+fn Executor.answer_copy(edit self, wants: Wants, retry: Retry?, send: fn([u8])) {
+  claim @differs_only_in_report(old self)
+
+  // The host may be asking again because only part of the report reached it.
+  send(fresh_start)
+  if retry is some(again) {
+    if again.wants_receipt { return @reply([], retry, send) }
+    @rewrite_report(wants)
+  }
+
+  @reply(@last.report.written(), retry, send)
+}
+
+// The message is the last request's report, or is empty for a receipt.
+fn Executor.reply(self, message: [u8], retry: Retry?, send: fn([u8])) {
+  stamp = Stamp { session: @last.session, number: @last.number, round: retry?.round else 0 }
+  Frame(:agent, stamp, message).send(send)
+}
+
+fn Executor.send_notice(self, checksum: u32, send: fn([u8])) {
+  notice = Notice { checksum, session: @last.session, last_number: @last.number }
+  send(fresh_start)
+  Frame(:agent, unnumbered, notice.encode().written()).send(send)
+}
+
+// The packer may differ too, since it learns from a report's pages.
+spec fn Executor.differs_only_in_report(self, before: Executor) -> Bool {
+  last = LastRequest { ..before.last, report: @last.report }
+  identical(self, Executor { ..before, last, packer: @packer })
 }
 
 // How things stand after an action, and before its report.
@@ -172,7 +200,7 @@ fn Executor.known_before(self, action: Action) -> Registers {
 pub fn Executor.run(edit self, request: Request) {
   spec done = (old self).performed(request.action)
   spec change = Change { before: core_of(old @machine), after: core_of(done.machine) }
-  claim decode_report(@last_report.written(), (old self).known_before(request.action))
+  claim decode_report(@last.report.written(), (old self).known_before(request.action))
       is some(report)
     and report.outcome == done.outcome
     and report.describes(change)
@@ -185,37 +213,37 @@ pub fn Executor.run(edit self, request: Request) {
 
   claim @machine.registers == done.machine.registers and @machine.devices == done.machine.devices
   claim @machine.ram.bytes == done.machine.ram.bytes and @last_run == done.last_run
-  claim @last_number == request.number and @was_last_an_attach == (request.action is :attach)
-  claim @session == request.session
-  claim @last_effect.outcome == done.outcome
-    and @last_effect.known == (old self).known_before(request.action)
-    and @last_effect.packer == done.packer
-    and @last_effect.left(@machine, change.after)
+  claim @last.number == request.number and @last.is_attach == (request.action is :attach)
+  claim @last.session == request.session
+  claim @last.effect.outcome == done.outcome
+    and @last.effect.known == (old self).known_before(request.action)
+    and @last.effect.packer == done.packer
+    and @last.effect.left(@machine, change.after)
 
-  @last_effect.known = @known_before(request.action)
+  @last.effect.known = @known_before(request.action)
   survey = request.remembered.map(stretches => Survey(@machine.ram, stretches))
-  @last_effect.outcome = perform(edit @machine, edit @last_run, edit @packer, request.action)
-  @last_effect.changed = @machine.ram.take_changes()
-  @last_effect.packer = @packer
-  write_report(edit @last_report, edit @packer, @machine, @last_effect, request.wants, survey)
-  (@session, @last_number) = (request.session, request.number)
-  @was_last_an_attach = request.action is :attach
+  @last.effect.outcome = perform(edit @machine, edit @last_run, edit @packer, request.action)
+  @last.effect.changed = @machine.ram.take_changes()
+  @last.effect.packer = @packer
+  write_report(edit @last.report, edit @packer, @machine, @last.effect, request.wants, survey)
+  (@last.session, @last.number) = (request.session, request.number)
+  @last.is_attach = request.action is :attach
 }
 
 // Writes the last report as it would have been with just these wants, and no survey.
 pub fn Executor.rewrite_report(edit self, wants: Wants) {
-  claim decode_report(@last_report.written(), @last_effect.known) is some(report)
-    and report.outcome == @last_effect.outcome
+  claim decode_report(@last.report.written(), @last.effect.known) is some(report)
+    and report.outcome == @last.effect.outcome
     and report.survey is none
     and report.pages.size <= wants.size
     and every end: Core {
-      if @last_effect.left(@machine, end) { report.unpacks_to(end, @last_effect.packer, @packer) }
+      if @last.effect.left(@machine, end) { report.unpacks_to(end, @last.effect.packer, @packer) }
     }
 
-  claim identical(self, Executor { ..old self, last_report: @last_report, packer: @packer })
+  claim @differs_only_in_report(old self)
 
-  @packer = @last_effect.packer
-  write_report(edit @last_report, edit @packer, @machine, @last_effect, wants, none)
+  @packer = @last.effect.packer
+  write_report(edit @last.report, edit @packer, @machine, @last.effect, wants, none)
 }
 
 fn write_report(

@@ -131,7 +131,7 @@ fn exchange(
   spec change = Change { before: core_of(executor.machine), after: core_of(done.machine) }
   executor.run(if delivery is :retry { Request { ..request, remembered: none } } else { request })
   if delivery is :rewritten(wants) { executor.rewrite_report(wants) }
-  report = decode_report(executor.last_report.written(), host.registers) else fail :bad_reply
+  report = decode_report(executor.last.report.written(), host.registers) else fail :bad_reply
   prove if is_prepared(old host, old executor, request, delivery, written) {
     host.can_believe(report, written, change)
       and report.unpacks_to(change.after, host.packer, executor.packer)
