@@ -56,7 +56,6 @@ pub type Devices = devices.Devices
 pub type Ram = ram.Ram
 pub type PageSet = pages.PageSet
 pub type Page = pages.Page
-pub type Group = pages.Group
 
 pub const ram_size = pages.ram_size
 pub const page_size = pages.page_size

@@ -9,10 +9,9 @@ pub const page_count = ram_size / page_size
 // Only RAM has page numbers, so nothing that works in pages can reach a device register.
 pub type Page = Int where 0 <= it < page_count
 
-// A group is the 64 pages whose bits share a word.
-pub const group_count = page_count / 64
-
-pub type Group = Int where 0 <= it < group_count
+// A group is the pages whose bits share a u64 in a PageSet.
+pub const pages_per_group = 64
+pub const group_count = page_count / pages_per_group
 
 pub fn is_in_ram(address: Int, size: Size) -> Bool { 0 <= address <= ram_size - size }
 
@@ -54,26 +53,20 @@ pub spec fn covers(stretches: [Stretch], page: Int) -> Bool {
 
 pub data PageSet { groups: [u64; group_count] = [0; group_count] }
 
-pub fn PageSet.has(self, page: Page) -> Bool { (@groups[page / 64] & bit_of(page)) != 0 }
+pub fn PageSet.has(self, page: Page) -> Bool {
+  (@groups[page / pages_per_group] & bit_of(page)) != 0
+}
 
 pub fn PageSet.add(edit self, page: Page) {
   claim every other: Page { @has(other) == (other == page or (old self).has(other)) }
 
-  @groups[page / 64] |= bit_of(page)
+  @groups[page / pages_per_group] |= bit_of(page)
 }
 
-pub fn PageSet.remove(edit self, page: Page) { @remove_group(page / 64, bit_of(page)) }
+pub fn PageSet.remove(edit self, page: Page) {
+  claim every other: Page { @has(other) == (other != page and (old self).has(other)) }
 
-pub fn PageSet.remove_group(edit self, group: Group, bits: u64) {
-  claim every page: Page {
-    @has(page) == ((old self).has(page) and not is_among(page, group, bits))
-  }
-
-  @groups[group] &= ~bits
-}
-
-pub spec fn is_among(page: Page, group: Group, bits: u64) -> Bool {
-  page / 64 == group and (bits & bit_of(page)) != 0
+  @groups[page / pages_per_group] &= ~bit_of(page)
 }
 
 // The set's next stretch, or its first if there's none before. It's as long as it can be.
@@ -99,22 +92,24 @@ inline fn PageSet.next_with(self, is_member: Bool, from: Size) -> Int {
   claim result == page_count or @has(result) == is_member
   claim every page in from..result { @has(page) != is_member }
 
-  var skipped = from % 64
-  for group in from / 64..group_count {
-    invariant 64 * group + skipped == max(from, 64 * group)
-    invariant every page in from..min(64 * group, page_count) { @has(page) != is_member }
+  var skipped = from % pages_per_group
+  for group in from / pages_per_group..group_count {
+    invariant pages_per_group * group + skipped == max(from, pages_per_group * group)
+    invariant every page in from..min(pages_per_group * group, page_count) {
+      @has(page) != is_member
+    }
 
     bits = (if is_member { @groups[group] } else { ~@groups[group] }) >> skipped
     offset = skipped + bits.trailing_zeros()
-    prove every place in 0..64 {
+    prove every place in 0..pages_per_group {
       if skipped <= place < offset { ((@groups[group] & u64(1) << place) != 0) != is_member }
     } by bits
 
-    if offset < 64 { return 64 * group + offset }
+    if offset < pages_per_group { return pages_per_group * group + offset }
     skipped = 0
   }
 
   page_count
 }
 
-fn bit_of(page: Page) -> u64 { u64(1) << (page % 64) }
+fn bit_of(page: Page) -> u64 { u64(1) << (page % pages_per_group) }

@@ -3,7 +3,8 @@
 import ../board/core { Change, Core }
 import ../board/instructions { Registers, decode }
 import ../board/pages {
-  Page, PageSet, Span, Stretch, covers, group_count, is_in_ram, page_size, ram_size,
+  Page, PageSet, Span, Stretch, covers, group_count, is_in_ram, page_size, pages_per_group,
+  ram_size,
 }
 import ../board/processor { Memory, execute }
 import ../board/ram { Ram, with_byte, with_word }
@@ -16,7 +17,7 @@ const blank_page: PageBytes = [0; page_size]
 
 // Most of RAM is blank or never read, so a group of pages has no block until it needs one.
 pub type Mirror {
-  blocks: List<Box<[PageBytes; 64]>?>,
+  blocks: List<Box<[PageBytes; pages_per_group]>?>,
   pub readonly held: PageSet,
   pub readonly remembered: Stretches? = none,  // This is there from an attach until its survey.
   rewritten: PageSet = PageSet {},  // These are the pages that the latest replay stored in.
@@ -28,7 +29,11 @@ pub fn Mirror.new() -> Mirror {
 
 // The last that was known of a page, which is out of date unless it's held.
 fn Mirror.contents(self, page: Page) -> read PageBytes {
-  if @blocks[page / 64] is some(block) { block.value[page % 64] } else { blank_page }
+  if @blocks[page / pages_per_group] is some(block) {
+    block.value[page % pages_per_group]
+  } else {
+    blank_page
+  }
 }
 
 spec fn Mirror.byte(self, address: Int) -> u8 {
@@ -411,9 +416,12 @@ inline fn Mirror.put(edit self, page: Page, offset: Size, bytes: [u8]) {
     @byte(address) == (bytes.get(address - page * page_size - offset) else (old self).byte(address))
   }
 
-  edit slot = @blocks[page / 64]
-  if slot is none and bytes != blank_page[..bytes.size] { slot = Box.of([blank_page; 64]) }
+  edit slot = @blocks[page / pages_per_group]
+  if slot is none and bytes != blank_page[..bytes.size] {
+    slot = Box.of([blank_page; pages_per_group])
+  }
+
   if edit slot is some(block) {
-    block.value[page % 64][offset..offset + bytes.size].copy_from(bytes)
+    block.value[page % pages_per_group][offset..offset + bytes.size].copy_from(bytes)
   }
 }
