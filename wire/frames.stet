@@ -82,7 +82,8 @@ fn counts_needed(open_block: Size, checksum: u32) -> Int {
   full_blocks + Int(size == 0 or (checksum >> 24) <= size)
 }
 
-// Passes the frame's bytes to `send`, in pieces, so that it needs no buffer.
+// Passes the frame's bytes to `send`, in pieces, so that it needs no buffer. `counts_needed` has to
+// agree with how this ends a frame, or scrambling would change a frame's size.
 pub fn Frame.send(self, send: fn([u8])) {
   // The last block of the message runs on into the checksum, so that's joined to it here.
   var tail = [u8(0); longest_block + checksum_size]

@@ -74,6 +74,21 @@ test "no flipped bit makes a frame pass for the next one" {
   }
 }
 
+test "counts_needed agrees with what's sent" (word: u32, zeros: [Bool; checksum_size]) {
+  var bytes = word.le_bytes()
+  for i, is_zero in zeros {
+    if is_zero { bytes[i] = 0 }
+  }
+
+  // Besides its counts, a frame has a zero at its end.
+  checksum = bytes.load_le32(0)
+  for open_block in 0..longest_block - 1 {
+    frame = Frame { message: List.filled(open_block, u8(1)), checksum }
+    expect frame.bytes().size
+      == open_block + checksum_size + counts_needed(open_block, checksum) + 1
+  }
+}
+
 test "scrambling keeps a frame's size, and keeps different checksums apart" (key: u32, first: u32) {
   message = List.filled(each(0, 3, 120, 249, 250, 251, 252, 253, 254, 507), u8(1))
   var checksums = Set<u32>()

@@ -3,12 +3,14 @@
 // the other packs, once and in order. It doesn't use the heap.
 import ./coder { Bit, Coder, Decoder, Encoder, certain }
 import ./fields { from_zigzag, zigzag }
-import ../board/instructions { decode, last_opcode }
+import ./requests { max_wants, max_write_size }
+import ../board/instructions { decode, last_opcode, register_count }
 import ../board/pages { page_size }
 
 part proofs/packer
 
-pub const max_packed_size = 32 * page_size
+// It has to take a request's longest write, and all the pages that a report can have.
+pub const max_packed_size = max(max_write_size, max_wants * page_size)
 
 type Packing = Encoder<max_packed_size>
 
@@ -30,8 +32,25 @@ type NumberGuesses {
   second_bit: [Guess; 16] = [even; 16],  // This is by width.
 }
 
+// An instruction's first register is guessed in one of several contexts. There's one for each
+// register that the word before could name, one for an instruction that names none, and one for
+// adding to sp.
+const no_register_context = register_count
+const stack_pointer_context = register_count + 1
+const register_context_count = register_count + 2
+
 // An instruction's number is guessed by what it's for.
 type Use = unused | constant | high_half | increment | offset | jump | call | frame_size | local
+
+// A frame's width is the number of bits in its size in words, up to this.
+const max_frame_width = 7
+
+// A number's context is its use's place in the list. But a local has one for each frame width, and
+// those come after all the others.
+const first_local_context = 8
+const number_context_count = first_local_context + max_frame_width + 1
+
+claim every use: Use { use is :local or Int(use) < first_local_context }
 
 pub type Packer {
   // The word that came next, the last time that a word with this hash was seen.
@@ -39,15 +58,15 @@ pub type Packer {
   is_successor: [Guess; 4] = [even; 4],
   kind: [[Guess; 32]; kind_count] = [[even; 32]; kind_count],
   second_register: [[Guess; 16]; kind_count] = [[even; 16]; kind_count],
-  first_register: [[Guess; 16]; 18] = [[even; 16]; 18],
-  number: [NumberGuesses; 16] = [NumberGuesses {}; 16],
+  first_register: [[Guess; 16]; register_context_count] = [[even; 16]; register_context_count],
+  number: [NumberGuesses; number_context_count] = [NumberGuesses {}; number_context_count],
   data_width: [[Guess; 32]; 3] = [[even; 32]; 3],
 
   // These are about the words just before.
   previous: u32 = 0,
   successor_hits: Int where 0 <= it < 4 = 0,
   previous_kind: Int where 0 <= it < kind_count = 0,
-  frame_width: Int where 0 <= it < 8 = 0,
+  frame_width: Int where 0 <= it <= max_frame_width = 0,
 }
 
 pub fn Packer.new() -> Packer { Packer {} }
@@ -224,18 +243,22 @@ inline fn Packer.code_instruction<C: Coder>(edit self, edit coder: C, given: u32
   use = use_of_number(known)
 
   // An instruction often works on the same register as the one before it.
-  context = match decode(known) {
-    some(:halt | :jump(_) | :call(_) | :leave) => 16
-    some(:add_number(_, :sp, _)) => 17
+  register_context = match decode(known) {
+    some(:halt | :jump(_) | :call(_) | :leave) => no_register_context
+    some(:add_number(_, :sp, _)) => stack_pointer_context
     else => Int(@previous >> 8 & 15)
   }
 
-  first = code_tree(edit coder, edit @first_register[context], given >> 8)
+  first = code_tree(edit coder, edit @first_register[register_context], given >> 8)
 
   // A local's offset is guessed by the size of the last frame that was made.
-  edit guesses = @number[Int(use) + if use is :local { @frame_width } else { 0 }]
+  number_context = if use is :local { first_local_context + @frame_width } else { Int(use) }
+  edit guesses = @number[number_context]
   number = code_number(edit coder, edit guesses, u16(given >> 16))
-  if use is :frame_size { @frame_width = min((~number >> 2).bit_width(), 7) }
+  if use is :frame_size {
+    @frame_width = min((~number >> 2).bit_width(), max_frame_width)
+  }
+
   known | u32(first) << 8 | u32(number) << 16
 }
 

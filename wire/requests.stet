@@ -65,6 +65,12 @@ pub type Action =
   | read_device(Device)
   | write_device(Device, u32)
 
+// An action's message begins with its tag's place in this list. An attach has no tag, and a plain
+// run has one of its own, so that it spends no bits on watchpoints or a motion.
+type Tag = step | fetch | plain_run | write | set_register | read_device | write_device | full_run
+
+const tag_bits = (Tag.all.size - 1).bit_width()
+
 // A request that's sent again may end with this. If it has already run, the agent either sends a
 // receipt, which is an empty message, or rewrites its report for the retry's wants. The host starts
 // a new round whenever the replies that are already on their way will no longer do.
@@ -140,27 +146,27 @@ fn Request.encode(self, edit out: RequestBuffer, is_whole: Bool) {
       out.put_number(@session)
       return out.put_last_number(@number)
     }
-    :step => out.put_bits(0, 3)
-    :fetch => out.put_bits(1, 3)
+    :step => put_tag(edit out, :step)
+    :fetch => put_tag(edit out, :fetch)
     :run(order) => put_run(edit out, order)
     :write(write) => {
-      out.put_bits(3, 3)
+      put_tag(edit out, :write)
       out.put_number(u32(write.address))
       out.put_count(write.size)
       out.put_count(write.packed.size)
       out.put_bytes(write.packed)
     }
     :set_register(register, value) => {
-      out.put_bits(4, 3)
+      put_tag(edit out, :set_register)
       out.put_count(Int(register))
       out.put_number(value)
     }
     :read_device(device) => {
-      out.put_bits(5, 3)
+      put_tag(edit out, :read_device)
       out.put_count(Int(device))
     }
     :write_device(device, value) => {
-      out.put_bits(6, 3)
+      put_tag(edit out, :write_device)
       out.put_count(Int(device))
       out.put_number(value)
     }
@@ -170,6 +176,8 @@ fn Request.encode(self, edit out: RequestBuffer, is_whole: Bool) {
   if is_whole and @remembered is some(stretches) { put_stretches(edit out, stretches) }
   put_wants(edit out, @wants.list(), want => is_whole or not want.is_guess)
 }
+
+fn put_tag(edit out: RequestBuffer, tag: Tag) { out.put_bits(u32(Int(tag)), tag_bits) }
 
 fn put_wants(edit out: RequestBuffer, wants: [Want], is_sent: fn(Want) -> Bool) {
   out.put_count(wants.count(is_sent))
@@ -181,10 +189,9 @@ fn put_wants(edit out: RequestBuffer, wants: [Want], is_sent: fn(Want) -> Bool) 
   }
 }
 
-// A plain run has a tag of its own, so that it spends no bits on watchpoints or a motion.
 fn put_run(edit out: RequestBuffer, order: RunOrder) {
   is_plain = order.watchpoints.size == 0 and order.motion is :run
-  out.put_bits(if is_plain { 2 } else { 7 }, 3)
+  put_tag(edit out, if is_plain { :plain_run } else { :full_run })
   out.put_flag(order.limit is not none)
   if order.limit is some(number) { out.put_number(number) }
   out.put_flag(order.breakpoints is not none)
@@ -243,15 +250,15 @@ fn read_retry(edit reader: Reader) -> Retry? {
 }
 
 fn read_action(edit reader: Reader) -> Action? {
-  match try reader.bits(3) {
-    0 => :step
-    1 => :fetch
-    2 => :run(try read_run(edit reader, is_plain: true))
-    3 => :write(try read_write(edit reader))
-    4 => :set_register(try reader.one_of(Register.all), try reader.number())
-    5 => :read_device(try reader.one_of(Device.all))
-    6 => :write_device(try reader.one_of(Device.all), try reader.number())
-    else => :run(try read_run(edit reader, is_plain: false))
+  match try Tag.all.get(try reader.bits(tag_bits)) {
+    :step => :step
+    :fetch => :fetch
+    :plain_run => :run(try read_run(edit reader, is_plain: true))
+    :write => :write(try read_write(edit reader))
+    :set_register => :set_register(try reader.one_of(Register.all), try reader.number())
+    :read_device => :read_device(try reader.one_of(Device.all))
+    :write_device => :write_device(try reader.one_of(Device.all), try reader.number())
+    :full_run => :run(try read_run(edit reader, is_plain: false))
   }
 }
 
