@@ -64,11 +64,11 @@ pub fn Machine.run(
   if watchpoints.is_empty() and motion is :run {
     @run_freely(limit, breakpoints)
   } else {
-    @run_watching(limit, breakpoints, watchpoints, motion)
+    @run_inspecting(limit, breakpoints, watchpoints, motion)
   }
 }
 
-// This is several times as fast as `run_watching`, since it needn't look at each instruction first.
+// This is several times as fast as `run_inspecting`.
 fn Machine.run_freely(edit self, limit: u32, breakpoints: [u32]) -> Stop {
   claim @ram.accounts_for(old @ram)
   claim core_of(old self).runs_to(core_of(self), result.executed)
@@ -102,7 +102,8 @@ fn Machine.run_freely(edit self, limit: u32, breakpoints: [u32]) -> Stop {
 
 fn filter_bit(address: u32) -> u64 { u64(1) << (address / 4 % 64) }
 
-fn Machine.run_watching(
+// Looks at each instruction before it runs, as a watchpoint or a step over or out needs.
+fn Machine.run_inspecting(
   edit self,
   limit: u32,
   breakpoints: [u32],

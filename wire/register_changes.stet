@@ -31,26 +31,26 @@ fn Basis.value(self, own: u32, other: u32) -> u32 {
   }
 }
 
-type Change { basis: Basis, other: u32, distance: u32 } where other < register_count
+type RegisterChange { basis: Basis, other: u32, distance: u32 } where other < register_count
   claim @basis.names_other or @other == 0
 
-fn Change.bits(self) -> Int { @basis.bits + @distance.bit_width() }
+fn RegisterChange.bits(self) -> Int { @basis.bits + @distance.bit_width() }
 
-fn Change.value(self, own: u32, known: Registers) -> u32 {
+fn RegisterChange.value(self, own: u32, known: Registers) -> u32 {
   @basis.value(own, known.values[@other]) +% from_zigzag(@distance)
 }
 
-fn shortest_change(own: u32, value: u32, known: Registers) -> Change {
+fn shortest_change(own: u32, value: u32, known: Registers) -> RegisterChange {
   claim result.value(own, known) == value
 
-  var best = Change { basis: :zero, other: 0, distance: zigzag(value) }
+  var best = RegisterChange { basis: :zero, other: 0, distance: zigzag(value) }
   for basis in Basis.all {
     invariant best.value(own, known) == value
 
     if basis.bits >= best.bits() { break }
     for other in 0..if basis.names_other { register_count } else { 1 } {
       distance = zigzag(value -% basis.value(own, known.values[other]))
-      change = Change { basis, other: u32(other), distance }
+      change = RegisterChange { basis, other: u32(other), distance }
       if change.bits() < best.bits() { best = change }
     }
   }
@@ -90,7 +90,7 @@ pub fn put_registers<capacity>(
   }
 }
 
-inline fn put_change<capacity>(edit out: Writer<capacity>, change: Change, is_last: Bool) {
+inline fn put_change<capacity>(edit out: Writer<capacity>, change: RegisterChange, is_last: Bool) {
   require max_change_bits - max_count_bits <= out.room()
   claim out.bit_count <= old out.bit_count + max_change_bits - max_count_bits
   claim if is_last {
@@ -133,15 +133,15 @@ pub fn read_registers(edit reader: Reader, take known: Registers) -> Registers? 
 }
 
 // Also says whether it's the last.
-inline fn read_change(edit reader: Reader) -> (Change, Bool)? {
+inline fn read_change(edit reader: Reader) -> (RegisterChange, Bool)? {
   basis = try reader.one_of(Basis.all)
   other = if basis.names_other { try reader.bits(4) } else { 0 }
   is_last = try reader.flag()
   distance = if is_last { try u32.of(try reader.last_number()) } else { try reader.number() }
-  (Change { basis, other, distance }, is_last)
+  (RegisterChange { basis, other, distance }, is_last)
 }
 
-inline spec fn next_change(reader: Reader) -> ((Change, Bool)?, Reader) {
+inline spec fn next_change(reader: Reader) -> ((RegisterChange, Bool)?, Reader) {
   var rest = reader
   value = read_change(edit rest)
   (value, rest)
