@@ -103,31 +103,34 @@ pub fn Channel.ask_again(edit self) -> Answer? fails L.Failure {
   @send_until_answered()
 }
 
+// A receipt starts the attempts over. Only a request's first receipt counts.
 fn Channel.send_until_answered(edit self) -> Answer? fails L.Failure {
-  var attempts_left: Int = @attempts
-  while attempts_left > 0 {
-    decreases attempts_left + if @question.stage is :has_run { 0 } else { @attempts }
+  var heard = @make_attempts()
+  if heard is :receipt {
+    // The agent will now rewrite its report, so taking an earlier one would make the two packers
+    // differ.
+    @question.start_round()
+    @question.stage = :has_run
+    heard = @make_attempts()
+  }
 
-    attempts_left -= 1
+  :answer(answer) = take heard else return none
+  answer
+}
+
+// Stops at the first attempt that brings an answer or a receipt.
+fn Channel.make_attempts(edit self) -> Heard fails L.Failure {
+  for attempt in 0..@attempts {
     form = next_form(@question.stage, @question.is_attach, @question.stamp.round)
     @send(form)
 
     // On a clean line, damage is a reason to resend at once. Other attempts wait out the timeout,
     // so that a burst of noise can't use them all up.
-    match @listen(ends_on_damage: form is :first and attempts_left > 0) {
-      :answer(answer) => return answer
-      :receipt => {
-        // The agent will now rewrite its report, so taking an earlier one would make the two
-        // packers differ.
-        @question.start_round()
-        @question.stage = :has_run
-        attempts_left = @attempts
-      }
-      :damage | :nothing => {}
-    }
+    heard = @listen(ends_on_damage: form is :first and attempt + 1 < @attempts)
+    if heard is :answer(_) | :receipt { return heard }
   }
 
-  none
+  :nothing
 }
 
 fn Channel.send(edit self, form: Form) fails L.Failure {
