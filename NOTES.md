@@ -16,7 +16,6 @@
 ## Other rules
 - RAM changes only through instructions, the devices that they use, and the host's requests. So the host may replay runs, and a run whose report contradicts the replay fails with `:bad_reply`.
 - A read or a write that isn't all in RAM, or exactly one device register, fails with `:bad_address`, and so does a `read_many` that isn't all in RAM. It sends nothing. Nor does a read or a write of no bytes, which may be at any address up to 1,048,576.
-- A run doesn't stop at a breakpoint that it starts on, unless it comes back to it.
 - An instruction that halts or faults changes nothing and isn't counted, and pc stays on it.
 - Only a load or a store at a device register hits a watchpoint on it. So taking a sample isn't a write of the sample register, though it moves that on.
 - Only `call` and `leave` count in stepping over and out. A jump, or a pop into pc, doesn't.
@@ -27,6 +26,4 @@
 - A recovery takes only an answer to its own sendings. So it can't succeed while every reply takes longer than all of its attempts' timeouts.
 - What I asked for is never cut short, so a line can be too noisy for a long read or write, or for a run's list of hundreds of scattered changes.
 - Stray bytes just before a request or its reply can cost an attempt, and so can the request's own echo.
-- The agent answers its own echo as it does any damage, so the board's end of a line has to keep that from it.
-- A link has to keep its bytes in order, and have one host at a time. A new host may take over from one that has stopped.
 - An attach fails if the board is reset between its two round trips.

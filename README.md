@@ -1,27 +1,52 @@
 # slowlink
 
-A debug agent for an invented 32-bit board, and a host that hides most of a slow cable's delay. The host keeps a mirror of the board's RAM. Each stop reports the registers and 64-byte pages that changed. The host works out their new contents if it can, and otherwise has the stop bring the pages that you're likely to read next. So a step and its backtrace usually take one round trip between them.
+Debugging a board over a slow serial cable can mean seconds of waiting after every step. This package hides most of that wait, for an invented 32-bit board.
 
-Add it with `stet add DIR debug/slowlink`, where DIR is this folder. Then:
+It has two sides. An `Agent` runs on the board, and your debugger calls a `Host` at the other end of the cable. The host sends a request and the agent sends back a report, which together make a round trip. The host keeps a mirror of the board's RAM, and each report says which registers and which 64-byte pages have changed. So most reads never touch the cable, and a step and its backtrace usually take one round trip between them.
+
+It's proved that the mirror stays true if each request and its report arrive intact, and that a run stops where it should. Getting them across a bad cable is only tested. [What's proved](#whats-proved) has the details.
+
+## Stopping at a breakpoint
+
+Add the package to your project with `stet add DIR debug/slowlink`, where DIR is this folder. It comes with a simulated board and cable, so this program needs no hardware:
 
 ```stet
 import debug/slowlink { Agent, Cable, Host, assemble }
 
+// This counts in r0, and stores each count at address 4096. An instruction takes four bytes.
+const program = assemble([:add_number(:r0, :r0, 1), :store(:r0, :r1, 4096), :jump(-2)])
+
 fn main() {
-  program = assemble([:set(:r0, 42), :push(:r0), :halt])
   var host = Host(Cable(Agent(program)))  // This is a simulated cable, at 9,600 baud.
   host.attach()
 
-  before = host.traffic()
+  // Each run stops just before the jump, which is at address 8.
+  for _ in 0..3 {
+    stop = host.run(1000, breakpoints: [8])
+    Console.print("Stopped after {stop.executed} instructions, at count {host.read_word(4096)}")
+  }
+
   _ = host.step()
-  _ = host.step()
-  top = host.read_word(host.register(:sp))
-  trips = host.traffic().since(before).round_trips
-  Console.print("{top} is on the stack, after {trips} round trips")  // 42, after 2
+  Console.print("After a step, pc is {host.register(:pc)}")
+  Console.print("That took {host.traffic().round_trips} round trips")
 }
 ```
 
-`stet run demo/main.stet` steps through a recursive program, with a backtrace at each stop. Its 90 steps and 1,286 reads take 93 round trips, and 2.8 s at 9,600 baud.
+In this folder, `stet run demo/breakpoint/main.stet` runs it, and prints:
+
+```text
+Stopped after 2 instructions, at count 1
+Stopped after 3 instructions, at count 2
+Stopped after 3 instructions, at count 3
+After a step, pc is 0
+That took 7 round trips
+```
+
+Attaching took two round trips, and the three runs and the step took one each. The first read took one, and the other two were answered from the mirror.
+
+A run takes a limit on its instructions, and the addresses of up to 16 breakpoints. It doesn't stop at a breakpoint that it starts on, unless it comes back to it. The stop that it returns has the `reason`, and how many instructions were `executed`.
+
+For a larger example, `stet run demo/main.stet` steps through a recursive program, with a backtrace at each stop. Its 90 steps and 1,286 reads take 93 round trips, and 2.8 s at 9,600 baud.
 
 ## The host's calls
 
@@ -37,16 +62,6 @@ fn main() {
 | `write(address, bytes)`, `write_word(address, word)` | Writes RAM, or one device register | 1 for each 2,048 bytes |
 | `recover()` | Finishes an unanswered request, and returns its outcome | 1 or 2, and those that a long write has left |
 | `traffic()` | Counts round trips, resends and bytes | 0 |
-
-A request is sent again until it's answered, or until `Options.attempts` sendings in a row have had no answer. After that the call fails with `:no_answer`, and the request may or may not have run. Don't repeat the call: `recover()` finishes the request, so that it has run exactly once, and sends the rest of a long write. Until then, the host refuses to read or change the board. A read of RAM has to be made again afterward. An attach that fails needs no recovery, so just call it again.
-
-A run may outlast any number of your link's timeouts, so just keep recovering. After two sendings, the host asks a silent board only for a receipt of 6 or 7 bytes, and asks for the report again once it has one.
-
-If the board has been reset, exchanged for another or taken over by another host, the next call that uses the cable fails with `:not_attached`, and changes nothing on that board. That goes for `recover()` too, even if a reply from before is still on its way. Until then the host can't know, and reads that need no round trip show the board as it was. This rests on different attaches having different nonces, which the link supplies.
-
-The host has no clock, so any deadline is the link's to keep, by returning no bytes once it has passed. Without one, a call on a line that never goes quiet takes about 740 KB to fail, which is 13 minutes at 9,600 baud.
-
-`Options.lookahead` says how much stack to fetch ahead. Guessing trades bytes for round trips, so it saves the most time where latency is high, and 0 turns it off. Only a call's first two sendings ask for guesses or a survey, so on a noisy line they can't keep you from an outcome.
 
 ## Finding what overwrote a variable
 
@@ -103,19 +118,37 @@ Push, pop, call and leave can all hit. A capture's 64 bytes are written by the i
 
 They take a limit, breakpoints and watchpoints, and stop sooner wherever a run would, with nothing left pending. Where reasons fall on the same instruction, the order is watchpoint, finished, breakpoint, limit.
 
-## The cable and the board
+## When the board doesn't answer
 
-`Cable` adds up the time that a real cable would take, in `elapsed`. It can lose, damage, repeat and delay what it carries, by chance or as you `plan`. To use a cable of your own, give a type the `send`, `receive` and `nonce` of `Link` (wire/link.stet), and pass the bytes at its far end to `Agent.receive`. Have `nonce` return a random number, which is how a host and a board know each other. A `Cable` counts its nonces from a start that its `seed` picks, so give different seeds to cables that may meet the same board.
+The host sends a request again until it's answered, or until `Options.attempts` sendings in a row have had no answer. After that the call fails with `:no_answer`, and the request may or may not have run. Don't repeat the call. Call `recover()`, which finishes the request, so that it has run exactly once, and sends the rest of a long write. Until then, the host refuses to read or change the board. A read of RAM has to be made again afterward. An attach that fails needs no recovery, so just call it again.
 
-The board has 16 registers, 16 breakpoints and 1 MiB of RAM, with three device registers directly above that (board/devices.stet). board/instructions.stet lists its instructions, and wire/ has the protocol. The agent needs about 20 KB for its buffers and its compressor. The host and the agent have to be the same version.
+A long run may outlast any number of timeouts, so just keep recovering. Waiting is cheap. After two sendings, the host asks a silent board only for a receipt, which takes 6 or 7 bytes to say that the request has run. It asks for the report again once it has one.
+
+If the board has been reset, exchanged for another or taken over by another host, the next call that uses the cable fails with `:not_attached`, and changes nothing on that board. That goes for `recover()` too, even if a reply from before is still on its way. Until then the host can't know, and reads that need no round trip show the board as it was.
+
+## The board and its cable
+
+The board has 16 registers, 16 breakpoints and 1 MiB of RAM, with three device registers directly above that (board/devices.stet). Its instructions are listed in board/instructions.stet, and the protocol is in wire/. The agent needs about 20 KB for its buffers and its compressor. The host and the agent have to be the same version.
+
+`Cable` is the simulated cable. It adds up the time that a real one would take, in `elapsed`. It can lose, damage, repeat and delay what it carries, by chance or as you `plan`.
+
+To use a cable of your own, give a type the `send`, `receive` and `nonce` of `Link` (wire/link.stet), and pass the bytes at its far end to `Agent.receive`. There are four things to get right:
+
+- The cable has to keep its bytes in order, and have one host at a time. A new host may take over from one that has stopped.
+- The board's end mustn't echo. If the agent hears what it has sent, it answers that as it does any damage, and the line fills with noise.
+- `nonce` should return a random number. Each attach takes one, and it's how a host and a board know each other, so noticing another board or host rests on different attaches having different nonces. A `Cable` counts its nonces from a start that its `seed` picks, so give different seeds to cables that may meet the same board.
+- The host has no clock, so `receive` has to keep any deadline, by returning no bytes once it has passed. Without one, a call on a line that never goes quiet takes about 740 KB to fail, which is 13 minutes at 9,600 baud.
 
 ## Speed
 
-The cable is what takes the time, so the host spends work to save bytes:
+The cable is what takes the time, so the host spends work to save bytes and round trips:
 
 - **It replays each run on its mirror,** and checks the result against the report. That works if the run used no device and read only pages that the host holds, so it helps to have written or read the program first. A run that would be slower to replay than to fetch isn't replayed.
-- **It surveys RAM** along with the first request after an attach. It then needn't fetch the long blank stretches, or the pages that it held before, if none of those has changed.
+- **It guesses which pages you'll read next,** and has them sent with a stop or a read. `Options.lookahead` says how many bytes of stack to fetch ahead. Guessing trades bytes for round trips, so it saves the most time where latency is high, and 0 turns it off.
+- **It has the agent survey RAM** along with the first request after an attach. The survey says which stretches of pages are blank, and whether the pages that the host held before the attach are all unchanged, so that it needn't fetch them. It covers only the 32 longest blank stretches, and the 32 longest that were held. Any other page is fetched as usual.
 - **It compresses** writes and fetched pages. A step and its report take about 13 bytes.
+
+Only a request's first two sendings ask for guesses or a survey, so on a noisy line they can't keep you from the outcome of a run or of a small read.
 
 bench/session/main.stet times a long session. It writes a 64 KB program, stops 2,200 times with a backtrace and watches at each stop, and reads all of RAM. These are seconds of waiting, with 2% mishaps in brackets:
 
@@ -125,9 +158,9 @@ bench/session/main.stet times a long session. It writes a 64 KB program, stops 2
 | `sensor`, whose every function reads a device | 276 (294) | 59 (71) |
 | `preloaded`, whose program the host hasn't seen | 280 (298) | 59 (71) |
 
-Of the usual session, 36 s is the latency of its 2,236 round trips, and 50 ms is the package's own work. The mirror takes 4 KB for each 4 KB of RAM in which it has seen anything but zeros.
+Of the usual session, 36 s is the latency of its 2,236 round trips, and 60 to 75 ms is the package's own work. The mirror takes 4 KB for each 4 KB of RAM in which it has seen anything but zeros.
 
-On one core, bench/main.stet measures about 0.8 µs for a step, 13 ns for a word from the mirror, 60 ms to compress and move all of RAM, and up to 340 million instructions a second. At 115,200 baud, the cable adds 17 ms to that step. Watching and stepping over or out look at each instruction first, so with four watchpoints the board runs at about a third of that speed. Each pair of values adds at most 9 bytes to its stop's report.
+On one core, bench/main.stet measures about 1.5 µs for a step, 20 ns for a word from the mirror, 90 ms to compress and move all of RAM, and up to 240 million instructions a second. At 115,200 baud, the cable adds 17 ms to that step. Watching and stepping over or out look at each instruction first, so with four watchpoints the board runs at about a quarter of that speed. Each pair of values adds at most 9 bytes to its stop's report.
 
 ## What's proved
 
@@ -140,7 +173,7 @@ The proofs stop short of the cable. That each request and its own report arrive 
 - A write's request puts exactly its bytes in RAM. A run's request runs the machine once, with the limit, breakpoints, watchpoints and kind of step that were asked for, and the host is given the machine's whole stop.
 - If the host is in step when `read`, `read_many` or `register` returns, the RAM or register that it gives is the board's.
 
-These proofs assume that the board hasn't been reset, exchanged or used by another host since the attach. They also assume that pages kept across an attach haven't changed if their digest hasn't.
+These proofs assume that the board hasn't been reset, exchanged or used by another host since the attach. They also assume that pages kept across an attach haven't changed if their digest, the hash that a survey takes of them, hasn't.
 
 **A run stops where it should** (board/machine.stet). This covers stepping over and out too.
 
@@ -170,14 +203,14 @@ That the agent adds no read of its own to a step, a run or a write to a device i
 
 ## What's only tested
 
-- The way over the cable: encoding requests, framing, matching a reply to its request, repeating a report, and noticing a reset, another board or another host.
-- What waiting for a busy board costs, and that an outcome gets through a noisy line.
-- That `run`, `write` and the other calls put the proved steps together as the proofs do, split long reads and writes correctly, and return the outcome that was reported. That a recovered write ends with all of its bytes in RAM is part of this.
-- The savings. A mirror that held nothing would be in step too, so the pages that it keeps, the guesses, the compression ratio and the round-trip counts are only tested.
-- What each instruction and device computes, which watchpoints are refused, the list that `hit.watchpoints()` makes of a hit, that `set_register` and a write to a device store their value, and that the digest covers every remembered byte.
+- The way over the cable is only tested. That means encoding requests, framing, matching a reply to its request, repeating a report, and noticing a reset, another board or another host.
+- Tests show what waiting for a busy board costs, and that an outcome gets through a noisy line.
+- Tests show that `run`, `write` and the other calls put the proved steps together as the proofs do, split long reads and writes correctly, and return the outcome that was reported. That a recovered write ends with all of its bytes in RAM is part of this.
+- A mirror that held nothing would be in step too, so the savings are only tested: the pages that it keeps, the guesses, the compression ratio and the round-trip counts.
+- Only tests check what each instruction and device computes, which watchpoints are refused, the list that `hit.watchpoints()` makes of a hit, that `set_register` and a write to a device store their value, and that the digest covers every remembered byte.
 
-board/processor.tests compares runs, watchpoints, their values and steps with a plain processor that notes each byte as it uses it. slowlink.tests compares a host on a bad cable with a machine that's used directly, through resets, second hosts, abandoned requests and long writes, and on lines that echo or mangle frames. It also has hosts come and go on a link that has fallen behind. bench/session/main.tests compares them on the benchmark's session. tests/ has boards that are exchanged, taken over or busy, and lines that spoil long frames.
+board/processor.tests compares runs, watchpoints, their values and steps with a plain processor that notes each byte as it uses it. slowlink.tests compares a host on a bad cable with a machine that's used directly, through resets, second hosts, abandoned requests and long writes, and on lines that echo or mangle frames. bench/session/main.tests compares them on the benchmark's session. tests/sessions.tests has boards that are reset, exchanged or taken over, and hosts that come and go on a link that has fallen behind. The rest of tests/ has watchpoints and steps as a user sees them, busy boards, lines that spoil long frames, and what each of 600 calls costs.
 
 ## What's checked at run time
 
-Damage on the cable is checked by a CRC-32, which misses about one badly damaged frame in four billion. It's scrambled by the attach's nonce, so a frame that was meant for another board or an earlier recovery is about as unlikely to pass. Pages that are kept across an attach are checked by a SHA-256. A finished replay is checked against the report's registers and pages.
+Each request or reply crosses the cable as a frame, which is checked for damage by a CRC-32. That misses about one badly damaged frame in four billion. It's scrambled by the attach's nonce, so a frame that was meant for another board or an earlier recovery is about as unlikely to pass. Pages that are kept across an attach are checked by a SHA-256. A finished replay is checked against the report's registers and pages.
